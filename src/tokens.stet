@@ -1,0 +1,81 @@
+// Splits shorthand into lower-case words, numbers and signs.
+//
+// A comma stays a comma, since it may continue a list of reps. Any other mark that ends a phrase
+// becomes a semicolon.
+import scan
+import unicode
+
+const digits = ascii_set("0123456789")
+const words_with_times: List<Text> = ["bwx", "barx", "kgx", "kgsx", "lbx", "lbsx"]
+
+pub fn tokenize(line: Str) -> List<Text> {
+  lowered = unicode.lower(line)
+  var scanner = scan.new(lowered), tokens = List<Text>()
+  while scanner.peek() is some(next) {
+    if next.is_digit() {
+      tokens.push(eat_number(edit scanner))
+    } else if unicode.is_letter(next) {
+      tokens.append(eat_word(edit scanner))
+    } else {
+      _ = scanner.next()
+      if next.is_space() or next == '\u{a0}' { continue }
+      tokens.push(sign(next, is_before_digit: is_number(scanner.rest)))
+    }
+  }
+
+  tokens
+}
+
+fn eat_number(edit scanner: scan.Scanner) -> Text {
+  start = scanner.offset()
+  scanner.skip_while(digits)
+  if scanner.rest.strip_prefix(".") is some(fraction) and is_number(fraction) {
+    _ = scanner.next()
+    scanner.skip_while(digits)
+  }
+
+  scanner.text_since(start)
+}
+
+// Returns two tokens if the word has a times sign stuck to it, as in 100kgx5.
+fn eat_word(edit scanner: scan.Scanner) -> List<Text> {
+  if scanner.eat("w/o ") { return ["without"] }
+  if scanner.eat("w/") { return ["with"] }
+
+  word: Text = scanner.eat_chars_while(c => unicode.is_letter(c) or c is '\'' | '’')
+  if words_with_times.has(word) { return [word.trim_suffix("x"), "x"] }
+
+  // The hyphen in "pull-up" is only a space.
+  if scanner.rest.strip_prefix("-") is some(after) and is_word(after) { _ = scanner.next() }
+  [word]
+}
+
+// The marks in -30 and .5 are kept, so that neither can be taken for a plain 30 or 5.
+fn sign(mark: Char, is_before_digit: Bool) -> Text {
+  match mark {
+    '×' => "x"
+    '*' if is_before_digit => "x"
+    '-' | '–' | '—' | '.' if not is_before_digit => ";"
+    '(' | ')' | '[' | ']' | '!' => ";"
+    else => "{mark}"
+  }
+}
+
+pub fn is_number(token: Str) -> Bool { token.get(0) is some(first) and first.is_digit() }
+
+pub fn is_word(token: Str) -> Bool {
+  scan.new(token).peek() is some(first) and unicode.is_letter(first)
+}
+
+pub fn is_separator(token: Str) -> Bool { token is "," | ";" | "then" }
+
+const number_words: List<Text> = [
+  "zero", "one", "two", "three", "four", "five", "six", "seven", "eight", "nine", "ten",
+  "eleven", "twelve", "thirteen", "fourteen", "fifteen", "sixteen", "seventeen", "eighteen",
+  "nineteen", "twenty",
+]
+
+// Reads "5" or "five".
+pub fn whole_number(token: Str) -> Int? {
+  token.to_int() else number_words.find_where(word => word == token)
+}
