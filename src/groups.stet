@@ -1,0 +1,168 @@
+// Reads a group of sets at one weight, such as "315 3x5", "3x5 @ 315" or "225x5,5,4".
+import ./dialect { Dialect }
+import ./problems { Problem }
+import ./sets { LoggedSet, Reps }
+import ./tokens { is_number, is_separator, whole_number }
+import ./weights { Amount, Hundredths, Weight, unit_named }
+
+type SetCount = Int where 1 <= it <= 20
+
+// 12x3 is twelve triples, but 15x12 is a dumbbell.
+const max_likely_sets = 12
+
+// In "45x10, 95", the 95 is more likely a weight whose reps were left out.
+const max_listed_reps = 30
+
+// In "15x12 @ 8", the 8 rates the effort.
+pub const max_effort = 10
+
+pub data Group { sets: List<LoggedSet>, is_unit_assumed: Bool, token_count: Size }
+
+data Load { weight: Weight, is_unit_assumed: Bool }
+type Reader { tokens: [Text], dialect: Dialect, at: Size = 0 }
+
+// Returns none if the tokens don't begin with a group. A bodyweight lift needs no weight.
+pub fn read_group(tokens: [Text], dialect: Dialect, is_bodyweight_lift: Bool) -> Group? {
+  var reader = Reader { tokens, dialect }
+  var found = reader.sets_first(is_bodyweight_lift)
+  if found is none {
+    reader.at = 0
+    found = reader.weight_first()
+  }
+
+  (load, scheme) = try found
+  Group {
+    sets: scheme.map(reps => LoggedSet(load.weight, reps)),
+    is_unit_assumed: load.is_unit_assumed,
+    token_count: reader.at,
+  }
+}
+
+// Reads "3x5 @ 315", "3x5x315" or "three sets of five at 315".
+fn Reader.sets_first(edit self, is_bodyweight_lift: Bool) -> (Load, List<Reps>)? {
+  count = try @count()
+  is_spelled_out = @eat_sets_of()
+  if not (is_spelled_out or @eat("x")) { return none }
+  reps = try @reps()
+
+  has_link = @eat("@") or @eat("at") or @eat("x")
+  if has_link and @load() is some(load) {
+    is_clearly_weight = not load.is_unit_assumed or load.weight.amount > max_effort
+    if is_clearly_weight { return (load, repeated(count, reps)) }
+  }
+
+  if count > max_likely_sets and not is_spelled_out { return none }
+  if has_link or not is_bodyweight_lift { fail Problem.no_weight }
+  (@no_added_load(), repeated(count, reps))
+}
+
+// Reads "315 3x5", "315 for three sets of five", "315x5x3" or "315x5,5,4".
+fn Reader.weight_first(edit self) -> (Load, List<Reps>)? {
+  load = try @load()
+  has_times = @eat("x")
+  has_link = has_times or @eat("for")
+
+  if @peek(1) is "set" | "sets" or (@peek(1) == "x" and not has_times) {
+    count = try @count()
+    if not (@eat_sets_of() or @eat("x")) { return none }
+    return (load, repeated(count, try @reps()))
+  }
+
+  if not has_link { return none }
+  first = try @reps()
+  (load, try @scheme_from(first))
+}
+
+// Reads what follows 315x5: a count of sets, the reps of more sets, or nothing.
+fn Reader.scheme_from(edit self, first: Reps) -> List<Reps>? {
+  if @eat("x") or (@peek(2) == "sets" and @eat("for")) {
+    second = try @count()
+    if @eat("sets") or (not @eat("reps") and @dialect.triple is :reps_sets) {
+      return repeated(second, first)
+    }
+
+    return repeated(first, Reps.of(second) else fail Problem.bad_reps)
+  }
+
+  var scheme: List<Reps> = [first]
+  while @peek() is "," | "/" and is_number(@peek(1)) and may_follow_listed_reps(@peek(2)) {
+    @at += 1
+    reps = try @reps()
+    if reps > max_listed_reps { fail Problem.reps_or_weight }
+    scheme.push(reps)
+  }
+
+  scheme
+}
+
+// Tells the 4 of "225x5,4" from a number that isn't a set, as in "225x5, 2 forced".
+fn may_follow_listed_reps(token: Str) -> Bool {
+  is_separator(token) or token is "" | "/" | "@" | "rpe" | "with" | "last"
+}
+
+// Reads "315", "140kg", "bar", "bw", "bw+25" or "+25".
+fn Reader.load(edit self) -> Load? {
+  if @eat("bar") {
+    amount: Amount = if @dialect.unit is :lb { 45 } else { 20 }
+    return Load { weight: Weight { amount, unit: @dialect.unit }, is_unit_assumed: true }
+  }
+
+  is_bodyweight = @eat("bw") or @eat("bodyweight")
+  if not @eat("+") and is_bodyweight { return @no_added_load() }
+  if not is_number(@peek()) { return none }
+
+  amount = read_amount(@peek()) else fail Problem.bad_weight
+  unit = unit_named(@peek(1))
+  @at += if unit is none { 1 } else { 2 }
+  Load { weight: Weight { amount, unit: unit else @dialect.unit }, is_unit_assumed: unit is none }
+}
+
+fn Reader.no_added_load(self) -> Load {
+  Load { weight: Weight { amount: 0, unit: @dialect.unit }, is_unit_assumed: false }
+}
+
+// A leading zero is refused, since it's likely the end of a number such as 1,005.
+fn read_amount(token: Str) -> Amount? {
+  if token.strip_prefix("0") is some(rest) and is_number(rest) { return none }
+  Amount.of(try Hundredths.read(token))
+}
+
+// Reads "5", "five reps" or "a triple".
+fn Reader.reps(edit self) -> Reps? {
+  _ = @eat("a")
+  if @eat("single") { return 1 }
+  if @eat("double") { return 2 }
+  if @eat("triple") { return 3 }
+
+  if is_number(@peek()) and whole_number(@peek()) is none { fail Problem.bad_reps }
+  reps = Reps.of(try @count()) else fail Problem.bad_reps
+  _ = @eat("reps") or @eat("rep")
+  reps
+}
+
+fn repeated(count: Int, reps: Reps) -> List<Reps> {
+  List.filled(SetCount.of(count) else fail Problem.bad_set_count, reps)
+}
+
+fn Reader.count(edit self) -> Int? {
+  number = try whole_number(@peek())
+  @at += 1
+  number
+}
+
+fn Reader.eat_sets_of(edit self) -> Bool {
+  is_next = @peek() is "set" | "sets" and @peek(1) is "of" | "x"
+  if is_next { @at += 2 }
+  is_next
+}
+
+fn Reader.eat(edit self, token: Str) -> Bool {
+  is_next = @peek() == token
+  if is_next { @at += 1 }
+  is_next
+}
+
+// Returns "" past the end.
+fn Reader.peek(self, ahead: Size = 0) -> Str {
+  if @at + ahead < @tokens.size { @tokens[@at + ahead] } else { "" }
+}

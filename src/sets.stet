@@ -1,0 +1,15 @@
+// What the notebook says about one set.
+import ./weights { Weight }
+
+pub const max_reps = 1000
+
+pub type Reps = Int where 0 <= it <= max_reps
+pub type Outcome = completed | assisted | missed
+
+pub data LoggedSet { weight: Weight, intended_reps: Reps, reps: Reps, outcome: Outcome }
+
+// Zero reps, as in 405x0, is a missed single.
+pub fn LoggedSet.new(weight: Weight, reps: Reps) -> LoggedSet {
+  outcome: Outcome = if reps == 0 { :missed } else { :completed }
+  LoggedSet { weight, intended_reps: max(reps, 1), reps, outcome }
+}
