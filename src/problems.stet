@@ -1,9 +1,12 @@
 // Why a line of the notebook can't be read. Each message says what to write.
 
-pub table Problem | message: Str {
-  bad_weight      | "a weight is from 0 to 10000, with no comma and at most two decimals"
-  bad_reps        | "reps are a whole number from 0 to 1000"
-  bad_set_count   | "one weight takes from 1 to 20 sets at a time"
-  no_weight       | "which number is the weight? Write 3x5 @ 10lb, or 10lb x 5"
-  reps_or_weight  | "is that number reps or a weight? Write both, as in 95x5"
+pub table Problem    | message: Str {
+  bad_weight         | "a weight is from 0 to 10000, with no comma and at most two decimals"
+  bad_reps           | "reps are a whole number from 0 to 1000"
+  bad_set_count      | "one weight takes from 1 to 20 sets at a time"
+  no_weight          | "which number is the weight? Write 3x5 @ 10lb, or 10lb x 5"
+  reps_or_weight     | "is that number reps or a weight? Write both, as in 95x5"
+  unclear_outcome    | "which set was missed or helped? Write 'last rep missed' or 'last set got 3'"
+  miss_in_list       | "is the miss already taken off those reps? Write 315 3x5, last set got 4"
+  impossible_outcome | "the miss or the help doesn't fit the sets and reps that were written"
 }

@@ -6,10 +6,23 @@ pub const max_reps = 1000
 pub type Reps = Int where 0 <= it <= max_reps
 pub type Outcome = completed | assisted | missed
 
-pub data LoggedSet { weight: Weight, intended_reps: Reps, reps: Reps, outcome: Outcome }
+// What we assumed, where the notebook doesn't say how far a missed set got.
+pub type Guess = last_rep_missed | no_reps_completed
+
+pub data LoggedSet {
+  weight: Weight,
+  intended_reps: Reps,
+  reps: Reps,  // These are the reps that were completed.
+  outcome: Outcome,
+  guess: Guess? = none,
+}
 
 // Zero reps, as in 405x0, is a missed single.
 pub fn LoggedSet.new(weight: Weight, reps: Reps) -> LoggedSet {
   outcome: Outcome = if reps == 0 { :missed } else { :completed }
   LoggedSet { weight, intended_reps: max(reps, 1), reps, outcome }
+}
+
+pub fn LoggedSet.mark_assisted(edit self) {
+  if @outcome is :completed { @outcome = :assisted }
 }
