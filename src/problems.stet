@@ -9,4 +9,5 @@ pub table Problem    | message: Str {
   unclear_outcome    | "which set was missed or helped? Write 'last rep missed' or 'last set got 3'"
   miss_in_list       | "is the miss already taken off those reps? Write 315 3x5, last set got 4"
   impossible_outcome | "the miss or the help doesn't fit the sets and reps that were written"
+  stray_number       | "something here counts, but isn't a set. Write sets as 315x5, and a comma before a remark"
 }

@@ -1,10 +1,12 @@
 // What the notebook says about one set.
+import ./details { Detail }
 import ./weights { Weight }
 
 pub const max_reps = 1000
 
 pub type Reps = Int where 0 <= it <= max_reps
 pub type Outcome = completed | assisted | missed
+pub type Role = warmup | working
 
 // What we assumed, where the notebook doesn't say how far a missed set got.
 pub type Guess = last_rep_missed | no_reps_completed
@@ -15,6 +17,8 @@ pub data LoggedSet {
   reps: Reps,  // These are the reps that were completed.
   outcome: Outcome,
   guess: Guess? = none,
+  marked_role: Role? = none,
+  details: List<Detail> = [],
 }
 
 // Zero reps, as in 405x0, is a missed single.
@@ -25,4 +29,9 @@ pub fn LoggedSet.new(weight: Weight, reps: Reps) -> LoggedSet {
 
 pub fn LoggedSet.mark_assisted(edit self) {
   if @outcome is :completed { @outcome = :assisted }
+}
+
+pub fn LoggedSet.add_detail(edit self, detail: Detail) {
+  @details.push_unique(detail)
+  if detail.assists() { @mark_assisted() }
 }

@@ -41,6 +41,10 @@ fn eat_number(edit scanner: scan.Scanner) -> Text {
 fn eat_word(edit scanner: scan.Scanner) -> List<Text> {
   if scanner.eat("w/o ") { return ["without"] }
   if scanner.eat("w/") { return ["with"] }
+  if scanner.eat("warm up") or scanner.eat("warm-up") {
+    _ = scanner.eat("s")
+    return ["warmup"]
+  }
 
   word: Text = scanner.eat_chars_while(c => unicode.is_letter(c) or c is '\'' | '’')
   if words_with_times.has(word) { return [word.trim_suffix("x"), "x"] }

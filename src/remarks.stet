@@ -1,0 +1,88 @@
+// Reads the words that stand beside a group of sets, such as "with chains" or "last one missed".
+import ./details { Detail, leading_detail }
+import ./dialect { Dialect }
+import ./groups { max_effort }
+import ./outcomes { apply_outcome, mentions_outcome }
+import ./problems { Problem }
+import ./sets { LoggedSet, Role }
+import ./tokens { is_number, whole_number }
+import ./weights { unit_named }
+
+pub data Remark {
+  details: List<Detail> = [],
+  role: Role? = none,
+  outcome_words: List<Text> = [],
+  is_about_whole_line: Bool = false,
+}
+
+pub table role_named(word: Str) -> Role? {
+  "warmup" or "warmups" or "wu" => :warmup
+  "work" or "working"           => :working
+  else                          => none
+}
+
+pub fn read_remark(words: [Text]) -> Remark {
+  var remark = Remark { is_about_whole_line: words.any(word => word is "all" | "both") }
+  var others = List<Text>(), rest = words
+  while rest is [word, ..] {
+    var used = 1
+    if effort_size(rest) is some(size) {
+      remark.details.push_unique(:effort)
+      used = size
+    } else if leading_detail(rest) is some((detail, size)) {
+      remark.details.push_unique(detail)
+      used = size
+    } else if role_named(word) is some(role) {
+      remark.role = role
+    } else if not is_filler(word) {
+      others.push(word)
+    }
+
+    rest = rest[used..]
+  }
+
+  if mentions_outcome(others) { remark.outcome_words = others } else { remark.add_unknown(others) }
+  remark
+}
+
+// Returns how many words "@ 8" or "rpe 8.5" takes.
+fn effort_size(words: [Text]) -> Size? {
+  (rating, size) = match words {
+    ["@", "rpe", number, ..] => (number, 3)
+    ["@" | "rpe", number, ..] => (number, 2)
+    else => return none
+  }
+
+  if (try rating.to_float()) <= F64(max_effort) { size } else { none }
+}
+
+fn is_filler(word: Str) -> Bool {
+  word is "a" | "the" | "and" | "with" | "on" | "in" | "was" | "were" | "+" | "&" | "/"
+}
+
+// A stray number, or a word like "twice", may stand for sets, so it can't just be reported.
+fn Remark.add_unknown(edit self, words: [Text]) {
+  for word in words {
+    is_quantity = is_number(word) or whole_number(word) is not none or unit_named(word) is not none
+    if is_quantity and @details.any(detail => detail.takes_number()) { continue }
+    if is_quantity or word is "x" | "twice" | "again" { fail Problem.stray_number }
+    if word is not "all" | "both" | "set" | "sets" { @details.push_unique(:unknown) }
+  }
+}
+
+// The remark is about the line's latest group, which begins at `group_start`.
+pub fn Remark.apply(self, edit line_sets: [LoggedSet], group_start: Size, dialect: Dialect) {
+  require group_start < line_sets.size
+
+  if not @outcome_words.is_empty() {
+    // In "135x5, 315 3x5 all missed", he may or may not mean the 135 too.
+    if @is_about_whole_line and group_start > 0 { fail Problem.unclear_outcome }
+    apply_outcome(edit line_sets[group_start..], @outcome_words, dialect)
+  }
+
+  start = if @is_about_whole_line { 0 } else { group_start }
+  for edit set in line_sets[start..] {
+    set.marked_role = @role else set.marked_role
+    for detail in @details { set.add_detail(detail) }
+  }
+}
