@@ -10,4 +10,8 @@ pub table Problem    | message: Str {
   miss_in_list       | "is the miss already taken off those reps? Write 315 3x5, last set got 4"
   impossible_outcome | "the miss or the help doesn't fit the sets and reps that were written"
   stray_number       | "something here counts, but isn't a set. Write sets as 315x5, and a comma before a remark"
+  no_exercise        | "which exercise is this about? Name it, or begin the line with 'note'"
+  bad_name           | "expected an exercise and its sets, as in 'squat 315x5', or a line that begins with 'note'"
+  words_between_sets | "which sets are those words about? Put a comma after them, and one exercise on a line"
+  mixed_units        | "a line with another unit needs a unit on every weight"
 }

@@ -2,9 +2,9 @@
 import ./details { Detail, leading_detail }
 import ./dialect { Dialect }
 import ./groups { max_effort }
-import ./outcomes { apply_outcome, mentions_outcome }
+import ./outcomes { apply_outcome, mentions_outcome, outcome_named }
 import ./problems { Problem }
-import ./sets { LoggedSet, Role }
+import ./sets { LoggedSet, Outcome, Role }
 import ./tokens { is_number, whole_number }
 import ./weights { unit_named }
 
@@ -13,6 +13,10 @@ pub data Remark {
   role: Role? = none,
   outcome_words: List<Text> = [],
   is_about_whole_line: Bool = false,
+}
+
+pub fn Remark.mentions(self, outcome: Outcome) -> Bool {
+  @outcome_words.any(word => outcome_named(word) == outcome)
 }
 
 pub table role_named(word: Str) -> Role? {

@@ -1,0 +1,150 @@
+// Reads a line of sets, such as "squat 135x5, 315 3x5, last one missed".
+import ./details { Detail, leading_detail }
+import ./dialect { Dialect }
+import ./exercises { exercise_name, is_bodyweight_lift }
+import ./groups { read_group }
+import ./outcomes { outcome_named }
+import ./problems { Problem }
+import ./remarks { Remark, read_remark, role_named }
+import ./sets { LoggedSet }
+import ./tokens { is_number, is_separator, is_word }
+import ./weights { unit_named }
+
+// What the start of a line says about all of its sets, and those of the lines that continue it.
+pub data Subject { exercise: Text, details: List<Detail> = [], is_assisted: Bool = false }
+
+// A line with no sets may be a heading for the lines below it.
+pub data SetLine { subject: Subject, sets: List<LoggedSet> }
+
+// A line that names no exercise continues `previous`.
+pub fn read_set_line(tokens: [Text], previous: Subject?, dialect: Dialect) -> SetLine {
+  start = first_group_start(tokens, dialect)
+  (name, remark_words) = split_head(tokens[..start])
+  head = read_remark(remark_words)
+
+  is_assisted = head.mentions(:assisted)
+  subject = if name.is_empty() {
+    previous else fail Problem.no_exercise
+  } else {
+    Subject { exercise: exercise_name(name), details: head.details, is_assisted }
+  }
+
+  var sets = read_sets(tokens[start..], head, is_bodyweight_lift(subject.exercise), dialect)
+  for edit set in sets {
+    for detail in head.details + subject.details { set.add_detail(detail) }
+    if is_assisted or subject.is_assisted { set.mark_assisted() }
+  }
+
+  SetLine { subject, sets }
+}
+
+// Returns the number of tokens if there's no group.
+pub fn first_group_start(tokens: [Text], dialect: Dialect) -> Size {
+  for at in 0..tokens.size {
+    if at > 0 and tokens[at] == "bar" and is_kind_of_bar(tokens[at - 1]) { continue }
+
+    // A faulty group is still a group, and its fault is reported when it's read in earnest.
+    group = read_group(tokens[at..], dialect, true) catch _ { return at }
+    if group is not none { return at }
+  }
+
+  tokens.size
+}
+
+fn is_kind_of_bar(word: Str) -> Bool {
+  word is "high" | "low" | "trap" | "hex" | "safety" | "ez" | "t" | "straight" | "cambered"
+}
+
+// Splits what precedes the first set into the exercise's name and a remark.
+fn split_head(head: [Text]) -> (List<Text>, List<Text>) {
+  words = head.filter(token => not is_separator(token) and token != ":")
+  var name = List<Text>(), remark = List<Text>(), rest = words[..]
+  while rest is [word, ..] and word is not "with" | "without" | "+" {
+    size = remark_term_size(rest)
+    if size > 0 {
+      remark.extend(rest[..size])
+    } else if is_word(word) or (head.has(":") and is_numbered_term(rest)) {
+      name.push(word)
+    } else {
+      fail Problem.bad_name
+    }
+
+    rest = rest[max(size, 1)..]
+  }
+
+  // "belt squat" is an exercise, but "belt 405x1" continues the one above.
+  if is_only_details(name) { ([], name + remark + rest) } else { (name, remark + rest) }
+}
+
+// Returns how many of the leading words are a remark even inside a name, as in "banded bench".
+fn remark_term_size(words: [Text]) -> Size {
+  if outcome_named(words[0]) is not none or role_named(words[0]) is not none { return 1 }
+  match leading_detail(words) {
+    some((:bands | :chains | :reverse_bands | :slingshot | :suit, size)) => size
+    else => 0
+  }
+}
+
+// Accepts the "2 board" of "2 board press:", but not a weight.
+fn is_numbered_term(words: [Text]) -> Bool {
+  words is [number, noun, ..] and is_number(number) and is_word(noun) and unit_named(noun) is none
+}
+
+fn is_only_details(words: [Text]) -> Bool {
+  var rest = words
+  while leading_detail(rest) is some((_, size)) { rest = rest[size..] }
+  rest.is_empty()
+}
+
+// A remark is about the group before it, unless it leads straight into one: ", missed 405x1".
+fn read_sets(
+  tokens: [Text],
+  head: Remark,
+  is_bodyweight: Bool,
+  dialect: Dialect,
+) -> List<LoggedSet> {
+  var sets = List<LoggedSet>(), words = List<Text>(), rest = tokens
+  var group_start: Size = 0
+  var is_after_separator = false, is_any_unit_assumed = false
+  while rest is [token, ..] {
+    if read_group(rest, dialect, is_bodyweight) is some(group) {
+      if not words.is_empty() and not is_after_separator { fail Problem.words_between_sets }
+      lead = if sets.is_empty() { head } else { read_lead(words) }
+      group_start = sets.size
+      sets.extend(group.sets)
+      lead.apply(edit sets, group_start, dialect)
+
+      words.clear()
+      is_after_separator = false
+      if group.is_unit_assumed { is_any_unit_assumed = true }
+      rest = rest[group.token_count..]
+      continue
+    }
+
+    rest = rest[1..]
+    if not is_separator(token) { words.push(token) }
+    if is_separator(token) or rest.is_empty() {
+      read_remark(words).apply(edit sets, group_start, dialect)
+      words.clear()
+      is_after_separator = true
+    }
+  }
+
+  // A miss beside the name is only clear if there's just one group for it to be about.
+  if head.mentions(:missed) and (sets.is_empty() or group_start > 0) {
+    fail Problem.unclear_outcome
+  }
+
+  if is_any_unit_assumed and sets.any(set => set.weight.unit != dialect.unit) {
+    fail Problem.mixed_units
+  }
+
+  sets
+}
+
+// Unknown words before a group may name another exercise, or a plan: ", next week 325x5".
+fn read_lead(words: [Text]) -> Remark {
+  lead = read_remark(words)
+  if lead.details.has(:unknown) { fail Problem.words_between_sets }
+  lead
+}

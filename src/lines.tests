@@ -1,0 +1,63 @@
+import ./tokens { tokenize }
+
+fn read_line(text: Str, previous: Subject? = none) -> SetLine {
+  read_set_line(tokenize(text), previous, Dialect {})
+}
+
+fn shown(text: Str, previous: Subject? = none) -> Text {
+  line = read_line(text, previous)
+  sets = line.sets.map(set => {
+    var words: List<Text> = ["{set.weight.amount.text().without_trailing_zeros()}x{set.reps}"]
+    if set.outcome is not :completed { words.push(set.outcome.name) }
+    for detail in set.details { words.push(detail.name) }
+    words.join(" ")
+  })
+
+  "{line.subject.exercise}: {sets.join(", ")}"
+}
+
+test "the spec's example" {
+  expect shown("squat 315 for three sets of five, last one missed")
+    == "squat: 315x5, 315x5, 315x4 missed"
+}
+
+test "a line has several groups, each with its own remarks" {
+  expect shown("SQ - 135x5 225x3, 315x5,4 w/ belt then missed 405x1")
+    == "squat: 135x5, 225x3, 315x5 gear, 315x4 gear, 405x0 missed"
+  expect shown("dl 500x0, 455x3 (got 2) @9") == "deadlift: 500x0 missed, 455x2 missed effort"
+  expect shown("dips 2x8, +25x5") == "dip: 0x8, 0x8, 25x5"
+}
+
+test "a name may hold words that are used in sets too" {
+  expect shown("trap bar dl bar x 5") == "trap bar deadlift: 45x5"
+  expect shown("one arm rows two sets of ten at 80") == "one arm row: 80x10, 80x10"
+  expect shown("2-board press: 365x3") == "2 board press: 365x3"
+  expect shown("squat, high bar 315x5") == "squat high bar: 315x5"
+  expect shown("belt squat 200x10") == "belt squat: 200x10"
+}
+
+test "gear or help beside the name covers every set" {
+  expect shown(each("bench w/ 2 chains 185x3, 205x3", "chain bench 185x3, 205x3"))
+    == "bench press: 185x3 chains, 205x3 chains"
+  expect shown("assisted pull-ups bw x8, bw x6") == "pull up: 0x8 assisted, 0x6 assisted"
+}
+
+test "a line with no name continues the one above, with its gear" {
+  heading = read_line("reverse band bench:")
+  expect shown("belt 405x1", heading.subject) == "bench press: 405x1 assisted gear reverse_bands"
+  expect read_line("chains 405x1", heading.subject).subject == heading.subject
+  expect shown("405x1") fails :no_exercise
+}
+
+test "a line that could be read two ways is refused" {
+  expect shown(
+    each("sq 405x1 missed 385x1", "sq 315x5, bench 225x5", "sq 315x5, next week 325x5")
+  ) fails :words_between_sets
+  expect shown(
+    each("sq 135, 225, 315x5", "dips 25: 3x8", "pullups -30x5", "squat 315")
+  ) fails :bad_name
+  expect shown(
+    each("missed sq 405x1, 385x1", "missed squats:", "bp 225x5, 2 forced")
+  ) fails :unclear_outcome
+  expect shown("sq 100kg x5, 120x3") fails :mixed_units
+}
