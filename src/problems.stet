@@ -14,4 +14,6 @@ pub table Problem    | message: Str {
   bad_name           | "expected an exercise and its sets, as in 'squat 315x5', or a line that begins with 'note'"
   words_between_sets | "which sets are those words about? Put a comma after them, and one exercise on a line"
   mixed_units        | "a line with another unit needs a unit on every weight"
+  bad_date           | "expected a real date, such as 2019-03-04, 3/4/19 or March 4, 2019"
+  no_year            | "this date doesn't follow closely on another, so it needs its year"
 }

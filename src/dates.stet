@@ -1,0 +1,107 @@
+// Reads the date that begins a session: 2019-03-04, Mon 3/4/19, March 4th, 2019, or just 3/4.
+import time { Date }
+import ./problems { Problem }
+import ./tokens { is_number, is_separator }
+
+// A date with no year that's further on than this is more likely out of order.
+const max_days_to_infer_year = 180
+
+const months: List<Text> = [
+  "january", "february", "march", "april", "may", "june",
+  "july", "august", "september", "october", "november", "december",
+]
+
+const weekdays: List<Text> = [
+  "monday", "tuesday", "wednesday", "thursday", "friday", "saturday", "sunday",
+]
+
+data WrittenDate { year: Int?, month: Int, day: Int, rest: [Text] }
+
+// This is also true of a date that's damaged, so that it can't pass for an exercise.
+pub fn begins_with_date(tokens: [Text]) -> Bool {
+  match tokens {
+    [word, ..] if position_in(weekdays, word) is not none => true
+    [first, "-" | "/", ..] => is_number(first)
+    else => month_and_rest(tokens) is some((_, [day, ..])) and is_number(day)
+  }
+}
+
+// Returns the date, and the rest of the line.
+pub fn read_date(tokens: [Text], previous: Date?) -> (Date, List<Text>) {
+  has_weekday = tokens is [word, ..] and position_in(weekdays, word) is not none
+  written = written_date(if has_weekday { skip_marks(tokens[1..]) } else { tokens })
+    else fail Problem.bad_date
+
+  date = if written.year is some(year) {
+    Date.of(year, written.month, written.day) else fail Problem.bad_date
+  } else {
+    next_date(previous else fail Problem.no_year, written.month, written.day)
+  }
+
+  (date, copy skip_marks(written.rest))
+}
+
+fn written_date(tokens: [Text]) -> WrittenDate? {
+  match tokens {
+    [year, "-", month, "-", day, ..] | [year, "/", month, "/", day, ..] if year.size == 4 =>
+      numeric_date(try year.to_int(), month, day, tokens[5..])
+    [month, "-", day, "-", year, ..] | [month, "/", day, "/", year, ..] =>
+      numeric_date(try read_year(year), month, day, tokens[5..])
+    [month, "/", day, ..] => numeric_date(none, month, day, tokens[3..])
+    else => spelled_date(tokens)
+  }
+}
+
+fn numeric_date(year: Int?, month: Str, day: Str, rest: [Text]) -> WrittenDate? {
+  WrittenDate { year, month: try month.to_int(), day: try day.to_int(), rest }
+}
+
+fn spelled_date(tokens: [Text]) -> WrittenDate? {
+  (month, after_month) = try month_and_rest(tokens)
+  day = try (try after_month.first()).to_int()
+  has_suffix = after_month is [_, "st" | "nd" | "rd" | "th", ..]
+  rest = skip_marks(after_month[if has_suffix { 2 } else { 1 }..])
+  match rest {
+    ["'" | "’", year, ..] => WrittenDate { year: try read_year(year), month, day, rest: rest[2..] }
+    [year, ..] if is_number(year) => WrittenDate {
+      year: try read_year(year),
+      month,
+      day,
+      rest: rest[1..],
+    }
+    else => WrittenDate { year: none, month, day, rest }
+  }
+}
+
+// Two digits are a year from 1969 to 2068, as in POSIX.
+fn read_year(digits: Str) -> Int? {
+  year = try digits.to_int()
+  match digits.size {
+    4 => year
+    2 => if year < 69 { 2000 + year } else { 1900 + year }
+    else => none
+  }
+}
+
+fn next_date(previous: Date, month: Int, day: Int) -> Date {
+  for year in Int(previous.year)..=previous.year + 1 {
+    date = Date.of(year, month, day) else continue
+    if 0 <= time.days_between(previous, date) <= max_days_to_infer_year { return date }
+  }
+
+  fail Problem.no_year
+}
+
+fn month_and_rest(tokens: [Text]) -> (Int, [Text])? {
+  index = try position_in(months, try tokens.first())
+  (index + 1, skip_marks(tokens[1..]))
+}
+
+// Three letters or more stand for the name that they begin.
+fn position_in(names: [Text], word: Str) -> Size? {
+  if word.size < 3 { none } else { names.find_where(name => name.starts_with(word)) }
+}
+
+fn skip_marks(tokens: [Text]) -> [Text] {
+  tokens[tokens.find_where(token => not is_separator(token) and token != ":") else tokens.size..]
+}

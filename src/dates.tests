@@ -1,0 +1,38 @@
+import ./tokens { tokenize }
+
+fn date_of(text: Str, previous: Str = "") -> Text {
+  "{read_date(tokenize(text), Date.read(previous)).0}"
+}
+
+test "dates as they're written in Ohio" {
+  text = each(
+    "2019-03-04",
+    "3/4/19",
+    "3-4-2019",
+    "Mon. 03/04/2019: heavy",
+    "Monday, March 4th, 2019",
+    "Mar. 4 '19",
+  )
+  expect begins_with_date(tokenize(text))
+  expect date_of(text) == "2019-03-04"
+}
+
+expect date_of("12/31/99") == "1999-12-31"
+expect read_date(tokenize("3/4/19 - heavy day"), none).1.join(" ") == "heavy day"
+
+test "a date with no year is the next one, if that's near" {
+  expect date_of("3/6", "2019-03-04") == "2019-03-06"
+  expect date_of("3/4", "2019-03-04") == "2019-03-04"
+  expect date_of("Feb 29", "2019-12-30") == "2020-02-29"
+  expect date_of("3/2", each("2019-03-04", "")) fails :no_year
+}
+
+test "a damaged date is refused, and doesn't pass for something else" {
+  text = each("2/30/19", "13/1/19", "3/4/219", "2019-03", "Tuesday", "Tues squat 315x5")
+  expect begins_with_date(tokenize(text))
+  expect date_of(text, "2019-03-04") fails :bad_date
+}
+
+test "sets aren't dates" {
+  expect not begins_with_date(tokenize(each("315x5/5/4", "dec bench 225x5", "")))
+}
