@@ -15,6 +15,14 @@ pub fn is_bodyweight_lift(exercise: Str) -> Bool {
   ].any(lift => exercise.ends_with(lift)) and not exercise.starts_with("weighted")
 }
 
+// A familiar name needs no colon to be a heading.
+pub fn is_familiar(exercise: Str) -> Bool {
+  is_bodyweight_lift(exercise)
+    or ["squat", "press", "bench", "deadlift", "row", "curl"].any(
+      lift => exercise.words().last() == lift
+    )
+}
+
 fn singular(word: Str) -> Text {
   if word == "abs" or word.ends_with("ss") or word.size < 3 { return word }
   if word.ends_with("sses") or word.ends_with("ches") { return word.trim_suffix("es") }

@@ -16,4 +16,7 @@ pub table Problem    | message: Str {
   mixed_units        | "a line with another unit needs a unit on every weight"
   bad_date           | "expected a real date, such as 2019-03-04, 3/4/19 or March 4, 2019"
   no_year            | "this date doesn't follow closely on another, so it needs its year"
+  no_date            | "these sets have no date above them"
+  bad_setting        | "expected 'units lb', 'units kg' or 'alias WORD = MEANING'"
+  title_changes_sets | "a title can't change the sets below it. Write this beside the sets that it's about"
 }

@@ -1,0 +1,150 @@
+// Reads a whole notebook into dated sessions, and what has to be reported about them.
+import time { Date }
+import ./dates { begins_with_date, read_date }
+import ./details { Detail, leading_detail }
+import ./dialect { Dialect }
+import ./exercises { is_familiar }
+import ./lines { Subject, first_group_start, read_set_line }
+import ./outcomes { mentions_outcome }
+import ./problems { Problem }
+import ./sets { Guess, LoggedSet }
+import ./tokens { is_word, tokenize }
+import ./weights { Unit, unit_named }
+
+// An entry is one exercise's sets, with no other exercise between them.
+pub data Entry { exercise: Text, sets: List<LoggedSet> }
+pub data Session { date: Date, entries: List<Entry> }
+
+// A line that says something which the app's file won't.
+pub data Finding { topic: Topic, line_number: Int, date: Date?, text: Text }
+pub type Topic = detail(Detail) | guess(Guess) | note
+
+// The sessions are in order of date.
+pub data Notebook { sessions: List<Session>, findings: List<Finding> }
+
+pub data BadLine { line_number: Int, text: Text, problem: Problem }
+pub data Unreadable { lines: List<BadLine> }
+
+type Reader {
+  dialect: Dialect,
+  aliases: Map<Text, List<Text>> = Map(),
+  subject: Subject? = none,
+  empty_heading: BadLine? = none,  // This is withdrawn if sets follow the heading.
+  sessions: List<Session> = [],
+  findings: List<Finding> = [],
+  bad_lines: List<BadLine> = [],
+}
+
+data Line { number: Int, text: Str }
+
+// Fails with every line that can't be read, so that they can be mended in one sitting.
+pub fn read_notebook(text: Str, dialect: Dialect) -> Notebook {
+  var reader = Reader { dialect }
+  for index, raw in text.trim_prefix("\u{feff}").lines() {
+    line = Line { number: index + 1, text: raw.trim() }
+    reader.read_line(line) catch problem { reader.bad_lines.push(line.refused(problem)) }
+  }
+
+  reader.end_exercise()
+  if not reader.bad_lines.is_empty() {
+    fail Unreadable { lines: reader.bad_lines.sorted_by(line => line.line_number) }
+  }
+
+  reader.sessions.retain(session => not session.entries.is_empty())
+  reader.sessions.sort_by(session => session.date)
+  Notebook { sessions: take reader.sessions, findings: take reader.findings }
+}
+
+fn Line.refused(self, problem: Problem) -> BadLine {
+  BadLine { line_number: @number, text: @text, problem }
+}
+
+fn Reader.read_line(edit self, line: Line) {
+  written = tokenize(line.text)
+  match written {
+    ["#" | "note" | "notes", ..] => @report(:note, line)
+    ["units", name] => @dialect.unit = unit_named(name) else fail Problem.bad_setting
+    ["alias", word, "=", _, ..] if is_word(word) and word != "x" =>
+      @aliases[word] = @expanded(written[3..])
+    ["units" | "alias", ..] => fail Problem.bad_setting
+    _ if written.all(token => token is ";" | "=" | "_") => {}  // The line is blank, or a rule.
+    _ if begins_with_date(written) => @begin_session(written, line)
+    else => @add_sets(@expanded(written), line)
+  }
+}
+
+fn Reader.expanded(self, tokens: [Text]) -> List<Text> {
+  var spelled = List<Text>()
+  for token in tokens {
+    if @aliases.get(token) is some(meaning) { spelled.extend(meaning) } else { spelled.push(token) }
+  }
+
+  spelled
+}
+
+// The date may be followed by sets, or by a title.
+fn Reader.begin_session(edit self, tokens: [Text], line: Line) {
+  @end_exercise()
+  (date, after_date) = read_date(tokens, @latest_date())
+  @sessions.push(Session { date, entries: [] })
+
+  rest = @expanded(after_date)
+  if first_group_start(rest, @dialect) < rest.size { return @add_sets(rest, line) }
+  if may_change_sets(rest, @dialect.unit) { fail Problem.title_changes_sets }
+  if not rest.is_empty() { @report(:note, line) }
+}
+
+// A title such as "slingshot day" doesn't say which sets it's about.
+fn may_change_sets(title: [Text], unit: Unit) -> Bool {
+  for at, word in title {
+    if unit_named(word) is some(named) and named != unit { return true }
+    if leading_detail(title[at..]) is some((detail, _)) and detail.rules_out_record { return true }
+  }
+
+  mentions_outcome(title)
+}
+
+fn Reader.add_sets(edit self, tokens: [Text], line: Line) {
+  found = read_set_line(tokens, @subject, @dialect)
+  if found.names_exercise { @end_exercise() }
+  @subject = found.subject
+  exercise = found.subject.exercise
+
+  if found.sets.is_empty() {
+    is_heading = found.names_exercise and (tokens.last() == ":" or is_familiar(exercise))
+    if not is_heading { fail Problem.bad_name }
+    @empty_heading = line.refused(:bad_name)
+    return
+  }
+
+  @empty_heading = none
+  for topic in topics(found.sets) { @report(topic, line) }
+
+  edit session = @sessions.last() else fail Problem.no_date
+  if edit session.entries.last() is some(entry) and entry.exercise == exercise {
+    entry.sets.extend(found.sets)
+  } else {
+    session.entries.push(Entry { exercise, sets: found.sets })
+  }
+}
+
+fn topics(sets: [LoggedSet]) -> List<Topic> {
+  var found = List<Topic>()
+  for set in sets {
+    for detail in set.details { found.push_unique(:detail(detail)) }
+    if set.guess is some(guess) { found.push_unique(:guess(guess)) }
+  }
+
+  found
+}
+
+fn Reader.end_exercise(edit self) {
+  @subject = none
+  if @empty_heading.take() is some(heading) { @bad_lines.push(heading) }
+}
+
+fn Reader.report(edit self, topic: Topic, line: Line) {
+  @findings.push(Finding { topic, line_number: line.number, date: @latest_date(), text: line.text })
+}
+
+fn Reader.latest_date(self) -> Date? { @sessions.last()?.date }

@@ -1,0 +1,63 @@
+fn outline(text: Str) -> Text {
+  read_notebook(text, Dialect {}).sessions
+    .map(session => {
+      entries = session.entries.map(entry => "{entry.exercise} {entry.sets.size}")
+      "{session.date} {entries.join(", ")}"
+    })
+    .join("; ")
+}
+
+fn problems_in(text: Str) -> List<(Int, Problem)> {
+  _ = read_notebook(text, Dialect {}) catch e {
+    return e.lines.map(line => (line.line_number, line.problem))
+  }
+
+  []
+}
+
+test "lines about one exercise make one entry" {
+  text = "3/4/19 heavy\r\nSquat\r\n  135x5\r\nsq 315 3x5\r\n\r\n-----\r\nzerchers:\r\n225x5\r\nsquat 225x10"
+  expect outline(text) == "2019-03-04 squat 4, zercher 1, squat 1"
+}
+
+test "sessions are sorted, two on one day stay apart, and a rest day is none" {
+  expect outline("3/6/19 dl 405x1\n3/4/19 sq 315x1\n3/4 bp 225x1\n3/5 rest")
+    == "2019-03-04 squat 1; 2019-03-04 bench press 1; 2019-03-06 deadlift 1"
+  expect outline("") == ""
+}
+
+test "units and aliases apply to the lines below them" {
+  text = "3/4/19\nsq 315x1\nunits kg\nalias ng = missed\nsq 150x1 NG"
+  sets = read_notebook(text, Dialect {}).sessions[0].entries[0].sets
+  expect sets.map(set => (set.weight.unit, set.outcome)) == [(:lb, :completed), (:kg, :missed)]
+}
+
+test "notes, titles, details and guesses are each found once on a line" {
+  text = "# book one\n3/4/19 cold\nsq 315 3x5 chains, last one missed\nnote: knee hurts"
+  expect read_notebook(text, Dialect {}).findings.map(found => (found.line_number, found.topic))
+    == [(1, :note), (2, :note), (3, :detail(:chains)), (3, :guess(:last_rep_missed)), (4, :note)]
+}
+
+test "every unreadable line is listed" {
+  expect problems_in("sq 315x5\n3/4/19\ndips\nunits stone\n2/30/19\n3/6/19 slingshot day\n315x5")
+    == [
+      (1, :no_date),
+      (3, :bad_name),
+      (4, :bad_setting),
+      (5, :bad_date),
+      (6, :title_changes_sets),
+      (7, :no_exercise),
+    ]
+}
+
+test "a line of bare words is refused, since it may be about the sets above" {
+  words = each("Joe grabbed it", "with chains", "assisted", "last one missed", "next day")
+  expect problems_in("3/4/19\nsq 405x1\n{words}\n315x5").map(found => found.0) == [3]
+}
+
+test "a damaged notebook is read or refused" (position: u16, inserted: Text, is_cut: Bool) {
+  text =
+    "alias z = missed\nMon 3/4/19 a\nsq bar x5, 315 3x5 w/ 2 chains, last z\nMar 6th\ndips:\n3x8"
+  at = Int(position) % text.size
+  _ = problems_in(text[..at] + inserted + if is_cut { "" } else { text[at + 1..] })
+}
