@@ -1,0 +1,41 @@
+// Tells an exercise's warmups from its working sets.
+import ./sets { LoggedSet, Role }
+
+const heavy_percent = 90
+
+// This many sets at one weight are work even before a heavier single, unless they're very light.
+const straight_sets = 3
+const straight_sets_percent = 60
+
+// Returns a role for each set. Once the work has begun, lighter sets are work too.
+pub fn roles_of(sets: [LoggedSet]) -> List<Role> {
+  claim result.size == sets.size
+  claim every at, set in sets {
+    if set.marked_role is some(marked) { result[at] == marked }
+  }
+
+  start = work_start(sets)
+  List.filled_by(sets.size, at => {
+    sets[at].marked_role else if at < start { Role.warmup } else { Role.working }
+  })
+}
+
+fn work_start(sets: [LoggedSet]) -> Size {
+  // A failed attempt at far more doesn't turn the sets before it into warmups.
+  lifted = sets.filter(set => set.reps > 0 and set.marked_role != :warmup)
+  top = lifted.map(set => set.weight.mass()).max()
+
+  for at, set in sets {
+    if set.marked_role == :warmup { continue }
+    if set.marked_role == :working or set.outcome is not :completed { return at }
+
+    percent = if begins_straight_sets(sets[at..]) { straight_sets_percent } else { heavy_percent }
+    if top is some(mass) and set.weight.mass() * 100 >= mass * percent { return at }
+  }
+
+  sets.size
+}
+
+fn begins_straight_sets(sets: [LoggedSet]) -> Bool {
+  sets.size >= straight_sets and sets[..straight_sets].all(set => set.weight == sets[0].weight)
+}

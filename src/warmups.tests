@@ -1,0 +1,36 @@
+import ./dialect { Dialect }
+import ./lines { read_set_line }
+import ./tokens { tokenize }
+
+// Shows a dot for a warmup and a W for a working set.
+fn roles(text: Str) -> Text {
+  line = read_set_line(tokenize("squat {text}"), none, Dialect {})
+  roles_of(line.sets).map(role => if role is :warmup { "." } else { "W" }).join("")
+}
+
+test "work begins at nine tenths of the top weight" {
+  expect roles("135x5, 225x3, 275x1, 315 3x5") == "...WWW"
+  expect roles("269x1, 270x1, 300x1") == ".WW"
+  expect roles("135lb x5, 140kg x1, 315lb x1") == ".WW"
+  expect roles("bw 2x10") == "WW"
+}
+
+test "back-off sets are work" { expect roles("135x5, 405x1, 225x10") == ".WW" }
+
+test "straight sets before a single are work, but not with the empty bar" {
+  expect roles("bar 3x5, 315 3x5, 405x1") == "...WWWW"
+}
+
+test "a missed attempt is work, and leaves the earlier work alone" {
+  expect roles("135x5, 315x5, 405x1 missed") == ".WW"
+}
+
+test "a lost rep doesn't turn the last warmup into work" {
+  expect roles("135x5, 315x3, 405x5, last rep missed") == "..W"
+}
+
+test "the lifter's own word wins" {
+  expect roles("135x5, 225x5 work, 275x5, 315x5") == ".WWW"
+  expect roles("305x1 warmup, 315x5") == ".W"
+  expect roles("405x1 warmup, 315x5") == ".W"
+}
