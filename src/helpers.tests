@@ -1,0 +1,10 @@
+import ./routines { Routine, Slot }
+import ./sets { Reps }
+
+// "sq:555 bp:33" is three fives of sq, and then two triples of bp.
+pub fn routine(text: Str) -> Routine {
+  text.words().map(word => {
+    (exercise, some(digits)) = word.cut(':') else panic("a slot has a colon")
+    Slot { exercise, reps: digits.bytes.map(digit => Reps(Int(digit - '0'))) }
+  })
+}
