@@ -30,8 +30,9 @@ pub fn read_set_line(tokens: [Text], previous: Subject?, dialect: Dialect) -> Se
   }
 
   var sets = read_sets(tokens[start..], head, is_bodyweight_lift(subject.exercise), dialect)
+  line_details = head.details + subject.details
   for edit set in sets {
-    for detail in head.details + subject.details { set.add_detail(detail) }
+    for detail in line_details { set.add_detail(detail) }
     if is_assisted or subject.is_assisted { set.mark_assisted() }
   }
 
