@@ -1,0 +1,58 @@
+import ./helpers { routine }
+
+// Returns each session's template, written as the sessions are.
+fn templates_for(sessions: Str) -> Text {
+  grouping = discover(sessions.split(',').map(session => routine(session)))
+  grouping.memberships.map(member => written(grouping.templates[member.template])).join(", ")
+}
+
+fn written(slots: [Slot]) -> Text {
+  slots.map(slot => slot.exercise + ":" + slot.reps.map(reps => "{reps}").join("")).join(" ")
+}
+
+test "an odd day joins the routine that it strays from, even if it came first" {
+  expect templates_for("sq:555 curl:8, sq:558, dl:5, sq:555, dl:5, sq:555")
+    == "sq:555, sq:555, dl:5, sq:555, dl:5, sq:555"
+
+  // With both deviations, only half of the sets are the template's.
+  expect templates_for("sq:558 curl:8, sq:555, sq:555") == "sq:558 curl:8, sq:555, sq:555"
+}
+
+test "another order or another scheme is another template" {
+  sessions = "sq:555 bp:555, bp:555 sq:555, sq:333 bp:555"
+  expect templates_for(sessions) == sessions
+}
+
+test "a day that was cut short gets a shorter template, and the full days keep theirs" {
+  sessions = "sq:555 bp:55, sq:555, sq:555 bp:55"
+  expect templates_for(sessions) == sessions
+}
+
+test "a routine is found even if it was never done on its own" {
+  expect templates_for("sq:555 curl:88, sq:555 dip:88, sq:555 row:88") == "sq:555, sq:555, sq:555"
+}
+
+test "no sessions, and a session of nothing but warmups" {
+  expect discover([]).templates.is_empty()
+  expect templates_for(", sq:5") == ", sq:5"
+}
+
+table Piece | text: Str {
+  fives     | "sq:555"
+  short     | "sq:55"
+  triples   | "sq:333"
+  bench     | "bp:555"
+  curl      | "curl:8"
+}
+
+test "equal sessions share a template, and none is spare" (days: List<List<Piece>>) {
+  sessions = days.map(day => routine(day.map(piece => piece.text).join(" ")))
+  grouping = discover(sessions)
+  chosen = grouping.memberships.map(member => member.template)
+  for at, session in sessions {
+    expect chosen[at] == chosen[sessions.find(session) else panic("it's in the list")]
+  }
+
+  expect Set.of(chosen).size == grouping.templates.size
+  expect Set.of(grouping.templates).size == grouping.templates.size
+}
