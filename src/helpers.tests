@@ -1,3 +1,6 @@
+import ./dialect { Dialect }
+import ./history { PerformedExercise, replay }
+import ./notebooks { read_notebook }
 import ./routines { Routine, Slot }
 import ./sets { Reps }
 
@@ -7,4 +10,8 @@ pub fn routine(text: Str) -> Routine {
     (exercise, some(digits)) = word.cut(':') else panic("a slot has a colon")
     Slot { exercise, reps: digits.bytes.map(digit => Reps(Int(digit - '0'))) }
   })
+}
+
+pub fn days_of(notebook: Str) -> List<List<PerformedExercise>> {
+  replay(read_notebook(notebook, Dialect {}).sessions, :kg)
 }

@@ -1,0 +1,114 @@
+// Turns the notebook's sets into the app's: converted, with their roles and records.
+import ./notebooks { Entry, Session }
+import ./records { Bests, counts_for_records }
+import ./routines { Routine, Slot }
+import ./sets { LoggedSet, Outcome, Reps, Role }
+import ./warmups { roles_of }
+import ./weights { Hundredths, Unit, Weight }
+
+pub data PerformedSet {
+  weight: Hundredths,
+  written: Weight,
+  reps: Reps,
+  intended_reps: Reps,
+  role: Role,
+  outcome: Outcome,
+  counts_for_records: Bool,
+  is_record: Bool,
+}
+
+pub data PerformedExercise { exercise: Text, sets: List<PerformedSet> }
+
+spec fn keeps_set(performed: PerformedSet, logged: LoggedSet, unit: Unit) -> Bool {
+  performed.written == logged.weight
+    and performed.weight == logged.weight.amount_in(unit)
+    and performed.reps == logged.reps
+    and performed.outcome == logged.outcome
+    and if logged.outcome is :missed | :assisted {
+      not performed.is_record and not performed.counts_for_records
+    }
+}
+
+spec fn keeps_entry(performed: PerformedExercise, entry: Entry, unit: Unit) -> Bool {
+  performed.exercise == entry.exercise
+    and performed.sets.size == entry.sets.size
+    and every at, set in entry.sets { keeps_set(performed.sets[at], set, unit) }
+}
+
+// Each set comes out once, in its place, and none that was missed or assisted is a record.
+pub spec fn keeps_entries(performed: [PerformedExercise], entries: [Entry], unit: Unit) -> Bool {
+  performed.size == entries.size
+    and every at, entry in entries { keeps_entry(performed[at], entry, unit) }
+}
+
+// Returns each session's exercises. Records depend on the order, so pass the oldest session first.
+pub fn replay(sessions: [Session], unit: Unit) -> List<List<PerformedExercise>> {
+  claim result.size == sessions.size
+  claim every at, session in sessions { keeps_entries(result[at], session.entries, unit) }
+
+  var bests = Map<Text, Bests>(), days = List<List<PerformedExercise>>()
+  for session in sessions { days.push(replay_day(session.entries, unit, edit bests)) }
+  days
+}
+
+fn replay_day(
+  entries: [Entry],
+  unit: Unit,
+  edit bests: Map<Text, Bests>,
+) -> List<PerformedExercise> {
+  claim keeps_entries(result, entries, unit)
+
+  var day = List<PerformedExercise>()
+  for entry in entries {
+    day.push(replay_entry(entry, unit, edit bests.get_or_insert(entry.exercise, Bests())))
+  }
+
+  day
+}
+
+fn replay_entry(entry: Entry, unit: Unit, edit bests: Bests) -> PerformedExercise {
+  claim keeps_entry(result, entry, unit)
+
+  roles = roles_of(entry.sets)
+  var sets = List<PerformedSet>()
+  for at, set in entry.sets {
+    // A warmup isn't celebrated, but a later set has to beat it.
+    is_best = bests.add(set)
+    sets.push(PerformedSet {
+      weight: set.weight.amount_in(unit),
+      written: set.weight,
+      reps: set.reps,
+      intended_reps: set.intended_reps,
+      role: roles[at],
+      outcome: set.outcome,
+      counts_for_records: counts_for_records(set),
+      is_record: is_best and roles[at] is :working,
+    })
+  }
+
+  PerformedExercise { exercise: entry.exercise, sets }
+}
+
+pub fn PerformedExercise.working_sets(self) -> List<PerformedSet> {
+  @sets.filter(set => set.role is :working)
+}
+
+// A routine has the reps that he set out to do, so a bad day doesn't look like a new program.
+pub fn routine_of(day: [PerformedExercise]) -> Routine {
+  claim every name: Text {
+    result.sum(slot => if slot.exercise == name { slot.reps.size } else { 0 })
+      == day.sum(done => if done.exercise == name {
+        done.sets.count(set => set.role is :working)
+      } else {
+        0
+      })
+  }
+
+  var routine = List<Slot>()
+  for done in day {
+    reps = done.working_sets().map(set => set.intended_reps)
+    if not reps.is_empty() { routine.push(Slot { exercise: done.exercise, reps }) }
+  }
+
+  routine
+}
