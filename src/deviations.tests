@@ -1,0 +1,33 @@
+import ./helpers { days_of, routine }
+import ./history { routine_of }
+import ./routines { place }
+
+fn deviations_from(template: Str, lines: Str) -> List<Deviation> {
+  days = days_of("3/4/19\n{lines}")
+  placements = place(routine(template), routine_of(days[0])) else panic("the template fits")
+  deviations_of(days[0], routine(template), placements)
+}
+
+test "warmups and weights aren't deviations" {
+  expect deviations_from("squat:555", "row 95x9 wu\nsq 135x5, 305x5, 315 2x5").is_empty()
+}
+
+test "a missed rep is one" {
+  expect deviations_from("squat:555", "sq 135x5, 315 3x5, last one missed") == [
+    Deviation {
+      kind: :different_reps,
+      exercise_number: 1,
+      working_set: 3,
+      template_reps: 5,
+      reps: 4,
+    },
+  ]
+}
+
+test "extra work is numbered by its place in the session" {
+  expect deviations_from("squat:55", "row 95x9 wu\ncurl 45x9\nsq 335x1, 315 2x5, 225x9") == [
+    Deviation { kind: :extra_exercise, exercise_number: 2 },
+    Deviation { kind: :extra_set, exercise_number: 3, working_set: 1, reps: 1 },
+    Deviation { kind: :extra_set, exercise_number: 3, working_set: 4, reps: 9 },
+  ]
+}
