@@ -1,0 +1,87 @@
+// The file that the app imports.
+import json { Json }
+import time { Date }
+import ./deviations { Deviation, deviations_of }
+import ./discovery { discover }
+import ./history { PerformedExercise, keeps_entries, replay, routine_of }
+import ./notebooks { Session }
+import ./routines { Placement, Routine, Slot, is_placed }
+import ./weights { Unit }
+
+pub data Export { unit: Unit, templates: List<Template>, sessions: List<PerformedSession> }
+
+// Ids count from 1, in the list's order.
+pub data Template { id: Int, name: Text, exercises: Routine }
+
+pub data PerformedSession {
+  date: Date,
+  template: Int,
+  exercises: List<PerformedExercise>,
+  deviations: List<Deviation>,
+  placements: List<Placement> = [],  // These show that the template fits, and aren't written.
+}
+
+pub Export is Json
+pub PerformedSession is Json { skip placements }
+
+pub fn convert(sessions: [Session], unit: Unit) -> Export {
+  claim result.unit == unit and result.sessions.size == sessions.size
+  claim every at, session in sessions {
+    result.sessions[at].date == session.date
+      and keeps_entries(result.sessions[at].exercises, session.entries, unit)
+  }
+
+  // Every session has a template, each of whose sets is a working set of that session.
+  claim every at, template in result.templates { template.id == at + 1 }
+  claim every session in result.sessions {
+    1 <= session.template <= result.templates.size
+      and is_placed(
+        result.templates[session.template - 1].exercises,
+        routine_of(session.exercises),
+        session.placements,
+      )
+  }
+
+  days = replay(sessions, unit)
+  grouping = discover(days.map(day => routine_of(day)))
+
+  var templates = List<Template>()
+  for at, routine in grouping.templates {
+    templates.push(Template { id: at + 1, name: template_name(routine), exercises: routine })
+  }
+
+  var performed = List<PerformedSession>()
+  for at, member in grouping.memberships {
+    invariant performed.size == at
+    invariant every done, session in performed {
+      session.date == sessions[done].date
+        and session.exercises == days[done]
+        and session.template == grouping.memberships[done].template + 1
+        and session.placements == grouping.memberships[done].placements
+    }
+
+    performed.push(PerformedSession {
+      date: sessions[at].date,
+      template: member.template + 1,
+      exercises: days[at],
+      deviations: deviations_of(days[at], grouping.templates[member.template], member.placements),
+      placements: member.placements,
+    })
+  }
+
+  Export { unit, templates, sessions: performed }
+}
+
+// Returns a name such as "squat 3x5, deadlift 5/3/1".
+fn template_name(routine: [Slot]) -> Text {
+  if routine.is_empty() { return "warmups only" }
+  routine.map(slot => "{slot.exercise} {scheme(slot)}").join(", ")
+}
+
+fn scheme(slot: Slot) -> Text {
+  if slot.reps is [first, ..] and slot.reps.all(reps => reps == first) {
+    return "{slot.reps.size}x{first}"
+  }
+
+  slot.reps.map(reps => "{reps}").join("/")
+}
