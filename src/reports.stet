@@ -1,0 +1,78 @@
+// Tells the lifter what was found, what was assumed, and what the app can't record.
+import printf
+import ./details { Detail }
+import ./exports { Export }
+import ./notebooks { Finding, Topic }
+import ./sets { Guess }
+
+pub fn report(export: Export, findings: [Finding]) -> Text {
+  set_count = export.sessions.sum(session => session.exercises.sum(done => done.sets.size))
+  sets = set_count.with_noun("set", "sets")
+  sessions = export.sessions.size.with_noun("session", "sessions")
+  var out = "Converted {sets} in {sessions}, with weights in {export.unit.name}.\n"
+
+  add_section(edit out, "Templates", template_lines(export))
+  add_section(edit out, "Exercises", exercise_lines(export))
+  for topic in all_topics() {
+    found = findings.filter(finding => finding.topic == topic)
+    add_section(edit out, heading(topic), found.map(finding => finding_line(finding)))
+  }
+
+  out
+}
+
+fn add_section(edit out: Text, title: Str, lines: [Text]) {
+  if lines.is_empty() { return }
+  out.add("\n{title}\n")
+  for line in lines {
+    out.add("  {printf.replace_control_chars(line.replace("\t", " "))}\n")
+  }
+}
+
+fn template_lines(export: Export) -> List<Text> {
+  var dates = List.filled(export.templates.size, List<Text>())
+  for session in export.sessions { dates[session.template - 1].push("{session.date}") }
+
+  export.templates.map(template => {
+    used = dates[template.id - 1]
+    span = if used.size == 1 {
+      "once, on {used[0]}"
+    } else {
+      "{used.size} sessions, {used[0]} to {used[used.size - 1]}"
+    }
+
+    "{template.id}. {template.name} ({span})"
+  })
+}
+
+// In this sorted list, a misspelled name stands out beside the right one.
+fn exercise_lines(export: Export) -> List<Text> {
+  var counts = Map<Text, Int>()
+  for session in export.sessions {
+    for done in session.exercises { counts.get_or_insert(done.exercise, 0) += done.sets.size }
+  }
+
+  counts.map((name, count) => "{name}: {count.with_noun("set", "sets")}").sorted()
+}
+
+fn all_topics() -> List<Topic> {
+  Guess.all.map(guess => Topic.guess(guess))
+    + Detail.all.map(detail => Topic.detail(detail))
+    + [Topic.note]
+}
+
+fn heading(topic: Topic) -> Text {
+  match topic {
+    :guess(:last_rep_missed) => "Assumed: only the last rep was missed"
+    :guess(:no_reps_completed) => "Assumed: no rep of a missed set was completed"
+    :detail(detail) if detail.rules_out_record =>
+      "Not recorded: {detail.heading} (these sets don't count for records)"
+    :detail(detail) => "Not recorded: {detail.heading}"
+    :note => "Not recorded: Notes and titles"
+  }
+}
+
+fn finding_line(finding: Finding) -> Text {
+  date = if finding.date is some(day) { " ({day})" } else { "" }
+  "line {finding.line_number}{date}: {finding.text}"
+}
