@@ -97,7 +97,7 @@ fn Reader.scheme_from(edit self, first: Reps) -> List<Reps>? {
 
 // Tells the 4 of "225x5,4" from a number that isn't a set, as in "225x5, 2 forced".
 fn may_follow_listed_reps(token: Str) -> Bool {
-  is_separator(token) or token is "" | "/" | "@" | "rpe" | "with" | "last"
+  is_separator(token) or token is "" | "/" | "@" | "rpe" | "with" | "+" | "last"
 }
 
 // Reads "315", "140kg", "bar", "bw", "bw+25" or "+25".

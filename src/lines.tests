@@ -61,3 +61,10 @@ test "a line that could be read two ways is refused" {
   ) fails :unclear_outcome
   expect shown("sq 100kg x5, 120x3") fails :mixed_units
 }
+
+test "a set isn't mistaken for an amount of chain" {
+  expect shown("sq 315x1,1 + chains") == "squat: 315x1 chains, 315x1 chains"
+  expect shown(
+    each("sq 315x5,4 chains", "sq 315x5 chains 335", "sq with chains 135, 315x5")
+  ) fails :stray_number
+}

@@ -36,6 +36,8 @@ pub fn read_remark(words: [Text]) -> Remark {
     } else if leading_detail(rest) is some((detail, size)) {
       remark.details.push_unique(detail)
       used = size
+    } else if gear_amount_size(rest, is_first: rest.size == words.size) is some(size) {
+      used = size
     } else if role_named(word) is some(role) {
       remark.role = role
     } else if not is_filler(word) {
@@ -60,6 +62,24 @@ fn effort_size(words: [Text]) -> Size? {
   if (try rating.to_float()) <= F64(max_effort) { size } else { none }
 }
 
+// Returns how many words the amount takes in "2 chains" or "80 lb of chain". A bare number can't
+// open a remark, since the 4 of "225x5,4 chains" may be a set.
+fn gear_amount_size(words: [Text], is_first: Bool) -> Size? {
+  size = match words {
+    [number, unit, ..] if is_number(number) and unit_named(unit) is not none => if words.get(2)
+        == "of" {
+      3
+    } else {
+      2
+    }
+    [number, ..] if whole_number(number) is not none and not (is_first and is_number(number)) => 1
+    else => return none
+  }
+
+  (detail, _) = try leading_detail(words[size..])
+  if detail.takes_number() { size } else { none }
+}
+
 fn is_filler(word: Str) -> Bool {
   word is "a" | "the" | "and" | "with" | "on" | "in" | "was" | "were" | "+" | "&" | "/"
 }
@@ -68,7 +88,6 @@ fn is_filler(word: Str) -> Bool {
 fn Remark.add_unknown(edit self, words: [Text]) {
   for word in words {
     is_quantity = is_number(word) or whole_number(word) is not none or unit_named(word) is not none
-    if is_quantity and @details.any(detail => detail.takes_number()) { continue }
     if is_quantity or word is "x" | "twice" | "again" { fail Problem.stray_number }
     if word is not "all" | "both" | "set" | "sets" { @details.push_unique(:unknown) }
   }

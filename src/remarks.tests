@@ -11,7 +11,9 @@ fn two_singles(text: Str) -> List<LoggedSet> {
 }
 
 test "details are picked out of a remark" {
-  expect details_of(each("w/ chains", "+ 80 lb chains", "two chains")) == [:chains]
+  expect details_of(
+    each("w/ chains", "+ 80 lb chains", "two chains", "with 2 chains", "80 lb of chain")
+  ) == [:chains]
   expect details_of("belt and knee wraps @ 8.5 felt easy") == [:gear, :effort, :comment]
   expect details_of("reverse bands") == [:reverse_bands]
   expect details_of(each("no chains", "w/o belt", "no spot")) == [:comment]
