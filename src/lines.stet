@@ -8,7 +8,6 @@ import ./problems { Problem }
 import ./remarks { Remark, read_remark, role_named }
 import ./sets { LoggedSet }
 import ./tokens { is_number, is_separator, is_word }
-import ./weights { unit_named }
 
 // What the start of a line says about all of its sets, and those of the lines that continue it.
 pub data Subject { exercise: Text, details: List<Detail> = [], is_assisted: Bool = false }
@@ -64,6 +63,8 @@ fn split_head(head: [Text]) -> (List<Text>, List<Text>) {
     size = remark_term_size(rest)
     if size > 0 {
       remark.extend(rest[..size])
+    } else if casts_doubt(word) {
+      fail Problem.maybe_not_lifted
     } else if is_word(word) or (head.has(":") and is_numbered_term(rest)) {
       name.push(word)
     } else {
@@ -82,13 +83,23 @@ fn remark_term_size(words: [Text]) -> Size {
   if outcome_named(words[0]) is not none or role_named(words[0]) is not none { return 1 }
   match leading_detail(words) {
     some((:bands | :chains | :reverse_bands | :slingshot | :suit, size)) => size
+    some((_, size)) if words[0] == "no" => size
     else => 0
   }
 }
 
-// Accepts the "2 board" of "2 board press:", but not a weight.
+// A plan or an attempt, as in "next week 325x5", mustn't pass for a new exercise.
+fn casts_doubt(word: Str) -> Bool {
+  word is "tried" | "try" | "attempt" | "attempted" | "almost" | "no" | "not" | "skip" | "skipped"
+    or word is "plan" | "planned" | "goal" | "next" | "tomorrow" | "yesterday" | "last"
+    or word.ends_with("n't")
+    or word.ends_with("n’t")
+}
+
+// Accepts the "2 board" of "2 board press:", but not a weight or a misspelled date.
 fn is_numbered_term(words: [Text]) -> Bool {
-  words is [number, noun, ..] and is_number(number) and is_word(noun) and unit_named(noun) is none
+  words is [number, "board" | "inch" | "in" | "count" | "ct" | "sec" | "arm" | "leg", ..]
+    and is_number(number)
 }
 
 fn is_only_details(words: [Text]) -> Bool {
@@ -106,11 +117,16 @@ fn read_sets(
 ) -> List<LoggedSet> {
   var sets = List<LoggedSet>(), words = List<Text>(), rest = tokens
   var group_start: Size = 0
-  var is_after_separator = false, is_any_unit_assumed = false
+  var is_after_separator = false, is_any_unit_assumed = false, may_lead_carry_on = false
   while rest is [token, ..] {
     if read_group(rest, dialect, is_bodyweight) is some(group) {
       if not words.is_empty() and not is_after_separator { fail Problem.words_between_sets }
       lead = if sets.is_empty() { head } else { read_lead(words) }
+
+      // In ", slingshot 365x1, 405x1", the 405 may or may not be in the slingshot too.
+      if may_lead_carry_on and words.is_empty() { fail Problem.words_between_sets }
+      may_lead_carry_on = not sets.is_empty() and lead.rules_out_record()
+
       group_start = sets.size
       sets.extend(group.sets)
       lead.apply(edit sets, group_start, dialect)

@@ -68,3 +68,18 @@ test "a set isn't mistaken for an amount of chain" {
     each("sq 315x5,4 chains", "sq 315x5 chains 335", "sq with chains 135, 315x5")
   ) fails :stray_number
 }
+
+test "a plan, an attempt or a misspelled date isn't an exercise" {
+  expect shown(
+    each("next week 325x5", "tried squat 500x1", "skipped sq 315 3x5", "no good 405x1")
+  ) fails :maybe_not_lifted
+  expect shown("Marhc 6: squat 315x5") fails :bad_name
+  expect shown(each("bench no bands 225x5", "bench no spot 225x5")) == "bench press: 225x5 comment"
+}
+
+test "help that may carry on to the next group is refused" {
+  expect shown(
+    "bp 315x1, {each("slingshot", "assisted", "missed")} 365x1, 405x1"
+  ) fails :words_between_sets
+  expect shown("bp 315x1, 365x1 assisted, 275x5") == "bench press: 315x1, 365x1 assisted, 275x5"
+}

@@ -12,11 +12,12 @@ pub table Problem    | message: Str {
   stray_number       | "something here counts, but isn't a set. Write sets as 315x5, and a comma before a remark"
   no_exercise        | "which exercise is this about? Name it, or begin the line with 'note'"
   bad_name           | "expected an exercise and its sets, as in 'squat 315x5', or a line that begins with 'note'"
-  words_between_sets | "which sets are those words about? Put a comma after them, and one exercise on a line"
+  words_between_sets | "which sets are those words about? Write sets, remark, comma, and one exercise on a line"
   mixed_units        | "a line with another unit needs a unit on every weight"
   bad_date           | "expected a real date, such as 2019-03-04, 3/4/19 or March 4, 2019"
   no_year            | "this date doesn't follow closely on another, so it needs its year"
   no_date            | "these sets have no date above them"
   bad_setting        | "expected 'units lb', 'units kg' or 'alias WORD = MEANING'"
   title_changes_sets | "a title can't change the sets below it. Write this beside the sets that it's about"
+  maybe_not_lifted   | "was this lifted that day? Write 'squat 500x1 missed', or begin the line with 'note'"
 }

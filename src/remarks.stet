@@ -19,6 +19,10 @@ pub fn Remark.mentions(self, outcome: Outcome) -> Bool {
   @outcome_words.any(word => outcome_named(word) == outcome)
 }
 
+pub fn Remark.rules_out_record(self) -> Bool {
+  not @outcome_words.is_empty() or @details.any(detail => detail.rules_out_record)
+}
+
 pub table role_named(word: Str) -> Role? {
   "warmup" or "warmups" or "wu" => :warmup
   "work" or "working"           => :working
