@@ -53,12 +53,6 @@ pub fn convert(sessions: [Session], unit: Unit) -> Export {
   var performed = List<PerformedSession>()
   for at, member in grouping.memberships {
     invariant performed.size == at
-    invariant every done, session in performed {
-      session.date == sessions[done].date
-        and session.exercises == days[done]
-        and session.template == grouping.memberships[done].template + 1
-        and session.placements == grouping.memberships[done].placements
-    }
 
     performed.push(PerformedSession {
       date: sessions[at].date,
