@@ -16,3 +16,17 @@
 6. My notebook is never overwritten, and the app's file is never left half written.
 
 ## Other rules
+- A line that could be read two ways is refused. So is a line of bare words, a weight with no reps, a plan such as "next week 325x5", and a title such as "slingshot day".
+- A name alone is a heading if sets follow it. It needs a colon, unless it's a squat, press, deadlift, row, curl or bodyweight lift.
+- A missed set that doesn't say how far he got has 0 reps, and is reported. The reps before a miss don't count for a record.
+- An assisted set keeps its written reps. "Spotted", a slingshot and reverse bands all count as help.
+- Gear or help beside an exercise's name covers all its sets, even on the lines that continue it. "All" or "both" spreads a detail over its line.
+- In `12x3`, a first number up to 12 with no unit counts sets. After `@`, a number up to 10 with no unit rates the effort.
+- To catch slips, a weight is at most 10,000, a set at most 1,000 reps, a group at most 20 sets, and the later numbers of `5,5,4` at most 30. A comma is never part of a number.
+- The bar is 45 lb or 20 kg. A bodyweight set records only the added weight.
+- Two-digit years run from 1969 to 2068. A date with no year has to be within 180 days after the one above. A weekday isn't checked against its date.
+- Sessions are sorted by date. A date that's written twice makes two sessions, and one with no sets makes none.
+- Work also begins at a miss, an assist, or three straight sets at 60% of the top weight or more. Lighter sets after it are work too.
+- A session of nothing but warmups gets an empty template.
+- An exercise's first working set is a record. A warmup never is, but a later set has to beat it.
+- Common abbreviations and plurals give one name. Any other spelling is another exercise, which the report's list of exercises shows.
