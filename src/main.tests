@@ -3,7 +3,7 @@ import server/scenarios {
   CommandResult, check_all_or_nothing, check_concurrent, read_file, run_command, start_command,
 }
 import ./exports { Export }
-import ./history { PerformedSet }
+import ./history { PerformedExercise, PerformedSet }
 
 const example = "3/4/19\nsquat 315 for three sets of five, last one missed\n"
 
@@ -76,5 +76,141 @@ test "a reader that goes away ends the tool with 141" with scenarios {
     process = start_command("log -o app.json")
     process.close_output()
     expect process.wait_for_exit(1m) == 141
+  })
+}
+
+// Checks the report, and each exercise's sets in the app's file.
+fn expect_conversion(notebook: Str, printed: Str, exercises: [Text]) {
+  with_notebook(notebook, () => {
+    expect run_command("log --out app.json") == CommandResult { exit_code: 0, stdout: printed }
+    days = converted("--to lb").sessions
+    expect days.flat_map(day => day.exercises.map(done => shown(done))) == exercises
+  })
+}
+
+fn shown(done: PerformedExercise) -> Text {
+  sets = done.sets.map(set => {
+    var words: List<Text> = ["{set.weight.text().without_trailing_zeros()}x{set.reps}"]
+    if set.role is :warmup { words.push("warmup") }
+    if set.outcome is not :completed { words.push(set.outcome.name) }
+    if set.is_record { words.push("record") }
+    words.join(" ")
+  })
+
+  "{done.exercise}: {sets.join(", ")}"
+}
+
+test "a label continues the exercise above, and is reported" with scenarios {
+  notebook = """
+    3/4/19
+    squat 135x5, 225x5
+    top set 365x3
+    back off 275x8
+    bench 135x5
+    top set: 255x3
+    back-off sets 205 2x8
+    """
+  printed = """
+    Converted 8 sets in 1 session, with weights in kg.
+
+    Templates
+      1. squat 3/8, bench press 3/8/8 (once, on 2019-03-04)
+
+    Exercises
+      bench press: 4 sets
+      squat: 4 sets
+
+    Not recorded: Comments
+      line 3 (2019-03-04): top set 365x3
+      line 4 (2019-03-04): back off 275x8
+      line 6 (2019-03-04): top set: 255x3
+      line 7 (2019-03-04): back-off sets 205 2x8
+
+    """
+  expect_conversion(notebook, printed, [
+    "squat: 135x5 warmup, 225x5 warmup, 365x3 record, 275x8 record",
+    "bench press: 135x5 warmup, 255x3 record, 205x8 record, 205x8",
+  ])
+}
+
+test "a link is no part of a name, marks no role and isn't reported" with scenarios {
+  notebook = """
+    3/4/19
+    squat 135x5
+    worked up to 405x1
+    3/11/19
+    squat work up to 225x3, 385x1
+    """
+  printed = """
+    Converted 4 sets in 2 sessions, with weights in kg.
+
+    Templates
+      1. squat 1x1 (2 sessions, 2019-03-04 to 2019-03-11)
+
+    Exercises
+      squat: 4 sets
+
+    """
+  expect_conversion(notebook, printed, [
+    "squat: 135x5 warmup, 405x1 record",
+    "squat: 225x3 warmup, 385x1",
+  ])
+}
+
+test "a miss or help beside a link is no record" with scenarios {
+  notebook = """
+    3/4/19
+    squat 365x3
+    failed at 405x1
+    bench 225x3
+    spotter helped on the 245x1
+    """
+  printed = """
+    Converted 4 sets in 1 session, with weights in kg.
+
+    Templates
+      1. squat 3/1, bench press 3/1 (once, on 2019-03-04)
+
+    Exercises
+      bench press: 2 sets
+      squat: 2 sets
+
+    """
+  expect_conversion(notebook, printed, [
+    "squat: 365x3 record, 405x0 missed",
+    "bench press: 225x3 record, 245x1 assisted",
+  ])
+}
+
+test "lead-ins may follow a role or a comma" with scenarios {
+  notebook = """
+    3/4/19
+    squat:
+    warmup sets 345x1
+    work sets 225 2x5, up to 365x3, drop set 275x8
+    """
+  printed = """
+    Converted 5 sets in 1 session, with weights in kg.
+
+    Templates
+      1. squat 5/5/3/8 (once, on 2019-03-04)
+
+    Exercises
+      squat: 5 sets
+
+    Not recorded: Comments
+      line 4 (2019-03-04): work sets 225 2x5, up to 365x3, drop set 275x8
+
+    """
+  expect_conversion(notebook, printed, [
+    "squat: 345x1 warmup, 225x5 record, 225x5, 365x3 record, 275x8 record",
+  ])
+}
+
+test "a lead-in can't continue another session's exercise" with scenarios {
+  with_notebook("3/4/19\nsquat 315x5\n3/6/19\ntop set 365x3\n", () => {
+    refused = run_command("log --out app.json")
+    expect refused.exit_code == 1 and refused.stdout == ""
+    expect refused.stderr.starts_with("line 4: top set 365x3\n  which exercise is this about?")
   })
 }
