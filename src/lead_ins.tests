@@ -1,0 +1,130 @@
+// Writes a line with lead-ins and without them, and checks that its sets come out the same.
+import ./dialect { Dialect }
+import ./helpers { days_of }
+import ./history { PerformedExercise, replay }
+import ./notebooks { read_notebook }
+import ./problems { Problem }
+
+table Phrase   | written: Str   | is_label: Bool {
+  top_set      | "top set"      | true
+  top_sets     | "Top sets"     | true
+  back_off     | "back off"     | true
+  back_offs    | "back offs"    | true
+  hyphenated   | "back-off"     | true
+  hyphenateds  | "back-offs"    | true
+  backoff      | "backoff"      | true
+  backoffs     | "backoffs"     | true
+  drop_set     | "drop set"     | true
+  drop_sets    | "drop sets"    | true
+  amrap        | "AMRAP"        | true
+  amraps       | "amraps"       | true
+  up_to        | "up to"        | false
+  work_up_to   | "work up to"   | false
+  worked_up_to | "worked up to" | false
+  set          | "set"          | false
+  sets         | "sets"         | false
+  hit          | "hit"          | false
+  at           | "at"           | false
+  on           | "on"           | false
+  article      | "the"          | false
+  conjunction  | "and"          | false
+}
+
+table Name | written: Str {
+  unnamed  | ""
+  squat    | "squat"
+  bench    | "bench:"
+  clean    | "clean and jerk"
+  pull_ups | "pull-ups"
+}
+
+table Aside | written: Str {
+  nothing   | ""
+  warmup    | "warmup"
+  working   | "working"
+  missed    | "missed"
+  helped    | "spotter helped"
+  slingshot | "slingshot"
+  chains    | "w/ chains"
+  belt      | "w/ belt"
+}
+
+table Group | written: Str {
+  light     | "135x5"
+  straight  | "3x5 at 275"
+  heavy     | "405x1"
+  missed    | "425x2 (last rep missed)"
+}
+
+type Phrases = List<Phrase> where it.size <= 3
+type Parts = List<Part> where 1 <= it.size <= 3
+
+// A group of sets, and the words that lead into it.
+data Part { aside: Aside, is_aside_first: Bool, phrases: Phrases, has_colon: Bool, group: Group }
+
+fn Part.plain(self) -> Text { "{@aside.written} {@group.written}" }
+
+fn Part.led_in(self) -> Text {
+  var lead = @phrases.map(phrase => phrase.written).join(" ")
+  if @has_colon and not lead.is_empty() { lead.add(":") }
+  words = if @is_aside_first { "{@aside.written} {lead}" } else { "{lead} {@aside.written}" }
+  "{words} {@group.written}"
+}
+
+type Reading = refused(List<(Int, Problem)>) | accepted(List<List<PerformedExercise>>, List<Int>)
+
+// Gives the app's sets, and the lines that are reported as comments. The line is the third, and the
+// one after it continues whichever exercise it leaves off with.
+fn reading_of(line: Str) -> Reading {
+  notebook = read_notebook("3/4/19\nsquat 225x5\n{line}\n315x3", Dialect {}) catch e {
+    return :refused(e.lines.map(bad => (bad.line_number, bad.problem)))
+  }
+
+  comments = notebook.findings.filter(found => found.topic == :detail(:comment))
+  :accepted(replay(notebook.sessions, :kg), comments.map(found => found.line_number))
+}
+
+fn expect_no_difference(name: Name, parts: [Part]) {
+  plain = reading_of("{name.written} {parts.map(part => part.plain()).join(", ")}")
+  led_in = reading_of("{name.written} {parts.map(part => part.led_in()).join(", ")}")
+  has_label = parts.any(part => part.phrases.any(phrase => phrase.is_label))
+  match plain {
+    :accepted(days, _) if has_label => expect led_in == :accepted(days, [3])
+    else => expect led_in == plain
+  }
+}
+
+test "lead-ins change nothing but the comments" (name: Name, parts: Parts) {
+  expect_no_difference(name, parts)
+}
+
+test "each lead-in changes nothing, beside each name and remark" {
+  for phrase in Phrase.all {
+    for aside in Aside.all {
+      part = Part {
+        aside,
+        is_aside_first: true,
+        phrases: [phrase],
+        has_colon: false,
+        group: :light,
+      }
+
+      top = Part { ..part, aside: :nothing, group: :heavy }
+      for name in Name.all { expect_no_difference(name, [part, top]) }
+      expect_no_difference(:squat, [top, part])
+    }
+  }
+}
+
+test "a lift that was missed or helped is no record, whichever lead-in is beside it" {
+  word = each("missed", "failed", "spotter helped", "assisted", "slingshot")
+  start = each("", "bench ", "bench 245x1, ")
+  for phrase in Phrase.all {
+    lead = phrase.written
+    for words in ["{word} {lead} 405x1", "{lead} {word} 405x1", "{lead} 405x1 {word}"] {
+      [bench] = days_of("3/4/19\nbench 225x3\n{start}{words}")[0] else panic("it's all bench")
+      lift = bench.sets[bench.sets.size - 1]
+      expect lift.written.amount == 405 and not lift.is_record and not lift.counts_for_records
+    }
+  }
+}
