@@ -10,14 +10,17 @@
 ## Rules that must always hold
 1. Every set that I wrote down comes out once, with its date, its weight and the reps that I completed.
 2. Every session belongs to a template, and that template has no set that I didn't perform that day.
-3. A lift that I missed, or was helped with, is never a personal record.
+3. A lift that I missed, or was helped with, is never a personal record, whichever lead-in stands beside it.
 4. A weight is converted once, straight from what I wrote. If it's already in the app's unit, it doesn't change.
 5. Nothing is dropped in silence. What the app can't record is reported, and a line that can't be read stops the conversion.
 6. My notebook is never overwritten, and the app's file is never left half written.
+7. A lead-in never changes a set's exercise, weight, reps, role or outcome, or whether it's a record.
 
 ## Other rules
 - A line that could be read two ways is refused. So is a line of bare words, a weight with no reps, a plan such as "next week 325x5", and a title such as "slingshot day".
 - A name alone is a heading if sets follow it. It needs a colon, unless it's a squat, press, deadlift, row, curl or bodyweight lift.
+- A lead-in between two groups needs a comma or another separator before it. After its sets, as in `365x3 top set`, a label is a remark that isn't understood.
+- A remark may stand on either side of a lead-in, as in `top set w/ belt 365x3`. The "set" of `missed last set 315 3x5` isn't a link, and `warm up to` marks a warmup.
 - A missed set that doesn't say how far he got has 0 reps, and is reported. The reps before a miss don't count for a record.
 - An assisted set keeps its written reps. "Spotted", a slingshot and reverse bands all count as help.
 - Gear or help beside an exercise's name covers all its sets, even on the lines that continue it. "All" or "both" spreads a detail over its line.

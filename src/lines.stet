@@ -3,6 +3,7 @@ import ./details { Detail, leading_detail }
 import ./dialect { Dialect }
 import ./exercises { exercise_name, is_bodyweight_lift }
 import ./groups { read_group }
+import ./lead_ins { is_only_lead_ins, leading_lead_in }
 import ./outcomes { outcome_named }
 import ./problems { Problem }
 import ./remarks { Remark, read_remark, role_named }
@@ -19,7 +20,7 @@ pub data SetLine { subject: Subject, names_exercise: Bool, sets: List<LoggedSet>
 pub fn read_set_line(tokens: [Text], previous: Subject?, dialect: Dialect) -> SetLine {
   start = first_group_start(tokens, dialect)
   (name, remark_words) = split_head(tokens[..start])
-  head = read_remark(remark_words)
+  head = read_remark(remark_words, is_lead: true)
 
   is_assisted = head.mentions(:assisted)
   subject = if name.is_empty() {
@@ -57,9 +58,10 @@ fn is_kind_of_bar(word: Str) -> Bool {
 
 // Splits what precedes the first set into the exercise's name and a remark.
 fn split_head(head: [Text]) -> (List<Text>, List<Text>) {
-  words = head.filter(token => not is_separator(token) and token != ":")
-  var name = List<Text>(), remark = List<Text>(), rest = words[..]
-  while rest is [word, ..] and word is not "with" | "without" | "+" {
+  words = without_marks(head)
+  end = name_end(words)
+  var name = List<Text>(), remark = List<Text>(), rest = words[..end]
+  while rest is [word, ..] {
     size = remark_term_size(rest)
     if size > 0 {
       remark.extend(rest[..size])
@@ -74,8 +76,45 @@ fn split_head(head: [Text]) -> (List<Text>, List<Text>) {
     rest = rest[max(size, 1)..]
   }
 
-  // "belt squat" is an exercise, but "belt 405x1" continues the one above.
-  if is_only_details(name) { ([], name + remark + rest) } else { (name, remark + rest) }
+  (name, remark + words[end..])
+}
+
+fn without_marks(head: [Text]) -> List<Text> {
+  var words = List<Text>()
+  for at, token in head {
+    if is_separator(token) or token == ":" {
+      // "work: up to" marks a role, so it mustn't turn into the link "work up to".
+      if at > 0 and head[at - 1] == "work" { words[words.size - 1] = "working" }
+    } else {
+      words.push(token)
+    }
+  }
+
+  words
+}
+
+// Returns where the name ends, so that just remarks and lead-ins are left. Details alone aren't a
+// name: "belt squat" is an exercise, but "belt 405x1" continues the one above.
+fn name_end(words: [Text]) -> Size {
+  var at: Size = 0
+  var end: Size = 0
+  var has_name = false
+  while words[at..] is [word, ..] and word is not "with" | "without" | "+" {
+    rest = words[at..]
+    size = leading_lead_in(rest)?.1 else remark_term_size(rest)
+    if size > 0 {
+      at += size
+    } else if leading_detail(rest) is some((_, detail_size)) {
+      at += detail_size
+      end = at
+    } else {
+      at += 1
+      end = at
+      has_name = true
+    }
+  }
+
+  if has_name { end } else { 0 }
 }
 
 // Returns how many of the leading words are a remark even inside a name, as in "banded bench".
@@ -102,12 +141,6 @@ fn is_numbered_term(words: [Text]) -> Bool {
     and is_number(number)
 }
 
-fn is_only_details(words: [Text]) -> Bool {
-  var rest = words
-  while leading_detail(rest) is some((_, size)) { rest = rest[size..] }
-  rest.is_empty()
-}
-
 // A remark is about the group before it, unless it leads straight into one: ", missed 405x1".
 fn read_sets(
   tokens: [Text],
@@ -124,7 +157,7 @@ fn read_sets(
       lead = if sets.is_empty() { head } else { read_lead(words) }
 
       // In ", slingshot 365x1, 405x1", the 405 may or may not be in the slingshot too.
-      if may_lead_carry_on and words.is_empty() { fail Problem.words_between_sets }
+      if may_lead_carry_on and is_only_lead_ins(words) { fail Problem.words_between_sets }
       may_lead_carry_on = not sets.is_empty() and lead.rules_out_record()
 
       group_start = sets.size
@@ -161,7 +194,7 @@ fn read_sets(
 
 // Unknown words before a group may name another exercise, or a plan: ", next week 325x5".
 fn read_lead(words: [Text]) -> Remark {
-  lead = read_remark(words)
+  lead = read_remark(words, is_lead: true)
   if lead.details.has(:unknown) { fail Problem.words_between_sets }
   lead
 }

@@ -1,3 +1,4 @@
+import ./sets { Role }
 import ./tokens { tokenize }
 
 fn read_line(text: Str, previous: Subject? = none) -> SetLine {
@@ -82,4 +83,50 @@ test "help that may carry on to the next group is refused" {
     "bp 315x1, {each("slingshot", "assisted", "missed")} 365x1, 405x1"
   ) fails :words_between_sets
   expect shown("bp 315x1, 365x1 assisted, 275x5") == "bench press: 315x1, 365x1 assisted, 275x5"
+}
+
+test "a lead-in stays inside a name" {
+  expect shown("clean and jerk at 135x1") == "clean and jerk: 135x1"
+  expect shown("squat on the box up to 315x5") == "squat on the box: 315x5"
+  expect shown("pull up amrap bw x12") == "pull up: 0x12 comment"
+}
+
+test "lead-ins and details alone continue the exercise above" {
+  squat = read_line("squat:").subject
+  expect shown("back off paused 275x8", squat) == "squat: 275x8 technique comment"
+  expect shown("on pins 315x3", squat) == "squat: 315x3 short_range"
+  expect shown("top set: 365x3") fails :no_exercise
+}
+
+fn role_in(text: Str) -> Role? { read_line(text).sets[0].marked_role }
+
+test "a role is kept beside a lead-in" {
+  expect role_in("sq {each("work sets", "work: up to", "(work) up to")} 225x5") == :working
+  expect role_in("sq {each("warmup sets", "warm up to", "warm-up to")} 225x5") == :warmup
+  expect role_in("sq {each("work up to", "work up to:", "w/ belt work up to")} 225x5") is none
+  expect shown("sq warm up to 225x5") == "squat: 225x5"
+}
+
+test "a word that says which set was missed isn't a link" {
+  expect shown("sq 405x1, {each("missed last set", "missed the last set at")} 315 2x5")
+    == "squat: 405x1, 315x5, 315x0 missed"
+  expect shown("sq 405x1, help on the last 2 sets 315 3x5")
+    == "squat: 405x1, 315x5, 315x5 assisted, 315x5 assisted"
+  expect shown("sq 405x1, missed last one on the set 315x5") == "squat: 405x1, 315x4 missed"
+  expect shown("sq 405x1, missed last drop set 315 2x5") fails :unclear_outcome
+}
+
+test "a lead-in doesn't make a doubtful line clear" {
+  expect shown(
+    each("sq 405x1 missed at 385x1", "sq 365x3 back off 275x8")
+  ) fails :words_between_sets
+  expect shown(
+    "bp 315x1, slingshot 365x1, {each("top set", "and")} 405x1"
+  ) fails :words_between_sets
+  expect shown("sq 315x5, two sets at 275x8") fails :stray_number
+  expect shown("tried top set 405x1") fails :maybe_not_lifted
+}
+
+test "words after their sets are no lead-in" {
+  expect shown(each("sq 365x3 top set", "sq 365x3, hit")) == "squat: 365x3 unknown"
 }

@@ -2,6 +2,7 @@
 import ./details { Detail, leading_detail }
 import ./dialect { Dialect }
 import ./groups { max_effort }
+import ./lead_ins { leading_lead_in }
 import ./outcomes { apply_outcome, mentions_outcome, outcome_named }
 import ./problems { Problem }
 import ./sets { LoggedSet, Outcome, Role }
@@ -13,6 +14,7 @@ pub data Remark {
   role: Role? = none,
   outcome_words: List<Text> = [],
   is_about_whole_line: Bool = false,
+  has_label: Bool = false,  // Unlike a detail, a label beside a name doesn't cover later lines.
 }
 
 pub fn Remark.mentions(self, outcome: Outcome) -> Bool {
@@ -29,12 +31,18 @@ pub table role_named(word: Str) -> Role? {
   else                          => none
 }
 
-pub fn read_remark(words: [Text]) -> Remark {
+// Only words that lead into a group may hold lead-ins.
+pub fn read_remark(words: [Text], is_lead: Bool = false) -> Remark {
   var remark = Remark { is_about_whole_line: words.any(word => word is "all" | "both") }
   var others = List<Text>(), rest = words
   while rest is [word, ..] {
     var used = 1
-    if effort_size(rest) is some(size) {
+    if is_lead
+        and leading_lead_in(rest) is some((kind, size))
+        and not says_which_sets(others, rest[..size]) {
+      if kind is :label { remark.has_label = true }
+      used = size
+    } else if effort_size(rest) is some(size) {
       remark.details.push_unique(:effort)
       used = size
     } else if leading_detail(rest) is some((detail, size)) {
@@ -53,6 +61,17 @@ pub fn read_remark(words: [Text]) -> Remark {
 
   if mentions_outcome(others) { remark.outcome_words = others } else { remark.add_unknown(others) }
   remark
+}
+
+// The "set" of "missed last set" and the "sets" of "last 2 sets" say what was missed.
+fn says_which_sets(before: [Text], term: [Text]) -> Bool {
+  is_after_last = match before.last_items(2) {
+    ["last"] | [_, "last"] => true
+    ["last", count] => whole_number(count) is some(sets) and sets > 1
+    else => false
+  }
+
+  is_after_last and term.any(word => word is "set" | "sets")
 }
 
 // Returns how many words "@ 8" or "rpe 8.5" takes.
@@ -111,5 +130,6 @@ pub fn Remark.apply(self, edit line_sets: [LoggedSet], group_start: Size, dialec
   for edit set in line_sets[start..] {
     set.marked_role = @role else set.marked_role
     for detail in @details { set.add_detail(detail) }
+    if @has_label { set.add_detail(:comment) }
   }
 }

@@ -42,6 +42,7 @@ fn eat_word(edit scanner: scan.Scanner) -> List<Text> {
   if scanner.eat("w/o ") { return ["without"] }
   if scanner.eat("w/") { return ["with"] }
   if scanner.eat("warm up") or scanner.eat("warm-up") {
+    if scanner.eat(" to ") { return ["warmup", "up", "to"] }  // The "up" is part of both terms.
     _ = scanner.eat("s")
     return ["warmup"]
   }

@@ -1,0 +1,25 @@
+// Words that lead into a group of sets and change none of them, such as "top set" or "up to".
+
+// A label is reported as a comment, and a link isn't reported.
+pub type LeadIn = label | link
+
+// Returns the lead-in that the words begin with, and how many of them it takes, with any colon.
+pub fn leading_lead_in(words: [Text]) -> (LeadIn, Size)? {
+  (kind, size) = match words {
+    ["top" | "drop", "set" | "sets", ..] | ["back", "off" | "offs", ..] => (LeadIn.label, 2)
+    ["backoff" | "backoffs" | "amrap" | "amraps", ..] => (LeadIn.label, 1)
+    ["work" | "worked", "up", "to", ..] => (LeadIn.link, 3)
+    ["up", "to", ..] => (LeadIn.link, 2)
+    ["set" | "sets" | "hit" | "at" | "on" | "the" | "and", ..] => (LeadIn.link, 1)
+    else => return none
+  }
+
+  (kind, if words.get(size) == ":" { size + 1 } else { size })
+}
+
+// This is also true if there are no words.
+pub fn is_only_lead_ins(words: [Text]) -> Bool {
+  var rest = words
+  while leading_lead_in(rest) is some((_, size)) { rest = rest[size..] }
+  rest.is_empty()
+}
