@@ -14,7 +14,12 @@ import ./tokens { is_number, is_separator, is_word }
 pub data Subject { exercise: Text, details: List<Detail> = [], is_assisted: Bool = false }
 
 // A line with no sets may be a heading for the lines below it.
-pub data SetLine { subject: Subject, names_exercise: Bool, sets: List<LoggedSet> }
+pub data SetLine {
+  subject: Subject,
+  names_exercise: Bool,
+  head_has_label: Bool,
+  sets: List<LoggedSet>,
+}
 
 // A line that names no exercise continues `previous`.
 pub fn read_set_line(tokens: [Text], previous: Subject?, dialect: Dialect) -> SetLine {
@@ -36,7 +41,7 @@ pub fn read_set_line(tokens: [Text], previous: Subject?, dialect: Dialect) -> Se
     if is_assisted or subject.is_assisted { set.mark_assisted() }
   }
 
-  SetLine { subject, names_exercise: not name.is_empty(), sets }
+  SetLine { subject, names_exercise: not name.is_empty(), head_has_label: head.has_label, sets }
 }
 
 // Returns the number of tokens if there's no group.

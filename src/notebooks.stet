@@ -4,6 +4,7 @@ import ./dates { begins_with_date, read_date }
 import ./details { Detail, leading_detail }
 import ./dialect { Dialect }
 import ./exercises { is_familiar }
+import ./lead_ins { is_only_lead_ins }
 import ./lines { Subject, first_group_start, read_set_line }
 import ./outcomes { mentions_outcome }
 import ./problems { Problem }
@@ -111,8 +112,15 @@ fn Reader.add_sets(edit self, tokens: [Text], line: Line) {
   exercise = found.subject.exercise
 
   if found.sets.is_empty() {
-    is_heading = found.names_exercise and (tokens.last() == ":" or is_familiar(exercise))
+    has_colon = tokens.last() == ":"
+    is_heading = if found.names_exercise {
+      has_colon or is_familiar(exercise)
+    } else {
+      has_colon and is_only_lead_ins(tokens)
+    }
+
     if not is_heading { fail Problem.bad_name }
+    if found.head_has_label { @report(:detail(:comment), line) }
     @empty_heading = line.refused(:bad_name)
     return
   }

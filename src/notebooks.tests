@@ -55,6 +55,20 @@ test "a line of bare words is refused, since it may be about the sets above" {
   expect problems_in("3/4/19\nsq 405x1\n{words}\n315x5").map(found => found.0) == [3]
 }
 
+test "a heading may end with lead-ins, or have nothing else" {
+  text = "3/4/19\nsquat worked up to:\n365x3\nback off:\n275x8\nbench top set:\n255x3"
+  expect outline(text) == "2019-03-04 squat 2, bench press 1"
+  expect read_notebook(text, Dialect {}).findings.map(found => (found.line_number, found.topic))
+    == [(4, :detail(:comment)), (6, :detail(:comment))]
+}
+
+test "a heading of lead-ins needs an exercise, a colon, sets and no remark" {
+  expect problems_in("3/4/19\ntop set:") == [(2, :no_exercise)]
+  lines =
+    each("amrap\n315x5", "top set:\nbench 225x5", "top set missed:\n425x1", "work sets:\n315x5")
+  expect problems_in("3/4/19\nsq 405x1\n{lines}").map(found => found.0) == [3]
+}
+
 test "a damaged notebook is read or refused" (position: u16, inserted: Text, is_cut: Bool) {
   text =
     "alias z = missed\nMon 3/4/19 a\nsq bar x5, 315 3x5 w/ 2 chains, last z\nMar 6th\ndips:\n3x8"
