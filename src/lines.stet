@@ -177,6 +177,16 @@ fn read_sets(
     }
 
     rest = rest[1..]
+
+    // A dash or a bracket doesn't part a lead-in from its group: ", back off - 275x8".
+    is_mark_in_lead =
+      token == ";" and is_after_separator and not words.is_empty() and is_only_lead_ins(words)
+    if is_mark_in_lead and rest_of_lead(rest, dialect) is some(more) {
+      words.extend(without_marks(more))
+      rest = rest[more.size..]
+      continue
+    }
+
     if not is_separator(token) { words.push(token) }
     if is_separator(token) or rest.is_empty() {
       read_remark(words).apply(edit sets, group_start, dialect)
@@ -195,6 +205,20 @@ fn read_sets(
   }
 
   sets
+}
+
+// Returns the tokens before the next group, or none if a comma or the line's end comes first.
+fn rest_of_lead(tokens: [Text], dialect: Dialect) -> [Text]? {
+  more = tokens[..first_group_start(tokens, dialect)]
+  if more.size == tokens.size or more.any(token => token is "," | "then") { return none }
+
+  // In "365x3, top set (missed) 405x1", the miss may be about either weight.
+  if more.find_last_where(token => token == ";") is some(mark) {
+    aside = read_lead(without_marks(more[..mark]))
+    if aside.rules_out_record() or aside.role is not none { fail Problem.words_between_sets }
+  }
+
+  more
 }
 
 // Unknown words before a group may name another exercise, or a plan: ", next week 325x5".

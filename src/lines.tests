@@ -127,6 +127,18 @@ test "a lead-in doesn't make a doubtful line clear" {
   expect shown("tried top set 405x1") fails :maybe_not_lifted
 }
 
+test "a dash or brackets may set a lead-in off" {
+  expect shown("sq 365x3, {each("back off -", "(back off)", "(back off) - at")} 275x8")
+    == "squat: 365x3, 275x8 comment"
+  expect shown("sq 365x3, back off (belt) 275x8") == "squat: 365x3, 275x8 gear comment"
+  expect shown("sq 365x3, top set - missed 405x1") == "squat: 365x3, 405x0 missed comment"
+  expect shown(
+    "sq 365x3, top set ({each("missed", "spotter helped", "chains", "warmup")}) 405x1"
+  ) fails :words_between_sets
+}
+
 test "words after their sets are no lead-in" {
+  expect shown("sq 365x3 (top set), 275x8") == "squat: 365x3 unknown, 275x8"
+  expect shown("sq 315 2x5 (missed the last set) 275x8") == "squat: 315x5, 315x0 missed, 275x8"
   expect shown(each("sq 365x3 top set", "sq 365x3, hit")) == "squat: 365x3 unknown"
 }
