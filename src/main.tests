@@ -214,3 +214,44 @@ test "a lead-in can't continue another session's exercise" with scenarios {
     expect refused.stderr.starts_with("line 4: top set 365x3\n  which exercise is this about?")
   })
 }
+
+test "a remark after a name is reported, and is no part of it" with scenarios {
+  notebook = """
+    3/4/19
+    squat (belt) 365x3
+    bench: easy 225x5
+    belt squat 200x10
+    good morning 135x8
+    clean and jerk at 135x1
+    deadlift (sumo) 405x1
+    """
+  printed = """
+    Converted 6 sets in 1 session, with weights in kg.
+
+    Templates
+      1. squat 1x3, bench press 1x5, belt squat 1x10, good morning 1x8, clean and jerk 1x1, deadlift sumo 1x1 (once, on 2019-03-04)
+
+    Exercises
+      belt squat: 1 set
+      bench press: 1 set
+      clean and jerk: 1 set
+      deadlift sumo: 1 set
+      good morning: 1 set
+      squat: 1 set
+
+    Not recorded: Belts, wraps, sleeves and straps
+      line 2 (2019-03-04): squat (belt) 365x3
+
+    Not recorded: Comments
+      line 3 (2019-03-04): bench: easy 225x5
+
+    """
+  expect_conversion(notebook, printed, [
+    "squat: 365x3 record",
+    "bench press: 225x5 record",
+    "belt squat: 200x10 record",
+    "good morning: 135x8 record",
+    "clean and jerk: 135x1 record",
+    "deadlift sumo: 405x1 record",
+  ])
+}
