@@ -1,4 +1,5 @@
-// Writes a line with lead-ins and without them, and checks that its sets come out the same.
+// Writes a line with lead-ins or remarks and without, and checks that its sets come out the same.
+import ./details { Detail }
 import ./dialect { Dialect }
 import ./helpers { days_of }
 import ./history { PerformedExercise, replay }
@@ -127,4 +128,47 @@ test "a lift that was missed or helped is no record, whichever lead-in is beside
       expect lift.written.amount == 405 and not lift.is_record and not lift.counts_for_records
     }
   }
+}
+
+const gear_words: List<Text> = [
+  "belt", "belted", "beltless", "raw", "wraps", "knee wraps", "wrist wraps", "sleeves",
+  "knee sleeves", "straps", "chalk",
+]
+
+const comment_words: List<Text> = [
+  "felt", "easy", "hard", "heavy", "light", "good", "great", "solid", "smooth", "ugly", "fast",
+  "slow", "grinder", "pr", "got it", "no spot", "no help", "unassisted", "no belt",
+]
+
+// The sets have to be those of the name alone, and the line has to be reported.
+fn expect_remark(name: Str, remark: Str, details: [Detail]) {
+  notebook = read_notebook("3/4/19\n{name} {remark} 365x3", Dialect {})
+  expect replay(notebook.sessions, :kg) == days_of("3/4/19\n{name} 365x3")
+  expect notebook.findings.size == details.size
+  expect details.all(detail => notebook.findings.any(found => found.topic == :detail(detail)))
+}
+
+test "each word for gear or a comment is a remark after a name" {
+  name = each("squat", "bench:", "belt squat", "good morning", "deadlift (sumo)", "squat paused")
+  (open, close) = each(("", ""), ("(", ")"))
+  for word in gear_words { expect_remark(name, "{open}{word}{close}", [:gear]) }
+  for word in comment_words { expect_remark(name, "{open}{word}{close}", [:comment]) }
+}
+
+type Term = gear(u8) | comment(u8) | lead_in(Phrase)
+
+test "any mix of gear, comments and lead-ins is a remark after a name" (terms: List<(Term, Bool)>) {
+  var remark = "", details = List<Detail>()
+  for (term, is_bracketed) in terms {
+    (written, detail): (Text, Detail?) = match term {
+      :gear(n) => (gear_words[Int(n) % gear_words.size], :gear)
+      :comment(n) => (comment_words[Int(n) % comment_words.size], :comment)
+      :lead_in(phrase) => (phrase.written, if phrase.is_label { :comment } else { none })
+    }
+
+    remark.add(if is_bracketed { " ({written})" } else { " {written}" })
+    if detail is some(reported) { details.push_unique(reported) }
+  }
+
+  expect_remark("squat", remark, details)
 }
