@@ -25,7 +25,7 @@
 - A missed set that doesn't say how far he got has 0 reps, and is reported. The reps before a miss don't count for a record.
 - An assisted set keeps its written reps. "Spotted", a slingshot and reverse bands all count as help.
 - Lead-ins alone, as in `back off:`, are a heading that continues the exercise above. They need the colon, and sets have to follow.
-- Gear or help beside an exercise's name covers all its sets, even on the lines that continue it. "All" or "both" spreads a detail over its line.
+- Gear, a comment or help beside an exercise's name covers all its sets, even on the lines that continue it. A label doesn't. "All" or "both" spreads a detail over its line.
 - In `12x3`, a first number up to 12 with no unit counts sets. After `@`, a number up to 10 with no unit rates the effort.
 - To catch slips, a weight is at most 10,000, a set at most 1,000 reps, a group at most 20 sets, and the later numbers of `5,5,4` at most 30. A comma is never part of a number.
 - The bar is 45 lb or 20 kg. A bodyweight set records only the added weight.

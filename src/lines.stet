@@ -109,9 +109,11 @@ fn name_end(words: [Text]) -> Size {
     size = leading_lead_in(rest)?.1 else remark_term_size(rest)
     if size > 0 {
       at += size
-    } else if leading_detail(rest) is some((_, detail_size)) {
+    } else if leading_detail(rest) is some((detail, detail_size)) {
       at += detail_size
-      end = at
+
+      // "squat belt" is a squat, but "squat paused" is an exercise of its own.
+      if detail is not :gear | :comment { end = at }
     } else {
       at += 1
       end = at

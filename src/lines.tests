@@ -91,6 +91,19 @@ test "a lead-in stays inside a name" {
   expect shown("pull up amrap bw x12") == "pull up: 0x12 comment"
 }
 
+test "gear and comments stay in a name that goes on after them" {
+  expect shown("heavy squat 365x3") == "heavy squat: 365x3"
+  expect shown("squat belt paused 365x3") == "squat belt paused: 365x3"
+  expect shown("deadlift (sumo, belt) 405x1") == "deadlift sumo: 405x1 gear"
+}
+
+test "a remark after a name covers its later sets, and hides no miss" {
+  expect shown("275x8", read_line("squat (belt):").subject) == "squat: 275x8 gear"
+  expect shown("squat (belt, missed) 405x1") == "squat: 405x0 missed gear"
+  expect shown("bench (ugly, spotter helped) 245x1") == "bench press: 245x1 assisted comment"
+  expect shown(each("squat (no good) 405x1", "squat not easy 405x1")) fails :maybe_not_lifted
+}
+
 test "lead-ins and details alone continue the exercise above" {
   squat = read_line("squat:").subject
   expect shown("back off paused 275x8", squat) == "squat: 275x8 technique comment"
