@@ -20,7 +20,8 @@
 - A line that could be read two ways is refused. So is a line of bare words, a weight with no reps, a plan such as "next week 325x5", and a title such as "slingshot day".
 - A name alone is a heading if sets follow it. It needs a colon, unless it's a squat, press, deadlift, row, curl or bodyweight lift.
 - A lead-in between two groups needs a comma or another separator before it. After its sets, as in `365x3 top set`, a label is a remark that isn't understood.
-- A dash or brackets may set a lead-in off from its group. `365x3, top set (missed) 405x1` is refused, since either weight may be the miss.
+- A dash or brackets may set lead-ins off from their group, unless a remark comes before them.
+- `365x3, top set (missed) 405x1` and `405x1, missed and back off 315x5` are refused, since either weight may be the miss.
 - A remark may stand on either side of a lead-in, as in `top set w/ belt 365x3`. The "set" of `missed last set 315 3x5` isn't a link, and `warm up to` marks a warmup.
 - A missed set that doesn't say how far he got has 0 reps, and is reported. The reps before a miss don't count for a record.
 - An assisted set keeps its written reps. "Spotted", a slingshot and reverse bands all count as help.

@@ -72,6 +72,14 @@ fn Part.led_in(self) -> Text {
   "{words} {@group.written}"
 }
 
+// After another group, "missed and back off 315x5" may be about either one.
+fn Part.is_two_clauses(self) -> Bool {
+  @is_aside_first
+    and @aside is :missed | :helped
+    and @phrases.find(:conjunction) is some(at)
+    and at + 1 < @phrases.size
+}
+
 type Reading = refused(List<(Int, Problem)>) | accepted(List<List<PerformedExercise>>, List<Int>)
 
 // Gives the app's sets, and the lines that are reported as comments. The line is the third, and the
@@ -90,6 +98,7 @@ fn expect_no_difference(name: Name, parts: [Part]) {
   led_in = reading_of("{name.written} {parts.map(part => part.led_in()).join(", ")}")
   has_label = parts.any(part => part.phrases.any(phrase => phrase.is_label))
   match plain {
+    _ if parts[1..].any(part => part.is_two_clauses()) => expect led_in is :refused([(3, _)])
     :accepted(days, _) if has_label => expect led_in == :accepted(days, [3])
     else => expect led_in == plain
   }

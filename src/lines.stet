@@ -4,7 +4,7 @@ import ./dialect { Dialect }
 import ./exercises { exercise_name, is_bodyweight_lift }
 import ./groups { read_group }
 import ./lead_ins { is_only_lead_ins, leading_lead_in }
-import ./outcomes { outcome_named }
+import ./outcomes { mentions_outcome, outcome_named }
 import ./problems { Problem }
 import ./remarks { Remark, read_remark, role_named }
 import ./sets { LoggedSet }
@@ -227,5 +227,12 @@ fn rest_of_lead(tokens: [Text], dialect: Dialect) -> [Text]? {
 fn read_lead(words: [Text]) -> Remark {
   lead = read_remark(words, is_lead: true)
   if lead.details.has(:unknown) { fail Problem.words_between_sets }
+
+  // In "405x1, missed and back off 315x5", the miss is more likely the 405.
+  for at, word in words {
+    begins_clause = word == "and" and leading_lead_in(words[at + 1..]) is not none
+    if begins_clause and mentions_outcome(words[..at]) { fail Problem.words_between_sets }
+  }
+
   lead
 }

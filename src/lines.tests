@@ -140,6 +140,13 @@ test "a lead-in doesn't make a doubtful line clear" {
   expect shown("tried top set 405x1") fails :maybe_not_lifted
 }
 
+test "a miss or help isn't moved across an 'and' to the next lead-in" {
+  expect shown(
+    "sq 405x1, {each("missed and back off", "spotter helped and hit")} 315x5"
+  ) fails :words_between_sets
+  expect shown("sq 405x1, missed, and back off 315x5") == "squat: 405x0 missed, 315x5 comment"
+}
+
 test "a dash or brackets may set a lead-in off" {
   expect shown("sq 365x3, {each("back off -", "(back off)", "(back off) - at")} 275x8")
     == "squat: 365x3, 275x8 comment"
