@@ -1,11 +1,8 @@
 # Notes
 
 ## Open questions
-- **Is "last one missed" the last rep or the last set?** We take it as the last rep, so three sets of five become 5, 5 and 4, and the report lists each such line. `--last-one set` reads it the other way.
-- **Is `315x5x3` three sets of five, or five sets of three?** We take it as weight, reps, sets. `--triple sets-reps` reads it the other way.
-- **Which app is it?** The spec names no file format and no unit, so we write the JSON that README.md describes, in kilograms unless `--to lb` is given. An app that works out records for itself has to respect `counts_for_records`.
-- **May a session skip part of its template?** We say no, since an app may fill a session in from its template. A day that's cut short gets a shorter template.
-- **Was a missed set "performed"?** We say yes: he got under the bar. So it may stand for a set of the template, and the session shows how many reps it fell short.
+- **Should a lead-in before or inside a name be dropped too?** The ticket keeps it, so `top set squat 365x3` and `squat top set paused 365x3` are still exercises of their own.
+- **Is `405x1, missed and back off 315x5` about the 405?** Without its lead-ins it would mark the 315, and the 405 would be a record, so we refuse it. With just the `and`, it marks the 315.
 
 ## Rules that must always hold
 1. Every set that I wrote down comes out once, with its date, its weight and the reps that I completed.
@@ -17,6 +14,11 @@
 7. A lead-in never changes a set's exercise, weight, reps, role or outcome, or whether it's a record.
 
 ## Other rules
+- "Last one missed" is the last rep, and the report lists each such line. `--last-one set` makes it the last set.
+- `315x5x3` is weight, reps, sets. `--triple sets-reps` reads it the other way.
+- A session may not skip part of its template, so a day that's cut short gets a shorter one.
+- A missed set was performed. It may stand for a set of the template, and shows as a deviation.
+- An app that works out records for itself has to respect `counts_for_records`.
 - A line that could be read two ways is refused. So is a line of bare words, a weight with no reps, a plan such as "next week 325x5", and a title such as "slingshot day".
 - A name alone is a heading if sets follow it. It needs a colon, unless it's a squat, press, deadlift, row, curl or bodyweight lift.
 - A lead-in between two groups needs a comma or another separator before it. After its sets, as in `365x3 top set`, a label is a remark that isn't understood.
@@ -26,7 +28,7 @@
 - A missed set that doesn't say how far he got has 0 reps, and is reported. The reps before a miss don't count for a record.
 - An assisted set keeps its written reps. "Spotted", a slingshot and reverse bands all count as help.
 - Lead-ins alone, as in `back off:`, are a heading that continues the exercise above. They need the colon, and sets have to follow.
-- Gear, a comment or help beside an exercise's name covers all its sets, even on the lines that continue it. A label doesn't. "All" or "both" spreads a detail over its line.
+- Gear, a comment or help that's read as a remark beside an exercise's name covers all its sets, even on the lines that continue it. A label doesn't. "All" or "both" spreads a detail over its line.
 - In `12x3`, a first number up to 12 with no unit counts sets. After `@`, a number up to 10 with no unit rates the effort.
 - To catch slips, a weight is at most 10,000, a set at most 1,000 reps, a group at most 20 sets, and the later numbers of `5,5,4` at most 30. A comma is never part of a number.
 - The bar is 45 lb or 20 kg. A bodyweight set records only the added weight.
