@@ -15,7 +15,7 @@
 
 ## Other rules
 - "Last one missed" is the last rep, and the report lists each such line. `--last-one set` makes it the last set.
-- `315x5x3` is weight, reps, sets. `--triple sets-reps` reads it the other way.
+- `315x5x3` is weight, reps, sets. `--triple sets-reps` reads it the other way. `3x5x315` ends with its weight: the last number has a unit, is over 30, or is over 10 after a first that's 12 or less.
 - A session may not skip part of its template, so a day that's cut short gets a shorter one.
 - A missed set was performed. It may stand for a set of the template, and shows as a deviation.
 - An app that works out records for itself has to respect `counts_for_records`.

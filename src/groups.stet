@@ -45,9 +45,13 @@ fn Reader.sets_first(edit self, is_bodyweight_lift: Bool) -> (Load, List<Reps>)?
   if not (is_spelled_out or @eat("x")) { return none }
   reps = try @reps()
 
+  // 20x3x12 begins with its weight, but 20x3x315 ends with it.
+  may_be_triple = @peek() == "x" and count > max_likely_sets and not is_spelled_out
   has_link = @eat("@") or @eat("at") or @eat("x")
   if has_link and @load() is some(load) {
-    is_clearly_weight = not load.is_unit_assumed or load.weight.amount > max_effort
+    is_clearly_weight = not load.is_unit_assumed
+      or load.weight.amount > max_listed_reps
+      or (load.weight.amount > max_effort and not may_be_triple)
     if is_clearly_weight { return (load, repeated(count, reps)) }
   }
 

@@ -34,6 +34,15 @@ test "the dialect settles the unit and the order of a triple" {
   expect sets_of("102.5kg x 3") == "102.5kgx3"
 }
 
+test "a triple that begins with a weight doesn't end with one" {
+  sets_reps = Dialect { triple: :sets_reps }
+  expect sets_of("20x2x12", sets_reps) == "20lbx12 20lbx12"
+  expect sets_of("135x2x30", sets_reps) == "135lbx30 135lbx30"
+  expect sets_of("225x2x12") == sets_of("225 12x2")
+  expect sets_of("15x2x225", each(Dialect {}, sets_reps)) == sets_of("225 15x2")
+  expect sets_of("12x2x15") == sets_of("15lb 12x2")
+}
+
 test "the bar and bodyweight" {
   expect sets_of("bar x 10") == "45lbx10"
   expect sets_of("barx10", Dialect { unit: :kg }) == "20kgx10"
