@@ -96,6 +96,7 @@ fn Reader.scheme_from(edit self, first: Reps) -> List<Reps>? {
     scheme.push(reps)
   }
 
+  if SetCount.of(scheme.size) is none { fail Problem.bad_set_count }
   scheme
 }
 

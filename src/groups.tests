@@ -71,3 +71,8 @@ test "numbers that are out of range" {
   expect sets_of(each("315x1001", "315x2.5", "315x99999999999999999999")) fails :bad_reps
   expect sets_of(each("315 0x5", "135 225x5", "315x5 for 21 sets")) fails :bad_set_count
 }
+
+test "a list of reps has at most twenty sets too" {
+  expect sets_of("315x5" + ",5".repeat(19)) == sets_of("315 20x5")
+  expect sets_of("315x5" + ",5".repeat(20)) fails :bad_set_count
+}
