@@ -32,7 +32,7 @@
 - In `12x3`, a first number up to 12 with no unit counts sets. After `@`, a number up to 10 with no unit rates the effort.
 - To catch slips, a weight is at most 10,000, a set at most 1,000 reps, a group at most 20 sets, and the later numbers of `5,5,4` at most 30. A comma is never part of a number.
 - The bar is 45 lb or 20 kg. A bodyweight set records only the added weight.
-- Two-digit years run from 1969 to 2068. A date with no year has to be within 180 days after the one above. A weekday isn't checked against its date.
+- Two-digit years run from 1969 to 2068. `Jan 5, 20 degrees` is refused, since the 20 may not be a year. A date with no year has to be within 180 days after the one above. A weekday isn't checked against its date.
 - Sessions are sorted by date. A date that's written twice makes two sessions, and one with no sets makes none.
 - Work also begins at a miss, an assist, or three straight sets at 60% of the top weight or more. Lighter sets after it are work too.
 - A session of nothing but warmups gets an empty template.

@@ -63,6 +63,8 @@ fn spelled_date(tokens: [Text]) -> WrittenDate? {
   rest = skip_marks(after_month[if has_suffix { 2 } else { 1 }..])
   match rest {
     ["'" | "’", year, ..] => WrittenDate { year: try read_year(year), month, day, rest: rest[2..] }
+    // In "Jan 5, 20 degrees", the 20 may or may not be the year.
+    [year, next, ..] if is_number(year) and year.size == 2 and not is_mark(next) => none
     [year, ..] if is_number(year) => WrittenDate {
       year: try read_year(year),
       month,
@@ -103,5 +105,7 @@ fn position_in(names: [Text], word: Str) -> Size? {
 }
 
 fn skip_marks(tokens: [Text]) -> [Text] {
-  tokens[tokens.find_where(token => not is_separator(token) and token != ":") else tokens.size..]
+  tokens[tokens.find_where(token => not is_mark(token)) else tokens.size..]
 }
+
+fn is_mark(token: Str) -> Bool { is_separator(token) or token == ":" }

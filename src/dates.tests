@@ -33,6 +33,13 @@ test "a damaged date is refused, and doesn't pass for something else" {
   expect date_of(text, "2019-03-04") fails :bad_date
 }
 
+test "a number that may begin a title or a set isn't taken for the year" {
+  text = each("Mar 5, 20 degrees", "Mar 5 - 20 rep squat 225x20", "Mar 5 45x5")
+  expect date_of(text, "2019-03-04") fails :bad_date
+  expect date_of(each("Mar 5 20", "Mar 5, 20: cold", "Mar 5 '20 cold", "Mar 5 2020 cold"))
+    == "2020-03-05"
+}
+
 test "sets aren't dates" {
   expect not begins_with_date(tokenize(each("315x5/5/4", "dec bench 225x5", "")))
 }
