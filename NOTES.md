@@ -29,6 +29,7 @@
 - An assisted set keeps its written reps. "Spotted", a slingshot and reverse bands all count as help.
 - Lead-ins alone, as in `back off:`, are a heading that continues the exercise above. They need the colon, and sets have to follow.
 - Gear, a comment or help that's read as a remark beside an exercise's name covers all its sets, even on the lines that continue it. A label doesn't. "All" or "both" spreads a detail over its line.
+- `385x1, 405x1 missed (both)` and `405x1 both missed` are refused, since they don't say which other set is meant.
 - In `12x3`, a first number up to 12 with no unit counts sets. After `@`, a number up to 10 with no unit rates the effort.
 - To catch slips, a weight is at most 10,000, a set at most 1,000 reps, a group at most 20 sets, and the later numbers of `5,5,4` at most 30. A comma is never part of a number.
 - The bar is 45 lb or 20 kg. A bodyweight set records only the added weight.

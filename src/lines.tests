@@ -162,3 +162,16 @@ test "words after their sets are no lead-in" {
   expect shown("sq 315 2x5 (missed the last set) 275x8") == "squat: 315x5, 315x0 missed, 275x8"
   expect shown(each("sq 365x3 top set", "sq 365x3, hit")) == "squat: 365x3 unknown"
 }
+
+test "an 'all' or a 'both' that may stretch a miss or help to other sets is refused" {
+  remark = each("missed (both)", "(both - missed)", "assisted, all sets", "slingshot (both)")
+  expect shown("bp {each("385x1, ", "")}405x1 {remark}") fails :words_between_sets
+  expect shown("bp 385x1 both {each("missed", "helped")}, 405x1") fails :unclear_outcome
+}
+
+test "an 'all' or a 'both' may be about one group's sets or reps" {
+  expect shown("sq 405 2x1 {each("both", "all", "all sets")} missed, 315x5")
+    == "squat: 405x0 missed, 405x0 missed, 315x5"
+  expect shown("sq 405 2x1 assisted (both)") == "squat: 405x1 assisted, 405x1 assisted"
+  expect shown("sq 405x2 {each("both", "all")} helped") == "squat: 405x2 assisted"
+}

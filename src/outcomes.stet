@@ -28,6 +28,11 @@ pub fn apply_outcome(edit group: [LoggedSet], words: [Text], dialect: Dialect) {
   outcomes = words.filter_map(word => outcome_named(word))
   if outcomes.has(:missed) and outcomes.has(:assisted) { fail Problem.unclear_outcome }
 
+  // With one set, and not two reps, "both" takes in a set that's written somewhere else.
+  if words.has("both") and group is [only] and only.intended_reps != 2 {
+    fail Problem.unclear_outcome
+  }
+
   rest = words.filter(word => outcome_named(word) is none and word is not "it" | "only" | "but")
   if rest.find_where(word => word == "got") is some(at) {
     if outcomes.has(:assisted) { fail Problem.unclear_outcome }

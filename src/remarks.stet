@@ -124,6 +124,9 @@ pub fn Remark.apply(self, edit line_sets: [LoggedSet], group_start: Size, dialec
     // In "135x5, 315 3x5 all missed", he may or may not mean the 135 too.
     if @is_about_whole_line and group_start > 0 { fail Problem.unclear_outcome }
     apply_outcome(edit line_sets[group_start..], @outcome_words, dialect)
+  } else if @is_about_whole_line and @details.is_empty() and @role is none {
+    // In "385x1, 405x1 missed (both)", the "both" would have to stretch another remark.
+    if group_start > 0 or line_sets.size == 1 { fail Problem.words_between_sets }
   }
 
   start = if @is_about_whole_line { 0 } else { group_start }
