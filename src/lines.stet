@@ -37,7 +37,7 @@ pub fn read_set_line(tokens: [Text], previous: Subject?, dialect: Dialect) -> Se
   var sets = read_sets(tokens[start..], head, is_bodyweight_lift(subject.exercise), dialect)
   line_details = head.details + subject.details
   for edit set in sets {
-    for detail in line_details { set.add_detail(detail) }
+    set.add_details(line_details)
     if is_assisted or subject.is_assisted { set.mark_assisted() }
   }
 
@@ -156,6 +156,7 @@ fn read_sets(
   dialect: Dialect,
 ) -> List<LoggedSet> {
   var sets = List<LoggedSet>(), words = List<Text>(), rest = tokens
+  var line_details = List<Detail>()  // "All" and "both" cover the groups that are to come, too.
   var group_start: Size = 0
   var is_after_separator = false, is_any_unit_assumed = false, may_lead_carry_on = false
   while rest is [token, ..] {
@@ -170,6 +171,7 @@ fn read_sets(
       group_start = sets.size
       sets.extend(group.sets)
       lead.apply(edit sets, group_start, dialect)
+      line_details.extend(lead.line_details())
 
       words.clear()
       is_after_separator = false
@@ -191,7 +193,9 @@ fn read_sets(
 
     if not is_separator(token) { words.push(token) }
     if is_separator(token) or rest.is_empty() {
-      read_remark(words).apply(edit sets, group_start, dialect)
+      remark = read_remark(words)
+      remark.apply(edit sets, group_start, dialect)
+      line_details.extend(remark.line_details())
       words.clear()
       is_after_separator = true
     }
@@ -206,6 +210,7 @@ fn read_sets(
     fail Problem.mixed_units
   }
 
+  for edit set in sets { set.add_details(line_details) }
   sets
 }
 

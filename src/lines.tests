@@ -175,3 +175,10 @@ test "an 'all' or a 'both' may be about one group's sets or reps" {
   expect shown("sq 405 2x1 assisted (both)") == "squat: 405x1 assisted, 405x1 assisted"
   expect shown("sq 405x2 {each("both", "all")} helped") == "squat: 405x2 assisted"
 }
+
+test "'all' and 'both' spread a detail to the line's later sets, but not a role" {
+  expect shown("sq 385x1 {each("both", "all")} with chains, 405x1")
+    == "squat: 385x1 chains, 405x1 chains"
+  expect read_line("sq 135x5, 225x5 both warmups, 315x5").sets.map(set => set.marked_role)
+    == [:warmup, :warmup, none]
+}

@@ -25,6 +25,10 @@ pub fn Remark.rules_out_record(self) -> Bool {
   not @outcome_words.is_empty() or @details.any(detail => detail.rules_out_record)
 }
 
+pub fn Remark.line_details(self) -> List<Detail> {
+  if @is_about_whole_line { @details } else { [] }
+}
+
 pub table role_named(word: Str) -> Role? {
   "warmup" or "warmups" or "wu" => :warmup
   "work" or "working"           => :working
@@ -132,7 +136,7 @@ pub fn Remark.apply(self, edit line_sets: [LoggedSet], group_start: Size, dialec
   start = if @is_about_whole_line { 0 } else { group_start }
   for edit set in line_sets[start..] {
     set.marked_role = @role else set.marked_role
-    for detail in @details { set.add_detail(detail) }
+    set.add_details(@details)
     if @has_label { set.add_detail(:comment) }
   }
 }

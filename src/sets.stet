@@ -35,3 +35,7 @@ pub fn LoggedSet.add_detail(edit self, detail: Detail) {
   @details.push_unique(detail)
   if detail.assists() { @mark_assisted() }
 }
+
+pub fn LoggedSet.add_details(edit self, details: [Detail]) {
+  for detail in details { @add_detail(detail) }
+}
