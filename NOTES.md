@@ -21,7 +21,7 @@
 - A missed set was performed. It may stand for a set of the template, and shows as a deviation.
 - An app that works out records for itself has to respect `counts_for_records`.
 - A line that could be read two ways is refused. So is a line of bare words, a weight with no reps, a plan such as "next week 325x5", and a title such as "slingshot day".
-- A name alone is a heading if sets follow it. It needs a colon, unless it's a squat, press, deadlift, row, curl or bodyweight lift.
+- A name alone is a heading if sets follow it. It needs a colon, unless it's a squat, press, deadlift, row, curl or bodyweight lift. A role in a heading, as in `bench warmup:`, marks the first group below it.
 - A lead-in between two groups needs a comma or another separator before it. After its sets, as in `365x3 top set`, a label is a remark that isn't understood.
 - A dash or brackets may set lead-ins off from their group, unless a remark comes before them.
 - `365x3, top set (missed) 405x1` and `405x1, missed and back off 315x5` are refused, since either weight may be the miss.

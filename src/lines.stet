@@ -7,11 +7,16 @@ import ./lead_ins { is_only_lead_ins, leading_lead_in }
 import ./outcomes { mentions_outcome, outcome_named }
 import ./problems { Problem }
 import ./remarks { Remark, read_remark, role_named }
-import ./sets { LoggedSet }
+import ./sets { LoggedSet, Role }
 import ./tokens { is_number, is_separator, is_word }
 
 // What the start of a line says about all of its sets, and those of the lines that continue it.
-pub data Subject { exercise: Text, details: List<Detail> = [], is_assisted: Bool = false }
+pub data Subject {
+  exercise: Text,
+  details: List<Detail> = [],
+  is_assisted: Bool = false,
+  next_role: Role? = none,  // The role in a heading waits for the first group below it.
+}
 
 // A line with no sets may be a heading for the lines below it.
 pub data SetLine {
@@ -25,16 +30,19 @@ pub data SetLine {
 pub fn read_set_line(tokens: [Text], previous: Subject?, dialect: Dialect) -> SetLine {
   start = first_group_start(tokens, dialect)
   (name, remark_words) = split_head(tokens[..start])
-  head = read_remark(remark_words, is_lead: true)
+  var head = read_remark(remark_words, is_lead: true)
 
   is_assisted = head.mentions(:assisted)
-  subject = if name.is_empty() {
+  var subject = if name.is_empty() {
     previous else fail Problem.no_exercise
   } else {
     Subject { exercise: exercise_name(name), details: head.details, is_assisted }
   }
 
+  head.role = head.role else subject.next_role
   var sets = read_sets(tokens[start..], head, is_bodyweight_lift(subject.exercise), dialect)
+  subject.next_role = if sets.is_empty() { head.role } else { none }
+
   line_details = head.details + subject.details
   for edit set in sets {
     set.add_details(line_details)
