@@ -3,8 +3,10 @@
 import json
 import ./dialect { Dialect }
 import ./exports { Export, convert }
+import ./model_lines { Lifted, Line }
 import ./notebooks { read_notebook }
 import ./sets { Outcome }
+import ./weights { Unit }
 
 table Lift    | written: Str | exercise: Str {
   short_squat | "Sq"         | "squat"
@@ -12,56 +14,32 @@ table Lift    | written: Str | exercise: Str {
   bench       | "bench -"    | "bench press"
 }
 
-table Load | written: Str | hundredths_of_kg: Int {
-  light    | "135"        | 6123
-  metric   | "140kg"      | 14_000
-  heavy    | "315 lbs"    | 14_288
+data Fact {
+  year: Int,
+  exercise: Text,
+  written: (Int, Unit),
+  weight: Int,
+  intended_reps: Int,
+  reps: Int,
+  outcome: Outcome,
+  counts: Bool,
 }
 
-table Ending  | written: Str {
-  clean       | ""
-  belt        | " w/ belt"
-  chains      | " + chains"
-  last_missed | ", last one missed"
-  helped      | " (spotter helped)"
-}
-
-type Style = weight_first | sets_first | triple | listed | spelled
-type Few = Int where 1 <= it <= 5
-data Work { lift: Lift, load: Load, sets: Few, reps: Few, style: Style, ending: Ending }
-data Fact { year: Int, exercise: Text, weight: Int, reps: Int, outcome: Outcome, counts: Bool }
-
-fn Work.line(self) -> Text {
-  weight = @load.written
-  group = match @style {
-    :weight_first => "{weight} {@sets}x{@reps}"
-    :sets_first => "{@sets} x {@reps} @ {weight}"
-    :triple => "{weight}x{@reps}x{@sets}"
-    :listed => "{weight}x{@reps}" + ",{@reps}".repeat(@sets - 1)
-    :spelled => "{weight} for {@sets} sets of {@reps}"
+fn fact_of(set: Lifted, year: Int, lift: Lift) -> Fact {
+  Fact {
+    year,
+    exercise: lift.exercise,
+    written: (set.load.amount, set.unit),
+    weight: set.weight_in(:kg),
+    intended_reps: set.intended_reps,
+    reps: set.reps,
+    outcome: if set.outcome is :completed and set.gear is :slingshot {
+      :assisted
+    } else {
+      set.outcome
+    },
+    counts: set.outcome is :completed and set.gear.counts,
   }
-
-  "{@lift.written} {group}{@ending.written}\n"
-}
-
-fn Work.facts(self, year: Int) -> List<Fact> {
-  List.filled_by(@sets, at => {
-    is_missed = @ending is :last_missed and at == @sets - 1
-    Fact {
-      year,
-      exercise: @lift.exercise,
-      weight: @load.hundredths_of_kg,
-      reps: if is_missed { @reps - 1 } else { @reps },
-      outcome: if is_missed {
-        :missed
-      } else if @ending is :helped {
-        :assisted
-      } else {
-        :completed
-      },
-      counts: not is_missed and @ending is not :helped | :chains,
-    }
-  })
 }
 
 fn expect_sets_and_records(export: Export, facts: [Fact]) {
@@ -72,7 +50,9 @@ fn expect_sets_and_records(export: Export, facts: [Fact]) {
         fact = Fact {
           year: session.date.year,
           exercise: done.exercise,
+          written: (set.written.amount.units, set.written.unit),
           weight: set.weight.units,
+          intended_reps: set.intended_reps,
           reps: set.reps,
           outcome: set.outcome,
           counts: set.counts_for_records,
@@ -117,14 +97,14 @@ fn expect_templates(export: Export) {
   }
 }
 
-test "the file says what was done" (days: List<List<Work>>) {
+test "the file says what was done" (days: List<List<(Lift, Line)>>) {
   var text = "", facts = List<Fact>()
   for index, day in days {
     year = 2000 + index
     text.add("3/4/{year}\n")
-    for work in day {
-      text.add(work.line())
-      facts.append(work.facts(year))
+    for (lift, line) in day {
+      text.add("{lift.written} {line.written(Dialect {})}\n")
+      facts.append(line.lifted(Dialect {}).map(set => fact_of(set, year, lift)))
     }
   }
 
