@@ -4,6 +4,8 @@ import server/scenarios {
 }
 import ./exports { Export }
 import ./history { PerformedExercise, PerformedSet }
+import ./model { expect_truth }
+import ./model_notebooks { Day, diary_of }
 
 const example = "3/4/19\nsquat 315 for three sets of five, last one missed\n"
 
@@ -37,6 +39,23 @@ test "each option reaches the file" with scenarios {
     expect first_sets("--triple sets-reps").map(set => set.reps) == [2, 2, 1]
     expect first_sets("--to lb")[0].weight == 100
     expect first_sets("--from kg --to lb")[0].weight == 220.46
+  })
+}
+
+test "the command says what was done, whatever its options" (
+  days: List<Day>,
+  dialect: Dialect,
+  unit: Unit,
+) with scenarios {
+  diary = diary_of(days, dialect)
+  units = "--from {dialect.unit.name} --to {unit.name}"
+  triple = dialect.triple.name.replace("_", "-")
+  with_notebook(diary.lines.join("\r\n"), () => {
+    ran = run_command(
+      "log -o app.json {units} --last-one {dialect.last_one.name} --triple {triple}"
+    )
+    expect ran.exit_code == 0 and ran.stderr == ""
+    expect_truth(diary, unit, read_file("app.json") else panic("the file is there"), ran.stdout)
   })
 }
 

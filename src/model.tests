@@ -3,19 +3,14 @@
 import json
 import ./dialect { Dialect }
 import ./exports { Export, convert }
-import ./model_lines { Lifted, Line }
+import ./history { PerformedSet }
+import ./model_notebooks { Day, Diary, Done, diary_of }
 import ./notebooks { read_notebook }
+import ./reports { report }
 import ./sets { Outcome }
 import ./weights { Unit }
 
-table Lift    | written: Str | exercise: Str {
-  short_squat | "Sq"         | "squat"
-  squat       | "squats:"    | "squat"
-  bench       | "bench -"    | "bench press"
-}
-
 data Fact {
-  year: Int,
   exercise: Text,
   written: (Int, Unit),
   weight: Int,
@@ -25,52 +20,63 @@ data Fact {
   counts: Bool,
 }
 
-fn fact_of(set: Lifted, year: Int, lift: Lift) -> Fact {
+fn true_fact(done: Done, unit: Unit) -> Fact {
+  set = done.set
+  gear = [set.gear, done.name_gear]
   Fact {
-    year,
-    exercise: lift.exercise,
+    exercise: done.exercise,
     written: (set.load.amount, set.unit),
-    weight: set.weight_in(:kg),
+    weight: set.weight_in(unit),
     intended_reps: set.intended_reps,
     reps: set.reps,
-    outcome: if set.outcome is :completed and set.gear is :slingshot {
+    outcome: if set.outcome is :completed and gear.has(:slingshot) {
       :assisted
     } else {
       set.outcome
     },
-    counts: set.outcome is :completed and set.gear.counts,
+    counts: set.outcome is :completed and gear.all(each => each.counts),
   }
 }
 
-fn expect_sets_and_records(export: Export, facts: [Fact]) {
-  var seen = List<Fact>()
-  for session in export.sessions {
-    for done in session.exercises {
-      for set in done.sets {
-        fact = Fact {
-          year: session.date.year,
-          exercise: done.exercise,
-          written: (set.written.amount.units, set.written.unit),
-          weight: set.weight.units,
-          intended_reps: set.intended_reps,
-          reps: set.reps,
-          outcome: set.outcome,
-          counts: set.counts_for_records,
-        }
+fn exported_fact(exercise: Str, set: PerformedSet) -> Fact {
+  Fact {
+    exercise,
+    written: (set.written.amount.units, set.written.unit),
+    weight: set.weight.units,
+    intended_reps: set.intended_reps,
+    reps: set.reps,
+    outcome: set.outcome,
+    counts: set.counts_for_records,
+  }
+}
 
-        was_matched = seen.any(
-          earlier => earlier.counts
-            and earlier.exercise == fact.exercise
-            and earlier.weight >= fact.weight
-            and earlier.reps >= fact.reps
-        )
-        expect set.is_record == (fact.counts and set.role is :working and not was_matched)
-        seen.push(fact)
-      }
+fn expect_sets(export: Export, diary: Diary, unit: Unit) {
+  workouts =
+    diary.workouts.filter(each => not each.sets.is_empty()).sorted_by(each => each.date[..])
+  expect export.unit == unit
+  expect export.sessions.map(session => "{session.date}") == workouts.map(each => each.date)
+  for at, session in export.sessions {
+    expect session.exercises.flat_map(
+      done => done.sets.map(set => exported_fact(done.exercise, set))
+    ) == workouts[at].sets.map(done => true_fact(done, unit))
+  }
+}
+
+fn expect_records(export: Export) {
+  var seen = List<Fact>()
+  for done in export.sessions.flat_map(session => session.exercises) {
+    for set in done.sets {
+      fact = exported_fact(done.exercise, set)
+      was_matched = seen.any(
+        earlier => earlier.counts
+          and earlier.exercise == fact.exercise
+          and earlier.weight >= fact.weight
+          and earlier.reps >= fact.reps
+      )
+      expect set.is_record == (fact.counts and set.role is :working and not was_matched)
+      seen.push(fact)
     }
   }
-
-  expect seen == facts
 }
 
 // Undoing a session's deviations has to leave just its template.
@@ -97,19 +103,29 @@ fn expect_templates(export: Export) {
   }
 }
 
-test "the file says what was done" (days: List<List<(Lift, Line)>>) {
-  var text = "", facts = List<Fact>()
-  for index, day in days {
-    year = 2000 + index
-    text.add("3/4/{year}\n")
-    for (lift, line) in day {
-      text.add("{lift.written} {line.written(Dialect {})}\n")
-      facts.append(line.lifted(Dialect {}).map(set => fact_of(set, year, lift)))
+fn expect_reported(printed: Str, diary: Diary) {
+  var found = List<(Text, Text)>(), heading = ""
+  for line in printed.lines() {
+    match line.strip_prefix("  ") {
+      none => heading = line
+      some(text) => if heading is not "Templates" | "Exercises" { found.push((heading, text)) }
     }
   }
 
-  file = json.encode(convert(read_notebook(text, Dialect {}).sessions, :kg))
+  expect found.sorted() == diary.reported.sorted()
+}
+
+pub fn expect_truth(diary: Diary, unit: Unit, file: Str, printed: Str) {
   export = json.decode<Export>(file)
-  expect_sets_and_records(export, facts)
+  expect_sets(export, diary, unit)
+  expect_records(export)
   expect_templates(export)
+  expect_reported(printed, diary)
+}
+
+test "the file and the report say what was done" (days: List<Day>, dialect: Dialect, unit: Unit) {
+  diary = diary_of(days, dialect)
+  notebook = read_notebook(diary.lines.join("\n"), dialect)
+  export = convert(notebook.sessions, unit)
+  expect_truth(diary, unit, json.encode(export), report(export, notebook.findings))
 }
