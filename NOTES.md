@@ -27,7 +27,7 @@
 - `365x3, top set (missed) 405x1` and `405x1, missed and back off 315x5` are refused, since either weight may be the miss.
 - A remark may stand on either side of a lead-in, as in `top set w/ belt 365x3`. The "set" of `missed last set 315 3x5` isn't a link, and `warm up to` marks a warmup.
 - A missed set that doesn't say how far he got has 0 reps, and is reported. The reps before a miss don't count for a record.
-- An assisted set keeps its written reps. "Spotted", a slingshot and reverse bands all count as help.
+- An assisted set keeps its written reps. "Spotted", a slingshot and reverse bands all count as help. Gear that he went without, as in `no reverse bands`, is only a comment.
 - Lead-ins alone, as in `back off:`, are a heading that continues the exercise above. They need the colon, and sets have to follow.
 - Gear, a comment or help that's read as a remark beside an exercise's name covers all its sets, even on the lines that continue it. A label doesn't. "All" or "both" spreads a detail over its line.
 - `385x1, 405x1 missed (both)` and `405x1 both missed` are refused, since they don't say which other set is meant.

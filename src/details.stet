@@ -43,13 +43,15 @@ table detail_named(term: Str) -> Detail? {
 
 // Returns the detail that the words begin with, and how many of them name it.
 pub fn leading_detail(words: [Text]) -> (Detail, Size)? {
-  if words is [first, second, ..] {
-    if detail_named("{first} {second}") is some(detail) { return (detail, 2) }
-    if first is "no" | "without"
-        and detail_named(second) is some(absent)
-        and absent is not :comment {
-      return (:comment, 2)
-    }
+  if leading_term(words) is some(found) { return found }
+  if words is not ["no" | "without", ..] { return none }
+  (absent, size) = try leading_term(words[1..])
+  if absent is :comment { none } else { (:comment, size + 1) }
+}
+
+fn leading_term(words: [Text]) -> (Detail, Size)? {
+  if words is [first, second, ..] and detail_named("{first} {second}") is some(detail) {
+    return (detail, 2)
   }
 
   (try detail_named(try words.first()), 1)
