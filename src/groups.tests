@@ -43,6 +43,11 @@ test "a triple that begins with a weight doesn't end with one" {
   expect sets_of("12x2x15") == sets_of("15lb 12x2")
 }
 
+test "reps by name" {
+  expect sets_of("405 for a single") == "405lbx1"
+  expect sets_of("405 for a triple") == "405lbx3"
+}
+
 test "the bar and bodyweight" {
   expect sets_of("bar x 10") == "45lbx10"
   expect sets_of("barx10", Dialect { unit: :kg }) == "20kgx10"

@@ -50,6 +50,11 @@ test "every unreadable line is listed" {
     ]
 }
 
+test "a title that may change the sets below it is refused" {
+  expect problems_in("3/4/19 {each("kg plates", "all missed", "chains")}\nsq 140x1")
+    == [(1, :title_changes_sets)]
+}
+
 test "a line of bare words is refused, since it may be about the sets above" {
   words = each("Joe grabbed it", "with chains", "assisted", "last one missed", "next day")
   expect problems_in("3/4/19\nsq 405x1\n{words}\n315x5").map(found => found.0) == [3]

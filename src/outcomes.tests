@@ -56,3 +56,23 @@ test "he can't miss more than he tried" {
   phrase = each("last 3 sets missed", "last 6 reps missed", "last set got 5", "last 3 sets helped")
   expect after([5, 5], phrase) fails :impossible_outcome
 }
+
+test "every word for a miss or for help" {
+  expect after([1], each("missed", "miss", "failed", "fail", "f", "bailed", "dumped", "bombed"))
+    == "0m"
+  expect after([1], each("assisted", "assist", "helped", "help", "forced")) == "1a"
+  expect after([1], each("spot", "spotted", "spotter")) == "1a"
+}
+
+test "a count that can't be read is refused" {
+  phrase = each(
+    "last few reps missed",
+    "last 0 sets helped",
+    "got",
+    "got some",
+    "got 3 sets",
+    "all got 3",
+    "spotter got 3",
+  )
+  expect after([5], phrase) fails :unclear_outcome
+}

@@ -12,3 +12,8 @@ test "a weight in the app's unit takes no trip through the other" {
 test "weights that round alike still compare exactly" {
   expect Weight { amount: 315, unit: :lb }.mass() > Weight { amount: 142.88, unit: :kg }.mass()
 }
+
+test "every word for a unit" {
+  for word in ["lb", "lbs", "pound", "pounds", "#"] { expect unit_named(word) == :lb }
+  for word in ["kg", "kgs", "kilo", "kilos", "kilograms"] { expect unit_named(word) == :kg }
+}
