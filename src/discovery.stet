@@ -1,5 +1,5 @@
 // Finds the repeated routines behind the sessions, and gives each session a template.
-import ./routines { Placement, Routine, Slot, is_placed, likeness, place, set_count }
+import ./routines { Placement, Routine, Slot, is_drawn_from, is_placed, likeness, place, set_count }
 
 pub data Membership { template: Size, placements: List<Placement> }
 
@@ -11,9 +11,14 @@ pub spec fn belongs(session: [Slot], membership: Membership, templates: [Routine
     and is_placed(templates[membership.template], session, membership.placements)
 }
 
+pub spec fn has_source(template: [Slot], sessions: [Routine]) -> Bool {
+  any session in sessions { is_drawn_from(template, session) }
+}
+
 pub fn discover(sessions: [Routine]) -> Grouping {
   claim result.memberships.size == sessions.size
   claim every at, session in sessions { belongs(session, result.memberships[at], result.templates) }
+  claim every template in result.templates { has_source(template, sessions) }
 
   repeated = repeated_routines(sessions)
   var templates = List<Routine>(), memberships = List<Membership>()
@@ -30,6 +35,7 @@ pub fn discover(sessions: [Routine]) -> Grouping {
 // A session that's like no repeated routine is its own template.
 fn choose_template(repeated: [Routine], session: Routine) -> (Routine, List<Placement>) {
   claim is_placed(result.0, session, result.1)
+  claim result.0 == session or repeated.has(result.0)
 
   if closest(repeated, session) is some(at) and place(repeated[at], session) is some(placements) {
     return (repeated[at], placements)
@@ -40,11 +46,22 @@ fn choose_template(repeated: [Routine], session: Routine) -> (Routine, List<Plac
 
 // The commonest routines go first, so that a rare one is seen as a deviation from them.
 fn repeated_routines(sessions: [Routine]) -> List<Routine> {
+  claim every routine in result { has_source(routine, sessions) }
+
   var counts = Map<Routine, Int>()
-  for session in sessions { counts.increment(session) }
+  for session in sessions {
+    invariant every routine, _ in counts { sessions.has(routine) }
+
+    counts.increment(session)
+  }
 
   var repeated = List<Routine>(), one_offs = List<Routine>()
   for entry in counts.entry_list().sorted_by(each => (-each.value, set_count(each.key))) {
+    invariant every routine in repeated { has_source(routine, sessions) }
+    invariant every routine in one_offs { sessions.has(routine) }
+
+    prove sessions.has(entry.key)
+    prove is_drawn_from(entry.key, entry.key)
     if closest(repeated, entry.key) is not none { continue }
 
     if entry.value > 1 {
@@ -77,6 +94,8 @@ fn closest(templates: [Routine], session: [Slot]) -> Size? {
 // Two sessions that were never repeated may still share most of their work, as when the last
 // exercise changes every week. Returns the first such partner, and what they share.
 fn find_partner(one_offs: [Routine], session: [Slot]) -> (Size, Routine)? {
+  claim if result is some((at, core)) { at < one_offs.size and is_drawn_from(core, one_offs[at]) }
+
   for at, other in one_offs {
     core = common_core(other, session)
     if likeness(core, session) is not none and likeness(core, other) is not none {
@@ -88,6 +107,8 @@ fn find_partner(one_offs: [Routine], session: [Slot]) -> (Size, Routine)? {
 }
 
 fn common_core(first: [Slot], second: [Slot]) -> Routine {
+  claim is_drawn_from(result, first)
+
   var core = List<Slot>(), rest = second
   for slot in first {
     at = rest.find_where(other => other.exercise == slot.exercise) else continue

@@ -5,7 +5,7 @@ import ./deviations { Deviation, deviations_of }
 import ./discovery { discover }
 import ./history { PerformedExercise, keeps_entries, replay, routine_of }
 import ./notebooks { Session }
-import ./routines { Placement, Routine, Slot, is_placed }
+import ./routines { Placement, Routine, Slot, is_drawn_from, is_placed }
 import ./weights { Unit }
 
 pub data Export { unit: Unit, templates: List<Template>, sessions: List<PerformedSession> }
@@ -40,6 +40,13 @@ pub fn convert(sessions: [Session], unit: Unit) -> Export {
         routine_of(session.exercises),
         session.placements,
       )
+  }
+
+  // No template has reps that he never set out to do.
+  claim every template in result.templates {
+    any session in result.sessions {
+      is_drawn_from(template.exercises, routine_of(session.exercises))
+    }
   }
 
   days = replay(sessions, unit)

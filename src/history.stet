@@ -23,6 +23,7 @@ spec fn keeps_set(performed: PerformedSet, logged: LoggedSet, unit: Unit) -> Boo
   performed.written == logged.weight
     and performed.weight == logged.weight.amount_in(unit)
     and performed.reps == logged.reps
+    and performed.intended_reps == logged.intended_reps
     and performed.outcome == logged.outcome
     and if logged.outcome is :missed | :assisted {
       not performed.is_record and not performed.counts_for_records
@@ -93,6 +94,19 @@ pub fn PerformedExercise.working_sets(self) -> List<PerformedSet> {
   @sets.filter(set => set.role is :working)
 }
 
+pub spec fn work_of(done: PerformedExercise) -> [PerformedSet] {
+  done.sets.filter(set => set.role is :working)
+}
+
+// Warmups alone take no slot in a routine.
+pub spec fn slot_count(day: [PerformedExercise]) -> Int {
+  day.count(done => work_of(done).size > 0)
+}
+
+spec fn is_slot_of(slot: Slot, done: PerformedExercise) -> Bool {
+  slot.exercise == done.exercise and slot.reps == work_of(done).map(set => set.intended_reps)
+}
+
 // A routine has the reps that he set out to do, so a bad day doesn't look like a new program.
 pub fn routine_of(day: [PerformedExercise]) -> Routine {
   claim every name: Text {
@@ -102,6 +116,13 @@ pub fn routine_of(day: [PerformedExercise]) -> Routine {
       } else {
         0
       })
+  }
+
+  claim result.size == slot_count(day)
+  claim every at, done in day {
+    if work_of(done).size > 0 {
+      result.get(slot_count(day[..at])) is some(slot) and is_slot_of(slot, done)
+    }
   }
 
   var routine = List<Slot>()

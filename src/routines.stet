@@ -21,6 +21,15 @@ pub spec fn is_placed(template: [Slot], session: [Slot], placements: [Placement]
     }
 }
 
+// Each of the template's exercises has reps that the session's work on that exercise began with.
+pub spec fn is_drawn_from(template: [Slot], session: [Slot]) -> Bool {
+  every planned in template {
+    any slot in session {
+      slot.exercise == planned.exercise and planned.reps.is_prefix_of(slot.reps)
+    }
+  }
+}
+
 // Returns none if the template has a set that the session doesn't.
 pub fn place(template: [Slot], session: [Slot]) -> List<Placement>? {
   claim if result is some(placements) { is_placed(template, session, placements) }
