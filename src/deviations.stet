@@ -1,5 +1,5 @@
 // Lists how a session differs from its template. It can't lack a set, so there's no such case.
-import ./history { PerformedExercise, PerformedSet }
+import ./history { PerformedExercise, PerformedSet, slot_count, work_of }
 import ./routines { Placement, Slot }
 import ./sets { Reps }
 
@@ -14,14 +14,69 @@ pub data Deviation {
   reps: Reps? = none,
 }
 
+// Whether the deviation tells of a real difference, and has all of its numbers right.
+pub spec fn is_real(
+  deviation: Deviation,
+  day: [PerformedExercise],
+  template: [Slot],
+  placements: [Placement],
+) -> Bool {
+  index = deviation.exercise_number - 1
+  if not (0 <= index < day.size) { return false }
+
+  working = work_of(day[index])
+  if working.size == 0 { return false }
+  match placements.find_where(placement => placement.slot == slot_count(day[..index])) {
+    some(at) => at < template.size
+      and is_real_for_set(deviation, working, template[at].reps, placements[at].first_set)
+    none => deviation
+      == Deviation { kind: :extra_exercise, exercise_number: deviation.exercise_number }
+  }
+}
+
+spec fn is_real_for_set(
+  deviation: Deviation,
+  working: [PerformedSet],
+  planned: [Reps],
+  first_set: Int,
+) -> Bool {
+  number = deviation.working_set else return false
+  if not (1 <= number <= working.size and deviation.reps == working[number - 1].reps) {
+    return false
+  }
+
+  if first_set < number <= first_set + planned.size {
+    deviation.kind is :different_reps
+      and deviation.template_reps == planned[number - 1 - first_set]
+      and deviation.template_reps != deviation.reps
+  } else {
+    deviation.kind is :extra_set and deviation.template_reps is none
+  }
+}
+
 // The placements are those of the template in the day's routine.
 pub fn deviations_of(
   day: [PerformedExercise],
   template: [Slot],
   placements: [Placement],
 ) -> List<Deviation> {
+  // Each real difference is listed once, and nothing else is.
+  claim every deviation: Deviation {
+    result.count_of(deviation) == if is_real(deviation, day, template, placements) { 1 } else { 0 }
+  }
+
   var found = List<Deviation>(), slot = 0
   for index, done in day {
+    invariant slot == slot_count(day[..index])
+    invariant every deviation: Deviation {
+      found.count_of(deviation)
+        == if deviation.exercise_number <= index and is_real(deviation, day, template, placements) {
+          1
+        } else {
+          0
+        }
+    }
+
     working = done.working_sets()
     if working.is_empty() { continue }  // Warmups alone take no slot in the routine.
 
@@ -46,8 +101,28 @@ fn set_deviations(
   planned: [Reps],
   first_set: Size,
 ) -> List<Deviation> {
+  claim every deviation: Deviation {
+    result.count_of(deviation)
+      == if deviation.exercise_number == exercise_number
+          and is_real_for_set(deviation, working, planned, first_set) {
+            1
+          } else {
+            0
+          }
+  }
+
   var found = List<Deviation>()
   for index, set in working {
+    invariant every deviation: Deviation {
+      found.count_of(deviation)
+        == if deviation.exercise_number == exercise_number
+            and is_real_for_set(deviation, working[..index], planned, first_set) {
+              1
+            } else {
+              0
+            }
+    }
+
     template_reps: Reps? = planned.get(index - first_set)
     if template_reps == set.reps { continue }
 

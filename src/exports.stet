@@ -1,7 +1,7 @@
 // The file that the app imports.
 import json { Json }
 import time { Date }
-import ./deviations { Deviation, deviations_of }
+import ./deviations { Deviation, deviations_of, is_real }
 import ./discovery { discover }
 import ./history { PerformedExercise, keeps_entries, replay, routine_of }
 import ./notebooks { Session }
@@ -46,6 +46,19 @@ pub fn convert(sessions: [Session], unit: Unit) -> Export {
   claim every template in result.templates {
     any session in result.sessions {
       is_drawn_from(template.exercises, routine_of(session.exercises))
+    }
+  }
+
+  // A session lists each of its differences from its template once, and nothing else.
+  claim every session in result.sessions {
+    every deviation: Deviation {
+      result.templates.get(session.template - 1) is some(template)
+        and session.deviations.count_of(deviation)
+          == if is_real(deviation, session.exercises, template.exercises, session.placements) {
+            1
+          } else {
+            0
+          }
     }
   }
 
