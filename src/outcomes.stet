@@ -4,7 +4,7 @@
 // "almost missed" or "missed the second", would mark the wrong set.
 import ./dialect { Dialect }
 import ./problems { Problem }
-import ./sets { LoggedSet, Outcome, Reps }
+import ./sets { LoggedSet, Outcome, Reps, all_follow_from }
 import ./tokens { whole_number }
 
 pub table outcome_named(word: Str) -> Outcome? {
@@ -18,12 +18,32 @@ pub table outcome_named(word: Str) -> Outcome? {
 // The part of a group that a phrase is about.
 type Scope = unstated | every_set | last_one | last_sets(Int) | last_reps(Int)
 
+// Whether the scope takes in this one of a group's sets.
+spec fn covers(scope: Scope, at: Int, size: Int) -> Bool {
+  match scope {
+    :unstated | :every_set => true
+    :last_sets(count) => at >= size - count
+    :last_one | :last_reps(_) => at == size - 1
+  }
+}
+
 pub fn mentions_outcome(words: [Text]) -> Bool {
   words.any(word => word == "got" or outcome_named(word) is not none)
 }
 
 pub fn apply_outcome(edit group: [LoggedSet], words: [Text], dialect: Dialect) {
   require group.size > 0
+  claim if succeeds { all_follow_from(group, old group) }
+
+  // Whatever the phrase, it marks the last set. Only "last" or "got" can spare the others.
+  claim if succeeds { group[group.size - 1].outcome is not :completed }
+  claim if succeeds and words.any(word => word == "got" or outcome_named(word) == :missed) {
+    group[group.size - 1].outcome is :missed
+  }
+
+  claim if succeeds and not words.has("last") and not words.has("got") {
+    every set in group { set.outcome is not :completed }
+  }
 
   outcomes = words.filter_map(word => outcome_named(word))
   if outcomes.has(:missed) and outcomes.has(:assisted) { fail Problem.unclear_outcome }
@@ -65,6 +85,18 @@ fn read_count(word: Str) -> Int {
 
 // "got 3" says just how far the last set went, so it may follow "last set missed".
 fn mark_got(edit group: [LoggedSet], scope: Scope, words: [Text]) {
+  require group.size > 0
+  claim if succeeds { all_follow_from(group, old group) }
+  claim if succeeds {
+    every at, set in group {
+      if at == group.size - 1 {
+        set.outcome is :missed and whole_number(words[0]) == set.reps
+      } else {
+        set == (old group)[at]
+      }
+    }
+  }
+
   if words is not [_] | [_, "rep" | "reps"] { fail Problem.unclear_outcome }
   reps = whole_number(words[0]) else fail Problem.unclear_outcome
 
@@ -80,6 +112,26 @@ fn mark_got(edit group: [LoggedSet], scope: Scope, words: [Text]) {
 }
 
 fn mark_missed(edit group: [LoggedSet], scope: Scope, dialect: Dialect) {
+  require group.size > 0
+  claim if succeeds { all_follow_from(group, old group) }
+  claim if succeeds {
+    every at, set in group {
+      if covers(scope, at, group.size) { set.outcome is :missed } else { set == (old group)[at] }
+    }
+  }
+
+  claim if succeeds {
+    every at, set in old group {
+      if covers(scope, at, group.size) and set.outcome is not :missed {
+        group[at].reps == match scope {
+          :last_reps(count) => set.intended_reps - count
+          :last_one if dialect.last_one is :rep => set.intended_reps - 1
+          else => 0
+        }
+      }
+    }
+  }
+
   // In "5,5,4, last one missed", the 4 may or may not have the miss taken off already.
   if group.any(set => set.intended_reps != group[0].intended_reps) { fail Problem.miss_in_list }
 
@@ -119,6 +171,18 @@ fn miss_after(edit set: LoggedSet, completed: Int) {
 }
 
 fn mark_assisted(edit group: [LoggedSet], scope: Scope) {
+  claim if succeeds { all_follow_from(group, old group) }
+  claim if succeeds {
+    every at, set in old group {
+      group[at]
+        == if covers(scope, at, group.size) and set.outcome is :completed {
+          LoggedSet { ..set, outcome: :assisted }
+        } else {
+          set
+        }
+    }
+  }
+
   count = match scope {
     :unstated | :every_set => group.size
     :last_sets(sets) => sets

@@ -21,6 +21,25 @@ pub data LoggedSet {
   details: List<Detail> = [],
 }
 
+// A set falls short of its intended reps just when it's missed.
+pub spec fn is_consistent(set: LoggedSet) -> Bool {
+  if set.outcome is :missed { set.reps < set.intended_reps } else { set.reps == set.intended_reps }
+}
+
+// All that remarks may do to a set. None takes back a miss, help or a detail.
+pub spec fn follows_from(set: LoggedSet, earlier: LoggedSet) -> Bool {
+  set.weight == earlier.weight
+    and set.intended_reps == earlier.intended_reps
+    and (is_consistent(set) or not is_consistent(earlier))
+    and (set.outcome is :missed or earlier.outcome is not :missed)
+    and (set.outcome is not :completed or earlier.outcome is :completed)
+    and every detail in earlier.details { set.details.has(detail) }
+}
+
+pub spec fn all_follow_from(sets: [LoggedSet], earlier: [LoggedSet]) -> Bool {
+  sets.size == earlier.size and every at, set in sets { follows_from(set, earlier[at]) }
+}
+
 // Zero reps, as in 405x0, is a missed single.
 pub fn LoggedSet.new(weight: Weight, reps: Reps) -> LoggedSet {
   outcome: Outcome = if reps == 0 { :missed } else { :completed }
@@ -37,5 +56,9 @@ pub fn LoggedSet.add_detail(edit self, detail: Detail) {
 }
 
 pub fn LoggedSet.add_details(edit self, details: [Detail]) {
+  claim follows_from(self, old self) and @reps == old @reps
+  claim every detail in details { @details.has(detail) }
+  claim if details.has(:slingshot) or details.has(:reverse_bands) { @outcome is not :completed }
+
   for detail in details { @add_detail(detail) }
 }
