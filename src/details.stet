@@ -23,7 +23,7 @@ pub fn Detail.takes_number(self) -> Bool {
   self is :bands | :chains | :reverse_bands | :short_range
 }
 
-table detail_named(term: Str) -> Detail? {
+pub table detail_named(term: Str) -> Detail? {
   "band" or "bands" or "banded" or "minis"    => :bands
   "chain" or "chains"                         => :chains
   "reverse band" or "reverse bands"           => :reverse_bands

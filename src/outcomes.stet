@@ -27,6 +27,13 @@ spec fn covers(scope: Scope, at: Int, size: Int) -> Bool {
   }
 }
 
+pub spec fn is_phrase_word(word: Str) -> Bool {
+  word is "got" | "it" | "only" | "but" | "all" | "both" | "last" | "one" | "set" | "sets" | "rep"
+      | "reps"
+    or outcome_named(word) is not none
+    or whole_number(word) is not none
+}
+
 pub fn mentions_outcome(words: [Text]) -> Bool {
   words.any(word => word == "got" or outcome_named(word) is not none)
 }
@@ -34,6 +41,9 @@ pub fn mentions_outcome(words: [Text]) -> Bool {
 pub fn apply_outcome(edit group: [LoggedSet], words: [Text], dialect: Dialect) {
   require group.size > 0
   claim if succeeds { all_follow_from(group, old group) }
+  claim if succeeds {
+    every word in words { is_phrase_word(word) }
+  }
 
   // Whatever the phrase, it marks the last set. Only "last" or "got" can spare the others.
   claim if succeeds { group[group.size - 1].outcome is not :completed }

@@ -1,11 +1,12 @@
 // Reads the words that stand beside a group of sets, such as "with chains" or "last one missed".
-import ./details { Detail, leading_detail }
+import ./details { Detail, detail_named, leading_detail }
 import ./dialect { Dialect }
 import ./groups { max_effort }
 import ./lead_ins { leading_lead_in }
-import ./outcomes { apply_outcome, mentions_outcome, outcome_named }
+import ./meanings { Meaning, has_qualifier, heeds, meaning_of }
+import ./outcomes { apply_outcome, is_phrase_word, mentions_outcome, outcome_named }
 import ./problems { Problem }
-import ./sets { LoggedSet, Outcome, Role }
+import ./sets { LoggedSet, Outcome, Role, all_follow_from }
 import ./tokens { is_number, whole_number }
 import ./weights { unit_named }
 
@@ -15,6 +16,20 @@ pub data Remark {
   outcome_words: List<Text> = [],
   is_about_whole_line: Bool = false,
   has_label: Bool = false,  // Unlike a detail, a label beside a name doesn't cover later lines.
+}
+
+// A stray word among the outcome words isn't lost, since `apply` refuses it.
+pub spec fn Remark.carries(self, meaning: Meaning) -> Bool {
+  match meaning {
+    :outcome(outcome) => any word in @outcome_words {
+      outcome_named(word) == outcome or (word == "got" and outcome is :missed)
+    }
+    :detail(detail) => @details.has(detail)
+    :some_detail => @details.size > 0
+      or @has_label
+      or any word in @outcome_words { not is_phrase_word(word) }
+    :nothing => true
+  }
 }
 
 pub fn Remark.mentions(self, outcome: Outcome) -> Bool {
@@ -37,9 +52,22 @@ pub table role_named(word: Str) -> Role? {
 
 // Only words that lead into a group may hold lead-ins.
 pub fn read_remark(words: [Text], is_lead: Bool = false) -> Remark {
+  claim if succeeds {
+    every word in words { result.carries(meaning_of(word, has_qualifier(words))) }
+  }
+
+  claim if succeeds and not mentions_outcome(words) { result.outcome_words.is_empty() }
+
   var remark = Remark { is_about_whole_line: words.any(word => word is "all" | "both") }
   var others = List<Text>(), rest = words
   while rest is [word, ..] {
+    invariant rest.size <= words.size and rest == words[words.size - rest.size..]
+    invariant remark.outcome_words.is_empty()
+    invariant every other in others { words.has(other) and detail_named(other) is none }
+    invariant every at in 0..words.size - rest.size {
+      others.has(words[at]) or remark.carries(meaning_of(words[at], has_qualifier(words)))
+    }
+
     var used = 1
     if is_lead
         and leading_lead_in(rest) is some((kind, size))
@@ -113,6 +141,13 @@ fn is_filler(word: Str) -> Bool {
 
 // A stray number, or a word like "twice", may stand for sets, so it can't just be reported.
 fn Remark.add_unknown(edit self, words: [Text]) {
+  claim every detail in old @details { @details.has(detail) }
+  claim if succeeds {
+    every word in words {
+      word is "all" | "both" | "set" | "sets" or @details.has(:unknown)
+    }
+  }
+
   for word in words {
     is_quantity = is_number(word) or whole_number(word) is not none or unit_named(word) is not none
     if is_quantity or word is "x" | "twice" | "again" { fail Problem.stray_number }
@@ -123,6 +158,19 @@ fn Remark.add_unknown(edit self, words: [Text]) {
 // The remark is about the line's latest group, which begins at `group_start`.
 pub fn Remark.apply(self, edit line_sets: [LoggedSet], group_start: Size, dialect: Dialect) {
   require group_start < line_sets.size
+  claim if succeeds { all_follow_from(line_sets, old line_sets) }
+  claim if succeeds {
+    every meaning: Meaning {
+      if @carries(meaning) { heeds(line_sets[line_sets.size - 1], meaning) }
+    }
+  }
+
+  // Only a phrase about a miss takes reps away, and never from an earlier group.
+  claim if succeeds {
+    every at, set in line_sets {
+      if at < group_start or @outcome_words.is_empty() { set.reps == (old line_sets)[at].reps }
+    }
+  }
 
   if not @outcome_words.is_empty() {
     // In "135x5, 315 3x5 all missed", he may or may not mean the 135 too.

@@ -1,0 +1,42 @@
+// What each word of a remark has to do to its set. Only claims use this.
+import ./details { Detail, detail_named }
+import ./outcomes { is_phrase_word, outcome_named }
+import ./sets { LoggedSet, Outcome }
+import ./tokens { is_number }
+import ./weights { unit_named }
+
+pub spec type Meaning = outcome(Outcome) | detail(Detail) | some_detail | nothing
+
+// These change the word beside them, as in "no spot", "reverse bands" and "got it".
+pub spec fn has_qualifier(words: [Text]) -> Bool {
+  any word in words { word is "no" | "without" | "reverse" | "it" }
+}
+
+// Near a qualifier, less can be said of a word.
+pub spec fn meaning_of(word: Str, is_near_qualifier: Bool) -> Meaning {
+  if is_near_qualifier and word is "spot" | "help" | "got" { return :nothing }
+  if word == "got" { return :outcome(:missed) }
+  if outcome_named(word) is some(outcome) { return :outcome(outcome) }
+  if not is_near_qualifier and detail_named(word) is some(detail) { return :detail(detail) }
+  if may_go_unreported(word) { :nothing } else { :some_detail }
+}
+
+spec fn may_go_unreported(word: Str) -> Bool {
+  word is "a" | "the" | "and" | "with" | "on" | "in" | "of" | "was" | "were" | "+" | "&" | "/" | ":"
+    or word is "worked" | "up" | "to" | "hit" | "at"
+    or word is "warmup" | "warmups" | "wu" | "work" | "working"
+    or is_phrase_word(word)
+    or is_number(word)
+    or unit_named(word) is not none
+}
+
+// A set that was helped may have been missed as well.
+pub spec fn heeds(set: LoggedSet, meaning: Meaning) -> Bool {
+  match meaning {
+    :outcome(:missed) => set.outcome is :missed
+    :outcome(_) => set.outcome is not :completed
+    :detail(detail) => set.details.has(detail)
+    :some_detail => set.details.size > 0
+    :nothing => true
+  }
+}
