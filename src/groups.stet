@@ -1,9 +1,11 @@
 // Reads a group of sets at one weight, such as "315 3x5", "3x5 @ 315" or "225x5,5,4".
+import ./details { detail_named }
 import ./dialect { Dialect }
+import ./outcomes { outcome_named }
 import ./problems { Problem }
-import ./sets { LoggedSet, Reps }
+import ./sets { LoggedSet, Reps, is_consistent }
 import ./tokens { is_number, is_separator, whole_number }
-import ./weights { Amount, Hundredths, Weight, unit_named }
+import ./weights { Amount, Hundredths, Unit, Weight, unit_named }
 
 type SetCount = Int where 1 <= it <= 20
 
@@ -19,10 +21,70 @@ pub const max_effort = 10
 pub data Group { sets: List<LoggedSet>, is_unit_assumed: Bool, token_count: Size }
 
 data Load { weight: Weight, is_unit_assumed: Bool }
+
 type Reader { tokens: [Text], dialect: Dialect, at: Size = 0 }
+  claim @at <= @tokens.size and every index in 0..@at { is_group_token(@tokens[index]) }
+
+spec fn is_group_token(token: Str) -> Bool {
+  token is "x" | "@" | "at" | "for" | "a" | "set" | "sets" | "of" | "rep" | "reps" | "," | "/" | "+"
+    or token is "bar" | "bw" | "bodyweight" | "single" | "double" | "triple"
+    or is_number(token)
+    or whole_number(token) is not none
+    or unit_named(token) is not none
+}
+
+proof fn is_no_remark(token: Str) {
+  about is_group_token(token)
+  claim if is_group_token(token) {
+    token != "got" and outcome_named(token) is none and detail_named(token) is none
+  }
+}
+
+spec fn Group.is_written_as(self, weight: Str, count: Int?, reps: Str, unit: Unit) -> Bool {
+  count == @sets.size and every set in @sets {
+    Hundredths.read(weight) == set.weight.amount
+      and set.weight.unit == unit
+      and whole_number(reps) == set.reps
+  }
+}
 
 // Returns none if the tokens don't begin with a group. A bodyweight lift needs no weight.
 pub fn read_group(tokens: [Text], dialect: Dialect, is_bodyweight_lift: Bool) -> Group? {
+  claim if succeeds and result is some(group) {
+    1 <= group.token_count <= tokens.size and 1 <= group.sets.size <= 20
+  }
+
+  // The sets have one weight, and each was intended as it's written. No reps is a missed single.
+  claim if succeeds and result is some(group) {
+    every set in group.sets {
+      set.weight == group.sets[0].weight
+        and set.intended_reps == max(set.reps, 1)
+        and is_consistent(set)
+    }
+  }
+
+  // A group never swallows a word for a miss, for help or for a detail.
+  claim if succeeds and result is some(group) {
+    every token in tokens[..group.token_count] {
+      token != "got" and outcome_named(token) is none and detail_named(token) is none
+    }
+  }
+
+  // In the commonest forms, each number is taken for what it stands for.
+  claim if succeeds and result is some(group) and is_number(tokens[0]) {
+    match tokens[..group.token_count] {
+      [weight, "x", reps] if is_number(reps) and not is_bodyweight_lift =>
+        group.is_written_as(weight, 1, reps, dialect.unit)
+      [weight, count, "x", reps] if is_number(count) and is_number(reps) =>
+        group.is_written_as(weight, whole_number(count), reps, dialect.unit)
+      [count, "x", reps, "@", weight] if is_number(reps) and is_number(weight) =>
+        group.is_written_as(weight, whole_number(count), reps, dialect.unit)
+      [weight, "for", count, "sets", "of", reps] if whole_number(reps) is not none =>
+        group.is_written_as(weight, whole_number(count), reps, dialect.unit)
+      else => true
+    }
+  }
+
   var reader = Reader { tokens, dialect }
   var found = reader.sets_first(is_bodyweight_lift)
   if found is none {
@@ -79,6 +141,15 @@ fn Reader.weight_first(edit self) -> (Load, List<Reps>)? {
 
 // Reads what follows 315x5: a count of sets, the reps of more sets, or nothing.
 fn Reader.scheme_from(edit self, first: Reps) -> List<Reps>? {
+  claim @tokens == old @tokens and @at >= old @at
+  claim if succeeds and result is some(scheme) {
+    if @at == old @at {
+      scheme == [first]
+    } else {
+      @at >= old @at + 2 and @tokens[old @at] is "x" | "for" | "," | "/"
+    }
+  }
+
   if @eat("x") or (@peek(2) == "sets" and @eat("for")) {
     second = try @count()
     if @eat("sets") or (not @eat("reps") and @dialect.triple is :reps_sets) {
@@ -162,6 +233,8 @@ fn Reader.eat_sets_of(edit self) -> Bool {
 }
 
 fn Reader.eat(edit self, token: Str) -> Bool {
+  proved require is_group_token(token)
+
   is_next = @peek() == token
   if is_next { @at += 1 }
   is_next
