@@ -25,7 +25,7 @@ data Load { weight: Weight, is_unit_assumed: Bool }
 type Reader { tokens: [Text], dialect: Dialect, at: Size = 0 }
   claim @at <= @tokens.size and every index in 0..@at { is_group_token(@tokens[index]) }
 
-spec fn is_group_token(token: Str) -> Bool {
+pub spec fn is_group_token(token: Str) -> Bool {
   token is "x" | "@" | "at" | "for" | "a" | "set" | "sets" | "of" | "rep" | "reps" | "," | "/" | "+"
     or token is "bar" | "bw" | "bodyweight" | "single" | "double" | "triple"
     or is_number(token)
@@ -66,7 +66,10 @@ pub fn read_group(tokens: [Text], dialect: Dialect, is_bodyweight_lift: Bool) ->
   // A group never swallows a word for a miss, for help or for a detail.
   claim if succeeds and result is some(group) {
     every token in tokens[..group.token_count] {
-      token != "got" and outcome_named(token) is none and detail_named(token) is none
+      is_group_token(token)
+        and token != "got"
+        and outcome_named(token) is none
+        and detail_named(token) is none
     }
   }
 

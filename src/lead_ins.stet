@@ -1,4 +1,5 @@
 // Words that lead into a group of sets and change none of them, such as "top set" or "up to".
+import ./meanings { is_harmless_word }
 
 // A label is reported as a comment, and a link isn't reported.
 pub type LeadIn = label | link
@@ -19,7 +20,17 @@ pub fn leading_lead_in(words: [Text]) -> (LeadIn, Size)? {
 
 // This is also true if there are no words.
 pub fn is_only_lead_ins(words: [Text]) -> Bool {
+  claim if result {
+    every word in words { is_harmless_word(word) }
+  }
+
   var rest = words
-  while leading_lead_in(rest) is some((_, size)) { rest = rest[size..] }
+  while leading_lead_in(rest) is some((_, size)) {
+    invariant rest.size <= words.size and rest == words[words.size - rest.size..]
+    invariant every at in 0..words.size - rest.size { is_harmless_word(words[at]) }
+
+    rest = rest[size..]
+  }
+
   rest.is_empty()
 }

@@ -1,13 +1,17 @@
 // Reads a line of sets, such as "squat 135x5, 315 3x5, last one missed".
+part proofs/lines
+
 import ./details { Detail, leading_detail }
 import ./dialect { Dialect }
 import ./exercises { exercise_name, is_bodyweight_lift }
-import ./groups { read_group }
+import ./groups { Group, read_group }
+import ./layout { Layout }
 import ./lead_ins { is_only_lead_ins, leading_lead_in }
+import ./meanings { Meaning, has_qualifier, heeds, is_harmless_word, meaning_of, rules_out_record }
 import ./outcomes { mentions_outcome, outcome_named }
 import ./problems { Problem }
 import ./remarks { Remark, read_remark, role_named }
-import ./sets { LoggedSet, Role }
+import ./sets { LoggedSet, Role, all_follow_from }
 import ./tokens { is_number, is_separator, is_word }
 
 // What the start of a line says about all of its sets, and those of the lines that continue it.
@@ -93,8 +97,17 @@ fn split_head(head: [Text]) -> (List<Text>, List<Text>) {
 }
 
 fn without_marks(head: [Text]) -> List<Text> {
+  claim every token in head {
+    result.has(token) or token is "," | ";" | "then" | ":" | "work"
+  }
+
+  claim every word in result { head.has(word) or word == "working" }
+
   var words = List<Text>()
   for at, token in head {
+    invariant has_words_of(words, head[..at])
+    invariant if at > 0 and head[at - 1] == "work" { words.last() == "work" }
+
     if is_separator(token) or token == ":" {
       // "work: up to" marks a role, so it mustn't turn into the link "work up to".
       if at > 0 and head[at - 1] == "work" { words[words.size - 1] = "working" }
@@ -163,12 +176,25 @@ fn read_sets(
   is_bodyweight: Bool,
   dialect: Dialect,
 ) -> List<LoggedSet> {
-  var sets = List<LoggedSet>(), words = List<Text>(), rest = tokens
+  spec line = Layout { tokens, dialect, is_bodyweight }
+  claim if succeeds { all_follow_from(result, line.sets_from(0)) }
+  claim if succeeds {
+    every at in 0..tokens.size { line.is_heeded(at, result) }
+  }
+
+  var sets = List<LoggedSet>(), words = List<Text>()
   var line_details = List<Detail>()  // "All" and "both" cover the groups that are to come, too.
+  var at: Size = 0
   var group_start: Size = 0
   var is_after_separator = false, is_any_unit_assumed = false, may_lead_carry_on = false
-  while rest is [token, ..] {
-    if read_group(rest, dialect, is_bodyweight) is some(group) {
+  while at < tokens.size {
+    invariant at <= tokens.size and (at < tokens.size or words.is_empty())
+    invariant sets.size > 0 or not is_after_separator
+    invariant is_read_up_to(line, at, sets, words)
+
+    spec before = sets
+    spec waiting = words
+    if read_group(tokens[at..], dialect, is_bodyweight) is some(group) {
       if not words.is_empty() and not is_after_separator { fail Problem.words_between_sets }
       lead = if sets.is_empty() { head } else { read_lead(words) }
 
@@ -180,30 +206,45 @@ fn read_sets(
       sets.extend(group.sets)
       lead.apply(edit sets, group_start, dialect)
       line_details.extend(lead.line_details())
+      proof past_group(line, at, before, words, group, lead, sets)
 
       words.clear()
       is_after_separator = false
       if group.is_unit_assumed { is_any_unit_assumed = true }
-      rest = rest[group.token_count..]
+      at += group.token_count
       continue
     }
 
-    rest = rest[1..]
+    token = tokens[at]
+    at += 1
 
     // A dash or a bracket doesn't part a lead-in from its group: ", back off - 275x8".
     is_mark_in_lead =
       token == ";" and is_after_separator and not words.is_empty() and is_only_lead_ins(words)
-    if is_mark_in_lead and rest_of_lead(rest, dialect) is some(more) {
-      words.extend(without_marks(more))
-      rest = rest[more.size..]
+    if is_mark_in_lead and lead_end(tokens, at, is_bodyweight, dialect) is some(end) {
+      words.extend(without_marks(tokens[at..end]))
+      proof past_lead(line, at - 1, sets, waiting, end, words)
+      at = end
       continue
     }
 
-    if not is_separator(token) { words.push(token) }
-    if is_separator(token) or rest.is_empty() {
+    if not is_separator(token) {
+      words.push(token)
+      proof past_word(line, at - 1, sets, waiting)
+    }
+
+    if is_separator(token) or at == tokens.size {
       remark = read_remark(words)
       remark.apply(edit sets, group_start, dialect)
       line_details.extend(remark.line_details())
+      proof past_remark(
+        line,
+        if is_separator(token) { at - 1 } else { at },
+        before,
+        words,
+        remark,
+        sets,
+      )
       words.clear()
       is_after_separator = true
     }
@@ -218,26 +259,42 @@ fn read_sets(
     fail Problem.mixed_units
   }
 
+  spec remarked = sets
   for edit set in sets { set.add_details(line_details) }
+  proof stays_heeded(line, remarked, sets)
   sets
 }
 
-// Returns the tokens before the next group, or none if a comma or the line's end comes first.
-fn rest_of_lead(tokens: [Text], dialect: Dialect) -> [Text]? {
-  more = tokens[..first_group_start(tokens, dialect)]
-  if more.size == tokens.size or more.any(token => token is "," | "then") { return none }
+// Returns where the next group begins, or none if a comma or the line's end comes first.
+fn lead_end(tokens: [Text], start: Size, is_bodyweight: Bool, dialect: Dialect) -> Size? {
+  spec line = Layout { tokens, dialect, is_bodyweight }
+  claim if succeeds and result is some(end) { is_one_lead(line, start, end) }
 
-  // In "365x3, top set (missed) 405x1", the miss may be about either weight.
-  if more.find_last_where(token => token == ";") is some(mark) {
-    aside = read_lead(without_marks(more[..mark]))
-    if aside.rules_out_record() or aside.role is not none { fail Problem.words_between_sets }
+  var last_mark = start
+  for at in start..tokens.size {
+    invariant start <= last_mark <= at
+    invariant every index in start..at { line.group_at(index) is none }
+    invariant every index in last_mark + 1..at { tokens[index] is not "," | ";" | "then" }
+
+    if read_group(tokens[at..], dialect, is_bodyweight) is not none {
+      // In "365x3, top set (missed) 405x1", the miss may be about either weight.
+      aside = read_lead(without_marks(tokens[start..last_mark]))
+      if aside.rules_out_record() or aside.role is not none { fail Problem.words_between_sets }
+      proof is_harmless(line, start, last_mark, without_marks(tokens[start..last_mark]), aside)
+      return at
+    }
+
+    if tokens[at] is "," | "then" { return none }
+    if tokens[at] == ";" { last_mark = at }
   }
 
-  more
+  none
 }
 
 // Unknown words before a group may name another exercise, or a plan: ", next week 325x5".
 fn read_lead(words: [Text]) -> Remark {
+  claim if succeeds { result.conveys(words) }
+
   lead = read_remark(words, is_lead: true)
   if lead.details.has(:unknown) { fail Problem.words_between_sets }
 

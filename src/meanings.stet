@@ -14,6 +14,8 @@ pub spec fn has_qualifier(words: [Text]) -> Bool {
 
 // Near a qualifier, less can be said of a word.
 pub spec fn meaning_of(word: Str, is_near_qualifier: Bool) -> Meaning {
+  opaque
+
   if is_near_qualifier and word is "spot" | "help" | "got" { return :nothing }
   if word == "got" { return :outcome(:missed) }
   if outcome_named(word) is some(outcome) { return :outcome(outcome) }
@@ -39,4 +41,12 @@ pub spec fn heeds(set: LoggedSet, meaning: Meaning) -> Bool {
     :some_detail => set.details.size > 0
     :nothing => true
   }
+}
+
+pub spec fn rules_out_record(meaning: Meaning) -> Bool {
+  meaning is :outcome(_) or (meaning is :detail(detail) and detail.rules_out_record)
+}
+
+pub spec fn is_harmless_word(word: Str) -> Bool {
+  not rules_out_record(meaning_of(word, false)) and not rules_out_record(meaning_of(word, true))
 }

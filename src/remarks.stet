@@ -32,6 +32,19 @@ pub spec fn Remark.carries(self, meaning: Meaning) -> Bool {
   }
 }
 
+// The words may be part of a line that has a qualifier somewhere else.
+pub spec fn Remark.conveys(self, words: [Text]) -> Bool {
+  every word in words {
+    @carries(meaning_of(word, true)) and (has_qualifier(words) or @carries(meaning_of(word, false)))
+  }
+}
+
+pub spec fn Remark.is_heeded_by_last(self, sets: [LoggedSet]) -> Bool {
+  sets.last() is some(set) and every meaning: Meaning {
+    if @carries(meaning) { heeds(set, meaning) }
+  }
+}
+
 pub fn Remark.mentions(self, outcome: Outcome) -> Bool {
   @outcome_words.any(word => outcome_named(word) == outcome)
 }
@@ -56,6 +69,7 @@ pub fn read_remark(words: [Text], is_lead: Bool = false) -> Remark {
     every word in words { result.carries(meaning_of(word, has_qualifier(words))) }
   }
 
+  claim if succeeds { result.conveys(words) }
   claim if succeeds and not mentions_outcome(words) { result.outcome_words.is_empty() }
 
   var remark = Remark { is_about_whole_line: words.any(word => word is "all" | "both") }
@@ -159,11 +173,7 @@ fn Remark.add_unknown(edit self, words: [Text]) {
 pub fn Remark.apply(self, edit line_sets: [LoggedSet], group_start: Size, dialect: Dialect) {
   require group_start < line_sets.size
   claim if succeeds { all_follow_from(line_sets, old line_sets) }
-  claim if succeeds {
-    every meaning: Meaning {
-      if @carries(meaning) { heeds(line_sets[line_sets.size - 1], meaning) }
-    }
-  }
+  claim if succeeds { @is_heeded_by_last(line_sets) }
 
   // Only a phrase about a miss takes reps away, and never from an earlier group.
   claim if succeeds {

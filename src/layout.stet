@@ -1,0 +1,61 @@
+// Which sets a line's tokens spell out, and which of them a word is about. Only claims use this.
+import ./dialect { Dialect }
+import ./groups { Group, is_group_token, read_group }
+import ./meanings { Meaning, has_qualifier, heeds, meaning_of, rules_out_record }
+import ./sets { LoggedSet }
+
+pub data Layout { tokens: [Text], dialect: Dialect, is_bodyweight: Bool }
+
+// Separators, and the words that groups are written with, needn't be reported.
+pub spec fn Layout.meaning_at(self, at: Int) -> Meaning {
+  token = @tokens.get(at) else return :nothing
+  meaning = meaning_of(token, has_qualifier(@tokens))
+  if meaning is :some_detail and (is_group_token(token) or token is "," | ";" | "then") {
+    :nothing
+  } else {
+    meaning
+  }
+}
+
+pub fn Layout.group_at(self, at: Int) -> Group? {
+  claim if result is some(group) {
+    0 <= at < at + group.token_count <= @tokens.size and group.sets.size > 0
+  }
+
+  if not (0 <= at < @tokens.size) { return none }
+  read_group(@tokens[at..], @dialect, @is_bodyweight) catch _ { none }
+}
+
+// The sets of all the groups from this token on, before any remark has changed them.
+pub spec fn Layout.sets_from(self, at: Int) -> [LoggedSet] {
+  decreases @tokens.size - at
+
+  if not (0 <= at < @tokens.size) { return [] }
+  match @group_at(at) {
+    some(group) => group.sets + @sets_from(at + group.token_count)
+    none => @sets_from(at + 1)
+  }
+}
+
+// A word is about the group before it, unless it leads into one with no separator between them.
+// This is how many of the line's sets come after the group that it's about.
+pub spec fn Layout.sets_beyond(self, at: Int) -> Int {
+  decreases @tokens.size - at
+
+  if not (0 <= at < @tokens.size) { return 0 }
+  if @group_at(at) is some(group) { return @sets_from(at + group.token_count).size }
+  if @tokens[at] is "," | ";" | "then" { @sets_from(at + 1).size } else { @sets_beyond(at + 1) }
+}
+
+// The position of the last set of the group that a word is about.
+pub spec fn Layout.target_of(self, at: Int) -> Int { @sets_from(0).size - @sets_beyond(at) - 1 }
+
+// A miss, help, or gear that rules out a record is on that very set. Anything else is on some set.
+pub spec fn Layout.is_heeded(self, at: Int, sets: [LoggedSet]) -> Bool {
+  meaning = @meaning_at(at)
+  if rules_out_record(meaning) {
+    sets.get(@target_of(at)) is some(set) and heeds(set, meaning)
+  } else {
+    meaning is :nothing or any set in sets { heeds(set, meaning) }
+  }
+}

@@ -1,0 +1,161 @@
+// The steps that show that reading a line loses no set and no word.
+part of lines
+
+spec fn has_sets_up_to(line: Layout, at: Int, sets: [LoggedSet]) -> Bool {
+  written = line.sets_from(0)
+  sets.size <= written.size
+    and written[sets.size..] == line.sets_from(at)
+    and all_follow_from(sets, written[..sets.size])
+}
+
+spec fn is_waiting(line: Layout, index: Int, at: Int, words: [Text]) -> Bool {
+  line.tokens.get(index) is some(word)
+    and words.has(word)
+    and if rules_out_record(line.meaning_at(index)) {
+      line.sets_beyond(index) == line.sets_beyond(at)
+    }
+}
+
+// Each word so far has had its effect, or is one of `words`, which are yet to be applied.
+spec fn is_read_up_to(line: Layout, at: Int, sets: [LoggedSet], words: [Text]) -> Bool {
+  opaque
+
+  has_sets_up_to(line, at, sets)
+    and (has_qualifier(line.tokens) or not has_qualifier(words))
+    and every index in 0..at {
+      line.is_heeded(index, sets) or is_waiting(line, index, at, words)
+    }
+}
+
+// No group begins here, and no separator follows a word that rules out a record.
+spec fn is_one_lead(line: Layout, start: Int, end: Int) -> Bool {
+  0 <= start <= end < line.tokens.size and every index in start..end {
+    line.group_at(index) is none
+      and if rules_out_record(line.meaning_at(index)) {
+        every later in index..end { line.tokens[later] is not "," | ";" | "then" }
+      }
+  }
+}
+
+spec fn has_words_of(words: [Text], tokens: [Text]) -> Bool {
+  every token in tokens {
+    words.has(token) or token is "," | ";" | "then" | ":" | "work"
+  }
+}
+
+proof fn marks_mean_nothing(line: Layout) {
+  claim every index, token in line.tokens {
+    if token is "," | ";" | "then" | ":" | "work" { line.meaning_at(index) is :nothing }
+  }
+}
+
+proof fn stays_heeded(line: Layout, before: [LoggedSet], sets: [LoggedSet]) {
+  require before.size <= sets.size and all_follow_from(sets[..before.size], before)
+  claim every index in 0..line.tokens.size {
+    if line.is_heeded(index, before) { line.is_heeded(index, sets) }
+  }
+}
+
+proof fn takes_effect(line: Layout, at: Int, words: [Text], remark: Remark, sets: [LoggedSet]) {
+  require remark.conveys(words) and remark.is_heeded_by_last(sets)
+  require has_qualifier(line.tokens) or not has_qualifier(words)
+  require line.target_of(at) == sets.size - 1
+  claim every index in 0..line.tokens.size {
+    if is_waiting(line, index, at, words) { line.is_heeded(index, sets) }
+  }
+}
+
+proof fn past_group(
+  line: Layout,
+  at: Int,
+  before: [LoggedSet],
+  words: [Text],
+  group: Group,
+  lead: Remark,
+  sets: [LoggedSet],
+) {
+  require is_read_up_to(line, at, before, words) and line.group_at(at) == group
+  require lead.conveys(words) and lead.is_heeded_by_last(sets)
+  require all_follow_from(sets, before + group.sets)
+  claim is_read_up_to(line, at + group.token_count, sets, [])
+
+  prove has_sets_up_to(line, at + group.token_count, sets)
+  prove every index in at..at + group.token_count { line.meaning_at(index) is :nothing }
+
+  stays_heeded(line, before, sets)
+  takes_effect(line, at, words, lead, sets)
+}
+
+proof fn past_remark(
+  line: Layout,
+  at: Int,
+  before: [LoggedSet],
+  words: [Text],
+  remark: Remark,
+  sets: [LoggedSet],
+) {
+  require 0 <= at <= line.tokens.size and line.group_at(at) is none
+  require at == line.tokens.size or line.tokens[at] is "," | ";" | "then"
+  require is_read_up_to(line, at, before, words) and all_follow_from(sets, before)
+  require remark.conveys(words) and remark.is_heeded_by_last(sets)
+  claim is_read_up_to(line, min(at + 1, line.tokens.size), sets, [])
+
+  prove has_sets_up_to(line, min(at + 1, line.tokens.size), sets)
+
+  marks_mean_nothing(line)
+  stays_heeded(line, before, sets)
+  takes_effect(line, at, words, remark, sets)
+}
+
+proof fn past_word(line: Layout, at: Int, sets: [LoggedSet], words: [Text]) {
+  require 0 <= at < line.tokens.size and line.tokens[at] is not "," | ";" | "then"
+  require is_read_up_to(line, at, sets, words) and line.group_at(at) is none
+  claim is_read_up_to(line, at + 1, sets, words + [line.tokens[at]])
+}
+
+proof fn across_words(line: Layout, start: Int, end: Int) {
+  require 0 <= start <= end <= line.tokens.size
+  require every index in start..end { line.group_at(index) is none }
+  claim line.sets_from(start) == line.sets_from(end)
+  claim if every index in start..end { line.tokens[index] is not "," | ";" | "then" } {
+    line.sets_beyond(start) == line.sets_beyond(end)
+  }
+
+  decreases end - start
+
+  if start < end { across_words(line, start + 1, end) }
+}
+
+proof fn past_lead(
+  line: Layout,
+  mark: Int,
+  sets: [LoggedSet],
+  before: [Text],
+  end: Int,
+  words: [Text],
+) {
+  require mark >= 0 and is_one_lead(line, mark + 1, end)
+  require line.tokens[mark] == ";" and line.group_at(mark) is none
+  require is_read_up_to(line, mark, sets, before) and every word in before { words.has(word) }
+  require every word in before { is_harmless_word(word) }
+  require has_words_of(words, line.tokens[mark + 1..end])
+  require has_qualifier(line.tokens) or has_qualifier(before) or not has_qualifier(words)
+  claim is_read_up_to(line, end, sets, words)
+
+  across_words(line, mark, end)
+  marks_mean_nothing(line)
+  prove every index in mark + 1..end {
+    if rules_out_record(line.meaning_at(index)) { line.sets_beyond(index) == line.sets_beyond(end) }
+  } by {
+    across_words(line, index, end)
+  }
+}
+
+proof fn is_harmless(line: Layout, start: Int, end: Int, words: [Text], aside: Remark) {
+  require 0 <= start <= end <= line.tokens.size and has_words_of(words, line.tokens[start..end])
+  require has_qualifier(line.tokens) or not has_qualifier(words)
+  require aside.conveys(words) and not aside.rules_out_record()
+  claim every index in start..end { not rules_out_record(line.meaning_at(index)) }
+
+  marks_mean_nothing(line)
+}
