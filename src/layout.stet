@@ -2,7 +2,7 @@
 import ./dialect { Dialect }
 import ./groups { Group, is_group_token, read_group }
 import ./meanings { Meaning, has_qualifier, heeds, meaning_of, rules_out_record }
-import ./sets { LoggedSet }
+import ./sets { LoggedSet, all_follow_from }
 
 pub data Layout { tokens: [Text], dialect: Dialect, is_bodyweight: Bool }
 
@@ -58,4 +58,12 @@ pub spec fn Layout.is_heeded(self, at: Int, sets: [LoggedSet]) -> Bool {
   } else {
     meaning is :nothing or any set in sets { heeds(set, meaning) }
   }
+}
+
+pub spec fn Layout.is_read_as(self, sets: [LoggedSet]) -> Bool {
+  all_follow_from(sets, @sets_from(0)) and every at in 0..@tokens.size { @is_heeded(at, sets) }
+}
+
+pub spec fn Layout.has_reps_of(self, sets: [LoggedSet]) -> Bool {
+  sets.size <= @sets_from(0).size and every at, set in sets { set.reps == @sets_from(0)[at].reps }
 }

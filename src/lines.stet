@@ -1,7 +1,7 @@
 // Reads a line of sets, such as "squat 135x5, 315 3x5, last one missed".
 part proofs/lines
 
-import ./details { Detail, leading_detail }
+import ./details { Detail, detail_named, leading_detail }
 import ./dialect { Dialect }
 import ./exercises { exercise_name, is_bodyweight_lift }
 import ./groups { Group, read_group }
@@ -30,11 +30,68 @@ pub data SetLine {
   sets: List<LoggedSet>,
 }
 
+fn Subject.layout(self, tokens: [Text], dialect: Dialect) -> Layout {
+  Layout { tokens, dialect, is_bodyweight: is_bodyweight_lift(@exercise) }
+}
+
+spec fn Subject.covers(self, set: LoggedSet) -> Bool {
+  (set.outcome is not :completed or not @is_assisted)
+    and every detail in @details { set.details.has(detail) }
+}
+
+spec fn is_never_in_name(word: Str) -> Bool {
+  outcome_named(word) is not none
+    or detail_named(word) is some(:bands | :chains | :slingshot | :suit)
+}
+
+spec fn SetLine.heeds_head(self, meaning: Meaning) -> Bool {
+  is_on_every_set = every set in @sets { heeds(set, meaning) }
+  match meaning {
+    :outcome(:missed) => @sets.last() is some(set) and set.outcome is :missed
+    :outcome(_) => is_on_every_set and (@subject.is_assisted or not @names_exercise)
+    :detail(detail) => is_on_every_set and (@subject.details.has(detail) or not @names_exercise)
+    :some_detail | :nothing => true
+  }
+}
+
 // A line that names no exercise continues `previous`.
 pub fn read_set_line(tokens: [Text], previous: Subject?, dialect: Dialect) -> SetLine {
+  spec head_size = first_group_start(tokens, dialect)
+
+  // Every group's sets come out once and in order, and no word after the first group is lost.
+  claim if succeeds {
+    result.subject.layout(tokens[head_size..], dialect).is_read_as(result.sets)
+  }
+
+  // No rep is taken away unless the line says so.
+  claim if succeeds and not mentions_outcome(tokens) {
+    result.subject.layout(tokens[head_size..], dialect).has_reps_of(result.sets)
+  }
+
+  // A miss, help or such gear as chains can't get lost in the exercise's name.
+  claim if succeeds {
+    every word in tokens[..head_size] {
+      if is_never_in_name(word) { result.heeds_head(meaning_of(word, has_qualifier(tokens))) }
+    }
+  }
+
+  // What's said beside a name covers the lines that continue it.
+  claim if succeeds and not result.names_exercise {
+    previous is some(above)
+      and result.subject == Subject { ..above, next_role: result.subject.next_role }
+  }
+
+  claim if succeeds {
+    every set in result.sets { result.subject.covers(set) }
+  }
+
   start = first_group_start(tokens, dialect)
   (name, remark_words) = split_head(tokens[..start])
   var head = read_remark(remark_words, is_lead: true)
+  prove has_qualifier(tokens) or not has_qualifier(remark_words)
+  prove every word in tokens[..start] {
+    if is_never_in_name(word) { head.carries(meaning_of(word, has_qualifier(tokens))) }
+  }
 
   is_assisted = head.mentions(:assisted)
   var subject = if name.is_empty() {
@@ -47,17 +104,27 @@ pub fn read_set_line(tokens: [Text], previous: Subject?, dialect: Dialect) -> Se
   var sets = read_sets(tokens[start..], head, is_bodyweight_lift(subject.exercise), dialect)
   subject.next_role = if sets.is_empty() { head.role } else { none }
 
+  spec unmarked = sets
+  spec own = Subject { ..subject, details: head.details, is_assisted }
   line_details = head.details + subject.details
   for edit set in sets {
     set.add_details(line_details)
     if is_assisted or subject.is_assisted { set.mark_assisted() }
   }
 
+  proof stays_heeded(subject.layout(tokens[start..], dialect), unmarked, sets)
+  prove all_follow_from(sets, unmarked)
+  prove every set in sets { own.covers(set) }
   SetLine { subject, names_exercise: not name.is_empty(), head_has_label: head.has_label, sets }
 }
 
 // Returns the number of tokens if there's no group.
 pub fn first_group_start(tokens: [Text], dialect: Dialect) -> Size {
+  claim result <= tokens.size
+  claim every at in 0..result {
+    tokens[at] == "bar" or Layout { tokens, dialect, is_bodyweight: true }.group_at(at) is none
+  }
+
   for at in 0..tokens.size {
     if at > 0 and tokens[at] == "bar" and is_kind_of_bar(tokens[at - 1]) { continue }
 
@@ -75,10 +142,27 @@ fn is_kind_of_bar(word: Str) -> Bool {
 
 // Splits what precedes the first set into the exercise's name and a remark.
 fn split_head(head: [Text]) -> (List<Text>, List<Text>) {
+  claim if succeeds {
+    every word in head {
+      if is_never_in_name(word) { result.1.has(word) }
+    }
+  }
+
+  claim if succeeds {
+    every word in result.1 { head.has(word) or word == "working" }
+  }
+
   words = without_marks(head)
   end = name_end(words)
   var name = List<Text>(), remark = List<Text>(), rest = words[..end]
   while rest is [word, ..] {
+    invariant rest.size <= end and rest == words[end - rest.size..end]
+    invariant every at in 0..end - rest.size {
+      if is_never_in_name(words[at]) { remark.has(words[at]) }
+    }
+
+    invariant every kept in remark { words.has(kept) }
+
     size = remark_term_size(rest)
     if size > 0 {
       remark.extend(rest[..size])
@@ -147,6 +231,8 @@ fn name_end(words: [Text]) -> Size {
 
 // Returns how many of the leading words are a remark even inside a name, as in "banded bench".
 fn remark_term_size(words: [Text]) -> Size {
+  claim if is_never_in_name(words[0]) { result > 0 }
+
   if outcome_named(words[0]) is not none or role_named(words[0]) is not none { return 1 }
   match leading_detail(words) {
     some((:bands | :chains | :reverse_bands | :slingshot | :suit, size)) => size
@@ -177,9 +263,11 @@ fn read_sets(
   dialect: Dialect,
 ) -> List<LoggedSet> {
   spec line = Layout { tokens, dialect, is_bodyweight }
-  claim if succeeds { all_follow_from(result, line.sets_from(0)) }
-  claim if succeeds {
-    every at in 0..tokens.size { line.is_heeded(at, result) }
+  spec is_without_outcome = head.outcome_words.is_empty() and not mentions_outcome(tokens)
+  claim if succeeds { line.is_read_as(result) }
+  claim if succeeds and is_without_outcome { line.has_reps_of(result) }
+  claim if succeeds and head.mentions(:missed) {
+    result.last() is some(set) and set.outcome is :missed
   }
 
   var sets = List<LoggedSet>(), words = List<Text>()
@@ -191,6 +279,10 @@ fn read_sets(
     invariant at <= tokens.size and (at < tokens.size or words.is_empty())
     invariant sets.size > 0 or not is_after_separator
     invariant is_read_up_to(line, at, sets, words)
+    invariant if is_without_outcome { not mentions_outcome(words) and line.has_reps_of(sets) }
+    invariant if head.mentions(:missed) and group_start == 0 and sets.last() is some(set) {
+      set.outcome is :missed
+    }
 
     spec before = sets
     spec waiting = words
@@ -204,6 +296,9 @@ fn read_sets(
 
       group_start = sets.size
       sets.extend(group.sets)
+      proof keeps_reps(line, at, before, words, group)
+      prove if is_without_outcome { lead.outcome_words.is_empty() and line.has_reps_of(sets) }
+      prove if lead.mentions(:missed) { lead.carries(:outcome(:missed)) }
       lead.apply(edit sets, group_start, dialect)
       line_details.extend(lead.line_details())
       proof past_group(line, at, before, words, group, lead, sets)

@@ -182,3 +182,7 @@ test "'all' and 'both' spread a detail to the line's later sets, but not a role"
   expect read_line("sq 135x5, 225x5 both warmups, 315x5").sets.map(set => set.marked_role)
     == [:warmup, :warmup, none]
 }
+
+test "'got' beside a name is a miss, so it needs just one group" {
+  expect shown("bench w/ belt got two{each(":", " 405x3, 415x3")}") fails :unclear_outcome
+}

@@ -16,6 +16,8 @@ pub spec fn has_qualifier(words: [Text]) -> Bool {
 pub spec fn meaning_of(word: Str, is_near_qualifier: Bool) -> Meaning {
   opaque
 
+  claim result is not :outcome(:completed)
+
   if is_near_qualifier and word is "spot" | "help" | "got" { return :nothing }
   if word == "got" { return :outcome(:missed) }
   if outcome_named(word) is some(outcome) { return :outcome(outcome) }

@@ -47,6 +47,7 @@ pub spec fn Remark.is_heeded_by_last(self, sets: [LoggedSet]) -> Bool {
 
 pub fn Remark.mentions(self, outcome: Outcome) -> Bool {
   @outcome_words.any(word => outcome_named(word) == outcome)
+    or (outcome is :missed and @outcome_words.has("got"))
 }
 
 pub fn Remark.rules_out_record(self) -> Bool {
