@@ -1,11 +1,13 @@
 // Reads a whole notebook into dated sessions, and what has to be reported about them.
+part transcript
+
 import time { Date }
 import ./dates { begins_with_date, read_date }
 import ./details { Detail, leading_detail }
 import ./dialect { Dialect }
 import ./exercises { is_familiar }
 import ./lead_ins { is_only_lead_ins }
-import ./lines { Subject, first_group_start, read_set_line }
+import ./lines { SetLine, Subject, first_group_start, read_set_line }
 import ./outcomes { mentions_outcome }
 import ./problems { Problem }
 import ./sets { Guess, LoggedSet }
@@ -40,9 +42,31 @@ data Line { number: Int, text: Str }
 
 // Fails with every line that can't be read, so that they can be mended in one sitting.
 pub fn read_notebook(text: Str, dialect: Dialect) -> Notebook {
+  // Every line was read, and the sessions have just the lines' sets, each under its line's date.
+  claim if succeeds { reader_after(lines_of(text), dialect) is not none }
+  claim if succeeds {
+    every set: DatedSet {
+      times_in(result.sessions, set) == times_written(lines_of(text), dialect, set)
+    }
+  }
+
+  claim if succeeds {
+    every at in 1..result.sessions.size { result.sessions[at - 1].date <= result.sessions[at].date }
+  }
+
+  lines = lines_of(text)
   var reader = Reader { dialect }
-  for index, raw in text.trim_prefix("\u{feff}").lines() {
-    line = Line { number: index + 1, text: raw.trim() }
+  for at, line in lines {
+    invariant if reader.bad_lines.is_empty() {
+      reader_after(lines[..at], dialect) is some(expected) and identical(reader, expected)
+    }
+
+    invariant if reader.bad_lines.is_empty() {
+      every set: DatedSet {
+        times_in(reader.sessions, set) == times_written(lines[..at], dialect, set)
+      }
+    }
+
     reader.read_line(line) catch problem { reader.bad_lines.push(line.refused(problem)) }
   }
 
@@ -56,11 +80,24 @@ pub fn read_notebook(text: Str, dialect: Dialect) -> Notebook {
   Notebook { sessions: take reader.sessions, findings: take reader.findings }
 }
 
+fn lines_of(text: Str) -> List<Line> {
+  texts = text.trim_prefix("\u{feff}").lines()
+  List.filled_by(texts.size, at => Line { number: at + 1, text: texts[at].trim() })
+}
+
 fn Line.refused(self, problem: Problem) -> BadLine {
   BadLine { line_number: @number, text: @text, problem }
 }
 
 fn Reader.read_line(edit self, line: Line) {
+  claim @bad_lines.size >= old @bad_lines.size
+  claim if succeeds { @latest_date() == (old self).date_of(line) }
+  claim if succeeds {
+    every set: DatedSet {
+      times_in(@sessions, set) == times_in(old @sessions, set) + (old self).times_on(line, set)
+    }
+  }
+
   written = tokenize(line.text)
   match written {
     ["#" | "note" | "notes", ..] => @report(:note, line)
@@ -106,6 +143,14 @@ fn may_change_sets(title: [Text], unit: Unit) -> Bool {
 }
 
 fn Reader.add_sets(edit self, tokens: [Text], line: Line) {
+  claim @bad_lines.size >= old @bad_lines.size and @latest_date() == old @latest_date()
+  claim if succeeds {
+    set_line(tokens, old @subject, old @dialect) is some(reading) and every set: DatedSet {
+      times_in(@sessions, set)
+        == times_in(old @sessions, set) + times_among(reading, @latest_date(), set)
+    }
+  }
+
   found = read_set_line(tokens, @subject, @dialect)
   if found.names_exercise { @end_exercise() }
   @subject = found.subject
