@@ -3,7 +3,7 @@ import cli
 import io
 import json
 import ./dialect { Dialect, LastOne, TripleOrder }
-import ./exports { convert }
+import ./exports { Export, convert }
 import ./notebooks { Unreadable, read_notebook }
 import ./reports { report }
 import ./weights { Unit }
@@ -33,6 +33,31 @@ fn run(options: Options) {
   // Nothing is saved unless every line was read, and the output isn't the notebook.
   claim before io.save(_, _, _) { read_notebook returned _ and io.is_same_file returned false }
 
+  // What's saved and printed comes from the notebook's text, read and converted as the options say.
+  claim before read_notebook(text, chosen) {
+    last io.read_text returned contents
+      and contents == text
+      and chosen.unit == options.from
+      and chosen.triple == options.triple
+      and chosen.last_one == options.last_one
+  }
+
+  claim before convert(sessions, unit) {
+    last read_notebook returned parsed and sessions == parsed.sessions and unit == options.to
+  }
+
+  claim before report(_, findings) {
+    last read_notebook returned parsed and findings == parsed.findings
+  }
+
+  claim before io.save(_, saved, _) {
+    last convert returned converted and saved == file_text(converted).bytes
+  }
+
+  claim if succeeds {
+    io.save returned _ and last report returned printed and io.printed() == printed.bytes
+  }
+
   source = options.notebook.path()
   target = options.out.path()
   text = io.read_text(source) catch e { fail Failure.read_failed(e) }
@@ -43,11 +68,13 @@ fn run(options: Options) {
   notebook = read_notebook(text, dialect)
   export = convert(notebook.sessions, options.to)
 
-  io.save(target, json.pretty(json.encode(export)) + "\n") catch e { fail Failure.write_failed(e) }
+  io.save(target, file_text(export)) catch e { fail Failure.write_failed(e) }
   io.with_stdout(print => print(report(export, notebook.findings))) catch e {
     fail Failure.write_failed(e)
   }
 }
+
+fn file_text(export: Export) -> Text { json.pretty(json.encode(export)) + "\n" }
 
 fn report_unreadable(unreadable: Unreadable) -> u8 {
   for line in unreadable.lines {

@@ -54,6 +54,8 @@ pub fn read_notebook(text: Str, dialect: Dialect) -> Notebook {
     every at in 1..result.sessions.size { result.sessions[at - 1].date <= result.sessions[at].date }
   }
 
+  claim if succeeds { is_all_reported(lines_of(text), dialect, result.findings) }
+
   lines = lines_of(text)
   var reader = Reader { dialect }
   for at, line in lines {
@@ -65,6 +67,10 @@ pub fn read_notebook(text: Str, dialect: Dialect) -> Notebook {
       every set: DatedSet {
         times_in(reader.sessions, set) == times_written(lines[..at], dialect, set)
       }
+    }
+
+    invariant if reader.bad_lines.is_empty() {
+      is_all_reported(lines[..at], dialect, reader.findings)
     }
 
     reader.read_line(line) catch problem { reader.bad_lines.push(line.refused(problem)) }
@@ -98,6 +104,9 @@ fn Reader.read_line(edit self, line: Line) {
     }
   }
 
+  claim (old @findings).is_prefix_of(@findings)
+  claim if succeeds { (old self).is_reported(line, @findings) }
+
   written = tokenize(line.text)
   match written {
     ["#" | "note" | "notes", ..] => @report(:note, line)
@@ -129,7 +138,7 @@ fn Reader.begin_session(edit self, tokens: [Text], line: Line) {
   rest = @expanded(after_date)
   if first_group_start(rest, @dialect) < rest.size { return @add_sets(rest, line) }
   if may_change_sets(rest, @dialect.unit) { fail Problem.title_changes_sets }
-  if not rest.is_empty() { @report(:note, line) }
+  if not after_date.is_empty() { @report(:note, line) }
 }
 
 // A title such as "slingshot day" doesn't say which sets it's about.
@@ -148,6 +157,13 @@ fn Reader.add_sets(edit self, tokens: [Text], line: Line) {
     set_line(tokens, old @subject, old @dialect) is some(reading) and every set: DatedSet {
       times_in(@sessions, set)
         == times_in(old @sessions, set) + times_among(reading, @latest_date(), set)
+    }
+  }
+
+  claim (old @findings).is_prefix_of(@findings)
+  claim if succeeds and set_line(tokens, old @subject, old @dialect) is some(reading) {
+    every topic: Topic {
+      if has_topic(reading, topic) { @findings.has(line.finding(topic, @latest_date())) }
     }
   }
 
@@ -182,6 +198,10 @@ fn Reader.add_sets(edit self, tokens: [Text], line: Line) {
 }
 
 fn topics(sets: [LoggedSet]) -> List<Topic> {
+  claim every topic: Topic {
+    result.has(topic) == any set in sets { is_topic_of(set, topic) }
+  }
+
   var found = List<Topic>()
   for set in sets {
     for detail in set.details { found.push_unique(:detail(detail)) }

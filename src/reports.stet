@@ -6,27 +6,61 @@ import ./notebooks { Finding, Topic }
 import ./sets { Guess }
 
 pub fn report(export: Export, findings: [Finding]) -> Text {
+  claim every topic: Topic { result.contains(topic_section(topic, findings)) }
+
   set_count = export.sessions.sum(session => session.exercises.sum(done => done.sets.size))
   sets = set_count.with_noun("set", "sets")
   sessions = export.sessions.size.with_noun("session", "sessions")
   var out = "Converted {sets} in {sessions}, with weights in {export.unit.name}.\n"
 
-  add_section(edit out, "Templates", template_lines(export))
-  add_section(edit out, "Exercises", exercise_lines(export))
-  for topic in all_topics() {
-    found = findings.filter(finding => finding.topic == topic)
-    add_section(edit out, heading(topic), found.map(finding => finding_line(finding)))
+  out.add(section("Templates", template_lines(export)))
+  out.add(section("Exercises", exercise_lines(export)))
+  topics = all_topics()
+  for at, topic in topics {
+    invariant every done in topics[..at] { out.contains(topic_section(done, findings)) }
+
+    add_text(edit out, topic_section(topic, findings))
   }
 
   out
 }
 
-fn add_section(edit out: Text, title: Str, lines: [Text]) {
-  if lines.is_empty() { return }
-  out.add("\n{title}\n")
-  for line in lines {
-    out.add("  {printf.replace_control_chars(line.replace("\t", " "))}\n")
+fn topic_section(topic: Topic, findings: [Finding]) -> Text {
+  claim every finding in findings {
+    if finding.topic == topic {
+      result.starts_with("\n{heading(topic)}\n")
+        and result.contains(indented(finding_line(finding)))
+    }
   }
+
+  found = findings.filter(finding => finding.topic == topic)
+  section(heading(topic), found.map(finding => finding_line(finding)))
+}
+
+fn section(title: Str, lines: [Text]) -> Text {
+  claim every line in lines {
+    result.starts_with("\n{title}\n") and result.contains(indented(line))
+  }
+
+  if lines.is_empty() { return "" }
+  var out = "\n{title}\n"
+  for line in lines { add_text(edit out, indented(line)) }
+  out
+}
+
+fn indented(line: Str) -> Text {
+  "  {printf.replace_control_chars(line.replace("\t", " "))}\n"
+}
+
+fn add_text(edit out: Text, more: Str) {
+  claim out == old out + more and out.contains(more)
+  claim every part: Text {
+    if (old out).contains(part) { out.contains(part) }
+  }
+
+  spec start = out.size
+  out.add(more)
+  prove appears_at(out.bytes, more.bytes, start)
 }
 
 fn template_lines(export: Export) -> List<Text> {
@@ -56,6 +90,8 @@ fn exercise_lines(export: Export) -> List<Text> {
 }
 
 fn all_topics() -> List<Topic> {
+  claim every topic: Topic { result.has(topic) }
+
   Guess.all.map(guess => Topic.guess(guess))
     + Detail.all.map(detail => Topic.detail(detail))
     + [Topic.note]

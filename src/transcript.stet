@@ -36,6 +36,54 @@ spec fn times_among(reading: SetLine, date: Date?, dated: DatedSet) -> Int {
   if is_match { reading.sets.count_of(dated.set) } else { 0 }
 }
 
+// Each line has a finding for every topic that it raises.
+spec fn is_all_reported(lines: [Line], dialect: Dialect, findings: [Finding]) -> Bool {
+  every at, line in lines {
+    reader_after(lines[..at], dialect) is some(reader) and reader.is_reported(line, findings)
+  }
+}
+
+spec fn Reader.is_reported(self, line: Line, findings: [Finding]) -> Bool {
+  every topic: Topic {
+    if @raises(line, topic) { findings.has(line.finding(topic, @date_of(line))) }
+  }
+}
+
+spec fn Reader.raises(self, line: Line, topic: Topic) -> Bool {
+  match @reading_of(line) {
+    some(reading) => has_topic(reading, topic)
+    none => topic is :note and @is_note_or_title(line)
+  }
+}
+
+spec fn has_topic(reading: SetLine, topic: Topic) -> Bool {
+  if reading.sets.is_empty() { return reading.head_has_label and topic is :detail(:comment) }
+  any set in reading.sets { is_topic_of(set, topic) }
+}
+
+spec fn is_topic_of(set: LoggedSet, topic: Topic) -> Bool {
+  match topic {
+    :detail(detail) => set.details.has(detail)
+    :guess(guess) => set.guess == guess
+    :note => false
+  }
+}
+
+fn Line.finding(self, topic: Topic, date: Date?) -> Finding {
+  Finding { topic, line_number: @number, date, text: @text }
+}
+
+fn Reader.is_note_or_title(self, line: Line) -> Bool {
+  @title_of(line) is some([_, ..]) or tokenize(line.text) is ["#" | "note" | "notes", ..]
+}
+
+fn Reader.title_of(self, line: Line) -> List<Text>? {
+  tokens = tokenize(line.text)
+  if is_aside(tokens) or not begins_with_date(tokens) { return none }
+  (_, title) = read_date(tokens, @latest_date()) catch _ { return none }
+  title
+}
+
 // This holds the date, the unit, the aliases and the exercise that the next line is read with.
 spec fn reader_after(lines: [Line], dialect: Dialect) -> Reader? {
   line = lines.last() else return Reader { dialect }
