@@ -31,7 +31,9 @@ type Failure = out_is_notebook | read_failed(io.Error) | write_failed(io.Error)
 
 fn run(options: Options) {
   // Nothing is saved unless every line was read, and the output isn't the notebook.
-  claim before io.save(_, _, _) { read_notebook returned _ and io.is_same_file returned false }
+  claim before io.save(path, _, _) {
+    read_notebook returned _ and io.is_same_file(options.notebook.path(), path) returned false
+  }
 
   // What's saved and printed comes from the notebook's text, read and converted as the options say.
   claim before read_notebook(text, chosen) {
