@@ -113,16 +113,6 @@ fn set_deviations(
 
   var found = List<Deviation>()
   for index, set in working {
-    invariant every deviation: Deviation {
-      found.count_of(deviation)
-        == if deviation.exercise_number == exercise_number
-            and is_real_for_set(deviation, working[..index], planned, first_set) {
-              1
-            } else {
-              0
-            }
-    }
-
     template_reps: Reps? = planned.get(index - first_set)
     if template_reps == set.reps { continue }
 

@@ -60,8 +60,6 @@ fn repeated_routines(sessions: [Routine]) -> List<Routine> {
     invariant every routine in repeated { has_source(routine, sessions) }
     invariant every routine in one_offs { sessions.has(routine) }
 
-    prove sessions.has(entry.key)
-    prove is_drawn_from(entry.key, entry.key)
     if closest(repeated, entry.key) is not none { continue }
 
     if entry.value > 1 {

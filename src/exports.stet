@@ -72,7 +72,7 @@ pub fn convert(sessions: [Session], unit: Unit) -> Export {
 
   var performed = List<PerformedSession>()
   for at, member in grouping.memberships {
-    invariant performed.size == at
+    invariant performed.size == at  // Each membership is that of the session in the same place.
 
     performed.push(PerformedSession {
       date: sessions[at].date,

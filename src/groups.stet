@@ -95,6 +95,10 @@ pub fn read_group(tokens: [Text], dialect: Dialect, is_bodyweight_lift: Bool) ->
     found = reader.weight_first()
   }
 
+  // A number in words is none of the other words that reps are written with.
+  prove whole_number("a") is none and whole_number("single") is none
+  prove whole_number("double") is none and whole_number("triple") is none
+
   (load, scheme) = try found
   Group {
     sets: scheme.map(reps => LoggedSet(load.weight, reps)),

@@ -113,7 +113,6 @@ pub fn read_set_line(tokens: [Text], previous: Subject?, dialect: Dialect) -> Se
   }
 
   proof stays_heeded(subject.layout(tokens[start..], dialect), unmarked, sets)
-  prove all_follow_from(sets, unmarked)
   prove every set in sets { own.covers(set) }
   SetLine { subject, names_exercise: not name.is_empty(), head_has_label: head.has_label, sets }
 }
@@ -160,8 +159,6 @@ fn split_head(head: [Text]) -> (List<Text>, List<Text>) {
     invariant every at in 0..end - rest.size {
       if is_never_in_name(words[at]) { remark.has(words[at]) }
     }
-
-    invariant every kept in remark { words.has(kept) }
 
     size = remark_term_size(rest)
     if size > 0 {
@@ -332,14 +329,8 @@ fn read_sets(
       remark = read_remark(words)
       remark.apply(edit sets, group_start, dialect)
       line_details.extend(remark.line_details())
-      proof past_remark(
-        line,
-        if is_separator(token) { at - 1 } else { at },
-        before,
-        words,
-        remark,
-        sets,
-      )
+      spec remark_end = if is_separator(token) { at - 1 } else { at }
+      proof past_remark(line, remark_end, before, words, remark, sets)
       words.clear()
       is_after_separator = true
     }
@@ -367,7 +358,6 @@ fn lead_end(tokens: [Text], start: Size, is_bodyweight: Bool, dialect: Dialect) 
 
   var last_mark = start
   for at in start..tokens.size {
-    invariant start <= last_mark <= at
     invariant every index in start..at { line.group_at(index) is none }
     invariant every index in last_mark + 1..at { tokens[index] is not "," | ";" | "then" }
 

@@ -58,9 +58,7 @@ fn add_text(edit out: Text, more: Str) {
     if (old out).contains(part) { out.contains(part) }
   }
 
-  spec start = out.size
   out.add(more)
-  prove appears_at(out.bytes, more.bytes, start)
 }
 
 fn template_lines(export: Export) -> List<Text> {

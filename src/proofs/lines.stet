@@ -156,14 +156,9 @@ proof fn is_harmless(line: Layout, start: Int, end: Int, words: [Text], aside: R
   require has_qualifier(line.tokens) or not has_qualifier(words)
   require aside.conveys(words) and not aside.rules_out_record()
   claim every index in start..end { not rules_out_record(line.meaning_at(index)) }
-
-  marks_mean_nothing(line)
 }
 
 proof fn keeps_reps(line: Layout, at: Int, sets: [LoggedSet], words: [Text], group: Group) {
   require is_read_up_to(line, at, sets, words) and line.group_at(at) == group
   claim if line.has_reps_of(sets) { line.has_reps_of(sets + group.sets) }
-
-  prove has_sets_up_to(line, at, sets)
-  prove every index, set in group.sets { line.sets_from(0).get(sets.size + index) == set }
 }
