@@ -4,6 +4,7 @@
 - **Should a lead-in before or inside a name be dropped too?** The ticket keeps it, so `top set squat 365x3` and `squat top set paused 365x3` are still exercises of their own.
 - **Is `405x1, missed and back off 315x5` about the 405?** Without its lead-ins it would mark the 315, and the 405 would be a record, so we refuse it. With just the `and`, it marks the 315.
 - **Does `185 8x3 all w/ chains, 275x1` put chains on the 275?** "All" spreads a detail over its line, so it does, and the 275 is no record. It may mean just the sets before it.
+- **Should an exercise that he comes back to share the day's top weight?** It doesn't, so in `squat 135x5`, `bench 95x5`, `squat 315x5` the 135 is a working set.
 
 ## Rules that must always hold
 1. Every set that I wrote down comes out once, with its date, its weight and the reps that I completed.
@@ -27,9 +28,10 @@
 - `365x3, top set (missed) 405x1` and `405x1, missed and back off 315x5` are refused, since either weight may be the miss.
 - A remark may stand on either side of a lead-in, as in `top set w/ belt 365x3`. The "set" of `missed last set 315 3x5` isn't a link, and `warm up to` marks a warmup.
 - A missed set that doesn't say how far he got has 0 reps, and is reported. The reps before a miss don't count for a record.
+- No reps, as in `405x0` or the last of `315x5,5,0`, is a missed single.
 - An assisted set keeps its written reps. "Spotted", a slingshot and reverse bands all count as help. Gear that he went without, as in `no reverse bands`, is only a comment.
 - Lead-ins alone, as in `back off:`, are a heading that continues the exercise above. They need the colon, and sets have to follow.
-- Gear, a comment or help that's read as a remark beside an exercise's name covers all its sets, even on the lines that continue it. A label doesn't. "All" or "both" spreads a detail over its line.
+- Gear, a comment or help that's read as a remark beside an exercise's name covers all its sets, even on the lines that continue it. The report lists the lines of sets, and not their heading. A label doesn't cover them. "All" or "both" spreads a detail over its line.
 - `385x1, 405x1 missed (both)` and `405x1 both missed` are refused, since they don't say which other set is meant.
 - In `12x3`, a first number up to 12 with no unit counts sets. After `@`, a number up to 10 with no unit rates the effort.
 - To catch slips, a weight is at most 10,000, a set at most 1,000 reps, a group at most 20 sets, and the later numbers of `5,5,4` at most 30. A comma is never part of a number.
