@@ -84,7 +84,7 @@ fn Diary.add_block(edit self, block: Block, prefix: Str) {
     }
     :aliased => {
       @lines.push("alias main = {block.lift.written}")
-      @lines.push("alias ng = missed")
+      @lines.push_unique("alias ng = missed")  // This one has to last through later sessions.
       @add_line("main{block.gear.written} ", block.first, block)
     }
   }
