@@ -149,6 +149,7 @@ fn Reader.weight_first(edit self) -> (Load, List<Reps>)? {
 // Reads what follows 315x5: a count of sets, the reps of more sets, or nothing.
 fn Reader.scheme_from(edit self, first: Reps) -> List<Reps>? {
   claim @tokens == old @tokens and @at >= old @at
+  claim if succeeds and result is some(scheme) { 1 <= scheme.size <= 20 }
   claim if succeeds and result is some(scheme) {
     if @at == old @at {
       scheme == [first]
