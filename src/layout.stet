@@ -10,7 +10,7 @@ pub data Layout { tokens: [Text], dialect: Dialect, is_bodyweight: Bool }
 pub spec fn Layout.meaning_at(self, at: Int) -> Meaning {
   token = @tokens.get(at) else return :nothing
   meaning = meaning_of(token, has_qualifier(@tokens))
-  if meaning is :some_detail and (is_group_token(token) or token is "," | ";" | "then") {
+  if meaning is :some_detail and (is_group_token(token) or token is "," | ";" | "--" | "then") {
     :nothing
   } else {
     meaning
@@ -44,7 +44,11 @@ pub spec fn Layout.sets_beyond(self, at: Int) -> Int {
 
   if not (0 <= at < @tokens.size) { return 0 }
   if @group_at(at) is some(group) { return @sets_from(at + group.token_count).size }
-  if @tokens[at] is "," | ";" | "then" { @sets_from(at + 1).size } else { @sets_beyond(at + 1) }
+  if @tokens[at] is "," | ";" | "--" | "then" {
+    @sets_from(at + 1).size
+  } else {
+    @sets_beyond(at + 1)
+  }
 }
 
 // The position of the last set of the group that a word is about.

@@ -179,7 +179,7 @@ fn split_head(head: [Text]) -> (List<Text>, List<Text>) {
 
 fn without_marks(head: [Text]) -> List<Text> {
   claim every token in head {
-    result.has(token) or token is "," | ";" | "then" | ":" | "work"
+    result.has(token) or token is "," | ";" | "--" | "then" | ":" | "work"
   }
 
   claim every word in result { head.has(word) or word == "working" }
@@ -311,8 +311,10 @@ fn read_sets(
     at += 1
 
     // A dash or a bracket doesn't part a lead-in from its group: ", back off - 275x8".
-    is_mark_in_lead =
-      token == ";" and is_after_separator and not words.is_empty() and is_only_lead_ins(words)
+    is_mark_in_lead = token is ";" | "--"
+      and is_after_separator
+      and not words.is_empty()
+      and is_only_lead_ins(words)
     if is_mark_in_lead and lead_end(tokens, at, is_bodyweight, dialect) is some(end) {
       words.extend(without_marks(tokens[at..end]))
       proof past_lead(line, at - 1, sets, waiting, end, words)
@@ -359,7 +361,7 @@ fn lead_end(tokens: [Text], start: Size, is_bodyweight: Bool, dialect: Dialect) 
   var last_mark = start
   for at in start..tokens.size {
     invariant every index in start..at { line.group_at(index) is none }
-    invariant every index in last_mark + 1..at { tokens[index] is not "," | ";" | "then" }
+    invariant every index in last_mark + 1..at { tokens[index] is not "," | ";" | "--" | "then" }
 
     if read_group(tokens[at..], dialect, is_bodyweight) is not none {
       // In "365x3, top set (missed) 405x1", the miss may be about either weight.
@@ -370,7 +372,7 @@ fn lead_end(tokens: [Text], start: Size, is_bodyweight: Bool, dialect: Dialect) 
     }
 
     if tokens[at] is "," | "then" { return none }
-    if tokens[at] == ";" { last_mark = at }
+    if tokens[at] is ";" | "--" { last_mark = at }
   }
 
   none

@@ -114,7 +114,8 @@ fn Reader.read_line(edit self, line: Line) {
     ["alias", word, "=", _, ..] if is_word(word) and word != "x" =>
       @aliases[word] = @expanded(written[3..])
     ["units" | "alias", ..] => fail Problem.bad_setting
-    _ if written.all(token => token is ";" | "=" | "_") => {}  // The line is blank, or a rule.
+    // The line is blank, or a rule.
+    _ if written.all(token => token is ";" | "--" | "=" | "_") => {}
     _ if begins_with_date(written) => @begin_session(written, line)
     else => @add_sets(@expanded(written), line)
   }

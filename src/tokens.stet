@@ -1,7 +1,7 @@
 // Splits shorthand into lower-case words, numbers and signs.
 //
-// A comma stays a comma, since it may continue a list of reps. Any other mark that ends a phrase
-// becomes a semicolon.
+// A comma stays a comma, since it may continue a list of reps. A dash or a bracket, which may only
+// set a few words off inside a phrase, becomes "--". Any other mark that ends one becomes ";".
 import scan
 import unicode
 
@@ -60,8 +60,10 @@ fn sign(mark: Char, is_before_digit: Bool) -> Text {
   match mark {
     '×' => "x"
     '*' if is_before_digit => "x"
-    '-' | '–' | '—' | '.' if not is_before_digit => ";"
-    '(' | ')' | '[' | ']' | '!' => ";"
+    '-' | '–' | '—' if not is_before_digit => "--"
+    '(' | ')' | '[' | ']' => "--"
+    '.' if not is_before_digit => ";"
+    '!' => ";"
     else => "{mark}"
   }
 }
@@ -72,7 +74,7 @@ pub fn is_word(token: Str) -> Bool {
   scan.new(token).peek() is some(first) and unicode.is_letter(first)
 }
 
-pub fn is_separator(token: Str) -> Bool { token is "," | ";" | "then" }
+pub fn is_separator(token: Str) -> Bool { token is "," | ";" | "--" | "then" }
 
 const number_words: List<Text> = [
   "zero", "one", "two", "three", "four", "five", "six", "seven", "eight", "nine", "ten",

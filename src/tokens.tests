@@ -6,8 +6,8 @@ test "numbers, words and signs come apart" {
   expect spaced("Pull-ups w/chains, w/o belt") == "pull ups with chains , without belt"
 }
 
-test "marks that end a phrase become semicolons" {
-  expect spaced("squat - 315x5 (easy). Wow!") == "squat ; 315 x 5 ; easy ; ; wow ;"
+test "dashes and brackets are told from marks that end a phrase" {
+  expect spaced("squat - 315x5 (easy). Wow!") == "squat -- 315 x 5 -- easy -- ; wow ;"
 }
 
 test "a mark that would change a number, or that we don't know, is kept" {

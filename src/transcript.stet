@@ -123,5 +123,5 @@ fn set_line(tokens: [Text], above: Subject?, dialect: Dialect) -> SetLine? {
 // A note, a setting, a rule or a blank line.
 fn is_aside(tokens: [Text]) -> Bool {
   tokens is ["#" | "note" | "notes" | "units" | "alias", ..]
-    or tokens.all(token => token is ";" | "=" | "_")
+    or tokens.all(token => token is ";" | "--" | "=" | "_")
 }

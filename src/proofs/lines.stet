@@ -32,20 +32,20 @@ spec fn is_one_lead(line: Layout, start: Int, end: Int) -> Bool {
   0 <= start <= end < line.tokens.size and every index in start..end {
     line.group_at(index) is none
       and if rules_out_record(line.meaning_at(index)) {
-        every later in index..end { line.tokens[later] is not "," | ";" | "then" }
+        every later in index..end { line.tokens[later] is not "," | ";" | "--" | "then" }
       }
   }
 }
 
 spec fn has_words_of(words: [Text], tokens: [Text]) -> Bool {
   every token in tokens {
-    words.has(token) or token is "," | ";" | "then" | ":" | "work"
+    words.has(token) or token is "," | ";" | "--" | "then" | ":" | "work"
   }
 }
 
 proof fn marks_mean_nothing(line: Layout) {
   claim every index, token in line.tokens {
-    if token is "," | ";" | "then" | ":" | "work" { line.meaning_at(index) is :nothing }
+    if token is "," | ";" | "--" | "then" | ":" | "work" { line.meaning_at(index) is :nothing }
   }
 }
 
@@ -95,7 +95,7 @@ proof fn past_remark(
   sets: [LoggedSet],
 ) {
   require 0 <= at <= line.tokens.size and line.group_at(at) is none
-  require at == line.tokens.size or line.tokens[at] is "," | ";" | "then"
+  require at == line.tokens.size or line.tokens[at] is "," | ";" | "--" | "then"
   require is_read_up_to(line, at, before, words) and all_follow_from(sets, before)
   require remark.conveys(words) and remark.is_heeded_by_last(sets)
   claim is_read_up_to(line, min(at + 1, line.tokens.size), sets, [])
@@ -108,7 +108,7 @@ proof fn past_remark(
 }
 
 proof fn past_word(line: Layout, at: Int, sets: [LoggedSet], words: [Text]) {
-  require 0 <= at < line.tokens.size and line.tokens[at] is not "," | ";" | "then"
+  require 0 <= at < line.tokens.size and line.tokens[at] is not "," | ";" | "--" | "then"
   require is_read_up_to(line, at, sets, words) and line.group_at(at) is none
   claim is_read_up_to(line, at + 1, sets, words + [line.tokens[at]])
 }
@@ -117,7 +117,7 @@ proof fn across_words(line: Layout, start: Int, end: Int) {
   require 0 <= start <= end <= line.tokens.size
   require every index in start..end { line.group_at(index) is none }
   claim line.sets_from(start) == line.sets_from(end)
-  claim if every index in start..end { line.tokens[index] is not "," | ";" | "then" } {
+  claim if every index in start..end { line.tokens[index] is not "," | ";" | "--" | "then" } {
     line.sets_beyond(start) == line.sets_beyond(end)
   }
 
@@ -135,7 +135,7 @@ proof fn past_lead(
   words: [Text],
 ) {
   require mark >= 0 and is_one_lead(line, mark + 1, end)
-  require line.tokens[mark] == ";" and line.group_at(mark) is none
+  require line.tokens[mark] is ";" | "--" and line.group_at(mark) is none
   require is_read_up_to(line, mark, sets, before) and every word in before { words.has(word) }
   require every word in before { is_harmless_word(word) }
   require has_words_of(words, line.tokens[mark + 1..end])
