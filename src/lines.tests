@@ -186,3 +186,12 @@ test "'all' and 'both' spread a detail to the line's later sets, but not a role"
 test "'got' beside a name is a miss, so it needs just one group" {
   expect shown("bench w/ belt got two{each(":", " 405x3, 415x3")}") fails :unclear_outcome
 }
+
+test "help that's set off in front of a group isn't given to the one before" {
+  gap = each(", (slingshot)", ", slingshot -", " then (assisted)", ", then slingshot,")
+  expect shown("bp 385x1{gap} 405x1") fails :words_between_sets
+}
+
+test "another remark doesn't stop help from carrying on" {
+  expect shown("bp 315x1, slingshot 365x1, paused 385x1") fails :words_between_sets
+}
