@@ -1,0 +1,32 @@
+// Writes lines that a lifter may mean more than one way. Each has to be refused, or else do no harm
+// whichever way he meant it. These tests know nothing of how the reader decides.
+import ./helpers { days_of }
+import ./history { PerformedSet }
+
+// Returns none if the notebook is refused.
+fn sets_in(lines: Str) -> List<PerformedSet>? {
+  days = days_of("3/4/19\n{lines}") catch _ { return none }
+  days.flat_map(day => day.flat_map(done => done.sets))
+}
+
+const spoilers: List<Text> = ["missed", "spotter helped", "slingshot", "w/ chains", "boards"]
+const other_remarks: List<Text> = ["", "paused", "no belt", "easy", "work", "top set"]
+
+test "no lift counts for records if a miss, help or chains in front of it may be about it" {
+  joint = each(",", ";", ".", " then", ", then")
+  (open, close) = each(("", ""), ("(", ")"), ("[", "]"), ("", " -"), ("- ", " -"))
+  for spoiler in spoilers {
+    aside = "{open}{spoiler}{close}"
+    for other in other_remarks {
+      for rest in [
+        "{joint} {other} {aside} 385x1",
+        "{joint} {aside} {other} 385x1",
+        "{joint} {aside} 385x1{joint} {other} 405x1",
+        " then {aside}, {other} 385x1",
+      ] {
+        sets = sets_in("bench 315x1{rest}") else continue
+        expect sets[1..].all(set => not set.counts_for_records)
+      }
+    }
+  }
+}
