@@ -271,6 +271,7 @@ fn read_sets(
   var line_details = List<Detail>()  // "All" and "both" cover the groups that are to come, too.
   var at: Size = 0
   var group_start: Size = 0
+  var gap_start: Size = 0  // This is the first token after the latest group.
   var is_after_separator = false, is_any_unit_assumed = false, may_lead_carry_on = false
   while at < tokens.size {
     invariant at <= tokens.size and (at < tokens.size or words.is_empty())
@@ -288,7 +289,11 @@ fn read_sets(
       lead = if sets.is_empty() { head } else { read_lead(words) }
 
       // In ", slingshot 365x1, 405x1", the 405 may or may not be in the slingshot too.
-      if may_lead_carry_on and is_only_lead_ins(words) { fail Problem.words_between_sets }
+      if may_lead_carry_on and not lead.rules_out_record() and not says_unaided(words) {
+        fail Problem.words_between_sets
+      }
+
+      if may_be_about_next_group(tokens[gap_start..at]) { fail Problem.words_between_sets }
       may_lead_carry_on = not sets.is_empty() and lead.rules_out_record()
 
       group_start = sets.size
@@ -304,6 +309,7 @@ fn read_sets(
       is_after_separator = false
       if group.is_unit_assumed { is_any_unit_assumed = true }
       at += group.token_count
+      gap_start = at
       continue
     }
 
@@ -351,6 +357,28 @@ fn read_sets(
   for edit set in sets { set.add_details(line_details) }
   proof stays_heeded(line, remarked, sets)
   sets
+}
+
+fn says_unaided(words: [Text]) -> Bool {
+  for at, word in words {
+    if word is "raw" | "unassisted" { return true }
+    if word is not "no" | "without" { continue }
+    absent = words[at + 1..]
+    if absent is ["spot" | "help", ..] { return true }
+    if leading_detail(absent) is some((detail, _)) and detail.rules_out_record { return true }
+  }
+
+  false
+}
+
+// Whether a remark between two groups, which was given to the first, may rule out a record in the
+// second. It may after "then", or if it's closer to the second, as in "385x1, (slingshot) 405x1".
+fn may_be_about_next_group(gap: [Text]) -> Bool {
+  start = gap.find("then") else gap.find_last_where(token => token is "," | ";") else return false
+  phrases = gap[start..].split_where(token => is_separator(token))
+
+  // The last phrase leads straight into the second group, so it was given to that one.
+  phrases[..phrases.size - 1].any(words => read_remark(words, is_lead: true).rules_out_record())
 }
 
 // Returns where the next group begins, or none if a comma or the line's end comes first.

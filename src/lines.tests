@@ -195,3 +195,13 @@ test "help that's set off in front of a group isn't given to the one before" {
 test "another remark doesn't stop help from carrying on" {
   expect shown("bp 315x1, slingshot 365x1, paused 385x1") fails :words_between_sets
 }
+
+test "a remark that's closer to the group before it stays there" {
+  gap = each(" (missed)", " - missed -", ", missed;", ", (missed).", ", missed then")
+  expect shown("sq 405x1{gap} 315x5") == "squat: 405x0 missed, 315x5"
+}
+
+test "help doesn't carry on to a group that says it had none" {
+  words = each("raw", "unassisted", "no slingshot", "w/o sling shot", "no spot")
+  expect read_line("bp 315x1, slingshot 365x1, {words} 335x1").sets[2].outcome == :completed
+}
