@@ -205,3 +205,8 @@ test "help doesn't carry on to a group that says it had none" {
   words = each("raw", "unassisted", "no slingshot", "w/o sling shot", "no spot")
   expect read_line("bp 315x1, slingshot 365x1, {words} 335x1").sets[2].outcome == :completed
 }
+
+test "an 'all' or a 'both' isn't dropped from a remark about the last rep" {
+  remark = each("last rep helped, all sets", "last rep missed (both)", "both, last rep missed")
+  expect shown("bp 315 2x5, {remark}") fails :unclear_outcome
+}

@@ -76,3 +76,11 @@ test "a count that can't be read is refused" {
   )
   expect after([5], phrase) fails :unclear_outcome
 }
+
+test "help with more reps than the last set has isn't put on that set alone" {
+  expect after([1, 1], "last 2 reps forced") fails :impossible_outcome
+}
+
+test "a second count of reps doesn't replace the first" {
+  expect after([5], each("got 3, got 4", "last rep missed, got 2")) fails :unclear_outcome
+}
