@@ -30,3 +30,26 @@ test "no lift counts for records if a miss, help or chains in front of it may be
     }
   }
 }
+
+test "no set counts for records if a miss or help is said to be on all of them" {
+  scheme = each("2x1", "2x2", "2x5")
+  for which in ["", "last one", "last rep", "last 2 reps", "last set"] {
+    for word in ["missed", "helped", "got 1"] {
+      remark = "{which} {word}"
+      for all in ["all", "all sets", "both", "both sets"] {
+        for rest in ["{remark} ({all})", "{remark}, belt, {all}", "{all}, {remark}"] {
+          sets = sets_in("bench 315 {scheme}, {rest}") else continue
+          expect sets.all(set => not set.counts_for_records)
+        }
+      }
+    }
+  }
+}
+
+test "no rep that was missed or helped is in a set that counts for records" {
+  (count, reps, spoiled) = (each(1..=3), each(1..=3), each(1..=7))
+  for word in ["missed", "forced"] {
+    sets = sets_in("bench 315 {count}x{reps}, last {spoiled} reps {word}") else continue
+    expect sets.filter(set => not set.counts_for_records).sum(set => set.intended_reps) >= spoiled
+  }
+}

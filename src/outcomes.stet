@@ -107,6 +107,13 @@ fn mark_got(edit group: [LoggedSet], scope: Scope, words: [Text]) {
     }
   }
 
+  // Reps that were written down, and not guessed, stay as they are.
+  claim if succeeds {
+    every at, set in old group {
+      if set.outcome is :missed and set.guess is none { group[at].reps == set.reps }
+    }
+  }
+
   if words is not [_] | [_, "rep" | "reps"] { fail Problem.unclear_outcome }
   reps = whole_number(words[0]) else fail Problem.unclear_outcome
 
