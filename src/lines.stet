@@ -273,6 +273,7 @@ fn read_sets(
   var group_start: Size = 0
   var gap_start: Size = 0  // This is the first token after the latest group.
   var is_after_separator = false, is_any_unit_assumed = false, may_lead_carry_on = false
+  var is_group_said_alike = false
   while at < tokens.size {
     invariant at <= tokens.size and (at < tokens.size or words.is_empty())
     invariant sets.size > 0 or not is_after_separator
@@ -307,6 +308,7 @@ fn read_sets(
 
       words.clear()
       is_after_separator = false
+      is_group_said_alike = false
       if group.is_unit_assumed { is_any_unit_assumed = true }
       at += group.token_count
       gap_start = at
@@ -341,6 +343,12 @@ fn read_sets(
       proof past_remark(line, remark_end, before, words, remark, sets)
       words.clear()
       is_after_separator = true
+
+      // In "315 2x5, last rep missed (both)", the "both" would have to stretch the miss.
+      if remark.says_only_all() { is_group_said_alike = true }
+      if is_group_said_alike and not went_alike(sets[group_start..]) {
+        fail Problem.unclear_outcome
+      }
     }
   }
 
@@ -358,6 +366,8 @@ fn read_sets(
   proof stays_heeded(line, remarked, sets)
   sets
 }
+
+fn went_alike(group: [LoggedSet]) -> Bool { group.all(set => set.outcome == group[0].outcome) }
 
 fn says_unaided(words: [Text]) -> Bool {
   for at, word in words {

@@ -124,7 +124,9 @@ fn mark_got(edit group: [LoggedSet], scope: Scope, words: [Text]) {
     :every_set | :last_sets(_) | :last_reps(_) => false
   }
 
-  if not is_about_last_set { fail Problem.unclear_outcome }
+  has_other_count =
+    group[last].outcome is :missed and group[last].guess is none and group[last].reps != reps
+  if not is_about_last_set or has_other_count { fail Problem.unclear_outcome }
   miss_after(edit group[last], reps)
 }
 
@@ -188,6 +190,7 @@ fn miss_after(edit set: LoggedSet, completed: Int) {
 }
 
 fn mark_assisted(edit group: [LoggedSet], scope: Scope) {
+  require group.size > 0
   claim if succeeds { all_follow_from(group, old group) }
   claim if succeeds {
     every at, set in old group {
@@ -203,6 +206,8 @@ fn mark_assisted(edit group: [LoggedSet], scope: Scope) {
   count = match scope {
     :unstated | :every_set => group.size
     :last_sets(sets) => sets
+    :last_reps(reps) if reps > group[group.size - 1].intended_reps =>
+      fail Problem.impossible_outcome
     :last_one | :last_reps(_) => 1
   }
 

@@ -54,6 +54,11 @@ pub fn Remark.rules_out_record(self) -> Bool {
   not @outcome_words.is_empty() or @details.any(detail => detail.rules_out_record)
 }
 
+// Such a remark, as in "missed (both)", can only stretch another.
+pub fn Remark.says_only_all(self) -> Bool {
+  @is_about_whole_line and @outcome_words.is_empty() and @details.is_empty() and @role is none
+}
+
 pub fn Remark.line_details(self) -> List<Detail> {
   if @is_about_whole_line { @details } else { [] }
 }
@@ -187,7 +192,7 @@ pub fn Remark.apply(self, edit line_sets: [LoggedSet], group_start: Size, dialec
     // In "135x5, 315 3x5 all missed", he may or may not mean the 135 too.
     if @is_about_whole_line and group_start > 0 { fail Problem.unclear_outcome }
     apply_outcome(edit line_sets[group_start..], @outcome_words, dialect)
-  } else if @is_about_whole_line and @details.is_empty() and @role is none {
+  } else if @says_only_all() {
     // In "385x1, 405x1 missed (both)", the "both" would have to stretch another remark.
     if group_start > 0 or line_sets.size == 1 { fail Problem.words_between_sets }
   }
