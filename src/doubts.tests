@@ -53,3 +53,31 @@ test "no rep that was missed or helped is in a set that counts for records" {
     expect sets.filter(set => not set.counts_for_records).sum(set => set.intended_reps) >= spoiled
   }
 }
+
+test "a plan is never recorded, wherever its word stands" {
+  word = each("plan", "plans", "planned", "goal", "goals", "skipped", "next week", "tomorrow")
+  for line in [
+    "W bench 405x1",
+    "bench W: 405x1",
+    "bench (W):\n405x1",
+    "bench w/ belt, W 405x1",
+    "bench 405x1 W",
+    "bench 405x1 (belt, W)",
+    "bench 315x1, W 405x1",
+    "bench 315x1, 405x1 for W",
+    "bench 315x1\nW 405x1",
+    "bench 315x1\n+ W 405x1",
+    "3/5 W: bench 405x1",
+  ] {
+    expect sets_in(line.replace("W", word)) is none
+  }
+}
+
+test "no lift in a note, or beside any form of a word for a miss, counts for records" {
+  word = each("note", "notes", "miss", "misses", "fails", "attempts", "tries", "couldnt get")
+  for start in ["", "- ", "bench ", "3/5 ", "3/5 cold, ", "alias z = {word}\n"] {
+    written = if start.starts_with("alias") { "z" } else { word }
+    sets = sets_in("{start}{written}: bench 405x1") else continue
+    expect sets.all(set => not set.counts_for_records)
+  }
+}
