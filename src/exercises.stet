@@ -23,7 +23,7 @@ pub fn is_familiar(exercise: Str) -> Bool {
     )
 }
 
-fn singular(word: Str) -> Text {
+pub fn singular(word: Str) -> Text {
   if word == "abs" or word.ends_with("ss") or word.size < 3 { return word }
   if word.ends_with("sses") or word.ends_with("ches") { return word.trim_suffix("es") }
   if word.strip_suffix("ies") is some(stem) { return "{stem}y" }

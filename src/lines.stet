@@ -9,6 +9,7 @@ import ./layout { Layout }
 import ./lead_ins { is_only_lead_ins, leading_lead_in }
 import ./meanings { Meaning, has_qualifier, heeds, is_harmless_word, meaning_of, rules_out_record }
 import ./outcomes { mentions_outcome, outcome_named }
+import ./plans { casts_doubt_on_name }
 import ./problems { Problem }
 import ./remarks { Remark, read_remark, role_named }
 import ./sets { LoggedSet, Role, all_follow_from }
@@ -163,7 +164,7 @@ fn split_head(head: [Text]) -> (List<Text>, List<Text>) {
     size = remark_term_size(rest)
     if size > 0 {
       remark.extend(rest[..size])
-    } else if casts_doubt(word) {
+    } else if casts_doubt_on_name(word) {
       fail Problem.maybe_not_lifted
     } else if is_word(word) or (head.has(":") and is_numbered_term(rest)) {
       name.push(word)
@@ -236,14 +237,6 @@ fn remark_term_size(words: [Text]) -> Size {
     some((_, size)) if words[0] == "no" => size
     else => 0
   }
-}
-
-// A plan or an attempt, as in "next week 325x5", mustn't pass for a new exercise.
-fn casts_doubt(word: Str) -> Bool {
-  word is "tried" | "try" | "attempt" | "attempted" | "almost" | "no" | "not" | "skip" | "skipped"
-    or word is "plan" | "planned" | "goal" | "next" | "tomorrow" | "yesterday" | "last"
-    or word.ends_with("n't")
-    or word.ends_with("n’t")
 }
 
 // Accepts the "2 board" of "2 board press:", but not a weight or a misspelled date.

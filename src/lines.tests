@@ -51,9 +51,7 @@ test "a line with no name continues the one above, with its gear" {
 }
 
 test "a line that could be read two ways is refused" {
-  expect shown(
-    each("sq 405x1 missed 385x1", "sq 315x5, bench 225x5", "sq 315x5, next week 325x5")
-  ) fails :words_between_sets
+  expect shown(each("sq 405x1 missed 385x1", "sq 315x5, bench 225x5")) fails :words_between_sets
   expect shown(
     each("sq 135, 225, 315x5", "dips 25: 3x8", "pullups -30x5", "squat 315")
   ) fails :bad_name
@@ -74,6 +72,7 @@ test "a plan, an attempt or a misspelled date isn't an exercise" {
   expect shown(
     each("next week 325x5", "tried squat 500x1", "skipped sq 315 3x5", "no good 405x1")
   ) fails :maybe_not_lifted
+  expect shown("sq 315x5, next week 325x5") fails :maybe_not_lifted
   expect shown("Marhc 6: squat 315x5") fails :bad_name
   expect shown(each("bench no bands 225x5", "bench no spot 225x5")) == "bench press: 225x5 comment"
 }

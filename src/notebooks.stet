@@ -9,6 +9,7 @@ import ./exercises { is_familiar }
 import ./lead_ins { is_only_lead_ins }
 import ./lines { SetLine, Subject, first_group_start, read_set_line }
 import ./outcomes { mentions_outcome }
+import ./plans { is_plan }
 import ./problems { Problem }
 import ./sets { Guess, LoggedSet }
 import ./tokens { is_word, tokenize }
@@ -145,6 +146,7 @@ fn Reader.begin_session(edit self, tokens: [Text], line: Line) {
 // A title such as "slingshot day" doesn't say which sets it's about.
 fn may_change_sets(title: [Text], unit: Unit) -> Bool {
   for at, word in title {
+    if is_plan(word) { return true }
     if unit_named(word) is some(named) and named != unit { return true }
     if leading_detail(title[at..]) is some((detail, _)) and detail.rules_out_record { return true }
   }
