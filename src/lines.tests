@@ -209,3 +209,11 @@ test "an 'all' or a 'both' isn't dropped from a remark about the last rep" {
   remark = each("last rep helped, all sets", "last rep missed (both)", "both, last rep missed")
   expect shown("bp 315 2x5, {remark}") fails :unclear_outcome
 }
+
+test "a unit beside the name isn't taken for part of it" {
+  expect shown(each("squat (kg) 100x5", "squat in kilos 100x5", "squat kg:")) fails :mixed_units
+}
+
+test "a percentage or a 'k' isn't taken for pounds" {
+  expect shown("squat 5x5 @ {each("80%", "80 percent", "100k")}") fails :stray_number
+}
