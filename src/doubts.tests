@@ -81,3 +81,22 @@ test "no lift in a note, or beside any form of a word for a miss, counts for rec
     expect sets.all(set => not set.counts_for_records)
   }
 }
+
+test "a number is never taken for pounds if its line gives another measure" {
+  word = each("kg", "kgs", "kilo", "kilos", "kilogram", "kilograms", "%", "percent")
+  for line in [
+    "squat 100W x5",
+    "squat 3x5 @ 100W",
+    "squat 3x5 @ 100 (W)",
+    "squat 100x5 W",
+    "squat (W) 100x5",
+    "squat in W:\n100x5",
+    "squat w/ belt, W 100x5",
+    "W squat 100x5",
+    "squat:\nW 100x5",
+    "3/5 W: squat 100x5",
+  ] {
+    sets = sets_in(line.replace("W", word)) else continue
+    expect sets.all(set => set.written.unit is :kg and word.starts_with("k"))
+  }
+}
