@@ -14,6 +14,7 @@ import ./problems { Problem }
 import ./remarks { Remark, read_remark, role_named }
 import ./sets { LoggedSet, Role, all_follow_from }
 import ./tokens { is_number, is_separator, is_word }
+import ./weights { unit_named }
 
 // What the start of a line says about all of its sets, and those of the lines that continue it.
 pub data Subject {
@@ -166,6 +167,8 @@ fn split_head(head: [Text]) -> (List<Text>, List<Text>) {
       remark.extend(rest[..size])
     } else if casts_doubt_on_name(word) {
       fail Problem.maybe_not_lifted
+    } else if is_word(word) and (unit_named(word) is not none or word == "percent") {
+      fail Problem.mixed_units
     } else if is_word(word) or (head.has(":") and is_numbered_term(rest)) {
       name.push(word)
     } else {

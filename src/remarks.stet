@@ -160,8 +160,8 @@ fn is_filler(word: Str) -> Bool {
   word is "a" | "the" | "and" | "with" | "on" | "in" | "was" | "were" | "+" | "&" | "/"
 }
 
-// A stray number, or a word like "twice" or "skipped", may change which sets there were, so it
-// can't just be reported.
+// A stray number, or a word like "twice", "percent" or "skipped", may change what the sets were, so
+// it can't just be reported.
 fn Remark.add_unknown(edit self, words: [Text]) {
   claim every detail in old @details { @details.has(detail) }
   claim if succeeds {
@@ -172,7 +172,10 @@ fn Remark.add_unknown(edit self, words: [Text]) {
 
   for word in words {
     is_quantity = is_number(word) or whole_number(word) is not none or unit_named(word) is not none
-    if is_quantity or word is "x" | "twice" | "again" { fail Problem.stray_number }
+    if is_quantity or word is "x" | "twice" | "again" | "%" | "percent" | "k" {
+      fail Problem.stray_number
+    }
+
     if says_not_done(word) { fail Problem.maybe_not_lifted }
     if word is not "all" | "both" | "set" | "sets" { @details.push_unique(:unknown) }
   }

@@ -39,6 +39,6 @@ pub fn Weight.amount_in(self, unit: Unit) -> Hundredths {
 
 pub table unit_named(word: Str) -> Unit? {
   "lb" or "lbs" or "pound" or "pounds" or "#" => :lb
-  "kg" or "kgs" or "kilo" or "kilos" or "kilograms" => :kg
+  "kg" or "kgs" or "kilo" or "kilos" or "kilogram" or "kilograms" => :kg
   else                                        => none
 }
