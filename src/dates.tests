@@ -43,3 +43,12 @@ test "a number that may begin a title or a set isn't taken for the year" {
 test "sets aren't dates" {
   expect not begins_with_date(tokenize(each("315x5/5/4", "dec bench 225x5", "")))
 }
+
+test "a time of day, or a number in a title, isn't taken for the year" {
+  text = each("March 5, 10:30", "March 5 1830", "Mar 5 - 2000 calories", "Mar 5 (45)")
+  expect date_of(text, "2019-03-04") fails :bad_date
+}
+
+test "a year in an odd place isn't overruled by the date above" {
+  expect date_of(each("3/5, 2020", "Mar 5/20", "Mar 5 ‘20"), "2019-03-04") fails :bad_date
+}
