@@ -1,7 +1,9 @@
 // Writes lines that a lifter may mean more than one way. Each has to be refused, or else do no harm
 // whichever way he meant it. These tests know nothing of how the reader decides.
+import ./dialect { Dialect }
 import ./helpers { days_of }
 import ./history { PerformedSet }
+import ./notebooks { read_notebook }
 
 // Returns none if the notebook is refused.
 fn sets_in(lines: Str) -> List<PerformedSet>? {
@@ -98,5 +100,33 @@ test "a number is never taken for pounds if its line gives another measure" {
   ] {
     sets = sets_in(line.replace("W", word)) else continue
     expect sets.all(set => set.written.unit is :kg and word.starts_with("k"))
+  }
+}
+
+// The date above is 2019-03-04. Returns none if the notebook is refused.
+fn date_of(line: Str) -> Text? {
+  notebook = read_notebook("3/4/19\n{line}\nsquat 315x5", Dialect {}) catch _ { return none }
+  "{notebook.sessions[0].date}"
+}
+
+const written_days: List<Text> = ["3/5", "Mar 5", "Tue, March 5th"]
+
+test "a title doesn't change a session's year" {
+  title =
+    each("10:30", "06:15 am", "0600", "1830", "20 degrees", "-10 outside", "(45)", "- 2000 kcal")
+  for day in written_days {
+    for joint in [" ", ", ", " - ", ": "] {
+      expect date_of("{day}{joint}{title}") is none | some("2019-03-05")
+    }
+  }
+}
+
+test "a year that's written is the session's" {
+  year =
+    each("/20", "/2020", "-20", "-2020", " 2020", ", 2020", " of 2020", " (2020)", " '20", " ‘20")
+  for day in written_days {
+    for title in ["", ": cold", " - cold"] {
+      expect date_of("{day}{year}{title}") is none | some("2020-03-05")
+    }
   }
 }
