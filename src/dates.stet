@@ -38,13 +38,28 @@ pub fn read_date(tokens: [Text], previous: Date?) -> (Date, List<Text>) {
     next_date(previous else fail Problem.no_year, written.month, written.day)
   }
 
-  (date, copy skip_marks(written.rest))
+  rest = skip_marks(written.rest)
+  if written.year is none and stray_year(rest) is some(year) and year != date.year {
+    fail Problem.bad_date
+  }
+
+  (date, copy rest)
+}
+
+// Finds what may be a year that isn't in its usual place, as in "3/5, 2020" or "Mar 5/20".
+fn stray_year(title: [Text]) -> Int? {
+  match title {
+    ["of" | "/" | "'" | "‘" | "’", year, ..] => read_year(year)
+    ["-", year, ..] if ends_phrase(title[2..]) => read_year(year)
+    [year, ..] if year.size == 4 => read_year(year)
+    else => none
+  }
 }
 
 fn written_date(tokens: [Text]) -> WrittenDate? {
   match tokens {
     [year, "-", month, "-", day, ..] | [year, "/", month, "/", day, ..] if year.size == 4 =>
-      numeric_date(try year.to_int(), month, day, tokens[5..])
+      numeric_date(try read_year(year), month, day, tokens[5..])
     [month, "-", day, "-", year, ..] | [month, "/", day, "/", year, ..] =>
       numeric_date(try read_year(year), month, day, tokens[5..])
     [month, "/", day, ..] => numeric_date(none, month, day, tokens[3..])
@@ -60,11 +75,12 @@ fn spelled_date(tokens: [Text]) -> WrittenDate? {
   (month, after_month) = try month_and_rest(tokens)
   day = try (try after_month.first()).to_int()
   has_suffix = after_month is [_, "st" | "nd" | "rd" | "th", ..]
-  rest = skip_marks(after_month[if has_suffix { 2 } else { 1 }..])
+  after_day = after_month[if has_suffix { 2 } else { 1 }..]
+  rest = skip_marks(after_day)
+  is_set_off = after_day[..after_day.size - rest.size].has("--")
   match rest {
     ["'" | "’", year, ..] => WrittenDate { year: try read_year(year), month, day, rest: rest[2..] }
-    // In "Jan 5, 20 degrees", the 20 may or may not be the year.
-    [year, next, ..] if is_number(year) and year.size == 2 and not is_mark(next) => none
+    [number, ..] if is_number(number) and may_begin_title(number, rest[1..], is_set_off) => none
     [year, ..] if is_number(year) => WrittenDate {
       year: try read_year(year),
       month,
@@ -75,11 +91,18 @@ fn spelled_date(tokens: [Text]) -> WrittenDate? {
   }
 }
 
-// Two digits are a year from 1969 to 2068, as in POSIX.
+// In "Jan 5, 20 degrees", "Jan 5, 10:30" and "Jan 5 - 2000 kcal", the number may not be the year.
+fn may_begin_title(number: Str, after: [Text], is_set_off: Bool) -> Bool {
+  if number.size == 4 { return is_set_off and not ends_phrase(after) }
+  is_set_off or not ends_phrase(after) or (after is [":", minutes, ..] and is_number(minutes))
+}
+
+// Two digits are a year from 1969 to 2068, as in POSIX. Four that are far from those are more
+// likely a time of day, or a slip.
 fn read_year(digits: Str) -> Int? {
   year = try digits.to_int()
   match digits.size {
-    4 => year
+    4 if 1900 <= year <= 2099 => year
     2 => if year < 69 { 2000 + year } else { 1900 + year }
     else => none
   }
@@ -107,5 +130,7 @@ fn position_in(names: [Text], word: Str) -> Size? {
 fn skip_marks(tokens: [Text]) -> [Text] {
   tokens[tokens.find_where(token => not is_mark(token)) else tokens.size..]
 }
+
+fn ends_phrase(after: [Text]) -> Bool { after.first_items(1).all(token => is_mark(token)) }
 
 fn is_mark(token: Str) -> Bool { is_separator(token) or token == ":" }

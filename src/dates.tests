@@ -52,3 +52,13 @@ test "a time of day, or a number in a title, isn't taken for the year" {
 test "a year in an odd place isn't overruled by the date above" {
   expect date_of(each("3/5, 2020", "Mar 5/20", "Mar 5 ‘20"), "2019-03-04") fails :bad_date
 }
+
+test "a year in an odd place may agree with the date above" {
+  expect date_of(each("3/5, 2019", "Mar 5/19", "3/5 -10 outside"), "2019-03-04") == "2019-03-05"
+  expect date_of("Mar 5 (2020)", "2019-03-04") == "2020-03-05"
+}
+
+test "a year has four digits from 1900 to 2099" {
+  expect date_of("1/1/1900") == "1900-01-01" and date_of("2099-12-31") == "2099-12-31"
+  expect date_of(each("12/31/1899", "2100-01-01", "0219-03-04")) fails :bad_date
+}
