@@ -103,3 +103,17 @@ test "a miss isn't an exercise in the plural, or without its apostrophe" {
   words = each("misses", "bench fails:", "didnt get")
   expect problems_in("3/4/19\nbench 315x1\n{words} 405x1") == [(3, :maybe_not_lifted)]
 }
+
+test "a rating, a thousands comma or a swapped count doesn't make up sets" {
+  line = each(
+    "squat 315x5, 8/10",
+    "leg press 900x10, 1,100x10",
+    "squat 315 for 5 x 3 sets",
+    "pullups 8 x 3 sets",
+  )
+  expect problems_in("3/4/19\n{line}").size == 1
+}
+
+test "half of a load isn't taken for part of the name" {
+  expect problems_in("3/4/19\n{each("squat bar+50x5", "pullups bw - 30x5")}").size == 1
+}
