@@ -130,3 +130,34 @@ test "a year that's written is the session's" {
     }
   }
 }
+
+// Each set is a weight in pounds, and its reps.
+fn expect_refused_or(line: Str, lifted: [(Int, Int)]) {
+  sets = sets_in(line) else return
+  expect sets.map(set => (set.written.amount.units / 100, Int(set.reps))) == lifted
+}
+
+test "shorthand that isn't in the README is refused, or read as he meant it" {
+  (weight, count, reps) = (each(100, 225, 950), each(2, 3, 12), each(1, 5, 8, 15))
+  straight = List.filled(count, (weight, reps))
+  for link in [" ", "x", " for "] {
+    expect_refused_or("squat {weight}{link}{reps} x {count} sets", straight)
+    expect_refused_or("squat {weight}{link}{reps} reps x {count} sets", straight)
+  }
+
+  expect_refused_or("squat {reps} x {count} sets @ {weight}", straight)
+  expect_refused_or("pullups {reps} x {count} sets", List.filled(count, (0, reps)))
+  for joint in [", ", ",  ", "; ", " ", " then "] {
+    first = "squat {weight}x{reps}{joint}"
+    expect_refused_or("{first}8/10", [(weight, reps)])
+    expect_refused_or("{first}1,{weight}x{reps}", [(weight, reps), (1000 + weight, reps)])
+  }
+
+  for start in ["squat ", "squat:\n", "swiss bar bench "] {
+    expect_refused_or("{start}bar + {weight}x{reps}", [(45 + weight, reps)])
+  }
+
+  for minus in ["-", " -", " - ", " – "] {
+    expect_refused_or("pullups bw{minus}{weight}x{reps}", [(-weight, reps)])
+  }
+}
