@@ -126,6 +126,7 @@ fn Reader.sets_first(edit self, is_bodyweight_lift: Bool) -> (Load, List<Reps>)?
 
   if count > max_likely_sets and not is_spelled_out { return none }
   if has_link or not is_bodyweight_lift { fail Problem.no_weight }
+  if @peek() == "sets" and not is_spelled_out { fail Problem.sets_or_reps }
   (@no_added_load(), repeated(count, reps))
 }
 
@@ -137,8 +138,11 @@ fn Reader.weight_first(edit self) -> (Load, List<Reps>)? {
 
   if @peek(1) is "set" | "sets" or (@peek(1) == "x" and not has_times) {
     count = try @count()
-    if not (@eat_sets_of() or @eat("x")) { return none }
-    return (load, repeated(count, try @reps()))
+    is_spelled_out = @eat_sets_of()
+    if not (is_spelled_out or @eat("x")) { return none }
+    reps = try @reps()
+    if @peek() == "sets" and not is_spelled_out { fail Problem.sets_or_reps }
+    return (load, repeated(count, reps))
   }
 
   if not has_link { return none }
@@ -167,8 +171,10 @@ fn Reader.scheme_from(edit self, first: Reps) -> List<Reps>? {
     return repeated(first, Reps.of(second) else fail Problem.bad_reps)
   }
 
+  // A list keeps to one mark, since the 8/10 of "315x5, 8/10" is a rating or a date.
+  mark = if @peek() == "/" { "/" } else { "," }
   var scheme: List<Reps> = [first]
-  while @peek() is "," | "/" and is_number(@peek(1)) and may_follow_listed_reps(@peek(2)) {
+  while @peek() == mark and is_number(@peek(1)) and may_follow_listed_reps(@peek(2)) {
     @at += 1
     reps = try @reps()
     if reps > max_listed_reps { fail Problem.reps_or_weight }

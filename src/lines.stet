@@ -88,6 +88,7 @@ pub fn read_set_line(tokens: [Text], previous: Subject?, dialect: Dialect) -> Se
   }
 
   start = first_group_start(tokens, dialect)
+  if is_load_split(tokens[..start], tokens[start..]) { fail Problem.split_load }
   (name, remark_words) = split_head(tokens[..start])
   var head = read_remark(remark_words, is_lead: true)
   prove has_qualifier(tokens) or not has_qualifier(remark_words)
@@ -139,6 +140,12 @@ pub fn first_group_start(tokens: [Text], dialect: Dialect) -> Size {
 
 fn is_kind_of_bar(word: Str) -> Bool {
   word is "high" | "low" | "trap" | "hex" | "safety" | "ez" | "t" | "straight" | "cambered"
+}
+
+// The first group of "bar+50x5" or "bw - 30x5" has only half of the load.
+fn is_load_split(head: [Text], groups: [Text]) -> Bool {
+  if head.last() == "bar" { return groups is ["+", ..] }
+  head.last_items(2) is ["bw" | "bodyweight", "--"] and not groups.is_empty()
 }
 
 // Splits what precedes the first set into the exercise's name and a remark.

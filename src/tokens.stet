@@ -13,7 +13,9 @@ pub fn tokenize(line: Str) -> List<Text> {
   var scanner = scan.new(lowered), tokens = List<Text>()
   while scanner.peek() is some(next) {
     if next.is_digit() {
-      tokens.push(eat_number(edit scanner))
+      is_after_spaced_comma =
+        tokens.last() == "," and not lowered[..scanner.offset()].ends_with(",")
+      tokens.push(eat_number(edit scanner, is_after_spaced_comma))
     } else if unicode.is_letter(next) {
       tokens.append(eat_word(edit scanner))
     } else {
@@ -26,9 +28,16 @@ pub fn tokenize(line: Str) -> List<Text> {
   tokens
 }
 
-fn eat_number(edit scanner: scan.Scanner) -> Text {
+// The 1,100 of "900x10, 1,100x10" is kept whole, so that it's refused and not read as a single.
+fn eat_number(edit scanner: scan.Scanner, is_after_spaced_comma: Bool) -> Text {
   start = scanner.offset()
+  is_thousands = scanner.rest.get(1) == ',' and scanner.rest.skip(2, digits) == 5
   scanner.skip_while(digits)
+  if is_after_spaced_comma and is_thousands {
+    _ = scanner.next()
+    scanner.skip_while(digits)
+  }
+
   if scanner.rest.strip_prefix(".") is some(fraction) and is_number(fraction) {
     _ = scanner.next()
     scanner.skip_while(digits)

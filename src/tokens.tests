@@ -14,6 +14,11 @@ test "a mark that would change a number, or that we don't know, is kept" {
   expect spaced("-30x5 .5x5 405x1 ✗") == "- 30 x 5 . 5 x 5 405 x 1 ✗"
 }
 
+test "a comma is only kept in a number if his other commas have spaces" {
+  expect spaced("9x5, 1,100x5") == "9 x 5 , 1,100 x 5"
+  expect spaced("9x5,1,100x5, 1,10") == "9 x 5 , 1 , 100 x 5 , 1 , 10"
+}
+
 test "no digit is lost" (line: Text) {
   expect spaced(line).bytes.filter(b => b.is_digit()) == line.bytes.filter(b => b.is_digit())
 }
