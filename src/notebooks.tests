@@ -117,3 +117,12 @@ test "a rating, a thousands comma or a swapped count doesn't make up sets" {
 test "half of a load isn't taken for part of the name" {
   expect problems_in("3/4/19\n{each("squat bar+50x5", "pullups bw - 30x5")}").size == 1
 }
+
+test "sets that can't be read don't pass for a title" {
+  line = each("squat 405", "squat 315 5 5 5", "pullups 8,8,6")
+  expect problems_in("3/4/19 {line}\nbench 225x5") == [(1, :bad_name)]
+}
+
+test "a note ends at a carriage return" {
+  expect outline("# my log\r3/4/19\rsquat 315x5") == "2019-03-04 squat 1"
+}
