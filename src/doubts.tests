@@ -161,3 +161,10 @@ test "shorthand that isn't in the README is refused, or read as he meant it" {
     expect_refused_or("pullups bw{minus}{weight}x{reps}", [(-weight, reps)])
   }
 }
+
+test "a lift and its numbers are read the same on a date's line as below it" {
+  lift = each("squat", "Sq:", "front squats -", "dl", "incline bench", "pull-ups", "chins")
+  for sets in ["315x5", "3x8", "405", "405, 415", "315 5 5 5", "315/5", "315 by 5", "8,8,6", "x8"] {
+    expect sets_in("3/5 {lift} {sets}") == sets_in("3/5\n{lift} {sets}")
+  }
+}

@@ -123,9 +123,21 @@ pub fn expect_truth(diary: Diary, unit: Unit, file: Str, printed: Str) {
   expect_reported(printed, diary)
 }
 
-test "the file and the report say what was done" (days: List<Day>, dialect: Dialect, unit: Unit) {
+table LineEnd | text: Str {
+  unix        | "\n"
+  windows     | "\r\n"
+  old_mac     | "\r"
+  unicode     | "\u{2028}"
+}
+
+test "the file and the report say what was done" (
+  days: List<Day>,
+  dialect: Dialect,
+  unit: Unit,
+  line_end: LineEnd,
+) {
   diary = diary_of(days, dialect)
-  notebook = read_notebook(diary.lines.join("\n"), dialect)
+  notebook = read_notebook(diary.lines.join(line_end.text), dialect)
   export = convert(notebook.sessions, unit)
   expect_truth(diary, unit, json.encode(export), report(export, notebook.findings))
 }
