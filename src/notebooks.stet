@@ -5,14 +5,14 @@ import time { Date }
 import ./dates { begins_with_date, read_date }
 import ./details { Detail, leading_detail }
 import ./dialect { Dialect }
-import ./exercises { is_familiar }
+import ./exercises { exercise_name, is_familiar }
 import ./lead_ins { is_only_lead_ins }
 import ./lines { SetLine, Subject, first_group_start, read_set_line }
 import ./outcomes { mentions_outcome }
 import ./plans { is_plan }
 import ./problems { Problem }
 import ./sets { Guess, LoggedSet }
-import ./tokens { is_word, tokenize }
+import ./tokens { is_number, is_word, tokenize }
 import ./weights { Unit, unit_named }
 
 // An entry is one exercise's sets, with no other exercise between them.
@@ -87,8 +87,12 @@ pub fn read_notebook(text: Str, dialect: Dialect) -> Notebook {
   Notebook { sessions: take reader.sessions, findings: take reader.findings }
 }
 
+// A carriage return alone ends a line too, and so does the separator that phones paste.
 fn lines_of(text: Str) -> List<Line> {
-  texts = text.trim_prefix("\u{feff}").lines()
+  texts = text.trim_prefix("\u{feff}")
+    .lines()
+    .flat_map(line => line.split('\r').list())
+    .flat_map(line => line.split_text("\u{2028}"))
   List.filled_by(texts.size, at => Line { number: at + 1, text: texts[at].trim() })
 }
 
@@ -140,6 +144,7 @@ fn Reader.begin_session(edit self, tokens: [Text], line: Line) {
   rest = @expanded(after_date)
   if first_group_start(rest, @dialect) < rest.size { return @add_sets(rest, line) }
   if may_change_sets(rest, @dialect.unit) { fail Problem.title_changes_sets }
+  if may_hold_sets(rest) { fail Problem.bad_name }
   if not after_date.is_empty() { @report(:note, line) }
 }
 
@@ -152,6 +157,17 @@ fn may_change_sets(title: [Text], unit: Unit) -> Bool {
   }
 
   mentions_outcome(title)
+}
+
+// "squat 315 5 5 5" is no title, though it has no group that can be read.
+fn may_hold_sets(title: [Text]) -> Bool {
+  words = title.filter(token => token is not ":" | "--")
+  for at in 1..words.size {
+    is_count = is_number(words[at]) or words[at] == "x"
+    if is_count and is_familiar(exercise_name(words[..at].last_items(2))) { return true }
+  }
+
+  false
 }
 
 fn Reader.add_sets(edit self, tokens: [Text], line: Line) {

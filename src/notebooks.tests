@@ -126,3 +126,8 @@ test "sets that can't be read don't pass for a title" {
 test "a note ends at a carriage return" {
   expect outline("# my log\r3/4/19\rsquat 315x5") == "2019-03-04 squat 1"
 }
+
+test "a title may name a lift, or have a number" {
+  title = each("squat day 2", "bw 198", "5/3/1 week", "heavy bench, 20 degrees")
+  expect outline("3/4/19 {title}\nbench 225x5") == "2019-03-04 bench press 1"
+}
