@@ -217,3 +217,8 @@ test "a unit beside the name isn't taken for part of it" {
 test "a percentage or a 'k' isn't taken for pounds" {
   expect shown("squat 5x5 @ {each("80%", "80 percent", "100k")}") fails :stray_number
 }
+
+test "a name after 'with' doesn't continue the exercise above" {
+  bench = read_line("bench:").subject
+  expect shown("w/ belt: squat 405x1", bench) fails :no_exercise
+}
