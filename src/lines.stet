@@ -98,6 +98,8 @@ pub fn read_set_line(tokens: [Text], previous: Subject?, dialect: Dialect) -> Se
 
   is_assisted = head.mentions(:assisted)
   var subject = if name.is_empty() {
+    // Words that we don't know may name another exercise, as in "w/ belt: squat 405x1".
+    if head.details.has(:unknown) { fail Problem.no_exercise }
     previous else fail Problem.no_exercise
   } else {
     Subject { exercise: exercise_name(name), details: head.details, is_assisted }
