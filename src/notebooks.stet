@@ -121,7 +121,13 @@ fn Reader.read_line(edit self, line: Line) {
     ["units" | "alias", ..] => fail Problem.bad_setting
     // The line is blank, or a rule.
     _ if written.all(token => token is ";" | "--" | "=" | "_") => {}
-    _ if begins_with_date(written) => @begin_session(written, line)
+    _ if begins_with_date(written) => {
+      prove not is_aside(written)
+      @begin_session(written, line)
+      prove (old self).date_of(line) == @latest_date()
+      prove if (old self).reading_of(line) is none { (old self).is_reported(line, @findings) }
+      prove if (old self).reading_of(line) is not none { (old self).is_reported(line, @findings) }
+    }
     else => @add_sets(@expanded(written), line)
   }
 }
