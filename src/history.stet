@@ -25,9 +25,14 @@ spec fn keeps_set(performed: PerformedSet, logged: LoggedSet, unit: Unit) -> Boo
     and performed.reps == logged.reps
     and performed.intended_reps == logged.intended_reps
     and performed.outcome == logged.outcome
-    and if logged.outcome is :missed | :assisted {
-      not performed.is_record and not performed.counts_for_records
-    }
+    and performed.counts_for_records == is_fair_lift(logged)
+    and if not is_fair_lift(logged) { not performed.is_record }
+}
+
+// He lifted just the weight on the bar, all the way and by himself, as far as we can tell.
+spec fn is_fair_lift(set: LoggedSet) -> Bool {
+  set.outcome is not :missed | :assisted
+    and every detail in set.details { detail is :gear | :technique | :effort | :comment }
 }
 
 spec fn keeps_entry(performed: PerformedExercise, entry: Entry, unit: Unit) -> Bool {
@@ -36,7 +41,7 @@ spec fn keeps_entry(performed: PerformedExercise, entry: Entry, unit: Unit) -> B
     and every at, set in entry.sets { keeps_set(performed.sets[at], set, unit) }
 }
 
-// Each set comes out once, in its place, and none that was missed or assisted is a record.
+// Each set comes out once, in its place, and only a fair lift is a record.
 pub spec fn keeps_entries(performed: [PerformedExercise], entries: [Entry], unit: Unit) -> Bool {
   performed.size == entries.size
     and every at, entry in entries { keeps_entry(performed[at], entry, unit) }
