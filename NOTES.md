@@ -2,9 +2,14 @@
 
 ## Open questions
 - **Should a lead-in before or inside a name be dropped too?** The ticket keeps it, so `top set squat 365x3` and `squat top set paused 365x3` are still exercises of their own.
-- **Is `405x1, missed and back off 315x5` about the 405?** Without its lead-ins it would mark the 315, and the 405 would be a record, so we refuse it. With just the `and`, it marks the 315.
+- **Is `405x1, missed and back off 315x5` about the 405?** Without its lead-ins it would mark the 315, and the 405 would be a record, so we refuse it. But `405x1, missed and 315x5`, `405x1, missed back off 315x5` and `405x1 - missed 315x5` mark the 315, and the 405 is a record. Refusing those would also refuse `385x1, missed 405x1`, or let a lead-in change a line.
 - **Does `185 8x3 all w/ chains, 275x1` put chains on the 275?** "All" spreads a detail over its line, so it does, and the 275 is no record. It may mean just the sets before it.
 - **Should an exercise that he comes back to share the day's top weight?** It doesn't, so in `squat 135x5`, `bench 95x5`, `squat 315x5` the 135 is a working set.
+- **Should a helped or chained lift set the day's top weight?** It does, so in `bench 315x1, 405x1 slingshot` the 315 is a warmup, and is no record even if it's his best.
+- **Should help or a unit on a line with no name carry on to the next line?** It doesn't. Below `slingshot 365x1`, a line `385x1` is a record, and below `squat 100kg x5`, `120x3` is in pounds. On one line, both are refused.
+- **Should `got`, `did` and `empty` be lead-ins?** They aren't in the ticket's list, so `got 405x1`, `barely missed 405x1` and `squat empty bar x10` make exercises called "got", "barely" and "squat empty", which take the lines below them too.
+- **Should words that aren't understood stop the conversion?** They don't, so `405x1 no lift` and `315 3x5, didn't do last set` keep their reps as completed. They are reported, and are no records.
+- **Does he write any of these?** None is refused or reported. `20x225` is 20 lb for 225 reps, `pullups 15x3` is one set with 15 lb, `315x4/5` is two sets, and `900x10,1,100x10` is three. A line that begins `10/10/10` or `1/4 squat` is a date, and `Mar 5 1930` has a year.
 
 ## Rules that must always hold
 1. Every set that I wrote down comes out once, with its date, its weight and the reps that I completed.
@@ -21,22 +26,26 @@
 - A session may not skip part of its template, so a day that's cut short gets a shorter one.
 - A missed set was performed. It may stand for a set of the template, and shows as a deviation.
 - An app that works out records for itself has to respect `counts_for_records`.
-- A line that could be read two ways is refused. So is a line of bare words, a weight with no reps, a plan such as "next week 325x5", and a title such as "slingshot day".
+- A line that could be read two ways is refused. So is a line of bare words, a weight with no reps, a percentage, `bar+50x5`, `bw - 30x5` and `315 5 x 3 sets`.
+- "Plan", "goal", "skipped", "next", "tomorrow" and "yesterday" are refused anywhere on a line of sets, even in a comment such as `315x5, go up next week`. That needs a note line.
+- A title is refused if it may change the sets below it, as "slingshot day" and "planned" do, or if a number follows a familiar lift in it, as in `3/4 squat 405`.
+- A line with no name is refused if words that aren't understood come before its sets, as in `w/ belt: squat 405x1`.
 - A name alone is a heading if sets follow it. It needs a colon, unless it's a squat, press, deadlift, row, curl or bodyweight lift. A role in a heading, as in `bench warmup:`, marks the first group below it.
 - A lead-in between two groups needs a comma or another separator before it. After its sets, as in `365x3 top set`, a label is a remark that isn't understood.
 - A dash or brackets may set lead-ins off from their group, unless a remark comes before them.
-- `365x3, top set (missed) 405x1` and `405x1, missed and back off 315x5` are refused, since either weight may be the miss.
+- `365x3, (missed) 405x1`, `365x3, then slingshot, 405x1` and `405x1, missed and back off 315x5` are refused, since the remark may be about either weight.
+- A miss, help or chains in front of a later group may carry on, so `315x1, slingshot 365x1, 385x1` is refused. It's accepted if the 385 has such a word in front too, or one like `raw` or `no slingshot`.
 - A remark may stand on either side of a lead-in, as in `top set w/ belt 365x3`. The "set" of `missed last set 315 3x5` isn't a link, and `warm up to` marks a warmup.
 - A missed set that doesn't say how far he got has 0 reps, and is reported. The reps before a miss don't count for a record.
 - No reps, as in `405x0` or the last of `315x5,5,0`, is a missed single.
 - An assisted set keeps its written reps. "Spotted", a slingshot and reverse bands all count as help. Gear that he went without, as in `no reverse bands`, is only a comment.
 - Lead-ins alone, as in `back off:`, are a heading that continues the exercise above. They need the colon, and sets have to follow.
 - Gear, a comment or help that's read as a remark beside an exercise's name covers all its sets, even on the lines that continue it. The report lists the lines of sets, and not their heading. A label doesn't cover them. "All" or "both" spreads a detail over its line.
-- `385x1, 405x1 missed (both)` and `405x1 both missed` are refused, since they don't say which other set is meant.
+- `385x1, 405x1 missed (both)` and `405x1 both missed` are refused, since they don't say which other set is meant. So are `315 2x5, last rep missed (both)`, `315 2x1, last 2 reps forced` and `315x5 got 3, got 4`.
 - In `12x3`, a first number up to 12 with no unit counts sets. After `@`, a number up to 10 with no unit rates the effort.
-- To catch slips, a weight is at most 10,000, a set at most 1,000 reps, a group at most 20 sets, and the later numbers of `5,5,4` at most 30. A comma is never part of a number.
+- To catch slips, a weight is at most 10,000, a set at most 1,000 reps, a group at most 20 sets, and the later numbers of `5,5,4` at most 30. A weight has no comma, and a list of reps keeps to commas or to slashes, so `315x5, 8/10` is refused.
 - The bar is 45 lb or 20 kg. A bodyweight set records only the added weight.
-- Two-digit years run from 1969 to 2068. `Jan 5, 20 degrees` is refused, since the 20 may not be a year. A date with no year has to be within 180 days after the one above. A weekday isn't checked against its date.
+- Two-digit years run from 1969 to 2068, and others from 1900 to 2099. `Jan 5, 20 degrees` and `Jan 5, 10:30` are refused, since the number may not be a year. So is `3/5, 2020`, unless the date above gives that year too. A date with no year has to be within 180 days after the one above. A weekday isn't checked against its date.
 - Sessions are sorted by date. A date that's written twice makes two sessions, and one with no sets makes none.
 - Work also begins at a miss, an assist, or three straight sets at 60% of the top weight or more. Lighter sets after it are work too.
 - A session of nothing but warmups gets an empty template.
