@@ -222,3 +222,7 @@ test "a name after 'with' doesn't continue the exercise above" {
   bench = read_line("bench:").subject
   expect shown("w/ belt: squat 405x1", bench) fails :no_exercise
 }
+
+test "going without other gear doesn't end a slingshot's reach" {
+  expect shown("bench 225x3, slingshot 315x3, no chains 335x1") fails :words_between_sets
+}
