@@ -178,3 +178,60 @@ test "a line that names a lift never continues another" {
     }
   }
 }
+
+// What he may have lifted with, and how he'd say that a later set was without it.
+table Aid   | written: Str     | ended_by: Str {
+  spotter   | "spotter helped" | "no spot,no help,unassisted"
+  slingshot | "slingshot"      | "no slingshot,w/o sling shot"
+  reverse   | "reverse bands"  | "no reverse band"
+  bands     | "banded"         | "no bands,without minis"
+  chains    | "w/ 2 chains"    | "no chains,w/o chain"
+  boards    | "boards"         | "no board"
+  pins      | "on pins"        | "no pins"
+  suit      | "suit"           | "no suit"
+  briefs    | "briefs"         | "without briefs"
+}
+
+// The words in front of one group, and what they say of each aid.
+data Lead { written: Text, adds: List<Aid> = [], ends: List<Aid> = [] }
+
+fn all_leads() -> List<Lead> {
+  var leads = other_remarks.map(written => Lead { written })
+  leads.push(Lead { written: "raw", ends: copy Aid.all })
+  for aid in Aid.all {
+    leads.push(Lead { written: aid.written, adds: [aid] })
+    for written in aid.ended_by.split(',') { leads.push(Lead { written, ends: [aid] }) }
+  }
+
+  leads
+}
+
+// A group may count just if he has said that he stopped using all that he used before.
+fn which_may_count(leads: [Lead]) -> List<Bool> {
+  var in_use = List<Aid>(), may_count = List<Bool>()
+  for lead in leads {
+    in_use.retain(aid => not lead.ends.has(aid))
+    in_use.extend(lead.adds)
+    may_count.push(in_use.is_empty())
+  }
+
+  may_count
+}
+
+test "a lift counts for records just if he has ended the help and gear before it" {
+  aid = each(Aid.all)
+  leads = all_leads()
+  for second in leads {
+    for third in leads {
+      chosen = [Lead { written: aid.written, adds: [aid] }, second, third]
+      may_count = which_may_count(chosen)
+      is_clear =
+        (may_count[1] or not second.adds.is_empty()) and (may_count[2] or not third.adds.is_empty())
+      sets = sets_in("bench 225x3, {chosen.map(lead => "{lead.written} 315x1").join(", ")}")
+      expect (sets is not none) == is_clear
+      if sets is some(found) {
+        expect found[1..].map(set => set.counts_for_records) == may_count
+      }
+    }
+  }
+}
