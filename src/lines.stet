@@ -11,6 +11,7 @@ import ./meanings { Meaning, has_qualifier, heeds, is_harmless_word, meaning_of,
 import ./outcomes { mentions_outcome, outcome_named }
 import ./plans { casts_doubt_on_name }
 import ./problems { Problem }
+import ./reach { Reach }
 import ./remarks { Remark, read_remark, role_named }
 import ./sets { LoggedSet, Role, all_follow_from }
 import ./tokens { is_number, is_separator, is_word }
@@ -277,8 +278,8 @@ fn read_sets(
   var at: Size = 0
   var group_start: Size = 0
   var gap_start: Size = 0  // This is the first token after the latest group.
-  var is_after_separator = false, is_any_unit_assumed = false, may_lead_carry_on = false
-  var is_group_said_alike = false
+  var is_after_separator = false, is_any_unit_assumed = false, is_group_said_alike = false
+  var reach = Reach {}
   while at < tokens.size {
     invariant at <= tokens.size and (at < tokens.size or words.is_empty())
     invariant sets.size > 0 or not is_after_separator
@@ -295,12 +296,8 @@ fn read_sets(
       lead = if sets.is_empty() { head } else { read_lead(words) }
 
       // In ", slingshot 365x1, 405x1", the 405 may or may not be in the slingshot too.
-      if may_lead_carry_on and not lead.rules_out_record() and not says_unaided(words) {
-        fail Problem.words_between_sets
-      }
-
+      if not sets.is_empty() and not reach.enter(words) { fail Problem.words_between_sets }
       if may_be_about_next_group(tokens[gap_start..at]) { fail Problem.words_between_sets }
-      may_lead_carry_on = not sets.is_empty() and lead.rules_out_record()
 
       group_start = sets.size
       sets.extend(group.sets)
@@ -373,18 +370,6 @@ fn read_sets(
 }
 
 fn went_alike(group: [LoggedSet]) -> Bool { group.all(set => set.outcome == group[0].outcome) }
-
-fn says_unaided(words: [Text]) -> Bool {
-  for at, word in words {
-    if word is "raw" | "unassisted" { return true }
-    if word is not "no" | "without" { continue }
-    absent = words[at + 1..]
-    if absent is ["spot" | "help", ..] { return true }
-    if leading_detail(absent) is some((detail, _)) and detail.rules_out_record { return true }
-  }
-
-  false
-}
 
 // Whether a remark between two groups, which was given to the first, may rule out a record in the
 // second. It may after "then", or if it's closer to the second, as in "385x1, (slingshot) 405x1".

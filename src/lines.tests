@@ -201,8 +201,14 @@ test "a remark that's closer to the group before it stays there" {
 }
 
 test "help doesn't carry on to a group that says it had none" {
-  words = each("raw", "unassisted", "no slingshot", "w/o sling shot", "no spot")
-  expect read_line("bp 315x1, slingshot 365x1, {words} 335x1").sets[2].outcome == :completed
+  (help, words) = each(
+    ("slingshot", "raw"),
+    ("slingshot", "no slingshot"),
+    ("slingshot", "w/o sling shot"),
+    ("assisted", "unassisted"),
+    ("spotted", "no spot"),
+  )
+  expect read_line("bp 315x1, {help} 365x1, {words} 335x1").sets[2].outcome == :completed
 }
 
 test "an 'all' or a 'both' isn't dropped from a remark about the last rep" {
@@ -224,5 +230,11 @@ test "a name after 'with' doesn't continue the exercise above" {
 }
 
 test "going without other gear doesn't end a slingshot's reach" {
-  expect shown("bench 225x3, slingshot 315x3, no chains 335x1") fails :words_between_sets
+  words = each("no chains", "unassisted", "no spot", "no raw", "chains 325x1, no chains")
+  expect shown("bench 225x3, slingshot 315x3, {words} 335x1") fails :words_between_sets
+}
+
+test "a miss doesn't carry on to a group that says it had no help or gear" {
+  words = each("raw", "unassisted", "no spot", "no chains")
+  expect read_line("bp 315x1, missed 365x1, {words} 335x1").sets[2].outcome == :completed
 }

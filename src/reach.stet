@@ -1,0 +1,57 @@
+// What was said in front of earlier groups of sets, and may still hold for the next one.
+import ./details { Detail, leading_detail }
+import ./outcomes { outcome_named }
+
+// Why a set may not count for records.
+type Cause = miss | spotter | gear(Text)
+
+pub data Reach { causes: List<Cause> = [] }
+
+// Takes in the words in front of a group. Returns false if they leave it open whether the group
+// counts for records, as in the 335 of ", slingshot 315x3, 335x1".
+pub fn Reach.enter(edit self, lead: [Text]) -> Bool {
+  var own = List<Cause>()
+  for term in terms_of(lead) {
+    @causes.retain(cause => not ends(term, cause))
+    if cause_named(term) is some(cause) { own.push(cause) }
+  }
+
+  for cause in own { @causes.push_unique(cause) }
+  @causes.is_empty() or not own.is_empty()
+}
+
+// Keeps the words of "reverse bands" or "no spot" together.
+fn terms_of(words: [Text]) -> List<List<Text>> {
+  var terms = List<List<Text>>(), rest = words
+  while not rest.is_empty() {
+    size = leading_detail(rest)?.1 else 1
+    terms.push(copy rest[..size])
+    rest = rest[size..]
+  }
+
+  terms
+}
+
+fn cause_named(term: [Text]) -> Cause? {
+  if leading_detail(term) is some((detail, _)) {
+    return if detail.rules_out_record { :gear(piece_named(term[0], detail)) } else { none }
+  }
+
+  if term[0] == "got" { return :miss }
+  if (try outcome_named(term[0])) is :missed { :miss } else { :spotter }
+}
+
+// Boards and pins are one detail, as are a suit and briefs, but he may drop one and keep the other.
+fn piece_named(word: Str, detail: Detail) -> Text {
+  if detail is :short_range | :suit { word.trim_suffix("s") } else { detail.name }
+}
+
+fn ends(term: [Text], cause: Cause) -> Bool {
+  match term {
+    ["raw"] => true
+    ["unassisted"] | ["no", "spot" | "help"] => cause is :miss | :spotter
+    ["no" | "without", _, ..] =>
+      cause_named(term[1..]) is some(absent) and (cause == absent or cause is :miss)
+    else => false
+  }
+}
