@@ -274,3 +274,19 @@ test "a remark after a name is reported, and is no part of it" with scenarios {
     "deadlift sumo: 405x1 record",
   ])
 }
+
+// The line has to be listed with what to write, and the app's file left alone.
+fn expect_refusal(lines: Str, line_number: Int, advice: Str) {
+  notebook = "3/4/19\n{lines}\n"
+  with_notebook(notebook, () => {
+    refused = run_command("log --out app.json")
+    expect refused.exit_code == 1 and refused.stdout == ""
+    [listed, message, _] = refused.stderr.lines().list() else panic("one line is listed")
+    expect listed == "line {line_number}: {notebook.lines().list()[line_number - 1]}"
+    expect message.contains(advice) and read_file("app.json") == "old"
+  })
+}
+
+test "a slingshot that may carry on to the next line is refused" with scenarios {
+  expect_refusal("bench 225x3\nslingshot 315x3\n335x1", 4, "raw")
+}
