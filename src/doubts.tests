@@ -218,20 +218,62 @@ fn which_may_count(leads: [Lead]) -> List<Bool> {
   may_count
 }
 
+// Writes a single after each joint and lead. The notebook has to be accepted just if it's clear of
+// each single whether it counts.
+fn expect_clear_or_refused(start: Str, joints: [Text], leads: [Lead]) {
+  may_count = which_may_count(leads)
+  var text: Text = start, is_clear = true, counts = List<Bool>(), is_line_aided = false
+  for at, lead in leads {
+    text.add("{joints[at]}{lead.written} 315x1")
+    if not may_count[at] and lead.adds.is_empty() { is_clear = false }
+
+    // What begins a line covers all of it.
+    if joints[at].ends_with("\n") { is_line_aided = not lead.adds.is_empty() }
+    counts.push(may_count[at] and not is_line_aided)
+  }
+
+  found = sets_in(text)?.last_items(leads.size).map(set => set.counts_for_records)
+  expect found == if is_clear { counts } else { none }
+}
+
 test "a lift counts for records just if he has ended the help and gear before it" {
   aid = each(Aid.all)
   leads = all_leads()
   for second in leads {
     for third in leads {
       chosen = [Lead { written: aid.written, adds: [aid] }, second, third]
-      may_count = which_may_count(chosen)
-      is_clear =
-        (may_count[1] or not second.adds.is_empty()) and (may_count[2] or not third.adds.is_empty())
-      sets = sets_in("bench 225x3, {chosen.map(lead => "{lead.written} 315x1").join(", ")}")
-      expect (sets is not none) == is_clear
-      if sets is some(found) {
-        expect found[1..].map(set => set.counts_for_records) == may_count
+      expect_clear_or_refused("bench 225x3", [", ", ", ", ", "], chosen)
+    }
+  }
+}
+
+const line_breaks: List<Text> = ["\n", ",\n\n", "\nnote: sore\n", "\nback off:\n", "\nunits lb\n"]
+
+test "help and gear reach as far, wherever he breaks the line" {
+  aid = each(Aid.all)
+  leads = all_leads()
+  for at, second in leads {
+    cut = line_breaks[at % line_breaks.size]
+    for third in [Lead { written: "" }, Lead { written: "raw", ends: copy Aid.all }, second] {
+      chosen = [Lead { written: aid.written, adds: [aid] }, second, third]
+      for first_joint in [", ", cut] {
+        for last_joint in [", ", cut] {
+          expect_clear_or_refused("bench 225x3", [first_joint, cut, last_joint], chosen)
+          expect_clear_or_refused("bench 225x3", [first_joint, ", ", last_joint], chosen)
+        }
       }
+
+      expect_clear_or_refused("bench:", [cut, cut, cut], chosen)
+    }
+  }
+}
+
+test "no lift counts for records if the line above ends by leading into it with help or gear" {
+  aid = each(Aid.all)
+  for end in [" then W", ", then W,", ", then (W)", ", W:", ", then W, easy"] {
+    for cut in line_breaks {
+      sets = sets_in("bench 225x3{end.replace("W", aid.written)}{cut}315x1") else continue
+      expect not sets[1].counts_for_records
     }
   }
 }
