@@ -272,8 +272,8 @@ test "no lift counts for records if the line above ends by leading into it with 
   aid = each(Aid.all)
   for end in [" then W", ", then W,", ", then (W)", ", W:", ", then W, easy"] {
     for cut in line_breaks {
-      sets = sets_in("bench 225x3{end.replace("W", aid.written)}{cut}315x1") else continue
-      expect not sets[1].counts_for_records
+      sets = sets_in("bench 225x3{end.replace("W", aid.written)}{cut}315x1")
+      expect sets is none | some([_, PerformedSet { counts_for_records: false, .. }])
     }
   }
 }

@@ -23,6 +23,7 @@ pub data Subject {
   details: List<Detail> = [],
   is_assisted: Bool = false,
   next_role: Role? = none,  // The role in a heading waits for the first group below it.
+  reach: Reach? = none,     // This is none until there's a line of sets.
 }
 
 // A line with no sets may be a heading for the lines below it.
@@ -81,7 +82,8 @@ pub fn read_set_line(tokens: [Text], previous: Subject?, dialect: Dialect) -> Se
   // What's said beside a name covers the lines that continue it.
   claim if succeeds and not result.names_exercise {
     previous is some(above)
-      and result.subject == Subject { ..above, next_role: result.subject.next_role }
+      and result.subject
+        == Subject { ..above, next_role: result.subject.next_role, reach: result.subject.reach }
   }
 
   claim if succeeds {
@@ -106,9 +108,22 @@ pub fn read_set_line(tokens: [Text], previous: Subject?, dialect: Dialect) -> Se
     Subject { exercise: exercise_name(name), details: head.details, is_assisted }
   }
 
+  // Below a line of sets, this one's first group is a later group of that line.
+  var reach = subject.reach else Reach {}
+  if subject.reach is not none and start < tokens.size and not reach.enter(remark_words) {
+    fail Problem.may_carry_on
+  }
+
   head.role = head.role else subject.next_role
-  var sets = read_sets(tokens[start..], head, is_bodyweight_lift(subject.exercise), dialect)
+  is_bodyweight = is_bodyweight_lift(subject.exercise)
+  var sets = read_sets(tokens[start..], head, edit reach, is_bodyweight, dialect)
   subject.next_role = if sets.is_empty() { head.role } else { none }
+  if not sets.is_empty() {
+    // Below a heading, the words that begin this line cover it, and may cover the next.
+    if subject.reach is none and name.is_empty() { reach.add(remark_words) }
+    reach.end_line()
+    subject.reach = reach
+  }
 
   spec unmarked = sets
   spec own = Subject { ..subject, details: head.details, is_assisted }
@@ -262,6 +277,7 @@ fn is_numbered_term(words: [Text]) -> Bool {
 fn read_sets(
   tokens: [Text],
   head: Remark,
+  edit reach: Reach,
   is_bodyweight: Bool,
   dialect: Dialect,
 ) -> List<LoggedSet> {
@@ -279,7 +295,6 @@ fn read_sets(
   var group_start: Size = 0
   var gap_start: Size = 0  // This is the first token after the latest group.
   var is_after_separator = false, is_any_unit_assumed = false, is_group_said_alike = false
-  var reach = Reach {}
   while at < tokens.size {
     invariant at <= tokens.size and (at < tokens.size or words.is_empty())
     invariant sets.size > 0 or not is_after_separator
@@ -363,6 +378,8 @@ fn read_sets(
     fail Problem.mixed_units
   }
 
+  reach.add(lead_into_next_line(tokens[gap_start..]))
+
   spec remarked = sets
   for edit set in sets { set.add_details(line_details) }
   proof stays_heeded(line, remarked, sets)
@@ -379,6 +396,15 @@ fn may_be_about_next_group(gap: [Text]) -> Bool {
 
   // The last phrase leads straight into the second group, so it was given to that one.
   phrases[..phrases.size - 1].any(words => read_remark(words, is_lead: true).rules_out_record())
+}
+
+// Returns the words after a line's last group that may be about the line below, as in
+// "225x3, then slingshot" or "225x3, slingshot:".
+fn lead_into_next_line(gap: [Text]) -> [Text] {
+  if gap.find("then") is some(at) { return gap[at..] }
+  end = gap.find_last_where(token => not is_separator(token)) else return []
+  start = gap[..end].find_last_where(token => is_separator(token)) else return []
+  if gap[end] == ":" { gap[start..] } else { [] }
 }
 
 // Returns where the next group begins, or none if a comma or the line's end comes first.

@@ -46,7 +46,8 @@ test "gear or help beside the name covers every set" {
 test "a line with no name continues the one above, with its gear" {
   heading = read_line("reverse band bench:")
   expect shown("belt 405x1", heading.subject) == "bench press: 405x1 assisted gear reverse_bands"
-  expect read_line("chains 405x1", heading.subject).subject == heading.subject
+  continued = read_line("chains 405x1", heading.subject).subject
+  expect Subject { ..continued, reach: none } == heading.subject
   expect shown("405x1") fails :no_exercise
 }
 

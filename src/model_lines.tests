@@ -77,18 +77,25 @@ pub fn Line.written(self, dialect: Dialect) -> Text {
   for at, work in @works {
     group = work.group(@has_units, dialect) + work.gear.written
     ending = work.ending.written
-
-    // Words in front of any other group might be about the rest of the line too.
-    may_lead = 0 < at and at == @works.size - 1 and work.ending is not :got_none
     parts.push(match work.ending_place {
       _ if work.ending is :clean => group
-      :in_front if may_lead => "{ending} {group}"
+      :in_front if at == @works.size - 1 and @has_ending_in_front() => "{ending} {group}"
       :in_brackets => "{group} ({ending})"
       :after_comma | :in_front => "{group}, {ending}"
     })
   }
 
   parts.join(@joint.written)
+}
+
+// Words in front of any group but the last might be about the rest of the line too.
+fn Line.has_ending_in_front(self) -> Bool {
+  @works is [.., _, last] and last.ending_place is :in_front and last.ending is not :got_none
+}
+
+// If so, he has to name the exercise again before its next line.
+pub fn Line.may_carry_on(self) -> Bool {
+  @has_ending_in_front() and @works.last()?.ending is some(:helped | :last_set_helped)
 }
 
 fn Work.group(self, has_unit: Bool, dialect: Dialect) -> Text {

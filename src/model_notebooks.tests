@@ -89,9 +89,12 @@ fn Diary.add_block(edit self, block: Block, prefix: Str) {
     }
   }
 
+  var above = block.first
   for (interlude, line) in block.continued {
+    if above.may_carry_on() { @lines.push("{name}:") }
     @add_interlude(interlude)
     @add_line("", line, block)
+    above = line
   }
 }
 

@@ -15,6 +15,7 @@ pub table Problem    | message: Str {
   no_exercise        | "which exercise is this about? Name it, or begin the line with 'note'"
   bad_name           | "expected an exercise and its sets, as in 'squat 315x5', or a line that begins with 'note'"
   words_between_sets | "which sets are those words about? Write sets, remark, comma, and one exercise on a line"
+  may_carry_on       | "is this with the help or gear above? Write that here too, begin with 'raw', or name the exercise again"
   mixed_units        | "write the unit after every weight, as in 100kg x5, or put 'units kg' on a line above"
   bad_date           | "expected a real date, such as 2019-03-04, 3/4/19 or March 4, 2019"
   no_year            | "this date doesn't follow closely on another, so it needs its year"

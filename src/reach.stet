@@ -10,15 +10,21 @@ pub data Reach { causes: List<Cause> = [] }
 // Takes in the words in front of a group. Returns false if they leave it open whether the group
 // counts for records, as in the 335 of ", slingshot 315x3, 335x1".
 pub fn Reach.enter(edit self, lead: [Text]) -> Bool {
-  var own = List<Cause>()
-  for term in terms_of(lead) {
-    @causes.retain(cause => not ends(term, cause))
-    if cause_named(term) is some(cause) { own.push(cause) }
-  }
-
-  for cause in own { @causes.push_unique(cause) }
-  @causes.is_empty() or not own.is_empty()
+  terms = terms_of(lead)
+  @causes.retain(cause => not terms.any(term => ends(term, cause)))
+  @add(lead)
+  @causes.is_empty() or terms.any(term => cause_named(term) is not none)
 }
+
+// Takes in words that may hold for later groups, but end nothing.
+pub fn Reach.add(edit self, words: [Text]) {
+  for term in terms_of(words) {
+    if cause_named(term) is some(cause) { @causes.push_unique(cause) }
+  }
+}
+
+// A miss never carries to the next line.
+pub fn Reach.end_line(edit self) { @causes.retain(cause => cause is not :miss) }
 
 // Keeps the words of "reverse bands" or "no spot" together.
 fn terms_of(words: [Text]) -> List<List<Text>> {
