@@ -290,3 +290,7 @@ fn expect_refusal(lines: Str, line_number: Int, advice: Str) {
 test "a slingshot that may carry on to the next line is refused" with scenarios {
   expect_refusal("bench 225x3\nslingshot 315x3\n335x1", 4, "raw")
 }
+
+test "a unit that may carry on to the next line is refused" with scenarios {
+  expect_refusal("squat 100kg x5\n120x3", 3, "write the unit")
+}
