@@ -4,6 +4,7 @@ import ./dialect { Dialect }
 import ./helpers { days_of }
 import ./history { PerformedSet }
 import ./notebooks { read_notebook }
+import ./weights { Unit }
 
 // Returns none if the notebook is refused.
 fn sets_in(lines: Str) -> List<PerformedSet>? {
@@ -274,6 +275,46 @@ test "no lift counts for records if the line above ends by leading into it with 
     for cut in line_breaks {
       sets = sets_in("bench 225x3{end.replace("W", aid.written)}{cut}315x1")
       expect sets is none | some([_, PerformedSet { counts_for_records: false, .. }])
+    }
+  }
+}
+
+// A line, and the unit that it writes.
+table Weighed | written: Str | unit: Unit? {
+  in_kg       | "100kg x5"   | :kg
+  in_lb       | "225lb x5"   | :lb
+  bare        | "120x3"      | none
+  bar         | "bar x10"    | none
+  unloaded    | "bw x8"      | none
+  named       | "squat 90x3" | none
+  set_kg      | "units kg"   | :kg
+  set_lb      | "units lb"   | :lb
+}
+
+// A weight with no unit may be in the notebook's, or in the last that he wrote for that exercise.
+// Returns none if those differ.
+fn units_meant(lines: [Weighed]) -> List<Unit>? {
+  var usual = Unit.lb, latest = Unit.lb, meant = List<Unit>()
+  for line in lines {
+    latest = line.unit else if line is :named { usual } else { latest }
+    match line {
+      :set_kg | :set_lb => usual = latest
+      :unloaded => meant.push(usual)
+      _ if line.unit is none and latest != usual => return none
+      else => meant.push(latest)
+    }
+  }
+
+  meant
+}
+
+test "a weight is recorded just if it's clear which unit he meant" {
+  (first, second) = (each(Weighed.all), each(Weighed.all))
+  for third in Weighed.all {
+    for fourth in Weighed.all {
+      lines: List<Weighed> = [:named, first, second, third, fourth]
+      sets = sets_in(lines.map(line => line.written).join("\n"))
+      expect sets?.map(set => set.written.unit) == units_meant(lines)
     }
   }
 }
