@@ -2,6 +2,7 @@
 
 ## Open questions
 - **Should `slingshot 315x3, 335x1` be refused on a line with no name?** Below a line of sets it now is, as it would be at the end of that line. It used to put the slingshot on both sets, and below a heading it still does.
+- **Can a unit reach back to the line above?** We take it that it can't, so `squat 135x5` with `100kg x5` below it is 135 lb and then 100 kg. On one line, that's refused.
 - **Should a lead-in before or inside a name be dropped too?** The ticket keeps it, so `top set squat 365x3` and `squat top set paused 365x3` are still exercises of their own.
 - **Is `405x1, missed and back off 315x5` about the 405?** Without its lead-ins it would mark the 315, and the 405 would be a record, so we refuse it. But `405x1, missed and 315x5`, `405x1, missed back off 315x5` and `405x1 - missed 315x5` mark the 315, and the 405 is a record. Refusing those would also refuse `385x1, missed 405x1`, or let a lead-in change a line.
 - **Does `185 8x3 all w/ chains, 275x1` put chains on the 275?** "All" spreads a detail over its line, so it does, and the 275 is no record. It may mean just the sets before it.
@@ -12,7 +13,7 @@
 - **Does he write any of these?** None is refused or reported. `20x225` is 20 lb for 225 reps, `pullups 15x3` is one set with 15 lb, `315x4/5` is two sets, and `900x10,1,100x10` is three. A line that begins `10/10/10` or `1/4 squat` is a date, and `Mar 5 1930` has a year.
 
 ## Rules that must always hold
-1. Every set that I wrote down comes out once, with its date, its weight and the reps that I completed.
+1. Every set that I wrote down comes out once, with its date, its weight and the reps that I completed. Every set in the file is one that I did, in the unit that I meant.
 2. Every session belongs to a template, and that template has no set that I didn't perform that day.
 3. A lift that I missed, or was helped with, is never a personal record, whichever lead-in stands beside it, and wherever I break the line.
 4. A weight is converted once, straight from what I wrote. If it's already in the app's unit, it doesn't change.
@@ -37,6 +38,7 @@
 - A miss, help or chains in front of a later group may carry on, so `315x1, slingshot 365x1, 385x1` is refused. It's accepted if the 385 has such a word in front too, or if all that may carry on has been ended.
 - `raw` ends everything that may carry on. Otherwise gear is only ended by "no" or "without" with the same gear, and a spotter's help by `unassisted`, `no spot` or `no help`. Any of these ends a miss. Boards, blocks and pins are different gear, and so are a suit, a shirt and briefs.
 - Help and gear carry on in the same way to a line with no name, past notes, blank lines and headings such as `back off:`. So does any that follows "then" or comes before a colon at the end of a line. A miss doesn't, and naming the exercise again starts afresh.
+- On a line with no name, a weight with no unit is refused if the exercise's latest line of weights had a unit that isn't the notebook's. The bar is such a weight, and bodyweight isn't. A `units` line starts afresh, as naming the exercise does.
 - A remark may stand on either side of a lead-in, as in `top set w/ belt 365x3`. The "set" of `missed last set 315 3x5` isn't a link, and `warm up to` marks a warmup.
 - A missed set that doesn't say how far he got has 0 reps, and is reported. The reps before a miss don't count for a record.
 - No reps, as in `405x0` or the last of `315x5,5,0`, is a missed single.

@@ -374,8 +374,10 @@ fn read_sets(
     fail Problem.unclear_outcome
   }
 
-  if is_any_unit_assumed and sets.any(set => set.weight.unit != dialect.unit) {
-    fail Problem.mixed_units
+  has_other_unit = sets.any(set => set.weight.unit != dialect.unit)
+  if is_any_unit_assumed and (has_other_unit or reach.has_other_unit) { fail Problem.mixed_units }
+  if has_other_unit or sets.any(set => set.weight.amount > 0) {
+    reach.has_other_unit = has_other_unit
   }
 
   reach.add(lead_into_next_line(tokens[gap_start..]))

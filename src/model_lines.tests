@@ -93,9 +93,12 @@ fn Line.has_ending_in_front(self) -> Bool {
   @works is [.., _, last] and last.ending_place is :in_front and last.ending is not :got_none
 }
 
-// If so, he has to name the exercise again before its next line.
-pub fn Line.may_carry_on(self) -> Bool {
+pub fn Line.has_help_in_front(self) -> Bool {
   @has_ending_in_front() and @works.last()?.ending is some(:helped | :last_set_helped)
+}
+
+pub fn Line.has_unit_other_than(self, unit: Unit) -> Bool {
+  @has_units and @works.any(work => work.unit != unit)
 }
 
 fn Work.group(self, has_unit: Bool, dialect: Dialect) -> Text {

@@ -91,7 +91,10 @@ fn Diary.add_block(edit self, block: Block, prefix: Str) {
 
   var above = block.first
   for (interlude, line) in block.continued {
-    if above.may_carry_on() { @lines.push("{name}:") }
+    // He has to name the exercise again where help or a unit may carry on.
+    may_unit_carry_on =
+      above.has_unit_other_than(@dialect.unit) and not line.has_units and interlude is not :units(_)
+    if above.has_help_in_front() or may_unit_carry_on { @lines.push("{name}:") }
     @add_interlude(interlude)
     @add_line("", line, block)
     above = line

@@ -115,7 +115,7 @@ fn Reader.read_line(edit self, line: Line) {
   written = tokenize(line.text)
   match written {
     ["#" | "note" | "notes", ..] => @report(:note, line)
-    ["units", name] => @dialect.unit = unit_named(name) else fail Problem.bad_setting
+    ["units", name] => @set_unit(unit_named(name) else fail Problem.bad_setting)
     ["alias", word, "=", _, ..] if is_word(word) and word != "x" =>
       @aliases[word] = @expanded(written[3..])
     ["units" | "alias", ..] => fail Problem.bad_setting
@@ -129,6 +129,14 @@ fn Reader.read_line(edit self, line: Line) {
       prove if (old self).reading_of(line) is not none { (old self).is_reported(line, @findings) }
     }
     else => @add_sets(@expanded(written), line)
+  }
+}
+
+// This also settles whether a unit on the line above carries on.
+fn Reader.set_unit(edit self, unit: Unit) {
+  @dialect.unit = unit
+  if edit @subject is some(subject) and edit subject.reach is some(reach) {
+    reach.has_other_unit = false
   }
 }
 

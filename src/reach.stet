@@ -1,11 +1,14 @@
-// What was said in front of earlier groups of sets, and may still hold for the next one.
+// What was said of earlier groups of sets, and may still hold for the next one.
 import ./details { Detail, leading_detail }
 import ./outcomes { outcome_named }
 
 // Why a set may not count for records.
 type Cause = miss | spotter | gear(Text)
 
-pub data Reach { causes: List<Cause> = [] }
+pub data Reach {
+  causes: List<Cause> = [],
+  has_other_unit: Bool = false,  // The latest line of weights had a unit that isn't the notebook's.
+}
 
 // Takes in the words in front of a group. Returns false if they leave it open whether the group
 // counts for records, as in the 335 of ", slingshot 315x3, 335x1".
