@@ -294,3 +294,13 @@ test "a slingshot that may carry on to the next line is refused" with scenarios 
 test "a unit that may carry on to the next line is refused" with scenarios {
   expect_refusal("squat 100kg x5\n120x3", 3, "write the unit")
 }
+
+test "a miss between a weight and a lighter one is refused" with scenarios {
+  line = each(
+    "405x1 - missed 315x5",
+    "405x1, missed and 315x5",
+    "405x1, missed back off 315x5",
+    "315 3x5, last one missed 225x8",
+  )
+  expect_refusal("squat {line}", 2, "Write")
+}
