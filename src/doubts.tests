@@ -318,3 +318,25 @@ test "a weight is recorded just if it's clear which unit he meant" {
     }
   }
 }
+
+const between_groups: List<Text> = [
+  "missed", "failed last rep", "last one missed", "spotter helped", "w/ chains missed",
+  "missed and", "missed at", "missed back off", "drop set: assisted", "top set - missed",
+]
+
+test "a miss or help between two weights marks the first, unless the second is no lighter" {
+  joint = each(",", ";", ".", " -", " then")
+  for words in between_groups {
+    for mark in ["", ",", " -"] {
+      for lighter in ["310lb x5", "140kg x5", "bw x5"] {
+        sets = sets_in("squat 315lb x2{joint} {words}{mark} {lighter}") else continue
+        expect sets.map(set => set.outcome is :completed) == [false, true]
+      }
+    }
+
+    for weight in ["315lb", "320lb", "145kg"] {
+      sets = sets_in("squat 315lb x2{joint} {words} {weight} x5")
+      expect sets?.map(set => set.outcome is :completed) == [true, false]
+    }
+  }
+}
