@@ -4,7 +4,6 @@
 - **Should `slingshot 315x3, 335x1` be refused on a line with no name?** Below a line of sets it now is, as it would be at the end of that line. It used to put the slingshot on both sets, and below a heading it still does.
 - **Can a unit reach back to the line above?** We take it that it can't, so `squat 135x5` with `100kg x5` below it is 135 lb and then 100 kg. On one line, that's refused.
 - **Should a lead-in before or inside a name be dropped too?** The ticket keeps it, so `top set squat 365x3` and `squat top set paused 365x3` are still exercises of their own.
-- **Is `405x1, missed and back off 315x5` about the 405?** Without its lead-ins it would mark the 315, and the 405 would be a record, so we refuse it. But `405x1, missed and 315x5`, `405x1, missed back off 315x5` and `405x1 - missed 315x5` mark the 315, and the 405 is a record. Refusing those would also refuse `385x1, missed 405x1`, or let a lead-in change a line.
 - **Does `185 8x3 all w/ chains, 275x1` put chains on the 275?** "All" spreads a detail over its line, so it does, and the 275 is no record. It may mean just the sets before it.
 - **Should an exercise that he comes back to share the day's top weight?** It doesn't, so in `squat 135x5`, `bench 95x5`, `squat 315x5` the 135 is a working set.
 - **Should a helped or chained lift set the day's top weight?** It does, so in `bench 315x1, 405x1 slingshot` the 315 is a warmup, and is no record even if it's his best.
@@ -34,7 +33,8 @@
 - A name alone is a heading if sets follow it. It needs a colon, unless it's a squat, press, deadlift, row, curl or bodyweight lift. A role in a heading, as in `bench warmup:`, marks the first group below it.
 - A lead-in between two groups needs a comma or another separator before it. After its sets, as in `365x3 top set`, a label is a remark that isn't understood.
 - A dash or brackets may set lead-ins off from their group, unless a remark comes before them.
-- `365x3, (missed) 405x1`, `365x3, then slingshot, 405x1` and `405x1, missed and back off 315x5` are refused, since the remark may be about either weight.
+- `365x3, (missed) 405x1`, `365x3, then slingshot, 405x1` and `385x1, missed and hit 405x1` are refused, since the remark may be about either weight.
+- A miss or a spotter's help that leads straight into a group lighter than the one before it is refused, as in `405x1 - missed 315x5`. At the start of a line, it marks that line's group whatever its weight.
 - A miss, help or chains in front of a later group may carry on, so `315x1, slingshot 365x1, 385x1` is refused. It's accepted if the 385 has such a word in front too, or if all that may carry on has been ended.
 - `raw` ends everything that may carry on. Otherwise gear is only ended by "no" or "without" with the same gear, and a spotter's help by `unassisted`, `no spot` or `no help`. Any of these ends a miss. Boards, blocks and pins are different gear, and so are a suit, a shirt and briefs.
 - Help and gear carry on in the same way to a line with no name, past notes, blank lines and headings such as `back off:`. So does any that follows "then" or comes before a colon at the end of a line. A miss doesn't, and naming the exercise again starts afresh.

@@ -314,6 +314,11 @@ fn read_sets(
       if not sets.is_empty() and not reach.enter(words) { fail Problem.words_between_sets }
       if may_be_about_next_group(tokens[gap_start..at]) { fail Problem.words_between_sets }
 
+      // In "405x1 - missed 315x5", the miss is more likely the 405.
+      if not lead.outcome_words.is_empty() and is_step_down(sets, group) {
+        fail Problem.miss_or_back_off
+      }
+
       group_start = sets.size
       sets.extend(group.sets)
       proof keeps_reps(line, at, before, words, group)
@@ -386,6 +391,10 @@ fn read_sets(
   for edit set in sets { set.add_details(line_details) }
   proof stays_heeded(line, remarked, sets)
   sets
+}
+
+fn is_step_down(sets: [LoggedSet], next: Group) -> Bool {
+  sets.last() is some(before) and next.sets.any(set => set.weight.mass() < before.weight.mass())
 }
 
 fn went_alike(group: [LoggedSet]) -> Bool { group.all(set => set.outcome == group[0].outcome) }

@@ -121,12 +121,12 @@ test "a role is kept beside a lead-in" {
 }
 
 test "a word that says which set was missed isn't a link" {
-  expect shown("sq 405x1, {each("missed last set", "missed the last set at")} 315 2x5")
-    == "squat: 405x1, 315x5, 315x0 missed"
-  expect shown("sq 405x1, help on the last 2 sets 315 3x5")
-    == "squat: 405x1, 315x5, 315x5 assisted, 315x5 assisted"
-  expect shown("sq 405x1, missed last one on the set 315x5") == "squat: 405x1, 315x4 missed"
-  expect shown("sq 405x1, missed last drop set 315 2x5") fails :unclear_outcome
+  expect shown("sq 275x1, {each("missed last set", "missed the last set at")} 315 2x5")
+    == "squat: 275x1, 315x5, 315x0 missed"
+  expect shown("sq 275x1, help on the last 2 sets 315 3x5")
+    == "squat: 275x1, 315x5, 315x5 assisted, 315x5 assisted"
+  expect shown("sq 275x1, missed last one on the set 315x5") == "squat: 275x1, 315x4 missed"
+  expect shown("sq 275x1, missed last drop set 315 2x5") fails :unclear_outcome
 }
 
 test "a lead-in doesn't make a doubtful line clear" {
@@ -238,4 +238,11 @@ test "going without other gear doesn't end a slingshot's reach" {
 test "a miss doesn't carry on to a group that says it had no help or gear" {
   words = each("raw", "unassisted", "no spot", "no chains")
   expect read_line("bp 315x1, missed 365x1, {words} 335x1").sets[2].outcome == :completed
+}
+
+test "a miss may lead into a heavier weight, and gear into a lighter one" {
+  expect shown("sq 385x1, missed 405x1") == "squat: 385x1, 405x0 missed"
+  expect shown("sq 405x1, missed, 315x5") == "squat: 405x0 missed, 315x5"
+  expect shown("bp 315x1, slingshot 305x8") == "bench press: 315x1, 305x8 assisted slingshot"
+  expect shown("sq 135x5, 405x1, {each("missed", "helped")} 315x5") fails :miss_or_back_off
 }

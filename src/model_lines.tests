@@ -79,7 +79,7 @@ pub fn Line.written(self, dialect: Dialect) -> Text {
     ending = work.ending.written
     parts.push(match work.ending_place {
       _ if work.ending is :clean => group
-      :in_front if at == @works.size - 1 and @has_ending_in_front() => "{ending} {group}"
+      :in_front if at == @works.size - 1 and @has_ending_in_front(dialect) => "{ending} {group}"
       :in_brackets => "{group} ({ending})"
       :after_comma | :in_front => "{group}, {ending}"
     })
@@ -88,13 +88,22 @@ pub fn Line.written(self, dialect: Dialect) -> Text {
   parts.join(@joint.written)
 }
 
-// Words in front of any group but the last might be about the rest of the line too.
-fn Line.has_ending_in_front(self) -> Bool {
-  @works is [.., _, last] and last.ending_place is :in_front and last.ending is not :got_none
+// Words in front of any group but the last might be about the rest of the line too, and words in
+// front of a lighter group might be about the one before.
+fn Line.has_ending_in_front(self, dialect: Dialect) -> Bool {
+  @works is [.., before, last]
+    and last.ending_place is :in_front
+    and last.ending is not :got_none
+    and @in_pounds(last, dialect) >= @in_pounds(before, dialect)
 }
 
-pub fn Line.has_help_in_front(self) -> Bool {
-  @has_ending_in_front() and @works.last()?.ending is some(:helped | :last_set_helped)
+fn Line.in_pounds(self, work: Work, dialect: Dialect) -> Int {
+  unit = if @has_units { work.unit } else { dialect.unit }
+  if unit is :lb { work.load.amount } else { work.load.as_lb }
+}
+
+pub fn Line.has_help_in_front(self, dialect: Dialect) -> Bool {
+  @has_ending_in_front(dialect) and @works.last()?.ending is some(:helped | :last_set_helped)
 }
 
 pub fn Line.has_unit_other_than(self, unit: Unit) -> Bool {

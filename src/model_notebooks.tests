@@ -94,7 +94,7 @@ fn Diary.add_block(edit self, block: Block, prefix: Str) {
     // He has to name the exercise again where help or a unit may carry on.
     may_unit_carry_on =
       above.has_unit_other_than(@dialect.unit) and not line.has_units and interlude is not :units(_)
-    if above.has_help_in_front() or may_unit_carry_on { @lines.push("{name}:") }
+    if above.has_help_in_front(@dialect) or may_unit_carry_on { @lines.push("{name}:") }
     @add_interlude(interlude)
     @add_line("", line, block)
     above = line
