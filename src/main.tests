@@ -304,3 +304,7 @@ test "a miss between a weight and a lighter one is refused" with scenarios {
   )
   expect_refusal("squat {line}", 2, "Write")
 }
+
+test "reps that may be out of a target are refused" with scenarios {
+  expect_refusal("squat 315x4/5", 2, "Write 315x4,5")
+}
