@@ -340,3 +340,19 @@ test "a miss or help between two weights marks the first, unless the second is n
     }
   }
 }
+
+test "reps with slashes are only sets if there are three or more, and then none is lost" {
+  start = each("squat 315x", "squat 315lb for ", "squat 135x5, 315 x ")
+  earlier = if start.contains("135") { [(135, 5)] } else { [] }
+  for slash in ["/", " / "] {
+    for end in ["", "/", " reps", " belt", " chains", " w/ bands", " @8", ", easy", " missed"] {
+      expect sets_in("{start}4{slash}5{end}") is none
+      expect sets_in("squat 315 3x4{slash}5{end}") is none
+      for reps in [[5, 5, 4], [4, 5, 3, 2]] {
+        line = "{start}{reps.map(count => "{count}").join(slash)}{end}"
+        expect_refused_or(line, earlier + reps.map(count => (315, count)))
+        if end is "" | " w/ bands" | ", easy" { expect sets_in(line) is not none }
+      }
+    }
+  }
+}
