@@ -181,6 +181,11 @@ fn Reader.scheme_from(edit self, first: Reps) -> List<Reps>? {
     scheme.push(reps)
   }
 
+  // 315x4/5 may be four reps out of five. In "315x5/5/4 belt", it's the 4 that can't be read.
+  if mark == "/" and scheme.size == 2 {
+    fail if @peek() == "/" { Problem.stray_number } else { Problem.reps_out_of }
+  }
+
   if SetCount.of(scheme.size) is none { fail Problem.bad_set_count }
   scheme
 }

@@ -69,6 +69,12 @@ test "no set, weight or rep is made up" {
   expect sets_of("45x10, 95") fails :reps_or_weight
 }
 
+test "two counts of reps may be joined by a comma, but not by a slash" {
+  expect sets_of("315x4,5") == "315lbx4 315lbx5"
+  expect sets_of("315x5/5/4") == "315lbx5 315lbx5 315lbx4"
+  expect sets_of("315x4/5") fails :reps_out_of
+}
+
 test "numbers that are out of range" {
   expect sets_of(
     each("10000.01x1", "1.125x5", "005lb x1", "99999999999999999999x1")

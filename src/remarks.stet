@@ -101,7 +101,7 @@ pub fn read_remark(words: [Text], is_lead: Bool = false) -> Remark {
     } else if leading_detail(rest) is some((detail, size)) {
       remark.details.push_unique(detail)
       used = size
-    } else if gear_amount_size(rest, is_first: rest.size == words.size) is some(size) {
+    } else if gear_amount_size(rest, before: words[..words.size - rest.size]) is some(size) {
       used = size
     } else if role_named(word) is some(role) {
       remark.role = role
@@ -139,8 +139,9 @@ fn effort_size(words: [Text]) -> Size? {
 }
 
 // Returns how many words the amount takes in "2 chains" or "80 lb of chain". A bare number can't
-// open a remark, since the 4 of "225x5,4 chains" may be a set.
-fn gear_amount_size(words: [Text], is_first: Bool) -> Size? {
+// open a remark, since the 4 of "225x5,4 chains" or "225x5/4 chains" may be a set.
+fn gear_amount_size(words: [Text], before: [Text]) -> Size? {
+  is_first = before is [] | ["/"]
   size = match words {
     [number, unit, ..] if is_number(number) and unit_named(unit) is not none => if words.get(2)
         == "of" {
