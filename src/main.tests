@@ -308,3 +308,7 @@ test "a miss between a weight and a lighter one is refused" with scenarios {
 test "reps that may be out of a target are refused" with scenarios {
   expect_refusal("squat 315x4/5", 2, "Write 315x4,5")
 }
+
+test "reps that may come before their weight are refused" with scenarios {
+  expect_refusal("squat 20x225", 2, "Write 225x20")
+}
