@@ -356,3 +356,15 @@ test "reps with slashes are only sets if there are three or more, and then none 
     }
   }
 }
+
+test "a long set with a light weight is recorded just if the weight has its unit" {
+  (weight, reps) = (each(15, 30, 31, 225), each(20, 30, 31, 225))
+  for form in ["WxR", "W for R", "W 1xR", "WxRx1", "1xR @ W", "bw+WxR", "one set of R at W"] {
+    for unit in ["", "lb", " kg"] {
+      group = form.replace("W", "{weight}{unit}").replace("R", "{reps}")
+      is_clear = unit != "" or weight > 30 or reps <= 30
+      sets = sets_in("curl {group}")?.map(set => (set.written.amount.units / 100, Int(set.reps)))
+      expect sets == if is_clear { [(weight, reps)] } else { none }
+    }
+  }
+}

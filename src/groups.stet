@@ -73,6 +73,15 @@ pub fn read_group(tokens: [Text], dialect: Dialect, is_bodyweight_lift: Bool) ->
     }
   }
 
+  // A long set with a light weight may be written back to front, so it has to say what it weighs.
+  claim if succeeds and result is some(group) {
+    every set in group.sets {
+      if 0 < set.weight.amount <= 30 and set.reps > 30 {
+        any token in tokens[..group.token_count] { token == "bar" or unit_named(token) is not none }
+      }
+    }
+  }
+
   // In the commonest forms, each number is taken for what it stands for.
   claim if succeeds and result is some(group) and is_number(tokens[0]) {
     match tokens[..group.token_count] {
