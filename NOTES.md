@@ -9,7 +9,7 @@
 - **Should a helped or chained lift set the day's top weight?** It does, so in `bench 315x1, 405x1 slingshot` the 315 is a warmup, and is no record even if it's his best.
 - **Should `got`, `did` and `empty` be lead-ins?** They aren't in the ticket's list, so `got 405x1`, `barely missed 405x1` and `squat empty bar x10` make exercises called "got", "barely" and "squat empty", which take the lines below them too.
 - **Should words that aren't understood stop the conversion?** They don't, so `405x1 no lift` and `315 3x5, didn't do last set` keep their reps as completed. They are reported, and are no records.
-- **Does he write any of these?** None is refused or reported. `20x225` is 20 lb for 225 reps, `pullups 15x3` is one set with 15 lb, and `900x10,1,100x10` is three. A line that begins `10/10/10` or `1/4 squat` is a date, and `Mar 5 1930` has a year.
+- **Does he write any of these?** None is refused or reported. `pullups 15x3` is one set with 15 lb, and `900x10,1,100x10` is three. A line that begins `10/10/10` or `1/4 squat` is a date, and `Mar 5 1930` has a year.
 
 ## Rules that must always hold
 1. Every set that I wrote down comes out once, with its date, its weight and the reps that I completed. Every set in the file is one that I did, in the unit that I meant.
@@ -49,6 +49,7 @@
 - In `12x3`, a first number up to 12 with no unit counts sets. After `@`, a number up to 10 with no unit rates the effort.
 - To catch slips, a weight is at most 10,000, a set at most 1,000 reps, a group at most 20 sets, and the later numbers of `5,5,4` at most 30. A weight has no comma, and a list of reps keeps to commas or to slashes, so `315x5, 8/10` is refused.
 - Exactly two counts of reps joined by a slash are refused, since `315x4/5` may be four out of five. A number after the slash isn't an amount of gear, so `315x4/5 chains` is refused too.
+- A weight of 30 or less with no unit is refused for more than 30 reps, however the group is written, as in `20x225` or `bw+25x50`. The bar and bodyweight alone aren't.
 - The bar is 45 lb or 20 kg. A bodyweight set records only the added weight.
 - Two-digit years run from 1969 to 2068, and others from 1900 to 2099. `Jan 5, 20 degrees` and `Jan 5, 10:30` are refused, since the number may not be a year. So is `3/5, 2020`, unless the date above gives that year too. A date with no year has to be within 180 days after the one above. A weekday isn't checked against its date.
 - Sessions are sorted by date. A date that's written twice makes two sessions, and one with no sets makes none.

@@ -20,7 +20,7 @@ pub const max_effort = 10
 
 pub data Group { sets: List<LoggedSet>, is_unit_assumed: Bool, token_count: Size }
 
-data Load { weight: Weight, is_unit_assumed: Bool }
+data Load { weight: Weight, is_unit_assumed: Bool, is_bar: Bool = false }
 
 type Reader { tokens: [Text], dialect: Dialect, at: Size = 0 }
   claim @at <= @tokens.size and every index in 0..@at { is_group_token(@tokens[index]) }
@@ -109,6 +109,11 @@ pub fn read_group(tokens: [Text], dialect: Dialect, is_bodyweight_lift: Bool) ->
   prove whole_number("double") is none and whole_number("triple") is none
 
   (load, scheme) = try found
+
+  // 20x225 is more likely twenty reps with 225.
+  may_be_reps = load.is_unit_assumed and not load.is_bar and load.weight.amount <= max_listed_reps
+  if may_be_reps and scheme.any(reps => reps > max_listed_reps) { fail Problem.reps_first }
+
   Group {
     sets: scheme.map(reps => LoggedSet(load.weight, reps)),
     is_unit_assumed: load.is_unit_assumed,
@@ -208,7 +213,11 @@ fn may_follow_listed_reps(token: Str) -> Bool {
 fn Reader.load(edit self) -> Load? {
   if @eat("bar") {
     amount: Amount = if @dialect.unit is :lb { 45 } else { 20 }
-    return Load { weight: Weight { amount, unit: @dialect.unit }, is_unit_assumed: true }
+    return Load {
+      weight: Weight { amount, unit: @dialect.unit },
+      is_unit_assumed: true,
+      is_bar: true,
+    }
   }
 
   is_bodyweight = @eat("bw") or @eat("bodyweight")

@@ -75,6 +75,13 @@ test "two counts of reps may be joined by a comma, but not by a slash" {
   expect sets_of("315x4/5") fails :reps_out_of
 }
 
+test "a long set needs a unit with a light weight, but not with the bar or bodyweight" {
+  expect sets_of(each("20x225", "20x50"), is_bodyweight_lift: each(true, false)) fails :reps_first
+  expect sets_of("20lb x50") == "20lbx50" and sets_of("bw x50") == "0lbx50"
+  expect sets_of("bar x50", Dialect { unit: :kg }) == "20kgx50"
+  expect sets_of("3x50", is_bodyweight_lift: true) == "0lbx50 0lbx50 0lbx50"
+}
+
 test "numbers that are out of range" {
   expect sets_of(
     each("10000.01x1", "1.125x5", "005lb x1", "99999999999999999999x1")
