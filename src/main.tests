@@ -312,3 +312,22 @@ test "reps that may be out of a target are refused" with scenarios {
 test "reps that may come before their weight are refused" with scenarios {
   expect_refusal("squat 20x225", 2, "Write 225x20")
 }
+
+test "a slingshot single leaves the best raw one a record" with scenarios {
+  printed = """
+    Converted 4 sets in 1 session, with weights in kg.
+
+    Templates
+      1. bench press 2x1 (once, on 2019-03-04)
+
+    Exercises
+      bench press: 4 sets
+
+    Not recorded: Slingshot (these sets don't count for records)
+      line 2 (2019-03-04): bench 135x5, 275x3, 315x1, 405x1 slingshot
+
+    """
+  expect_conversion("3/4/19\nbench 135x5, 275x3, 315x1, 405x1 slingshot\n", printed, [
+    "bench press: 135x5 warmup, 275x3 warmup, 315x1 record, 405x1 assisted",
+  ])
+}
