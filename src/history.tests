@@ -1,5 +1,21 @@
 import ./helpers { days_of, routine }
 
+table Lift | written: Str {
+  light    | "135x5"
+  straight | "225 2x5"
+  medium   | "275x3"
+  heavy    | "315x1"
+  missed   | "335x1 missed"
+  warmup   | "305x1 warmup"
+  chained  | "365x1 w/ chains"
+}
+
+type Lifts = List<Lift> where 1 <= it.size <= 6
+
+fn records_in(notebook: Str) -> List<Bool> {
+  days_of(notebook)[0].flat_map(done => done.sets.map(set => set.is_record))
+}
+
 test "records go by date and by exercise, and a warmup is never one" {
   days = days_of("3/8/19 sq 135x10\nbp 135x10\n3/4/19 sq 135x10, 315 2x5")
   expect days.map(day => day.map(done => done.sets.map(set => set.is_record)))
@@ -9,4 +25,14 @@ test "records go by date and by exercise, and a warmup is never one" {
 test "a routine has the intended reps of the working sets" {
   days = days_of("3/4/19 rows 95x9 warmup\nsq 135x8, 315 3x5, last one missed")
   expect routine_of(days[0]) == routine("squat:555")
+}
+
+test "a set that overloads the bar takes no record from the sets before it" (lifts: Lifts) {
+  raw = "3/4/19 bench {lifts.map(lift => lift.written).join(", ")}"
+  for added in ["405x5 slingshot", "225x5 slingshot", "405x3 reverse bands", "405x1 spotted"] {
+    for joint in [", ", "\n", "\nrows 135x8 warmup\nbench "] {
+      after = records_in("{raw}{joint}{added}")
+      for at, was_record in records_in(raw) { expect after[at] or not was_record }
+    }
+  }
 }

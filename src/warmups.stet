@@ -20,6 +20,15 @@ pub fn roles_of(sets: [LoggedSet]) -> List<Role> {
   })
 }
 
+// Slingshot sets that he adds never turn the work before them into warmups, which are no records.
+pub proof fn slingshot_keeps_work(sets: [LoggedSet], added_from: Size) {
+  require added_from <= sets.size
+  require every at in added_from..sets.size { sets[at].details.has(:slingshot) }
+  claim every at in 0..added_from {
+    if roles_of(sets[..added_from])[at] is :working { roles_of(sets)[at] is :working }
+  }
+}
+
 fn work_start(sets: [LoggedSet]) -> Size {
   // A failed attempt at far more doesn't turn the sets before it into warmups.
   lifted = sets.filter(set => set.reps > 0 and set.marked_role != :warmup)
