@@ -6,7 +6,6 @@
 - **Should a lead-in before or inside a name be dropped too?** The ticket keeps it, so `top set squat 365x3` and `squat top set paused 365x3` are still exercises of their own.
 - **Does `185 8x3 all w/ chains, 275x1` put chains on the 275?** "All" spreads a detail over its line, so it does, and the 275 is no record. It may mean just the sets before it.
 - **Should an exercise that he comes back to share the day's top weight?** It doesn't, so in `squat 135x5`, `bench 95x5`, `squat 315x5` the 135 is a working set.
-- **Should a helped or chained lift set the day's top weight?** It does, so in `bench 315x1, 405x1 slingshot` the 315 is a warmup, and is no record even if it's his best.
 - **Should `got`, `did` and `empty` be lead-ins?** They aren't in the ticket's list, so `got 405x1`, `barely missed 405x1` and `squat empty bar x10` make exercises called "got", "barely" and "squat empty", which take the lines below them too.
 - **Should words that aren't understood stop the conversion?** They don't, so `405x1 no lift` and `315 3x5, didn't do last set` keep their reps as completed. They are reported, and are no records.
 - **Does he write any of these?** None is refused or reported. `pullups 15x3` is one set with 15 lb, and `900x10,1,100x10` is three. A line that begins `10/10/10` or `1/4 squat` is a date, and `Mar 5 1930` has a year.
@@ -19,6 +18,7 @@
 5. Nothing is dropped in silence. What the app can't record is reported, and a line that can't be read stops the conversion.
 6. My notebook is never overwritten, and the app's file is never left half written.
 7. A lead-in never changes a set's exercise, weight, reps, role or outcome, or whether it's a record.
+8. Adding a slingshot set after my raw sets never takes a record from them.
 
 ## Other rules
 - "Last one missed" is the last rep, and the report lists each such line. `--last-one set` makes it the last set.

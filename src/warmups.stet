@@ -30,9 +30,7 @@ pub proof fn slingshot_keeps_work(sets: [LoggedSet], added_from: Size) {
 }
 
 fn work_start(sets: [LoggedSet]) -> Size {
-  // A failed attempt at far more doesn't turn the sets before it into warmups.
-  lifted = sets.filter(set => set.reps > 0 and set.marked_role != :warmup)
-  top = lifted.map(set => set.weight.mass()).max()
+  top = sets.filter(set => may_set_top_weight(set)).map(set => set.weight.mass()).max()
 
   for at, set in sets {
     if set.marked_role == :warmup { continue }
@@ -43,6 +41,13 @@ fn work_start(sets: [LoggedSet]) -> Size {
   }
 
   sets.size
+}
+
+// A weight that he didn't lift by himself even once doesn't turn the sets before it into warmups.
+fn may_set_top_weight(set: LoggedSet) -> Bool {
+  is_assisted_single = set.outcome is :assisted and set.reps == 1
+  is_overloaded = is_assisted_single or set.details.any(detail => detail.assists())
+  set.reps > 0 and set.marked_role != :warmup and not is_overloaded
 }
 
 fn begins_straight_sets(sets: [LoggedSet]) -> Bool {

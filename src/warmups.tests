@@ -34,3 +34,13 @@ test "the lifter's own word wins" {
   expect roles("305x1 warmup, 315x5") == ".W"
   expect roles("405x1 warmup, 315x5") == ".W"
 }
+
+test "a slingshot, reverse bands or an assisted single doesn't set the top weight" {
+  last = each("405x3 slingshot", "405x3 slingshot, got 2", "405x3 reverse bands", "405x1 spotted")
+  expect roles("135x5, 315x1, {last}") == ".WW"
+}
+
+test "any other set that he got a rep of does" {
+  last = each("405x5, last rep helped", "405x2 assisted", "405x1 chains", "405x3 got 1")
+  expect roles("135x5, 315x1, {last}") == "..W"
+}
