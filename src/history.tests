@@ -36,3 +36,9 @@ test "a set that overloads the bar takes no record from the sets before it" (lif
     }
   }
 }
+
+test "a warmup is still one if another exercise comes before the work" {
+  [day] = days_of("3/4/19\nsquat 135x5\nbench 95x5\nsquat 315x5") else panic("it's one day")
+  expect day.map(done => (done.exercise[..], done.sets[0].role, done.sets[0].is_record))
+    == [("squat", :warmup, false), ("bench press", :working, true), ("squat", :working, true)]
+}
