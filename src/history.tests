@@ -42,3 +42,22 @@ test "a warmup is still one if another exercise comes before the work" {
   expect day.map(done => (done.exercise[..], done.sets[0].role, done.sets[0].is_record))
     == [("squat", :warmup, false), ("bench press", :working, true), ("squat", :working, true)]
 }
+
+type Exercise = squat | bench | deadlift
+
+fn sets_named(day: [PerformedExercise], exercise: Exercise) -> List<PerformedSet> {
+  day.filter(done => done.exercise.starts_with(exercise.name)).flat_map(done => done.sets)
+}
+
+test "an exercise's sets come out as on one line, whatever he does between them" (
+  lines: List<(Exercise, Lift)>,
+) {
+  written = lines.map(((exercise, lift)) => "{exercise.name} {lift.written}")
+  day = days_of("3/4/19\n{written.join("\n")}").flat_map(exercises => exercises)
+  for exercise in Exercise.all {
+    lifts = lines.filter(line => line.0 == exercise).map(line => line.1.written)
+    if lifts.is_empty() { continue }
+    alone = days_of("3/4/19\n{exercise.name} {lifts.join(", ")}")[0][0]
+    expect sets_named(day, exercise) == alone.sets
+  }
+}
