@@ -64,18 +64,28 @@ fn replay_day(
 ) -> List<PerformedExercise> {
   claim keeps_entries(result, entries, unit)
 
-  var day = List<PerformedExercise>()
+  roles = roles_by_exercise(entries)
+  var day = List<PerformedExercise>(), sets_done = Map<Text, Size>()
   for entry in entries {
-    day.push(replay_entry(entry, unit, edit bests.get_or_insert(entry.exercise, Bests())))
+    edit done = sets_done.get_or_insert(entry.exercise, 0)
+    edit own_bests = bests.get_or_insert(entry.exercise, Bests())
+    day.push(replay_entry(entry, roles[entry.exercise][done..], unit, edit own_bests))
+    done += entry.sets.size
   }
 
   day
 }
 
-fn replay_entry(entry: Entry, unit: Unit, edit bests: Bests) -> PerformedExercise {
+// An exercise's sets are judged together, even if he does another between them.
+fn roles_by_exercise(entries: [Entry]) -> Map<Text, List<Role>> {
+  var sets = Map<Text, List<LoggedSet>>()
+  for entry in entries { sets.get_or_insert(entry.exercise, []).extend(entry.sets) }
+  Map.of_pairs(sets.map((exercise, own) => (exercise, roles_of(own))))
+}
+
+fn replay_entry(entry: Entry, roles: [Role], unit: Unit, edit bests: Bests) -> PerformedExercise {
   claim keeps_entry(result, entry, unit)
 
-  roles = roles_of(entry.sets)
   var sets = List<PerformedSet>()
   for at, set in entry.sets {
     // A warmup isn't celebrated, but a later set has to beat it.
