@@ -331,3 +331,25 @@ test "a slingshot single leaves the best raw one a record" with scenarios {
     "bench press: 135x5 warmup, 275x3 warmup, 315x1 record, 405x1 assisted",
   ])
 }
+
+test "the empty bar is no part of a name" with scenarios {
+  notebook = "3/4/19\nsquat empty bar x10, 135x5\nbench 95x5\nsquat 315x5\nbench 225x5\n"
+  printed = """
+    Converted 5 sets in 1 session, with weights in kg.
+
+    Templates
+      1. squat 1x5, bench press 1x5 (once, on 2019-03-04)
+
+    Exercises
+      bench press: 2 sets
+      squat: 3 sets
+
+    """
+  expect_conversion(notebook, printed, [
+    "squat: 45x10 warmup, 135x5 warmup",
+    "bench press: 95x5 warmup",
+    "squat: 315x5 record",
+    "bench press: 225x5 record",
+  ])
+  with_notebook(notebook, () => { expect first_sets("")[0].weight == 20.41 })
+}
