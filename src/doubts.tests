@@ -2,15 +2,17 @@
 // whichever way he meant it. These tests know nothing of how the reader decides.
 import ./dialect { Dialect }
 import ./helpers { days_of }
-import ./history { PerformedSet }
+import ./history { PerformedExercise, PerformedSet }
 import ./notebooks { read_notebook }
 import ./weights { Unit }
 
 // Returns none if the notebook is refused.
-fn sets_in(lines: Str) -> List<PerformedSet>? {
+fn exercises_in(lines: Str) -> List<PerformedExercise>? {
   days = days_of("3/4/19\n{lines}") catch _ { return none }
-  days.flat_map(day => day.flat_map(done => done.sets))
+  days.flat_map(day => day)
 }
+
+fn sets_in(lines: Str) -> List<PerformedSet>? { exercises_in(lines)?.flat_map(done => done.sets) }
 
 const spoilers: List<Text> = ["missed", "spotter helped", "slingshot", "w/ chains", "boards"]
 const other_remarks: List<Text> = ["", "paused", "no belt", "easy", "work", "top set"]
@@ -367,4 +369,29 @@ test "a long set with a light weight is recorded just if the weight has its unit
       expect sets == if is_clear { [(weight, reps)] } else { none }
     }
   }
+}
+
+test "'empty bar' means just what 'bar' does, wherever it stands" {
+  written = each("empty bar", "Empty  Bar", "empty-bar", "mt bar", "eb")
+  for setting in ["", "units kg\n"] {
+    for lines in [
+      "squat Bx10, 135x5",
+      "squat: B 2x10",
+      "squat 2x10 @ B",
+      "squat 135x5, back off B for 20",
+      "squat 135x5\nB x10",
+      "squat B + 50x5",
+      "squat 135x5 w/ B",
+      "B squat 45x10",
+      "3/5 squat B x10",
+    ] {
+      // A times sign can't be stuck to an alias.
+      if written == "eb" and lines.contains("Bx") { continue }
+      start = "alias mt = empty\nalias eb = empty bar\n{setting}"
+      expect exercises_in(start + lines.replace("B", written))
+        == exercises_in(start + lines.replace("B", "bar"))
+    }
+  }
+
+  expect sets_in("alias bar = 35lb\nsquat empty bar x10") == sets_in("squat 35lb x10")
 }
