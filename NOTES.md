@@ -5,7 +5,6 @@
 - **Can a unit reach back to the line above?** We take it that it can't, so `squat 135x5` with `100kg x5` below it is 135 lb and then 100 kg. On one line, that's refused.
 - **Should a lead-in before or inside a name be dropped too?** The ticket keeps it, so `top set squat 365x3` and `squat top set paused 365x3` are still exercises of their own.
 - **Does `185 8x3 all w/ chains, 275x1` put chains on the 275?** "All" spreads a detail over its line, so it does, and the 275 is no record. It may mean just the sets before it.
-- **Should `got`, `did` and `empty` be lead-ins?** They aren't in the ticket's list, so `got 405x1`, `barely missed 405x1` and `squat empty bar x10` make exercises called "got", "barely" and "squat empty", which take the lines below them too.
 - **Should words that aren't understood stop the conversion?** They don't, so `405x1 no lift` and `315 3x5, didn't do last set` keep their reps as completed. They are reported, and are no records.
 - **Does he write any of these?** None is refused or reported. `pullups 15x3` is one set with 15 lb, and `900x10,1,100x10` is three. A line that begins `10/10/10` or `1/4 squat` is a date, and `Mar 5 1930` has a year.
 

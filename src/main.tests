@@ -353,3 +353,46 @@ test "the empty bar is no part of a name" with scenarios {
   ])
   with_notebook(notebook, () => { expect first_sets("")[0].weight == 20.41 })
 }
+
+test "help, a miss or a unit that can't carry on is accepted" with scenarios {
+  notebook = """
+    3/4/19
+    bench 275x3
+    slingshot 295x3
+    raw 285x1
+    squat 385x1, missed 405x1
+    deadlift 455x1
+    missed 495x1
+    405x3
+    row 100kg x5
+    100kg x5/5/4
+    curl 20lb x50
+    """
+  printed = """
+    Converted 13 sets in 1 session, with weights in kg.
+
+    Templates
+      1. bench press 3/3/1, squat 2x1, deadlift 1/1/3, row 5/5/5/4, curl 1x50 (once, on 2019-03-04)
+
+    Exercises
+      bench press: 3 sets
+      curl: 1 set
+      deadlift: 3 sets
+      row: 4 sets
+      squat: 2 sets
+
+    Not recorded: Slingshot (these sets don't count for records)
+      line 3 (2019-03-04): slingshot 295x3
+
+    Not recorded: Belts, wraps, sleeves and straps
+      line 4 (2019-03-04): raw 285x1
+
+    """
+  expect_conversion(notebook, printed, [
+    "bench press: 275x3 record, 295x3 assisted, 285x1 record",
+    "squat: 385x1 record, 405x0 missed",
+    "deadlift: 455x1 record, 495x0 missed, 405x3 record",
+    "row: 220.46x5 record, 220.46x5, 220.46x5, 220.46x4",
+    "curl: 20x50 record",
+  ])
+}

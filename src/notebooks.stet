@@ -12,7 +12,7 @@ import ./outcomes { mentions_outcome }
 import ./plans { is_plan }
 import ./problems { Problem }
 import ./sets { Guess, LoggedSet }
-import ./tokens { is_number, is_word, tokenize }
+import ./tokens { add_words, is_number, is_word, tokenize }
 import ./weights { Unit, unit_named }
 
 // An entry is one exercise's sets, with no other exercise between them.
@@ -142,8 +142,8 @@ fn Reader.set_unit(edit self, unit: Unit) {
 
 fn Reader.expanded(self, tokens: [Text]) -> List<Text> {
   var spelled = List<Text>()
-  for token in tokens {
-    if @aliases.get(token) is some(meaning) { spelled.extend(meaning) } else { spelled.push(token) }
+  for at, token in tokens {
+    add_words(edit spelled, @aliases.get(token) else tokens[at..at + 1])
   }
 
   spelled

@@ -17,7 +17,7 @@ pub fn tokenize(line: Str) -> List<Text> {
         tokens.last() == "," and not lowered[..scanner.offset()].ends_with(",")
       tokens.push(eat_number(edit scanner, is_after_spaced_comma))
     } else if unicode.is_letter(next) {
-      tokens.append(eat_word(edit scanner))
+      add_words(edit tokens, eat_word(edit scanner))
     } else {
       _ = scanner.next()
       if next.is_space() or next == '\u{a0}' { continue }
@@ -26,6 +26,12 @@ pub fn tokenize(line: Str) -> List<Text> {
   }
 
   tokens
+}
+
+// "Empty bar" is just "bar".
+pub fn add_words(edit tokens: List<Text>, words: [Text]) {
+  if words is ["bar", ..] and tokens.last() == "empty" { _ = tokens.pop() }
+  tokens.extend(words)
 }
 
 // The 1,100 of "900x10, 1,100x10" is kept whole, so that it's refused and not read as a single.
