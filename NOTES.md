@@ -3,10 +3,9 @@
 ## Open questions
 - **Should `slingshot 315x3, 335x1` be refused on a line with no name?** Below a line of sets it now is, as it would be at the end of that line. It used to put the slingshot on both sets, and below a heading it still does.
 - **Can a unit reach back to the line above?** We take it that it can't, so `squat 135x5` with `100kg x5` below it is 135 lb and then 100 kg. On one line, that's refused.
-- **Should a lead-in before or inside a name be dropped too?** The ticket keeps it, so `top set squat 365x3` and `squat top set paused 365x3` are still exercises of their own.
-- **Does `185 8x3 all w/ chains, 275x1` put chains on the 275?** "All" spreads a detail over its line, so it does, and the 275 is no record. It may mean just the sets before it.
-- **Should words that aren't understood stop the conversion?** They don't, so `405x1 no lift` and `315 3x5, didn't do last set` keep their reps as completed. They are reported, and are no records.
-- **Does he write any of these?** None is refused or reported. `pullups 15x3` is one set with 15 lb, and `900x10,1,100x10` is three. A line that begins `10/10/10` or `1/4 squat` is a date, and `Mar 5 1930` has a year.
+- **Is `missed 315x5`, on the line below `squat 405x1`, about the 405?** We take a miss to be about its own line, so it marks the 315 and the 405 is a record. On one line, that's refused.
+- **Should "all" reach past its line?** It doesn't, so below `185 8x3 all w/ chains`, a line `275x1` is a record. On one line, the 275 has the chains too.
+- **Should going without gear end a spotter's help?** The ticket only says what ends gear. It no longer does, so `225x3, spotted 315x1, no chains 335x1` is refused.
 
 ## Rules that must always hold
 1. Every set that I wrote down comes out once, with its date, its weight and the reps that I completed. Every set in the file is one that I did, in the unit that I meant.
@@ -42,7 +41,7 @@
 - No reps, as in `405x0` or the last of `315x5,5,0`, is a missed single.
 - An assisted set keeps its written reps. "Spotted", a slingshot and reverse bands all count as help. Gear that he went without, as in `no reverse bands`, is only a comment.
 - Lead-ins alone, as in `back off:`, are a heading that continues the exercise above. They need the colon, and sets have to follow.
-- Gear, a comment or help that's read as a remark beside an exercise's name covers all its sets, even on the lines that continue it. The report lists the lines of sets, and not their heading. A label doesn't cover them. "All" or "both" spreads a detail over its line.
+- Gear, a comment or help that's read as a remark beside an exercise's name covers all its sets, even on the lines that continue it. The report lists the lines of sets, and not their heading. A label doesn't cover them. "Both" spreads a detail over its line, as "all" does.
 - `385x1, 405x1 missed (both)` and `405x1 both missed` are refused, since they don't say which other set is meant. So are `315 2x5, last rep missed (both)`, `315 2x1, last 2 reps forced` and `315x5 got 3, got 4`.
 - In `12x3`, a first number up to 12 with no unit counts sets. After `@`, a number up to 10 with no unit rates the effort.
 - To catch slips, a weight is at most 10,000, a set at most 1,000 reps, a group at most 20 sets, and the later numbers of `5,5,4` at most 30. A weight has no comma, and a list of reps keeps to commas or to slashes, so `315x5, 8/10` is refused.
