@@ -1,11 +1,9 @@
 # Notes
 
 ## Open questions
-- **Should `slingshot 315x3, 335x1` be refused on a line with no name?** Below a line of sets it now is, as it would be at the end of that line. It used to put the slingshot on both sets, and below a heading it still does.
-- **Can a unit reach back to the line above?** We take it that it can't, so `squat 135x5` with `100kg x5` below it is 135 lb and then 100 kg. On one line, that's refused.
-- **Is `missed 315x5`, on the line below `squat 405x1`, about the 405?** We take a miss to be about its own line, so it marks the 315 and the 405 is a record. On one line, that's refused.
-- **Should "all" reach past its line?** It doesn't, so below `185 8x3 all w/ chains`, a line `275x1` is a record. On one line, the 275 has the chains too.
-- **Should going without gear end a spotter's help?** The ticket only says what ends gear. It no longer does, so `225x3, spotted 315x1, no chains 335x1` is refused.
+- **Should `squat 5/5/5+, squat 5x10` fit squats that are done with nothing between them?** It doesn't. Each exercise of a routine takes a visit of its own, and those squats are one visit.
+- **Should `315 3x5+ got 3` be a miss on the last set?** The ticket only gives `340x5+ got 3`, so it's still refused, as are `340x5+, got 8` and `3x5+ @ 315`.
+- **Should the plus of `340x5+ belt`, `340x5+; 225x10` or `340x5+ then 225x10` be reported?** We take these for "other pluses", which stay as they are, so they keep five reps and no assumption is listed.
 
 ## Rules that must always hold
 1. Every set that I wrote down comes out once, with its date, its weight and the reps that I completed. Every set in the file is one that I did, in the unit that I meant.
@@ -16,6 +14,9 @@
 6. My notebook is never overwritten, and the app's file is never left half written.
 7. A lead-in never changes a set's exercise, weight, reps, role or outcome, or whether it's a record.
 8. Adding a slingshot set after my raw sets never takes a record from them.
+9. Naming a routine changes nothing about a set, except to turn a warmup into work.
+10. A named template never has a set that I didn't perform that day.
+11. Routines and plus sets change nothing in the file or the report of a notebook that has neither.
 
 ## Other rules
 - "Last one missed" is the last rep, and the report lists each such line. `--last-one set` makes it the last set.
@@ -28,7 +29,7 @@
 - A title is refused if it may change the sets below it, as "slingshot day" and "planned" do, or if a number follows a familiar lift in it, as in `3/4 squat 405`.
 - A line with no name is refused if words that aren't understood come before its sets, as in `w/ belt: squat 405x1`.
 - A name alone is a heading if sets follow it. It needs a colon, unless it's a squat, press, deadlift, row, curl or bodyweight lift. A role in a heading, as in `bench warmup:`, marks the first group below it.
-- A lead-in between two groups needs a comma or another separator before it. After its sets, as in `365x3 top set`, a label is a remark that isn't understood.
+- A lead-in between two groups needs a comma or another separator before it. After its sets, as in `365x3 top set`, a label other than `amrap` is a remark that isn't understood.
 - A dash or brackets may set lead-ins off from their group, unless a remark comes before them.
 - `365x3, (missed) 405x1`, `365x3, then slingshot, 405x1` and `385x1, missed and hit 405x1` are refused, since the remark may be about either weight.
 - A miss or a spotter's help that leads straight into a group lighter than the one before it is refused, as in `405x1 - missed 315x5`. At the start of a line, it marks that line's group whatever its weight.
@@ -54,3 +55,10 @@
 - A session of nothing but warmups gets an empty template.
 - An exercise's first working set is a record. A warmup never is, but a later set has to beat it.
 - Common abbreviations and plurals give one name. Any other spelling is another exercise, which the report's list of exercises shows.
+- A plus set's `+` may follow any group that doesn't end with its weight. After `340x5+ got 8`, the intended reps are 8 too, and a miss on that set is refused, since it may or may not be among the 8.
+- After its sets, `amrap` is a comment unless a colon follows it, or its phrase has already had a word that's no detail or role, as in `no amrap` and `last set amrap`.
+- A bare plus is still reported if only punctuation follows it, or if words lead into the group after its comma. It isn't if the set was missed.
+- Any line that begins with the word `routine` is a routine, and its name ends at the first `=`. Neither it nor `end routines` ends the exercise above, or changes the routines of the session that it's in.
+- A routine's exercise is a name alone, so a remark or a lead-in there is refused, as in `bench w/ chains 8x3`. `bar` and `bw` are weights. Aliases mean what they did on the routine's line.
+- A routine that's written again keeps its first spelling, and its first place for ties and in the report. `3x5` and `5/5/5` are different schemes. Only another routine can take a name, so a template that's discovered may have the same one.
+- A set that's marked `warmup` breaks a run, so the sets on either side of it aren't consecutive.
