@@ -20,7 +20,7 @@ pub const max_effort = 10
 
 pub data Group { sets: List<LoggedSet>, is_unit_assumed: Bool, token_count: Size }
 
-data Load { weight: Weight, is_unit_assumed: Bool, is_bar: Bool = false }
+data Load { weight: Weight, is_unit_assumed: Bool, is_bar: Bool = false, ends_group: Bool = false }
 
 type Reader { tokens: [Text], dialect: Dialect, at: Size = 0 }
   claim @at <= @tokens.size and every index in 0..@at { is_group_token(@tokens[index]) }
@@ -66,10 +66,20 @@ pub fn read_group(tokens: [Text], dialect: Dialect, is_bodyweight_lift: Bool) ->
   // A group never swallows a word for a miss, for help or for a detail.
   claim if succeeds and result is some(group) {
     every token in tokens[..group.token_count] {
-      is_group_token(token)
-        and token != "got"
+      (is_group_token(token) or token == "got")
         and outcome_named(token) is none
         and detail_named(token) is none
+    }
+  }
+
+  // It only takes a "got" that follows a plus, and then its last set has just the reps that he got.
+  claim if succeeds and result is some(group) {
+    every at in 0..group.token_count {
+      if tokens[at] == "got" {
+        0 < at < group.token_count - 1
+          and tokens[at - 1] == "+"
+          and whole_number(tokens[at + 1]) == group.sets[group.sets.size - 1].reps
+      }
     }
   }
 
@@ -109,16 +119,33 @@ pub fn read_group(tokens: [Text], dialect: Dialect, is_bodyweight_lift: Bool) ->
   prove whole_number("double") is none and whole_number("triple") is none
 
   (load, scheme) = try found
+  var sets = scheme.map(reps => LoggedSet(load.weight, reps)), token_count = reader.at
+  if not load.ends_group
+      and plus_set(sets[sets.size - 1], tokens[reader.at..]) is some((set, size)) {
+    sets[sets.size - 1] = set
+    token_count += size
+  }
 
   // 20x225 is more likely twenty reps with 225.
   may_be_reps = load.is_unit_assumed and not load.is_bar and load.weight.amount <= max_listed_reps
-  if may_be_reps and scheme.any(reps => reps > max_listed_reps) { fail Problem.reps_first }
+  if may_be_reps and sets.any(set => set.reps > max_listed_reps) { fail Problem.reps_first }
 
-  Group {
-    sets: scheme.map(reps => LoggedSet(load.weight, reps)),
-    is_unit_assumed: load.is_unit_assumed,
-    token_count: reader.at,
+  Group { sets, is_unit_assumed: load.is_unit_assumed, token_count }
+}
+
+// Reads the "+ got 8" after a group whose last set is `target`. Returns the set that he did, and
+// how many tokens say so. Fewer reps than the target are a miss, which is left to be a remark.
+fn plus_set(target: LoggedSet, after: [Text]) -> (LoggedSet, Size)? {
+  (count, size) = match after {
+    ["+", "got", _, "set" | "sets" | "for", ..] => return none  // The number isn't reps.
+    ["+", "got", number, "rep" | "reps", ..] => (number, 4)
+    ["+", "got", number, ..] => (number, 3)
+    else => return none
   }
+
+  reps = try Reps.of(try whole_number(count))
+  if target.outcome is :missed or reps < target.reps { return none }
+  (LoggedSet { ..LoggedSet(target.weight, reps), has_final_reps: true, details: [:comment] }, size)
 }
 
 // Reads "3x5 @ 315", "3x5x315" or "three sets of five at 315".
@@ -135,7 +162,9 @@ fn Reader.sets_first(edit self, is_bodyweight_lift: Bool) -> (Load, List<Reps>)?
     is_clearly_weight = not load.is_unit_assumed
       or load.weight.amount > max_listed_reps
       or (load.weight.amount > max_effort and not may_be_triple)
-    if is_clearly_weight { return (load, repeated(count, reps)) }
+    if is_clearly_weight {
+      return (Load { ..load, ends_group: true }, repeated(count, reps))
+    }
   }
 
   if count > max_likely_sets and not is_spelled_out { return none }

@@ -9,11 +9,18 @@ pub data Layout { tokens: [Text], dialect: Dialect, is_bodyweight: Bool }
 // Separators, and the words that groups are written with, needn't be reported.
 pub spec fn Layout.meaning_at(self, at: Int) -> Meaning {
   token = @tokens.get(at) else return :nothing
+  if token == "got" and @is_inside_group(at) { return :nothing }  // "340x5+ got 8" is no miss.
   meaning = meaning_of(token, has_qualifier(@tokens))
   if meaning is :some_detail and (is_group_token(token) or token is "," | ";" | "--" | "then") {
     :nothing
   } else {
     meaning
+  }
+}
+
+pub spec fn Layout.is_inside_group(self, at: Int) -> Bool {
+  any start in 0..at {
+    @group_at(start) is some(group) and at < start + group.token_count
   }
 }
 

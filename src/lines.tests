@@ -246,3 +246,41 @@ test "a miss may lead into a heavier weight, and gear into a lighter one" {
   expect shown("bp 315x1, slingshot 305x8") == "bench press: 315x1, 305x8 assisted slingshot"
   expect shown("sq 135x5, 405x1, {each("missed", "helped")} 315x5") fails :miss_or_back_off
 }
+
+test "a plus set has the reps that he got" {
+  expect shown("sq 340x5+ got {each("8", "eight", "8 reps")}") == "squat: 340x8 comment"
+  expect shown("sq 340x5+ got 5, 225x10") == "squat: 340x5 comment, 225x10"
+  expect shown("dips 2x8+ got 40") == "dip: 0x8, 0x40 comment"
+}
+
+test "only the last of a group's sets is its plus set" {
+  group = each("315 3x5", "315x5,5,5", "315x5/5/5", "315x5x3", "315 for three sets of five")
+  expect shown("sq {group}+ got 8") == "squat: 315x5, 315x5, 315x8 comment"
+}
+
+test "a plus set that falls short is a miss" {
+  expect shown(each("sq 340x5+ got 4", "sq 340x5+, got 4")) == "squat: 340x4 missed"
+}
+
+test "a plus set keeps its help and its gear" {
+  expect shown("sq 340x5+ got 8, last rep forced") == "squat: 340x8 assisted comment"
+  expect shown("sq 340x5+ got 8 w/ chains") == "squat: 340x8 comment chains"
+}
+
+test "a plus set whose reps are in doubt is refused" {
+  for rest in [", last one missed", " missed", ", got 6", " sets"] {
+    expect shown("sq 340x5+ got 8{rest}") fails :unclear_outcome
+  }
+
+  for line in ["missed 340x5+ got 8", "315 3x5+ got 3", "3x5 @ 315+ got 8", "340x0+ got 3"] {
+    expect shown("sq {line}") fails :unclear_outcome
+  }
+
+  for rest in ["8x3", "8/10", "8,7", "100 kg"] {
+    expect shown("sq 340x5+ got {rest}") fails :stray_number
+  }
+
+  expect shown(each("sq 340x5 got 8", "sq 340x5+ got 1001")) fails :impossible_outcome
+  expect shown("curl 20x5+ got 225") fails :reps_first
+  expect shown("sq 340x5+ got 365 for a single") fails :words_between_sets
+}

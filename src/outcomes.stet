@@ -183,6 +183,7 @@ fn miss_last_reps(edit group: [LoggedSet], count: Int) {
 }
 
 fn miss_after(edit set: LoggedSet, completed: Int) {
+  if set.has_final_reps { fail Problem.unclear_outcome }
   if completed >= set.intended_reps { fail Problem.impossible_outcome }
   set.reps = Reps.of(completed) else fail Problem.impossible_outcome
   set.outcome = :missed

@@ -17,6 +17,7 @@ pub data LoggedSet {
   reps: Reps,  // These are the reps that were completed.
   outcome: Outcome,
   guess: Guess? = none,
+  has_final_reps: Bool = false,  // He said what a plus set got, so no miss can take reps off it.
   marked_role: Role? = none,
   details: List<Detail> = [],
 }
