@@ -284,3 +284,14 @@ test "a plus set whose reps are in doubt is refused" {
   expect shown("curl 20x5+ got 225") fails :reps_first
   expect shown("sq 340x5+ got 365 for a single") fails :words_between_sets
 }
+
+test "amrap after a set is a comment" {
+  expect shown(each("sq 340x8 amrap", "sq 340x8 (AMRAP)")) == "squat: 340x8 comment"
+  expect shown("sq 340x8 belt amrap, 225x10") == "squat: 340x8 gear comment, 225x10"
+  expect shown("sq 340x8 amrap spotted") == "squat: 340x8 assisted comment"
+  expect shown("sq 340x8 amrap w/ Joe") == "squat: 340x8 comment unknown"
+}
+
+test "any other label after a set still isn't understood" {
+  expect shown("sq 340x8{each(" top set", " no amrap", ", amrap:")}") == "squat: 340x8 unknown"
+}

@@ -105,6 +105,9 @@ pub fn read_remark(words: [Text], is_lead: Bool = false) -> Remark {
       used = size
     } else if role_named(word) is some(role) {
       remark.role = role
+    } else if word == "amrap" and others.is_empty() and rest.get(1) != ":" {
+      // "No amrap" says something else, and "amrap:" is about the line below.
+      remark.details.push_unique(:comment)
     } else if not is_filler(word) {
       others.push(word)
     }
