@@ -18,7 +18,12 @@ const max_listed_reps = 30
 // In "15x12 @ 8", the 8 rates the effort.
 pub const max_effort = 10
 
-pub data Group { sets: List<LoggedSet>, is_unit_assumed: Bool, token_count: Size }
+pub data Group {
+  sets: List<LoggedSet>,
+  is_unit_assumed: Bool,
+  token_count: Size,
+  may_take_plus: Bool,  // A plus after "3x5 @ 315" or after "got 8" makes no plus set.
+}
 
 data Load { weight: Weight, is_unit_assumed: Bool, is_bar: Bool = false, ends_group: Bool = false }
 
@@ -130,7 +135,8 @@ pub fn read_group(tokens: [Text], dialect: Dialect, is_bodyweight_lift: Bool) ->
   may_be_reps = load.is_unit_assumed and not load.is_bar and load.weight.amount <= max_listed_reps
   if may_be_reps and sets.any(set => set.reps > max_listed_reps) { fail Problem.reps_first }
 
-  Group { sets, is_unit_assumed: load.is_unit_assumed, token_count }
+  may_take_plus = not load.ends_group and token_count == reader.at
+  Group { sets, is_unit_assumed: load.is_unit_assumed, token_count, may_take_plus }
 }
 
 // Reads the "+ got 8" after a group whose last set is `target`. Returns the set that he did, and

@@ -291,6 +291,8 @@ fn read_sets(
 
   var sets = List<LoggedSet>(), words = List<Text>()
   var line_details = List<Detail>()  // "All" and "both" cover the groups that are to come, too.
+  var latest_target: Size? = none    // This set is a plus set if a plus follows its group.
+  var bare_plus_sets = List<Size>()
   var at: Size = 0
   var group_start: Size = 0
   var gap_start: Size = 0  // This is the first token after the latest group.
@@ -319,8 +321,13 @@ fn read_sets(
         fail Problem.miss_or_back_off
       }
 
+      if latest_target is some(target) and is_plus_before_group(tokens[gap_start..at]) {
+        bare_plus_sets.push(target)
+      }
+
       group_start = sets.size
       sets.extend(group.sets)
+      latest_target = if group.may_take_plus { sets.size - 1 } else { none }
       proof keeps_reps(line, at, before, words, group)
       prove if is_without_outcome { lead.outcome_words.is_empty() and line.has_reps_of(sets) }
       prove if lead.mentions(:missed) { lead.carries(:outcome(:missed)) }
@@ -387,10 +394,35 @@ fn read_sets(
 
   reach.add(lead_into_next_line(tokens[gap_start..]))
 
+  if latest_target is some(target) and is_plus_at_end(tokens[gap_start..]) {
+    bare_plus_sets.push(target)
+  }
+
   spec remarked = sets
   for edit set in sets { set.add_details(line_details) }
+  assume_only_targets(edit sets, bare_plus_sets)
   proof stays_heeded(line, remarked, sets)
   sets
+}
+
+fn is_plus_at_end(gap: [Text]) -> Bool {
+  gap is ["+", ..] and gap[1..].all(token => is_separator(token))
+}
+
+// The last phrase leads into the next group, but any other may be a remark on the plus set.
+fn is_plus_before_group(gap: [Text]) -> Bool {
+  if gap is not ["+", ",", ..] { return false }
+  phrases = gap[1..].split_where(token => is_separator(token))
+  phrases[..phrases.size - 1].all(words => is_only_lead_ins(words))
+}
+
+// A plus set that was missed didn't even get its target.
+fn assume_only_targets(edit sets: [LoggedSet], plus_sets: [Size]) {
+  claim every at, set in sets { set == LoggedSet { ..(old sets)[at], guess: set.guess } }
+
+  for at in plus_sets {
+    if sets[at].outcome is not :missed { sets[at].guess = :only_target }
+  }
 }
 
 fn is_step_down(sets: [LoggedSet], next: Group) -> Bool {

@@ -295,3 +295,34 @@ test "amrap after a set is a comment" {
 test "any other label after a set still isn't understood" {
   expect shown("sq 340x8{each(" top set", " no amrap", ", amrap:")}") == "squat: 340x8 unknown"
 }
+
+fn assumed_targets(text: Str) -> List<Bool> {
+  read_line(text).sets.map(set => set.guess == :only_target)
+}
+
+test "a plus set with no count keeps its target, as a guess" {
+  expect shown("sq 315 2x5+") == "squat: 315x5, 315x5"
+  expect assumed_targets(each("sq 315 2x5+", "sq 315x5,5+.", "dips 2x8+")) == [false, true]
+  for lead in ["", "then", "back off", "back off -", "slingshot"] {
+    expect assumed_targets("sq 340x5+, {lead} 225x10") == [true, false]
+  }
+
+  expect assumed_targets("sq 300x5+, 320x3, 340x1+") == [true, false, true]
+}
+
+test "nothing is assumed of any other plus" {
+  line = each(
+    "315x5 + chains",
+    "315x5 + chains, 225x10",
+    "315x5 + 225x10",
+    "315x5 belt +",
+    "bw x8, +25x5",
+    "3x5 @ 315+",
+    "340x5+ got 8",
+    "340x5+, got 3, 225x10",
+    "340x5+, belt, 225x10",
+    "missed 340x5+",
+    "340x0+",
+  )
+  expect not assumed_targets("sq {line}").has(true)
+}

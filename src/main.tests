@@ -396,3 +396,49 @@ test "help, a miss or a unit that can't carry on is accepted" with scenarios {
     "curl: 20x50 record",
   ])
 }
+
+test "plus sets in the entries" with scenarios {
+  notebook = """
+    3/4/19
+    squat 340x5+ got 8
+    bench 225x7 amrap
+    press 115 3x5+ got 9
+    deadlift 405x5+ got 3
+    row 185x5+, 135x10
+    front squat 225x3 + chains
+    """
+  printed = """
+    Converted 9 sets in 1 session, with weights in kg.
+
+    Templates
+      1. squat 1x8, bench press 1x7, overhead press 5/5/9, deadlift 1x5, row 5/10, front squat 1x3 (once, on 2019-03-04)
+
+    Exercises
+      bench press: 1 set
+      deadlift: 1 set
+      front squat: 1 set
+      overhead press: 3 sets
+      row: 2 sets
+      squat: 1 set
+
+    Assumed: a plus set got only its target
+      line 6 (2019-03-04): row 185x5+, 135x10
+
+    Not recorded: Chains (these sets don't count for records)
+      line 7 (2019-03-04): front squat 225x3 + chains
+
+    Not recorded: Comments
+      line 2 (2019-03-04): squat 340x5+ got 8
+      line 3 (2019-03-04): bench 225x7 amrap
+      line 4 (2019-03-04): press 115 3x5+ got 9
+
+    """
+  expect_conversion(notebook, printed, [
+    "squat: 340x8 record",
+    "bench press: 225x7 record",
+    "overhead press: 115x5 record, 115x5, 115x9 record",
+    "deadlift: 405x3 missed",
+    "row: 185x5 record, 135x10 record",
+    "front squat: 225x3",
+  ])
+}

@@ -99,6 +99,7 @@ fn heading(topic: Topic) -> Text {
   match topic {
     :guess(:last_rep_missed) => "Assumed: only the last rep was missed"
     :guess(:no_reps_completed) => "Assumed: no rep of a missed set was completed"
+    :guess(:only_target) => "Assumed: a plus set got only its target"
     :detail(detail) if detail.rules_out_record =>
       "Not recorded: {detail.heading} (these sets don't count for records)"
     :detail(detail) => "Not recorded: {detail.heading}"

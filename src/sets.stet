@@ -8,8 +8,8 @@ pub type Reps = Int where 0 <= it <= max_reps
 pub type Outcome = completed | assisted | missed
 pub type Role = warmup | working
 
-// What we assumed, where the notebook doesn't say how far a missed set got.
-pub type Guess = last_rep_missed | no_reps_completed
+// What we assumed, where the notebook doesn't say how far a missed set or a plus set got.
+pub type Guess = last_rep_missed | no_reps_completed | only_target
 
 pub data LoggedSet {
   weight: Weight,
