@@ -7,7 +7,7 @@ import ./sets { LoggedSet, Reps, is_consistent }
 import ./tokens { is_number, is_separator, whole_number }
 import ./weights { Amount, Hundredths, Unit, Weight, unit_named }
 
-type SetCount = Int where 1 <= it <= 20
+pub type SetCount = Int where 1 <= it <= 20
 
 // 12x3 is twelve triples, but 15x12 is a dumbbell.
 const max_likely_sets = 12

@@ -166,6 +166,19 @@ fn is_load_split(head: [Text], groups: [Text]) -> Bool {
   head.last_items(2) is ["bw" | "bodyweight", "--"] and not groups.is_empty()
 }
 
+// Returns none unless the words are an exercise's name, with no load, remark or lead-in.
+pub fn bare_name(words: [Text]) -> Text? {
+  ends_with_load = match words {
+    [.., kind, "bar"] => not is_kind_of_bar(kind)
+    [.., "bar" | "bw" | "bodyweight"] => true
+    else => false
+  }
+
+  (name, remark) = split_head(words) catch _ { return none }
+  if ends_with_load or name.is_empty() or not remark.is_empty() { return none }
+  exercise_name(name)
+}
+
 // Splits what precedes the first set into the exercise's name and a remark.
 fn split_head(head: [Text]) -> (List<Text>, List<Text>) {
   claim if succeeds {

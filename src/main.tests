@@ -442,3 +442,17 @@ test "plus sets in the entries" with scenarios {
     "front squat: 225x3",
   ])
 }
+
+test "a routine's name that already means something else is refused" with scenarios {
+  notebook = "routine Monday = squat 3x5\n3/4/19\nsquat 315 3x5\nend routines\n"
+  with_notebook("{notebook}routine monday = squat 5x5\n", () => {
+    refused = run_command("log --out app.json")
+    expect refused.exit_code == 1 and refused.stdout == ""
+    expect refused.stderr.starts_with("line 5: routine monday = squat 5x5\n  a different routine")
+  })
+}
+
+test "a routine with a weight or a misplaced plus is refused" with scenarios {
+  scheme = each("315 3x5", "5+/3/1")
+  expect_refusal("squat 315 3x5\nroutine Monday = squat {scheme}", 3, "expected 'routine NAME =")
+}

@@ -2,12 +2,14 @@
 part transcript
 
 import time { Date }
+import unicode
 import ./dates { begins_with_date, read_date }
 import ./details { Detail, leading_detail }
 import ./dialect { Dialect }
 import ./exercises { exercise_name, is_familiar }
 import ./lead_ins { is_only_lead_ins }
 import ./lines { SetLine, Subject, first_group_start, read_set_line }
+import ./named_routines { NamedRoutine, read_routine }
 import ./outcomes { mentions_outcome }
 import ./plans { is_plan }
 import ./problems { Problem }
@@ -17,14 +19,19 @@ import ./weights { Unit, unit_named }
 
 // An entry is one exercise's sets, with no other exercise between them.
 pub data Entry { exercise: Text, sets: List<LoggedSet> }
-pub data Session { date: Date, entries: List<Entry> }
+
+pub data Session {
+  date: Date,
+  entries: List<Entry>,
+  routines: List<Size>,  // These are the positions of the notebook's routines that apply, in order.
+}
 
 // A line that says something which the app's file won't.
 pub data Finding { topic: Topic, line_number: Int, date: Date?, text: Text }
 pub type Topic = detail(Detail) | guess(Guess) | note
 
-// The sessions are in order of date.
-pub data Notebook { sessions: List<Session>, findings: List<Finding> }
+// The sessions are in order of date, and the routines in the order that they were first written.
+pub data Notebook { sessions: List<Session>, routines: List<NamedRoutine>, findings: List<Finding> }
 
 pub data BadLine { line_number: Int, text: Text, problem: Problem }
 pub data Unreadable { lines: List<BadLine> }
@@ -32,6 +39,9 @@ pub data Unreadable { lines: List<BadLine> }
 type Reader {
   dialect: Dialect,
   aliases: Map<Text, List<Text>> = Map(),
+  routines: List<NamedRoutine> = [],
+  routine_positions: Map<Text, Size> = Map(),  // The keys are names, without their case.
+  active_routines: List<Size> = [],
   subject: Subject? = none,
   empty_heading: BadLine? = none,  // This is withdrawn if sets follow the heading.
   sessions: List<Session> = [],
@@ -84,7 +94,11 @@ pub fn read_notebook(text: Str, dialect: Dialect) -> Notebook {
 
   reader.sessions.retain(session => not session.entries.is_empty())
   reader.sessions.sort_by(session => session.date)
-  Notebook { sessions: take reader.sessions, findings: take reader.findings }
+  Notebook {
+    sessions: take reader.sessions,
+    routines: take reader.routines,
+    findings: take reader.findings,
+  }
 }
 
 // A carriage return alone ends a line too, and so does the separator that phones paste.
@@ -119,6 +133,8 @@ fn Reader.read_line(edit self, line: Line) {
     ["alias", word, "=", _, ..] if is_word(word) and word != "x" =>
       @aliases[word] = @expanded(written[3..])
     ["units" | "alias", ..] => fail Problem.bad_setting
+    ["routine", ..] => @add_routine(written, line)
+    ["end", "routines"] => @active_routines.clear()
     // The line is blank, or a rule.
     _ if written.all(token => token is ";" | "--" | "=" | "_") => {}
     _ if begins_with_date(written) => {
@@ -140,6 +156,21 @@ fn Reader.set_unit(edit self, unit: Unit) {
   }
 }
 
+// A routine that's written again is resumed, in its first place.
+fn Reader.add_routine(edit self, tokens: [Text], line: Line) {
+  equals = tokens.find("=") else fail Problem.bad_routine
+  routine = read_routine(line.text, @expanded(tokens[equals + 1..]))
+  at = @routine_positions.get_or_insert(unicode.name_key(routine.name), @routines.size)
+  if at == @routines.size {
+    @routines.push(routine)
+  } else if @routines[at].exercises != routine.exercises {
+    fail Problem.name_taken
+  }
+
+  place = @active_routines.partition_point(active => active < at)
+  if @active_routines.get(place) != at { @active_routines.insert(place, at) }
+}
+
 fn Reader.expanded(self, tokens: [Text]) -> List<Text> {
   var spelled = List<Text>()
   for at, token in tokens {
@@ -153,7 +184,7 @@ fn Reader.expanded(self, tokens: [Text]) -> List<Text> {
 fn Reader.begin_session(edit self, tokens: [Text], line: Line) {
   @end_exercise()
   (date, after_date) = read_date(tokens, @latest_date())
-  @sessions.push(Session { date, entries: [] })
+  @sessions.push(Session { date, entries: [], routines: @active_routines })
 
   rest = @expanded(after_date)
   if first_group_start(rest, @dialect) < rest.size { return @add_sets(rest, line) }

@@ -24,6 +24,9 @@ pub table Problem    | message: Str {
   no_year            | "this date doesn't follow closely on another, so it needs its year"
   no_date            | "these sets have no date above them"
   bad_setting        | "expected 'units lb', 'units kg' or 'alias WORD = MEANING'"
+  bad_routine        | "expected 'routine NAME = squat 5/3/1+, row 3x10', with no weights or remarks, and a plus only at a scheme's end"
+  bad_scheme         | "a routine's scheme has from 1 to 20 sets of from 1 to 1000 reps, and no weight"
+  name_taken         | "a different routine above has this name. Give this one another"
   title_changes_sets | "a title can't change the sets below it. Write this beside the sets that it's about"
   maybe_not_lifted   | "was this lifted that day? Write 'squat 500x1 missed', or begin the line with 'note'"
 }

@@ -1,8 +1,15 @@
 // The shape of a workout, and how a template lines up with a session.
+import json { Json }
 import ./sets { Reps }
 
 // An exercise, and the intended reps of each of its working sets.
-pub data Slot { exercise: Text, reps: List<Reps> }
+pub data Slot {
+  exercise: Text,
+  reps: List<Reps>,
+  last_set_plus: Bool = false,  // In a named routine, the last set may have more reps than this.
+}
+
+pub Slot is Json { omits_defaults = true }
 
 // Weights aren't part of a routine, since they change from week to week.
 pub type Routine = List<Slot>

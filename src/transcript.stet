@@ -120,8 +120,9 @@ fn set_line(tokens: [Text], above: Subject?, dialect: Dialect) -> SetLine? {
   reading
 }
 
-// A note, a setting, a rule or a blank line.
+// A note, a setting, a line about routines, a rule or a blank line.
 fn is_aside(tokens: [Text]) -> Bool {
-  tokens is ["#" | "note" | "notes" | "units" | "alias", ..]
+  tokens is ["#" | "note" | "notes" | "units" | "alias" | "routine", ..]
+    or tokens is ["end", "routines"]
     or tokens.all(token => token is ";" | "--" | "=" | "_")
 }
