@@ -53,7 +53,7 @@ pub fn place(template: [Slot], session: [Slot]) -> List<Placement>? {
 }
 
 // Finds the run of sets that's most like the plan, so a heavy single before 3x5 is the extra one.
-fn best_start(planned: [Reps], performed: [Reps]) -> Size {
+pub fn best_start(planned: [Reps], performed: [Reps]) -> Size {
   require planned.size <= performed.size
   claim result + planned.size <= performed.size
 

@@ -1,0 +1,102 @@
+// Decides which named routine a session joins, and turns the warmups of its runs into work.
+import ./history { PerformedExercise, PerformedSet, routine_of }
+import ./named_routines { NamedRoutine, Prescription }
+import ./notebooks { Entry, Session }
+import ./routines { Placement, best_start, is_placed }
+import ./runs { find_run }
+
+// A session's exercises as they are once it has joined the routine.
+pub data Fit { routine: Size, exercises: List<PerformedExercise>, placements: List<Placement> }
+
+// The visit is as it was, except that sets which he didn't mark as warmups may have become work.
+spec fn is_promoted(visit: PerformedExercise, plain: PerformedExercise, entry: Entry) -> Bool {
+  visit.exercise == plain.exercise
+    and visit.sets.size == plain.sets.size
+    and every at, set in plain.sets {
+      visit.sets[at] == set
+        or (visit.sets[at] == PerformedSet { ..set, role: :working }
+          and entry.sets.get(at) is some(logged)
+          and logged.marked_role != :warmup)
+    }
+}
+
+pub spec fn only_promotes(
+  day: [PerformedExercise],
+  plain: [PerformedExercise],
+  entries: [Entry],
+) -> Bool {
+  day.size == plain.size
+    and plain.size <= entries.size
+    and every at, visit in day { is_promoted(visit, plain[at], entries[at]) }
+}
+
+// The routine with the most sets wins, and then the first that was written.
+pub fn best_fit(routines: [NamedRoutine], session: Session, day: [PerformedExercise]) -> Fit? {
+  claim if result is some(found) {
+    session.routines.has(found.routine)
+      and found.routine < routines.size
+      and only_promotes(found.exercises, day, session.entries)
+      and is_placed(routines[found.routine].slots(), routine_of(found.exercises), found.placements)
+  }
+
+  var best: Fit? = none
+  var most_sets = 0
+  for routine in session.routines {
+    sets = routines[routine].exercises.sum(planned => planned.slot.reps.size)
+    if sets <= most_sets { continue }
+
+    (exercises, placements) = fit(routines[routine], session.entries, day) else continue
+    best = Fit { routine, exercises, placements }
+    most_sets = sets
+  }
+
+  best
+}
+
+// Each of the routine's exercises takes the first visit that fits, after that of the one before.
+fn fit(
+  routine: NamedRoutine,
+  entries: [Entry],
+  day: [PerformedExercise],
+) -> (List<PerformedExercise>, List<Placement>)? {
+  claim if result is some((exercises, placements)) {
+    only_promotes(exercises, day, entries)
+      and is_placed(routine.slots(), routine_of(exercises), placements)
+  }
+
+  var exercises = List<PerformedExercise>(), placements = List<Placement>()
+  var slot: Size = 0
+  for at, done in day {
+    var visit = done
+    if routine.exercises.get(placements.size) is some(planned)
+        and fit_visit(planned, entries[at], edit visit, is_first: placements.is_empty())
+          is some(first_set) {
+      placements.push(Placement { slot, first_set })
+    }
+
+    if visit.sets.any(set => set.role is :working) { slot += 1 }
+    exercises.push(visit)
+  }
+
+  if placements.size == routine.exercises.size { (exercises, placements) } else { none }
+}
+
+// Makes work of the scheme's sets, and returns where they begin among the visit's working sets.
+fn fit_visit(
+  planned: Prescription,
+  entry: Entry,
+  edit visit: PerformedExercise,
+  is_first: Bool,
+) -> Size? {
+  if visit.exercise != planned.slot.exercise { return none }
+
+  reps = planned.slot.reps
+  if not (is_first or planned.has_slashes or planned.slot.last_set_plus) {
+    worked = visit.working_sets().map(set => set.intended_reps)
+    return if worked.size >= reps.size { best_start(reps, worked) } else { none }
+  }
+
+  start = try find_run(planned, entry.sets, visit.sets)
+  for edit set in visit.sets[start..start + reps.size] { set.role = :working }
+  visit.sets[..start].count(set => set.role is :working)
+}
