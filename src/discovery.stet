@@ -1,58 +1,77 @@
 // Finds the repeated routines behind the sessions, and gives each session a template.
 import ./routines { Placement, Routine, Slot, is_drawn_from, is_placed, likeness, place, set_count }
 
+// A template that has no number yet. It only has a name if he gave it one.
+pub data Pattern { name: Text? = none, routine: Routine }
+
+// The template of one session, and where it was performed.
+pub data Choice { template: Pattern, placements: List<Placement> }
+
 pub data Membership { template: Size, placements: List<Placement> }
 
 // The templates are in order of first use, and there's a membership for each session.
-pub data Grouping { templates: List<Routine>, memberships: List<Membership> }
+pub data Grouping { templates: List<Pattern>, memberships: List<Membership> }
 
-pub spec fn belongs(session: [Slot], membership: Membership, templates: [Routine]) -> Bool {
+pub spec fn belongs(session: [Slot], membership: Membership, templates: [Pattern]) -> Bool {
   membership.template < templates.size
-    and is_placed(templates[membership.template], session, membership.placements)
+    and is_placed(templates[membership.template].routine, session, membership.placements)
 }
 
 pub spec fn has_source(template: [Slot], sessions: [Routine]) -> Bool {
   any session in sessions { is_drawn_from(template, session) }
 }
 
-pub fn discover(sessions: [Routine]) -> Grouping {
+// A session keeps the named routine that it has joined. The others are grouped among themselves.
+pub fn discover(sessions: [Routine], joined: [Choice?]) -> Grouping {
+  proved require joined.size == sessions.size
+  proved require every at, session in sessions {
+    if joined[at] is some(choice) {
+      is_placed(choice.template.routine, session, choice.placements)
+    }
+  }
+
   claim result.memberships.size == sessions.size
   claim every at, session in sessions { belongs(session, result.memberships[at], result.templates) }
-  claim every template in result.templates { has_source(template, sessions) }
+  claim every template in result.templates {
+    (template.name is none and has_source(template.routine, sessions))
+      or any named in joined { named is some(choice) and choice.template == template }
+  }
 
-  repeated = repeated_routines(sessions)
-  var templates = List<Routine>(), memberships = List<Membership>()
-  for session in sessions {
-    (routine, placements) = choose_template(repeated, session)
-    template = templates.find(routine) else templates.size
-    if template == templates.size { templates.push(routine) }
-    memberships.push(Membership { template, placements })
+  repeated = repeated_routines(sessions, joined)
+  var templates = List<Pattern>(), memberships = List<Membership>()
+  for at, session in sessions {
+    choice = joined[at] else choose_template(repeated, session)
+    template = templates.find(choice.template) else templates.size
+    if template == templates.size { templates.push(choice.template) }
+    memberships.push(Membership { template, placements: choice.placements })
   }
 
   Grouping { templates, memberships }
 }
 
 // A session that's like no repeated routine is its own template.
-fn choose_template(repeated: [Routine], session: Routine) -> (Routine, List<Placement>) {
-  claim is_placed(result.0, session, result.1)
-  claim result.0 == session or repeated.has(result.0)
+fn choose_template(repeated: [Routine], session: Routine) -> Choice {
+  claim result.template.name is none
+    and is_placed(result.template.routine, session, result.placements)
+  claim result.template.routine == session or repeated.has(result.template.routine)
 
   if closest(repeated, session) is some(at) and place(repeated[at], session) is some(placements) {
-    return (repeated[at], placements)
+    return Choice { template: Pattern { routine: repeated[at] }, placements }
   }
 
-  (session, List.filled_by(session.size, slot => Placement { slot, first_set: 0 }))
+  placements = List.filled_by(session.size, slot => Placement { slot, first_set: 0 })
+  Choice { template: Pattern { routine: session }, placements }
 }
 
 // The commonest routines go first, so that a rare one is seen as a deviation from them.
-fn repeated_routines(sessions: [Routine]) -> List<Routine> {
+fn repeated_routines(sessions: [Routine], joined: [Choice?]) -> List<Routine> {
   claim every routine in result { has_source(routine, sessions) }
 
   var counts = Map<Routine, Int>()
-  for session in sessions {
+  for at, session in sessions {
     invariant every routine, _ in counts { sessions.has(routine) }
 
-    counts.increment(session)
+    if joined[at] is none { counts.increment(session) }
   }
 
   var repeated = List<Routine>(), one_offs = List<Routine>()

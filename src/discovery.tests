@@ -1,9 +1,15 @@
 import ./helpers { routine }
 
+fn discover_all(sessions: [Routine]) -> Grouping {
+  discover(sessions, List<Choice?>.filled(sessions.size, none))
+}
+
 // Returns each session's template, written as the sessions are.
 fn templates_for(sessions: Str) -> Text {
-  grouping = discover(sessions.split(',').map(session => routine(session)))
-  grouping.memberships.map(member => written(grouping.templates[member.template])).join(", ")
+  grouping = discover_all(sessions.split(',').map(session => routine(session)))
+  grouping.memberships
+    .map(member => written(grouping.templates[member.template].routine))
+    .join(", ")
 }
 
 fn written(slots: [Slot]) -> Text {
@@ -33,7 +39,7 @@ test "a routine is found even if it was never done on its own" {
 }
 
 test "no sessions, and a session of nothing but warmups" {
-  expect discover([]).templates.is_empty()
+  expect discover_all([]).templates.is_empty()
   expect templates_for(", sq:5") == ", sq:5"
 }
 
@@ -47,7 +53,7 @@ table Piece | text: Str {
 
 test "equal sessions share a template, and none is spare" (days: List<List<Piece>>) {
   sessions = days.map(day => routine(day.map(piece => piece.text).join(" ")))
-  grouping = discover(sessions)
+  grouping = discover_all(sessions)
   chosen = grouping.memberships.map(member => member.template)
   for at, session in sessions {
     expect chosen[at] == chosen[sessions.find(session) else panic("it's in the list")]

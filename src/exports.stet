@@ -3,7 +3,9 @@ import json { Json }
 import time { Date }
 import ./deviations { Deviation, deviations_of, is_real }
 import ./discovery { discover }
+import ./fitting { join_routines, only_promotes }
 import ./history { PerformedExercise, keeps_entries, replay, routine_of }
+import ./named_routines { NamedRoutine }
 import ./notebooks { Session }
 import ./routines { Placement, Routine, Slot, is_drawn_from, is_placed }
 import ./weights { Unit }
@@ -24,11 +26,16 @@ pub data PerformedSession {
 pub Export is Json
 pub PerformedSession is Json { skip placements }
 
-pub fn convert(sessions: [Session], unit: Unit) -> Export {
+pub fn convert(sessions: [Session], routines: [NamedRoutine], unit: Unit) -> Export {
   claim result.unit == unit and result.sessions.size == sessions.size
   claim every at, session in sessions {
     result.sessions[at].date == session.date
       and keeps_entries(result.sessions[at].exercises, session.entries, unit)
+  }
+
+  // Routines change nothing about a set, not even a record, except to turn a warmup into work.
+  claim every at, session in sessions {
+    only_promotes(result.sessions[at].exercises, replay(sessions, unit)[at], session.entries)
   }
 
   // Every session has a template, each of whose sets is a working set of that session.
@@ -44,9 +51,12 @@ pub fn convert(sessions: [Session], unit: Unit) -> Export {
 
   // No template has reps that he never set out to do.
   claim every template in result.templates {
-    any session in result.sessions {
-      is_drawn_from(template.exercises, routine_of(session.exercises))
-    }
+    (any routine in routines {
+      template.name == routine.name and template.exercises == routine.slots()
+    })
+      or any session in result.sessions {
+        is_drawn_from(template.exercises, routine_of(session.exercises))
+      }
   }
 
   // A session lists each of its differences from its template once, and nothing else.
@@ -62,12 +72,14 @@ pub fn convert(sessions: [Session], unit: Unit) -> Export {
     }
   }
 
-  days = replay(sessions, unit)
-  grouping = discover(days.map(day => routine_of(day)))
+  var days = replay(sessions, unit)
+  joined = join_routines(routines, sessions, edit days)
+  grouping = discover(days.map(day => routine_of(day)), joined)
 
   var templates = List<Template>()
-  for at, routine in grouping.templates {
-    templates.push(Template { id: at + 1, name: template_name(routine), exercises: routine })
+  for at, pattern in grouping.templates {
+    name = pattern.name else template_name(pattern.routine)
+    templates.push(Template { id: at + 1, name, exercises: pattern.routine })
   }
 
   var performed = List<PerformedSession>()
@@ -78,7 +90,7 @@ pub fn convert(sessions: [Session], unit: Unit) -> Export {
       date: sessions[at].date,
       template: member.template + 1,
       exercises: days[at],
-      deviations: deviations_of(days[at], grouping.templates[member.template], member.placements),
+      deviations: deviations_of(days[at], templates[member.template].exercises, member.placements),
       placements: member.placements,
     })
   }

@@ -1,7 +1,10 @@
 import ./dialect { Dialect }
 import ./notebooks { read_notebook }
 
-fn export_of(text: Str) -> Export { convert(read_notebook(text, Dialect {}).sessions, :kg) }
+fn export_of(text: Str) -> Export {
+  notebook = read_notebook(text, Dialect {})
+  convert(notebook.sessions, notebook.routines, :kg)
+}
 
 test "the whole file for one missed set" {
   expect json.encode(export_of("3/4/19 squat 315x5 got 4"))
@@ -22,4 +25,22 @@ test "templates are named for their work, and numbered by first use" {
   expect export.templates.map(template => template.name).join("; ")
     == "squat 3x5, deadlift 5/3/1; warmups only"
   expect export.sessions.map(session => session.template) == [1, 2, 1]
+}
+
+test "a named template says which of its exercises end in a plus set" {
+  export = export_of("routine Day \"A\" = sq 5/5+, row 1x8\n3/4/19 sq 315x5,9\nrow 135x8")
+  expect json.encode(export).contains(
+    `"templates":[{"id":1,"name":"Day \"A\"","exercises":[`
+      + `{"exercise":"squat","reps":[5,5],"last_set_plus":true},{"exercise":"row","reps":[8]}]}]`
+  )
+}
+
+test "a named template stays apart from a discovered one that's just like it" {
+  export = export_of("3/6/19 sq 315 3x5\nroutine squat 3x5 = sq 3x5\n3/4/19 sq 315 3x5")
+  expect export.sessions.map(session => session.template) == [1, 2]
+}
+
+test "sessions that join a routine have no say in how the others are grouped" {
+  export = export_of("3/4/19 sq 315x5,5,8\nroutine A = sq 3x5\n3/5 sq 315 3x5\n3/6 sq 315 3x5")
+  expect export.templates.map(template => template.name) == ["squat 5/5/8", "A"]
 }

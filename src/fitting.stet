@@ -1,4 +1,5 @@
 // Decides which named routine a session joins, and turns the warmups of its runs into work.
+import ./discovery { Choice, Pattern }
 import ./history { PerformedExercise, PerformedSet, routine_of }
 import ./named_routines { NamedRoutine, Prescription }
 import ./notebooks { Entry, Session }
@@ -6,7 +7,7 @@ import ./routines { Placement, best_start, is_placed }
 import ./runs { find_run }
 
 // A session's exercises as they are once it has joined the routine.
-pub data Fit { routine: Size, exercises: List<PerformedExercise>, placements: List<Placement> }
+data Fit { routine: Size, exercises: List<PerformedExercise>, placements: List<Placement> }
 
 // The visit is as it was, except that sets which he didn't mark as warmups may have become work.
 spec fn is_promoted(visit: PerformedExercise, plain: PerformedExercise, entry: Entry) -> Bool {
@@ -30,8 +31,41 @@ pub spec fn only_promotes(
     and every at, visit in day { is_promoted(visit, plain[at], entries[at]) }
 }
 
+pub spec fn is_template_of(routine: NamedRoutine, template: Pattern) -> Bool {
+  template.name == routine.name and template.routine == routine.slots()
+}
+
+// Returns the routine that each session joins, if any.
+pub fn join_routines(
+  routines: [NamedRoutine],
+  sessions: [Session],
+  edit days: [List<PerformedExercise>],
+) -> List<Choice?> {
+  require days.size == sessions.size
+  claim result.size == sessions.size
+  claim every at, session in sessions {
+    match result[at] {
+      some(choice) => only_promotes(days[at], (old days)[at], session.entries)
+        and is_placed(choice.template.routine, routine_of(days[at]), choice.placements)
+        and any routine in routines { is_template_of(routine, choice.template) }
+      none => days[at] == (old days)[at]
+    }
+  }
+
+  var joined = List<Choice?>.filled(sessions.size, none)
+  for at, session in sessions {
+    found = best_fit(routines, session, days[at]) else continue
+    routine = routines[found.routine]
+    template = Pattern { name: routine.name, routine: routine.slots() }
+    joined[at] = Choice { template, placements: found.placements }
+    days[at] = found.exercises
+  }
+
+  joined
+}
+
 // The routine with the most sets wins, and then the first that was written.
-pub fn best_fit(routines: [NamedRoutine], session: Session, day: [PerformedExercise]) -> Fit? {
+fn best_fit(routines: [NamedRoutine], session: Session, day: [PerformedExercise]) -> Fit? {
   claim if result is some(found) {
     session.routines.has(found.routine)
       and found.routine < routines.size

@@ -44,8 +44,11 @@ fn run(options: Options) {
       and chosen.last_one == options.last_one
   }
 
-  claim before convert(sessions, unit) {
-    last read_notebook returned parsed and sessions == parsed.sessions and unit == options.to
+  claim before convert(sessions, routines, unit) {
+    last read_notebook returned parsed
+      and sessions == parsed.sessions
+      and routines == parsed.routines
+      and unit == options.to
   }
 
   claim before report(_, findings) {
@@ -68,7 +71,7 @@ fn run(options: Options) {
 
   dialect = Dialect { unit: options.from, triple: options.triple, last_one: options.last_one }
   notebook = read_notebook(text, dialect)
-  export = convert(notebook.sessions, options.to)
+  export = convert(notebook.sessions, notebook.routines, options.to)
 
   io.save(target, file_text(export)) catch e { fail Failure.write_failed(e) }
   io.with_stdout(print => print(report(export, notebook.findings))) catch e {

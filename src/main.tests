@@ -456,3 +456,49 @@ test "a routine with a weight or a misplaced plus is refused" with scenarios {
   scheme = each("315 3x5", "5+/3/1")
   expect_refusal("squat 315 3x5\nroutine Monday = squat {scheme}", 3, "expected 'routine NAME =")
 }
+
+test "a routine applies below its line, and can be ended and resumed" with scenarios {
+  notebook = """
+    3/4/19
+    routine Fives = squat 3x5+, row 2x10
+    squat 275x5,5,9
+    row 135 2x10
+    3/6/19
+    squat 280x5,5,8
+    row 135 2x10
+    3/8/19
+    squat 285 3x5
+    end routines
+    3/11/19
+    squat 290x5,5,9
+    row 135 2x10
+    routine Fives = squat 3x5+, row 2x10
+    3/13/19
+    squat 295x5,5,6
+    row 135 2x10
+    """
+  printed = """
+    Converted 23 sets in 5 sessions, with weights in kg.
+
+    Templates
+      1. squat 5/5/9, row 2x10 (2 sessions, 2019-03-04 to 2019-03-11)
+      2. Fives (2 sessions, 2019-03-06 to 2019-03-13)
+      3. squat 3x5 (once, on 2019-03-08)
+
+    Exercises
+      row: 8 sets
+      squat: 15 sets
+
+    """
+  expect_conversion(notebook, printed, [
+    "squat: 275x5 record, 275x5, 275x9 record",
+    "row: 135x10 record, 135x10",
+    "squat: 280x5 record, 280x5, 280x8 record",
+    "row: 135x10, 135x10",
+    "squat: 285x5 record, 285x5, 285x5",
+    "squat: 290x5 record, 290x5, 290x9 record",
+    "row: 135x10, 135x10",
+    "squat: 295x5 record, 295x5, 295x6 record",
+    "row: 135x10, 135x10",
+  ])
+}

@@ -138,6 +138,6 @@ test "the file and the report say what was done" (
 ) {
   diary = diary_of(days, dialect)
   notebook = read_notebook(diary.lines.join(line_end.text), dialect)
-  export = convert(notebook.sessions, unit)
+  export = convert(notebook.sessions, notebook.routines, unit)
   expect_truth(diary, unit, json.encode(export), report(export, notebook.findings))
 }

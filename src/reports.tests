@@ -4,7 +4,7 @@ import ./notebooks { read_notebook }
 
 fn report_on(text: Str) -> Text {
   notebook = read_notebook(text, Dialect {})
-  report(convert(notebook.sessions, :kg), notebook.findings)
+  report(convert(notebook.sessions, notebook.routines, :kg), notebook.findings)
 }
 
 test "the whole report" {

@@ -1,5 +1,4 @@
-// Finds the run of consecutive sets that a routine's scheme stands for, in one visit to an
-// exercise.
+// Finds the consecutive sets that a routine's scheme stands for, in one visit to an exercise.
 //
 // A visit's sets are given twice, since only the logged ones say which warmups he marked himself.
 import ./history { PerformedSet }
