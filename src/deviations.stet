@@ -28,7 +28,7 @@ pub spec fn is_real(
   if working.size == 0 { return false }
   match placements.find_where(placement => placement.slot == slot_count(day[..index])) {
     some(at) => at < template.size
-      and is_real_for_set(deviation, working, template[at].reps, placements[at].first_set)
+      and is_real_for_set(deviation, working, template[at], placements[at].first_set)
     none => deviation
       == Deviation { kind: :extra_exercise, exercise_number: deviation.exercise_number }
   }
@@ -37,7 +37,7 @@ pub spec fn is_real(
 spec fn is_real_for_set(
   deviation: Deviation,
   working: [PerformedSet],
-  planned: [Reps],
+  planned: Slot,
   first_set: Int,
 ) -> Bool {
   number = deviation.working_set else return false
@@ -45,10 +45,12 @@ spec fn is_real_for_set(
     return false
   }
 
-  if first_set < number <= first_set + planned.size {
+  if first_set < number <= first_set + planned.reps.size {
+    (reps, target) = (working[number - 1].reps, planned.reps[number - 1 - first_set])
+    is_plus_set = planned.last_set_plus and number == first_set + planned.reps.size
     deviation.kind is :different_reps
-      and deviation.template_reps == planned[number - 1 - first_set]
-      and deviation.template_reps != deviation.reps
+      and deviation.template_reps == target
+      and if is_plus_set { reps < target } else { reps != target }
   } else {
     deviation.kind is :extra_set and deviation.template_reps is none
   }
@@ -82,9 +84,7 @@ pub fn deviations_of(
 
     exercise_number = index + 1
     if placements.find_where(placement => placement.slot == slot) is some(at) {
-      found.append(
-        set_deviations(exercise_number, working, template[at].reps, placements[at].first_set)
-      )
+      found.append(set_deviations(exercise_number, working, template[at], placements[at].first_set))
     } else {
       found.push(Deviation { kind: :extra_exercise, exercise_number })
     }
@@ -98,7 +98,7 @@ pub fn deviations_of(
 fn set_deviations(
   exercise_number: Int,
   working: [PerformedSet],
-  planned: [Reps],
+  planned: Slot,
   first_set: Size,
 ) -> List<Deviation> {
   claim every deviation: Deviation {
@@ -113,8 +113,11 @@ fn set_deviations(
 
   var found = List<Deviation>()
   for index, set in working {
-    template_reps: Reps? = planned.get(index - first_set)
+    template_reps: Reps? = planned.reps.get(index - first_set)
     if template_reps == set.reps { continue }
+
+    is_plus_set = planned.last_set_plus and index - first_set == planned.reps.size - 1
+    if is_plus_set and template_reps is some(target) and set.reps > target { continue }
 
     kind: Kind = if template_reps is none { :extra_set } else { :different_reps }
     found.push(Deviation {

@@ -31,3 +31,17 @@ test "extra work is numbered by its place in the session" {
     Deviation { kind: :extra_set, exercise_number: 3, working_set: 4, reps: 9 },
   ]
 }
+
+test "a plus set is only one if it falls short" {
+  template = [Slot { exercise: "squat", reps: [5, 5], last_set_plus: true }]
+  for (sets, deviating) in [
+    ("315x5,9", 0),
+    ("315x9,5", 1),
+    ("315x5, 315x5+ got 4", 2),
+    ("315x5,9,9", 3),
+  ] {
+    day = days_of("3/4/19 sq {sets}")[0]
+    found = deviations_of(day, template, [Placement { slot: 0, first_set: 0 }])
+    expect found.size <= 1 and (found.first()?.working_set else 0) == deviating
+  }
+}

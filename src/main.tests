@@ -502,3 +502,46 @@ test "a routine applies below its line, and can be ended and resumed" with scena
     "row: 135x10, 135x10",
   ])
 }
+
+test "each week of 5/3/1 is one template, with three working sets" with scenarios {
+  notebook = """
+    routine 5/3/1 Squat, week 1 = sq 5/5/5+
+    routine 5/3/1 Squat, week 2 = squat 3/3/3+
+    routine 5/3/1 Squat, week 3 = squat 5/3/1+
+    3/4/19
+    squat 160x5, 200x5, 240x3, 260x5, 300x5, 340x8
+    3/11/19
+    squat 160x5, 200x5, 240x3, 280x3, 320x3, 360x6
+    leg curl 90 5x10
+    3/18/19
+    squat 160x5, 200x5, 240x3, 300x5, 340x3, 380x2
+    4/1/19
+    squat 165x5, 205x5, 245x3, 265x5, 310x5, 350x5
+    """
+  printed = """
+    Converted 29 sets in 4 sessions, with weights in kg.
+
+    Templates
+      1. 5/3/1 Squat, week 1 (2 sessions, 2019-03-04 to 2019-04-01)
+      2. 5/3/1 Squat, week 2 (once, on 2019-03-11)
+      3. 5/3/1 Squat, week 3 (once, on 2019-03-18)
+
+    Exercises
+      leg curl: 5 sets
+      squat: 24 sets
+
+    """
+  expect_conversion(notebook, printed, [
+    "squat: 160x5 warmup, 200x5 warmup, 240x3 warmup, 260x5, 300x5, 340x8 record",
+    "squat: 160x5 warmup, 200x5 warmup, 240x3 warmup, 280x3, 320x3, 360x6 record",
+    "leg curl: 90x10 record, 90x10, 90x10, 90x10, 90x10",
+    "squat: 160x5 warmup, 200x5 warmup, 240x3 warmup, 300x5, 340x3, 380x2 record",
+    "squat: 165x5 warmup, 205x5 warmup, 245x3 warmup, 265x5, 310x5, 350x5",
+  ])
+  with_notebook(notebook, () => {
+    [first, second, third, fourth] =
+      converted("").sessions.map(session => session.deviations) else panic("there are four")
+    expect (first + third + fourth).is_empty()
+    expect second.map(found => (found.kind, found.exercise_number)) == [(:extra_exercise, 2)]
+  })
+}
