@@ -10,7 +10,12 @@ import ./notebooks { Session }
 import ./routines { Placement, Routine, Slot, is_drawn_from, is_placed }
 import ./weights { Unit }
 
-pub data Export { unit: Unit, templates: List<Template>, sessions: List<PerformedSession> }
+pub data Export {
+  unit: Unit,
+  templates: List<Template>,
+  sessions: List<PerformedSession>,
+  unused_routines: List<Text> = [],  // These names are for the report, and aren't written.
+}
 
 // Ids count from 1, in the list's order.
 pub data Template { id: Int, name: Text, exercises: Routine }
@@ -23,7 +28,7 @@ pub data PerformedSession {
   placements: List<Placement> = [],  // These show that the template fits, and aren't written.
 }
 
-pub Export is Json
+pub Export is Json { skip unused_routines }
 pub PerformedSession is Json { skip placements }
 
 pub fn convert(sessions: [Session], routines: [NamedRoutine], unit: Unit) -> Export {
@@ -95,7 +100,9 @@ pub fn convert(sessions: [Session], routines: [NamedRoutine], unit: Unit) -> Exp
     })
   }
 
-  Export { unit, templates, sessions: performed }
+  used = Set.of(grouping.templates.filter_map(pattern => pattern.name))
+  unused_routines = routines.map(routine => routine.name).filter(name => not used.has(name))
+  Export { unit, templates, sessions: performed, unused_routines }
 }
 
 // Returns a name such as "squat 3x5, deadlift 5/3/1".

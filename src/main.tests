@@ -545,3 +545,80 @@ test "each week of 5/3/1 is one template, with three working sets" with scenario
     expect second.map(found => (found.kind, found.exercise_number)) == [(:extra_exercise, 2)]
   })
 }
+
+test "the fitting routine with the most sets is joined, and unused ones are named" with scenarios {
+  notebook = """
+    alias prow = pendlay row
+    routine Heavy = squat 1x5, bench 1x5
+    routine Volume = squat 5x5, bench 5x5, prow 3x10
+    routine Also heavy = sq 1x5, bp 1x5
+    routine Pull = dl 1x5
+    3/4/19
+    squat 315 5x5
+    bench 205 5x5
+    prow 155 4x8
+    3/8/19
+    squat 135x5, 185x5, 225x5, 275x5, 365x5
+    bench 205 5x5
+    prow 155 3x10
+    """
+  printed = """
+    Converted 27 sets in 2 sessions, with weights in kg.
+
+    Templates
+      1. Volume (once, on 2019-03-04)
+      2. Heavy (once, on 2019-03-08)
+
+    Routines that no session joined
+      Also heavy
+      Pull
+
+    Exercises
+      bench press: 10 sets
+      pendlay row: 7 sets
+      squat: 10 sets
+
+    """
+  expect_conversion(notebook, printed, [
+    "squat: 315x5 record, 315x5, 315x5, 315x5, 315x5",
+    "bench press: 205x5 record, 205x5, 205x5, 205x5, 205x5",
+    "pendlay row: 155x8 record, 155x8, 155x8, 155x8",
+    "squat: 135x5 warmup, 185x5 warmup, 225x5 warmup, 275x5 warmup, 365x5 record",
+    "bench press: 205x5, 205x5, 205x5, 205x5, 205x5",
+    "pendlay row: 155x10 record, 155x10, 155x10",
+  ])
+}
+
+test "a missed plus set fits a routine, but a back-off or a marked warmup doesn't" with scenarios {
+  notebook = """
+    routine Threes = squat 3/3/3+
+    routine Fives = squat 5/5/5+
+    routine Ones = squat 5/3/1+
+    3/4/19
+    squat 300x5, 340x3, 380x3, 200x10
+    3/11/19
+    squat 260x5 warmup, 300x5, 340x8
+    3/18/19
+    squat 305x5, 345x3, 385x1 missed
+    """
+  printed = """
+    Converted 10 sets in 3 sessions, with weights in kg.
+
+    Templates
+      1. Ones (2 sessions, 2019-03-04 to 2019-03-18)
+      2. squat 1x8 (once, on 2019-03-11)
+
+    Routines that no session joined
+      Threes
+      Fives
+
+    Exercises
+      squat: 10 sets
+
+    """
+  expect_conversion(notebook, printed, [
+    "squat: 300x5, 340x3, 380x3 record, 200x10 record",
+    "squat: 260x5 warmup, 300x5 warmup, 340x8 record",
+    "squat: 305x5, 345x3, 385x0 missed",
+  ])
+}

@@ -14,6 +14,7 @@ pub fn report(export: Export, findings: [Finding]) -> Text {
   var out = "Converted {sets} in {sessions}, with weights in {export.unit.name}.\n"
 
   out.add(section("Templates", template_lines(export)))
+  out.add(section("Routines that no session joined", export.unused_routines))
   out.add(section("Exercises", exercise_lines(export)))
   topics = all_topics()
   for at, topic in topics {
