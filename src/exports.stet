@@ -83,6 +83,12 @@ pub fn convert(sessions: [Session], routines: [NamedRoutine], unit: Unit) -> Exp
 
   var templates = List<Template>()
   for at, pattern in grouping.templates {
+    invariant templates.size == at and every index, template in templates {
+      template.id == index + 1
+        and template.exercises == grouping.templates[index].routine
+        and if grouping.templates[index].name is some(given) { template.name == given }
+    }
+
     name = pattern.name else template_name(pattern.routine)
     templates.push(Template { id: at + 1, name, exercises: pattern.routine })
   }

@@ -1,6 +1,6 @@
 // Decides which named routine a session joins, and turns the warmups of its runs into work.
 import ./discovery { Choice, Pattern }
-import ./history { PerformedExercise, PerformedSet, routine_of }
+import ./history { PerformedExercise, PerformedSet, routine_of, slot_count, work_of }
 import ./named_routines { NamedRoutine, Prescription }
 import ./notebooks { Entry, Session }
 import ./routines { Placement, best_start, is_placed }
@@ -87,12 +87,18 @@ fn best_fit(routines: [NamedRoutine], session: Session, day: [PerformedExercise]
   best
 }
 
+spec fn has_room(visit: PerformedExercise, planned: Prescription, first_set: Size) -> Bool {
+  visit.exercise == planned.slot.exercise
+    and first_set + planned.slot.reps.size <= work_of(visit).size
+}
+
 // Each of the routine's exercises takes the first visit that fits, after that of the one before.
 fn fit(
   routine: NamedRoutine,
   entries: [Entry],
   day: [PerformedExercise],
 ) -> (List<PerformedExercise>, List<Placement>)? {
+  require entries.size == day.size
   claim if result is some((exercises, placements)) {
     only_promotes(exercises, day, entries)
       and is_placed(routine.slots(), routine_of(exercises), placements)
@@ -100,12 +106,27 @@ fn fit(
 
   var exercises = List<PerformedExercise>(), placements = List<Placement>()
   var slot: Size = 0
+  spec var visits: [Int] = []  // Where each placement is among the exercises.
   for at, done in day {
+    invariant only_promotes(exercises, day[..at], entries) and slot == slot_count(exercises)
+    invariant placements.size <= routine.exercises.size
+    invariant every index in 1..placements.size {
+      placements[index - 1].slot < placements[index].slot
+    }
+
+    invariant visits.size == placements.size and every index, placement in placements {
+      0 <= visits[index] < at
+        and placement.slot < slot
+        and placement.slot == slot_count(exercises[..visits[index]])
+        and has_room(exercises[visits[index]], routine.exercises[index], placement.first_set)
+    }
+
     var visit = done
     if routine.exercises.get(placements.size) is some(planned)
         and fit_visit(planned, entries[at], edit visit, is_first: placements.is_empty())
           is some(first_set) {
       placements.push(Placement { slot, first_set })
+      spec visits = visits + [at]
     }
 
     if visit.sets.any(set => set.role is :working) { slot += 1 }
@@ -122,6 +143,9 @@ fn fit_visit(
   edit visit: PerformedExercise,
   is_first: Bool,
 ) -> Size? {
+  claim is_promoted(visit, old visit, entry)
+  claim if result is some(first_set) { has_room(visit, planned, first_set) }
+
   if visit.exercise != planned.slot.exercise { return none }
 
   reps = planned.slot.reps
@@ -132,5 +156,15 @@ fn fit_visit(
 
   start = try find_run(planned, entry.sets, visit.sets)
   for edit set in visit.sets[start..start + reps.size] { set.role = :working }
+  proof run_is_among_work(visit, start, start + reps.size)
   visit.sets[..start].count(set => set.role is :working)
+}
+
+proof fn run_is_among_work(visit: PerformedExercise, start: Int, end: Int) {
+  require 0 <= start <= end <= visit.sets.size
+  require every at in start..end { visit.sets[at].role is :working }
+  claim visit.sets[..start].count(set => set.role is :working) + end - start <= work_of(visit).size
+  decreases end - start
+
+  if start < end { run_is_among_work(visit, start + 1, end) }
 }

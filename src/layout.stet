@@ -19,6 +19,8 @@ pub spec fn Layout.meaning_at(self, at: Int) -> Meaning {
 }
 
 pub spec fn Layout.is_inside_group(self, at: Int) -> Bool {
+  opaque
+
   any start in 0..at {
     @group_at(start) is some(group) and at < start + group.token_count
   }

@@ -8,7 +8,7 @@ import ./sets { Reps }
 import ./tokens { whole_number }
 
 // One exercise of a routine. 5/5/5 may begin among the warmups, and 3x5 may not.
-pub data Prescription { slot: Slot, has_slashes: Bool }
+pub data Prescription { slot: Slot, has_slashes: Bool } where slot.reps.size > 0
 
 pub data NamedRoutine { name: Text, exercises: List<Prescription> }
 

@@ -35,7 +35,7 @@ spec fn is_preferred(sets: [PerformedSet], size: Int, start: Int, other: Int) ->
 
 // Returns where the run begins.
 pub fn find_run(planned: Prescription, logged: [LoggedSet], sets: [PerformedSet]) -> Size? {
-  require planned.slot.reps.size > 0 and logged.size == sets.size
+  require logged.size == sets.size
   claim if result is some(start) { is_run(planned, logged, sets, start) }
   claim every other in 0..sets.size {
     if is_run(planned, logged, sets, other) {
@@ -47,6 +47,19 @@ pub fn find_run(planned: Prescription, logged: [LoggedSet], sets: [PerformedSet]
   var best: Size? = none
   var heaviest = -1
   for start in 0..sets.size - size + 1 {
+    invariant match best {
+      some(found) => found < start
+        and is_run(planned, logged, sets, found)
+        and heaviest == sets[found + size - 1].written.mass()
+      none => heaviest == -1
+    }
+
+    invariant every other in 0..start {
+      if is_run(planned, logged, sets, other) {
+        best is some(found) and is_preferred(sets, size, found, other)
+      }
+    }
+
     if logged[start..start + size].any(set => set.marked_role == :warmup) { continue }
 
     mass = sets[start + size - 1].written.mass()

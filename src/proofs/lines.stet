@@ -49,6 +49,13 @@ proof fn marks_mean_nothing(line: Layout) {
   }
 }
 
+proof fn group_means_nothing(line: Layout, at: Int, group: Group) {
+  require line.group_at(at) == group
+  claim every index in at..at + group.token_count { line.meaning_at(index) is :nothing }
+
+  prove every index in at + 1..at + group.token_count { line.is_inside_group(index) }
+}
+
 proof fn stays_heeded(line: Layout, before: [LoggedSet], sets: [LoggedSet]) {
   require before.size <= sets.size and all_follow_from(sets[..before.size], before)
   claim every index in 0..line.tokens.size {
@@ -80,8 +87,8 @@ proof fn past_group(
   claim is_read_up_to(line, at + group.token_count, sets, [])
 
   prove has_sets_up_to(line, at + group.token_count, sets)
-  prove every index in at..at + group.token_count { line.meaning_at(index) is :nothing }
 
+  group_means_nothing(line, at, group)
   stays_heeded(line, before, sets)
   takes_effect(line, at, words, lead, sets)
 }
