@@ -88,6 +88,15 @@ pub fn read_group(tokens: [Text], dialect: Dialect, is_bodyweight_lift: Bool) ->
     }
   }
 
+  // So that "340x5+ got 3" is left to be a miss, those reps are never under the target.
+  claim if succeeds and result is some(group) {
+    match tokens[..group.token_count] {
+      [_, "x", target, "+", "got", ..] | [_, _, "x", target, "+", "got", ..] if is_number(target) =>
+        whole_number(target) is some(reps) and reps <= group.sets[group.sets.size - 1].reps
+      else => true
+    }
+  }
+
   // A long set with a light weight may be written back to front, so it has to say what it weighs.
   claim if succeeds and result is some(group) {
     every set in group.sets {
