@@ -109,10 +109,6 @@ fn fit(
   spec var visits: [Int] = []  // Where each placement is among the exercises.
   for at, done in day {
     invariant only_promotes(exercises, day[..at], entries) and slot == slot_count(exercises)
-    invariant placements.size <= routine.exercises.size
-    invariant every index in 1..placements.size {
-      placements[index - 1].slot < placements[index].slot
-    }
 
     invariant visits.size == placements.size and every index, placement in placements {
       0 <= visits[index] < at

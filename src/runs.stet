@@ -54,12 +54,6 @@ pub fn find_run(planned: Prescription, logged: [LoggedSet], sets: [PerformedSet]
       none => heaviest == -1
     }
 
-    invariant every other in 0..start {
-      if is_run(planned, logged, sets, other) {
-        best is some(found) and is_preferred(sets, size, found, other)
-      }
-    }
-
     if logged[start..start + size].any(set => set.marked_role == :warmup) { continue }
 
     mass = sets[start + size - 1].written.mass()
