@@ -1,9 +1,7 @@
 # Notes
 
 ## Open questions
-- **Should `squat 5/5/5+, squat 5x10` fit squats that are done with nothing between them?** It doesn't. Each exercise of a routine takes a visit of its own, and those squats are one visit.
-- **Should `315 3x5+ got 3` be a miss on the last set?** The ticket only gives `340x5+ got 3`, so it's still refused, as are `340x5+, got 8` and `3x5+ @ 315`.
-- **Should the plus of `340x5+ belt`, `340x5+; 225x10` or `340x5+ then 225x10` be reported?** We take these for "other pluses", which stay as they are, so they keep five reps and no assumption is listed.
+- **Should `405x1 slingshot PR` be a record?** It isn't. The ticket says "whatever gear I used", but a slingshot and reverse bands count as help, and rule 3 says that a lift that was missed or helped is never a record. So the PR on such a set, as on `405x1 missed PR` or `405x1 spotted PR`, is only listed under "Comments".
 
 ## Rules that must always hold
 1. Every set that I wrote down comes out once, with its date, its weight and the reps that I completed. Every set in the file is one that I did, in the unit that I meant.
@@ -17,6 +15,8 @@
 9. Naming a routine changes nothing about a set, except to turn a warmup into work.
 10. A named template never has a set that I didn't perform that day.
 11. Routines and plus sets change nothing in the file or the report of a notebook that has neither.
+12. A PR mark changes nothing in the file but whether its own set is a record.
+13. A notebook with no PR in it gives the same file as it did before there were PR marks.
 
 ## Other rules
 - "Last one missed" is the last rep, and the report lists each such line. `--last-one set` makes it the last set.
@@ -53,12 +53,15 @@
 - Sessions are sorted by date. A date that's written twice makes two sessions, and one with no sets makes none.
 - Work also begins at a miss, an assist, or three straight sets at 60% of the top weight or more. Lighter sets after it are work too.
 - A session of nothing but warmups gets an empty template.
-- An exercise's first working set is a record. A warmup never is, but a later set has to beat it.
+- An exercise's first working set is a record. A warmup only is if it's marked PR, but a later set has to beat it.
 - Common abbreviations and plurals give one name. Any other spelling is another exercise, which the report's list of exercises shows.
 - A plus set's `+` may follow any group that doesn't end with its weight. After `340x5+ got 8`, the intended reps are 8 too, and a miss on that set is refused, since it may or may not be among the 8.
 - After its sets, `amrap` is a comment unless a colon follows it, or its phrase has already had a word that's no detail or role, as in `no amrap` and `last set amrap`.
-- A bare plus is still reported if only punctuation follows it, or if words lead into the group after its comma. It isn't if the set was missed.
+- A bare plus is still reported if only punctuation follows it, or if words lead into the group after its comma, semicolon or "then". A full stop or `!` is as good as a semicolon. It isn't if the set was missed.
 - Any line that begins with the word `routine` is a routine, and its name ends at the first `=`. Neither it nor `end routines` ends the exercise above, or changes the routines of the session that it's in.
 - A routine's exercise is a name alone, so a remark or a lead-in there is refused, as in `bench w/ chains 8x3`. `bar` and `bw` are weights. Aliases mean what they did on the routine's line.
 - A routine that's written again keeps its first spelling, and its first place for ties and in the report. `3x5` and `5/5/5` are different schemes. Only another routine can take a name, so a template that's discovered may have the same one.
 - A set that's marked `warmup` breaks a run, so the sets on either side of it aren't consecutive.
+- A PR after "then", or one that only a dash or brackets part from the next group after a comma or a semicolon, as in `365x3, (PR) 405x1` and `365x3, PR - 405x1`, stands before that group and marks nothing.
+- `340x8 (amrap) PR! 225x10` is refused, since the lead-in would take the mark from the 340 (rule 7).
+- Words that aren't understood undo a PR wherever they come from: another remark on the group, an "all" on the line, or the exercise's name.
