@@ -424,7 +424,7 @@ fn is_plus_at_end(gap: [Text]) -> Bool {
 
 // The last phrase leads into the next group, but any other may be a remark on the plus set.
 fn is_plus_before_group(gap: [Text]) -> Bool {
-  if gap is not ["+", ",", ..] { return false }
+  if gap is not ["+", "," | ";" | "then", ..] { return false }
   phrases = gap[1..].split_where(token => is_separator(token))
   phrases[..phrases.size - 1].all(words => is_only_lead_ins(words))
 }

@@ -304,7 +304,9 @@ test "a plus set with no count keeps its target, as a guess" {
   expect shown("sq 315 2x5+") == "squat: 315x5, 315x5"
   expect assumed_targets(each("sq 315 2x5+", "sq 315x5,5+.", "dips 2x8+")) == [false, true]
   for lead in ["", "then", "back off", "back off -", "slingshot"] {
-    expect assumed_targets("sq 340x5+, {lead} 225x10") == [true, false]
+    for joint in [",", ";", " then"] {
+      expect assumed_targets("sq 340x5+{joint} {lead} 225x10") == [true, false]
+    }
   }
 
   expect assumed_targets("sq 300x5+, 320x3, 340x1+") == [true, false, true]
@@ -321,6 +323,10 @@ test "nothing is assumed of any other plus" {
     "340x5+ got 8",
     "340x5+, got 3, 225x10",
     "340x5+, belt, 225x10",
+    "340x5+; got 3; 225x10",
+    "340x5+; belt; 225x10",
+    "340x5+ - 225x10",
+    "340x5+ belt",
     "missed 340x5+",
     "340x0+",
   )
