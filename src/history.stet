@@ -1,6 +1,6 @@
 // Turns the notebook's sets into the app's: converted, with their roles and records.
 import ./notebooks { Entry, Session }
-import ./records { Bests, counts_for_records }
+import ./records { Bests, counts_for_records, is_marked_record }
 import ./routines { Routine, Slot }
 import ./sets { LoggedSet, Outcome, Reps, Role }
 import ./warmups { roles_of }
@@ -26,7 +26,19 @@ spec fn keeps_set(performed: PerformedSet, logged: LoggedSet, unit: Unit) -> Boo
     and performed.intended_reps == logged.intended_reps
     and performed.outcome == logged.outcome
     and performed.counts_for_records == is_fair_lift(logged)
-    and if not is_fair_lift(logged) { not performed.is_record }
+    and (if logged.outcome is :missed | :assisted { not performed.is_record })
+    and if is_proud_lift(logged) {
+      performed.is_record
+    } else {
+      is_fair_lift(logged) or not performed.is_record
+    }
+}
+
+// He wrote PR after a lift that he finished by himself, and no word casts doubt on it.
+spec fn is_proud_lift(set: LoggedSet) -> Bool {
+  set.is_marked_pr
+    and set.outcome is not :missed | :assisted
+    and every detail in set.details { detail is not :unknown }
 }
 
 // He lifted just the weight on the bar, all the way and by himself, as far as we can tell.
@@ -41,7 +53,7 @@ spec fn keeps_entry(performed: PerformedExercise, entry: Entry, unit: Unit) -> B
     and every at, set in entry.sets { keeps_set(performed.sets[at], set, unit) }
 }
 
-// Each set comes out once, in its place, and only a fair lift is a record.
+// Each set comes out once, in its place, and only a fair or a proud lift is a record.
 pub spec fn keeps_entries(performed: [PerformedExercise], entries: [Entry], unit: Unit) -> Bool {
   performed.size == entries.size
     and every at, entry in entries { keeps_entry(performed[at], entry, unit) }
@@ -88,7 +100,7 @@ fn replay_entry(entry: Entry, roles: [Role], unit: Unit, edit bests: Bests) -> P
 
   var sets = List<PerformedSet>()
   for at, set in entry.sets {
-    // A warmup isn't celebrated, but a later set has to beat it.
+    // An unmarked warmup isn't celebrated, but a later set has to beat it.
     is_best = bests.add(set)
     sets.push(PerformedSet {
       weight: set.weight.amount_in(unit),
@@ -98,7 +110,7 @@ fn replay_entry(entry: Entry, roles: [Role], unit: Unit, edit bests: Bests) -> P
       role: roles[at],
       outcome: set.outcome,
       counts_for_records: counts_for_records(set),
-      is_record: is_best and roles[at] is :working,
+      is_record: is_marked_record(set) or (is_best and roles[at] is :working),
     })
   }
 

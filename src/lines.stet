@@ -378,7 +378,7 @@ fn read_sets(
     }
 
     if is_separator(token) or at == tokens.size {
-      remark = read_remark(words)
+      remark = read_remark(words, may_mark_pr: true)
       remark.apply(edit sets, group_start, dialect)
       line_details.extend(remark.line_details())
       spec remark_end = if is_separator(token) { at - 1 } else { at }

@@ -13,6 +13,7 @@ import ./named_routines { NamedRoutine, read_routine }
 import ./outcomes { mentions_outcome }
 import ./plans { is_plan }
 import ./problems { Problem }
+import ./records { is_marked_record }
 import ./sets { Guess, LoggedSet }
 import ./tokens { add_words, is_number, is_word, tokenize }
 import ./weights { Unit, unit_named }
@@ -28,7 +29,7 @@ pub data Session {
 
 // A line that says something which the app's file won't.
 pub data Finding { topic: Topic, line_number: Int, date: Date?, text: Text }
-pub type Topic = detail(Detail) | guess(Guess) | note
+pub type Topic = marked_record | detail(Detail) | guess(Guess) | note
 
 // The sessions are in order of date, and the routines in the order that they were first written.
 pub data Notebook { sessions: List<Session>, routines: List<NamedRoutine>, findings: List<Finding> }
@@ -270,6 +271,9 @@ fn topics(sets: [LoggedSet]) -> List<Topic> {
   for set in sets {
     for detail in set.details { found.push_unique(:detail(detail)) }
     if set.guess is some(guess) { found.push_unique(:guess(guess)) }
+    if set.is_marked_pr {
+      found.push_unique(if is_marked_record(set) { :marked_record } else { :detail(:comment) })
+    }
   }
 
   found

@@ -8,6 +8,11 @@ pub fn counts_for_records(set: LoggedSet) -> Bool {
   set.outcome is :completed and not set.details.any(detail => detail.rules_out_record)
 }
 
+// A PR mark overrules gear and earlier lifts, but not a miss, help, or words such as "almost".
+pub fn is_marked_record(set: LoggedSet) -> Bool {
+  set.is_marked_pr and set.outcome is :completed and not set.details.has(:unknown)
+}
+
 data Lift { mass: Int, reps: Int }
 
 fn Lift.matches(self, other: Lift) -> Bool { @mass >= other.mass and @reps >= other.reps }

@@ -17,6 +17,7 @@ pub data Remark {
   outcome_words: List<Text> = [],
   is_about_whole_line: Bool = false,
   has_label: Bool = false,  // Unlike a detail, a label beside a name doesn't cover later lines.
+  has_pr_mark: Bool = false,
 }
 
 // A stray word among the outcome words isn't lost, since `apply` refuses it.
@@ -57,7 +58,11 @@ pub fn Remark.rules_out_record(self) -> Bool {
 
 // Such a remark, as in "missed (both)", can only stretch another.
 pub fn Remark.says_only_all(self) -> Bool {
-  @is_about_whole_line and @outcome_words.is_empty() and @details.is_empty() and @role is none
+  @is_about_whole_line
+    and @outcome_words.is_empty()
+    and @details.is_empty()
+    and @role is none
+    and not @has_pr_mark
 }
 
 pub fn Remark.line_details(self) -> List<Detail> {
@@ -70,8 +75,8 @@ pub table role_named(word: Str) -> Role? {
   else                          => none
 }
 
-// Only words that lead into a group may hold lead-ins.
-pub fn read_remark(words: [Text], is_lead: Bool = false) -> Remark {
+// Only words that lead into a group may hold lead-ins. A PR that can't be a mark is a comment.
+pub fn read_remark(words: [Text], is_lead: Bool = false, may_mark_pr: Bool = false) -> Remark {
   claim if succeeds {
     every word in words { result.carries(meaning_of(word, has_qualifier(words))) }
   }
@@ -95,6 +100,9 @@ pub fn read_remark(words: [Text], is_lead: Bool = false) -> Remark {
         and not says_which_sets(others, rest[..size]) {
       if kind is :label { remark.has_label = true }
       used = size
+    } else if may_mark_pr and rest is ["pr", ..] | ["new", "pr", ..] {
+      remark.has_pr_mark = true
+      if word == "new" { used = 2 }
     } else if effort_size(rest) is some(size) {
       remark.details.push_unique(:effort)
       used = size
@@ -213,4 +221,6 @@ pub fn Remark.apply(self, edit line_sets: [LoggedSet], group_start: Size, dialec
     set.add_details(@details)
     if @has_label { set.add_detail(:comment) }
   }
+
+  if @has_pr_mark { line_sets[line_sets.size - 1].is_marked_pr = true }
 }

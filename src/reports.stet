@@ -91,13 +91,15 @@ fn exercise_lines(export: Export) -> List<Text> {
 fn all_topics() -> List<Topic> {
   claim every topic: Topic { result.has(topic) }
 
-  Guess.all.map(guess => Topic.guess(guess))
+  [Topic.marked_record]
+    + Guess.all.map(guess => Topic.guess(guess))
     + Detail.all.map(detail => Topic.detail(detail))
     + [Topic.note]
 }
 
 fn heading(topic: Topic) -> Text {
   match topic {
+    :marked_record => "Records marked PR"
     :guess(:last_rep_missed) => "Assumed: only the last rep was missed"
     :guess(:no_reps_completed) => "Assumed: no rep of a missed set was completed"
     :guess(:only_target) => "Assumed: a plus set got only its target"

@@ -19,6 +19,7 @@ pub data LoggedSet {
   guess: Guess? = none,
   has_final_reps: Bool = false,  // He said what a plus set got, so no miss can take reps off it.
   marked_role: Role? = none,
+  is_marked_pr: Bool = false,  // He wrote PR after it, though that may not make it a record.
   details: List<Detail> = [],
 }
 

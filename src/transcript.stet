@@ -63,6 +63,9 @@ spec fn has_topic(reading: SetLine, topic: Topic) -> Bool {
 
 spec fn is_topic_of(set: LoggedSet, topic: Topic) -> Bool {
   match topic {
+    :marked_record => is_marked_record(set)
+    :detail(:comment) =>
+      set.details.has(:comment) or (set.is_marked_pr and not is_marked_record(set))
     :detail(detail) => set.details.has(detail)
     :guess(guess) => set.guess == guess
     :note => false
