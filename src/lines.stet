@@ -366,6 +366,14 @@ fn read_sets(
       and not words.is_empty()
       and is_only_lead_ins(words)
     if is_mark_in_lead and lead_end(tokens, at, is_bodyweight, dialect) is some(end) {
+      // In "340x8 (amrap) PR! 225x10", the lead-in would take the mark from the 340.
+      for index in at..end {
+        (earlier, later) = (tokens[gap_start..index], tokens[index..])
+        if later[0] == "pr" and not is_before_group(earlier, later, is_bodyweight, dialect) {
+          fail Problem.words_between_sets
+        }
+      }
+
       words.extend(without_marks(tokens[at..end]))
       proof past_lead(line, at - 1, sets, waiting, end, words)
       at = end
@@ -378,7 +386,9 @@ fn read_sets(
     }
 
     if is_separator(token) or at == tokens.size {
-      remark = read_remark(words, may_mark_pr: true)
+      may_mark_pr = words.has("pr")
+        and not is_before_group(tokens[gap_start..at - 1], tokens[at - 1..], is_bodyweight, dialect)
+      remark = read_remark(words, may_mark_pr: may_mark_pr)
       remark.apply(edit sets, group_start, dialect)
       line_details.extend(remark.line_details())
       spec remark_end = if is_separator(token) { at - 1 } else { at }
@@ -452,6 +462,20 @@ fn may_be_about_next_group(gap: [Text]) -> Bool {
 
   // The last phrase leads straight into the second group, so it was given to that one.
   phrases[..phrases.size - 1].any(words => read_remark(words, is_lead: true).rules_out_record())
+}
+
+// Whether a PR belongs with the next group, as in "365x3, (PR) 405x1" or "365x3, then PR". `before`
+// runs from the latest group up to it, and `after` is the rest of the line.
+fn is_before_group(before: [Text], after: [Text], is_bodyweight: Bool, dialect: Dialect) -> Bool {
+  if before.has("then") { return true }
+
+  is_after_comma = before.any(token => token is "," | ";")
+  for at, token in after {
+    if token is "," | ";" | "then" or (token == "--" and not is_after_comma) { return false }
+    if read_group(after[at..], dialect, is_bodyweight) is not none { return true }
+  }
+
+  false
 }
 
 // Returns the words after a line's last group that may be about the line below, as in

@@ -76,3 +76,43 @@ test "a marked set that doesn't count blocks no later record" {
   days = days_of("3/4/19 squat 405x1 chains PR\n3/8/19 squat 385x1")
   expect days.map(day => day[0].sets[0].is_record) == [true, true]
 }
+
+test "a PR that's set off in front of a group isn't given to the one before" {
+  gap = each(", (PR)", "; PR -", ", top set (PR)", ", (PR) top set", " then PR,", ", then PR\n")
+  expect records_in("365x3{gap} 405x1") == ".."
+  expect topics_in("365x3{gap} 405x1") == Set.of([Topic.detail(:comment)])
+}
+
+test "a PR that's closer to the group before it stays there" {
+  gap = each(" (PR)", " - new PR -", ", PR!", ", (PR).", ", new PR then", ", PR, back off -")
+  expect records_in("405x1{gap} 315x5") == "R."
+}
+
+table Gap | written: Str | without_lead_in: Str {
+  pr      | " PR"        | " PR"
+  lead_in | " up to"     | ""
+  comma   | ","          | ","
+  stop    | ";"          | ";"
+  dash    | " -"         | " -"
+  then    | " then"      | " then"
+}
+
+// Returns none if the line is refused, or has words that aren't understood.
+fn clear_records_in(line: Str) -> Text? {
+  topics = topics_in(line) catch _ { return none }
+  if topics.has(:detail(:unknown)) { none } else { records_in(line) }
+}
+
+test "a lead-in never moves a PR" {
+  var gaps: List<List<Gap>> = [[]]
+  for _ in 0..5 {
+    gaps = gaps.flat_map(gap => Gap.all.map(next => gap + [next]))
+  }
+
+  for gap in gaps.filter(each => each.has(:pr) and each.has(:lead_in)) {
+    led_in = clear_records_in("365x3{gap.map(each => each.written).join("")} 405x1") else continue
+    expect led_in == records_in("365x3{gap.map(each => each.without_lead_in).join("")} 405x1")
+  }
+
+  expect clear_records_in("340x8 (amrap) PR! 225x10") is none
+}
