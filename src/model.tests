@@ -4,6 +4,7 @@ import json
 import ./dialect { Dialect }
 import ./exports { Export, convert }
 import ./history { PerformedSet }
+import ./model_lines { Mark }
 import ./model_notebooks { Day, Diary, Done, diary_of }
 import ./notebooks { read_notebook }
 import ./reports { report }
@@ -62,7 +63,8 @@ fn expect_sets(export: Export, diary: Diary, unit: Unit) {
   }
 }
 
-fn expect_records(export: Export) {
+fn expect_records(export: Export, diary: Diary) {
+  lifted = diary.workouts.sorted_by(each => each.date[..]).flat_map(each => each.sets)
   var seen = List<Fact>()
   for done in export.sessions.flat_map(session => session.exercises) {
     for set in done.sets {
@@ -73,7 +75,8 @@ fn expect_records(export: Export) {
           and earlier.weight >= fact.weight
           and earlier.reps >= fact.reps
       )
-      expect set.is_record == (fact.counts and set.role is :working and not was_matched)
+      is_earned = fact.counts and set.role is :working and not was_matched
+      expect set.is_record == (is_earned or lifted[seen.size].is_marked_record())
       seen.push(fact)
     }
   }
@@ -118,7 +121,7 @@ fn expect_reported(printed: Str, diary: Diary) {
 pub fn expect_truth(diary: Diary, unit: Unit, file: Str, printed: Str) {
   export = json.decode<Export>(file)
   expect_sets(export, diary, unit)
-  expect_records(export)
+  expect_records(export, diary)
   expect_templates(export)
   expect_reported(printed, diary)
 }
@@ -140,4 +143,32 @@ test "the file and the report say what was done" (
   notebook = read_notebook(diary.lines.join(line_end.text), dialect)
   export = convert(notebook.sessions, notebook.routines, unit)
   expect_truth(diary, unit, json.encode(export), report(export, notebook.findings))
+}
+
+fn export_of(text: Str, dialect: Dialect) -> Export {
+  notebook = read_notebook(text, dialect)
+  convert(notebook.sessions, notebook.routines, :kg)
+}
+
+test "a PR changes nothing in the file but its own set's record" (
+  days: List<Day>,
+  dialect: Dialect,
+) {
+  diary = diary_of(days, dialect)
+  marked = diary.lines.join("\n")
+  var plain = copy marked
+  for mark in Mark.all[1..] { plain = plain.replace(mark.written, "") }
+
+  lifted = diary.workouts.sorted_by(each => each.date[..]).flat_map(each => each.sets)
+  var expected = export_of(plain, dialect), at = 0
+  for edit session in expected.sessions {
+    for edit done in session.exercises {
+      for edit set in done.sets {
+        if lifted[at].is_marked_record() { set.is_record = true }
+        at += 1
+      }
+    }
+  }
+
+  expect export_of(marked, dialect) == expected
 }

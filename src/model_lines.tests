@@ -38,6 +38,13 @@ pub table Ending  | written: Str {
   last_set_helped | "last set assisted"
 }
 
+pub table Mark | written: Str {
+  unmarked     | ""
+  pr           | " (PR)"
+  new_pr       | ", new pr!"
+  all_pr       | " - all PR"
+}
+
 pub table Joint | written: Str {
   comma         | ", "
   semicolon     | "; "
@@ -57,6 +64,7 @@ pub data Work {
   gear: Gear,
   ending: Ending,
   ending_place: Place,
+  mark: Mark,
 }
 
 pub type Works = List<Work> where 1 <= it.size <= 3
@@ -70,6 +78,7 @@ pub data Lifted {
   reps: Int,
   outcome: Outcome,
   gear: Gear,
+  is_marked: Bool,
 }
 
 pub fn Line.written(self, dialect: Dialect) -> Text {
@@ -77,12 +86,14 @@ pub fn Line.written(self, dialect: Dialect) -> Text {
   for at, work in @works {
     group = work.group(@has_units, dialect) + work.gear.written
     ending = work.ending.written
-    parts.push(match work.ending_place {
+    part: Text = match work.ending_place {
       _ if work.ending is :clean => group
       :in_front if at == @works.size - 1 and @has_ending_in_front(dialect) => "{ending} {group}"
       :in_brackets => "{group} ({ending})"
       :after_comma | :in_front => "{group}, {ending}"
-    })
+    }
+
+    parts.push(part + work.mark.written)
   }
 
   parts.join(@joint.written)
@@ -133,6 +144,7 @@ pub fn Line.lifted(self, dialect: Dialect) -> List<Lifted> {
       reps,
       outcome,
       gear: work.gear,
+      is_marked: work.mark is not :unmarked and at == work.sets - 1,
     }
   }))
 }

@@ -37,6 +37,12 @@ pub data Diary {
   reported: List<(Text, Text)> = [],  // Each is a heading of the report, and a line under it.
 }
 
+pub fn Done.is_marked_record(self) -> Bool {
+  @set.is_marked
+    and @set.outcome is :completed
+    and [@set.gear, @name_gear].all(gear => gear is not :slingshot | :unheard_of)
+}
+
 table gear_heading(gear: Gear) -> Str? {
   :no_gear    => none
   :belt       => "Belts, wraps, sleeves and straps"
@@ -125,7 +131,12 @@ fn Diary.add_line(edit self, start: Str, line: Line, block: Block) {
   @lines.push(if block.opening is :aliased { text.replace("missed", "NG") } else { text })
   for set in line.lifted(@dialect) {
     edit workout = @workouts.last() else panic("a day has begun")
-    workout.sets.push(Done { exercise: block.lift.exercise, set, name_gear: block.gear })
+    done = Done { exercise: block.lift.exercise, set, name_gear: block.gear }
+    workout.sets.push(done)
+    if set.is_marked {
+      @report(if done.is_marked_record() { "Records marked PR" } else { "Not recorded: Comments" })
+    }
+
     for gear in [set.gear, block.gear] {
       if gear_heading(gear) is some(heading) { @report("Not recorded: {heading}") }
     }

@@ -21,6 +21,7 @@ table Remark | written: Str {
   amrap      | " amrap"
   warmup     | " warmup"
   missed     | " missed"
+  pr         | " PR"
 }
 
 type Scheme = List<Count> where 1 <= it.size <= 3
