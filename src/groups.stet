@@ -65,6 +65,7 @@ pub fn read_group(tokens: [Text], dialect: Dialect, is_bodyweight_lift: Bool) ->
       set.weight == group.sets[0].weight
         and set.intended_reps == max(set.reps, 1)
         and is_consistent(set)
+        and not set.is_marked_pr
     }
   }
 

@@ -77,6 +77,15 @@ pub spec fn Layout.is_read_as(self, sets: [LoggedSet]) -> Bool {
   all_follow_from(sets, @sets_from(0)) and every at in 0..@tokens.size { @is_heeded(at, sets) }
 }
 
+// Each set with a PR mark is the last of a group that a "pr" is about.
+pub spec fn Layout.has_marks_of(self, sets: [LoggedSet]) -> Bool {
+  every at, set in sets {
+    if set.is_marked_pr {
+      any index, token in @tokens { token == "pr" and @target_of(index) == at }
+    }
+  }
+}
+
 pub spec fn Layout.has_reps_of(self, sets: [LoggedSet]) -> Bool {
   sets.size <= @sets_from(0).size and every at, set in sets { set.reps == @sets_from(0)[at].reps }
 }

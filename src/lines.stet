@@ -54,7 +54,7 @@ spec fn SetLine.heeds_head(self, meaning: Meaning) -> Bool {
     :outcome(:missed) => @sets.last() is some(set) and set.outcome is :missed
     :outcome(_) => is_on_every_set and (@subject.is_assisted or not @names_exercise)
     :detail(detail) => is_on_every_set and (@subject.details.has(detail) or not @names_exercise)
-    :some_detail | :nothing => true
+    :some_detail | :comment_or_mark | :detail_or_mark | :nothing => true
   }
 }
 
@@ -70,6 +70,11 @@ pub fn read_set_line(tokens: [Text], previous: Subject?, dialect: Dialect) -> Se
   // No rep is taken away unless the line says so.
   claim if succeeds and not mentions_outcome(tokens) {
     result.subject.layout(tokens[head_size..], dialect).has_reps_of(result.sets)
+  }
+
+  // No set is marked PR unless the line says so of its group.
+  claim if succeeds {
+    result.subject.layout(tokens[head_size..], dialect).has_marks_of(result.sets)
   }
 
   // A miss, help or such gear as chains can't get lost in the exercise's name.
@@ -294,9 +299,11 @@ fn read_sets(
   is_bodyweight: Bool,
   dialect: Dialect,
 ) -> List<LoggedSet> {
+  proved require not head.has_pr_mark
   spec line = Layout { tokens, dialect, is_bodyweight }
   spec is_without_outcome = head.outcome_words.is_empty() and not mentions_outcome(tokens)
   claim if succeeds { line.is_read_as(result) }
+  claim if succeeds { line.has_marks_of(result) }
   claim if succeeds and is_without_outcome { line.has_reps_of(result) }
   claim if succeeds and head.mentions(:missed) {
     result.last() is some(set) and set.outcome is :missed
@@ -314,6 +321,8 @@ fn read_sets(
     invariant at <= tokens.size and (at < tokens.size or words.is_empty())
     invariant sets.size > 0 or not is_after_separator
     invariant is_read_up_to(line, at, sets, words)
+    invariant line.has_marks_of(sets)
+    invariant if words.has("pr") and line.group_at(at) is none { has_pr_for(line, at) }
     invariant if is_without_outcome { not mentions_outcome(words) and line.has_reps_of(sets) }
     invariant if head.mentions(:missed) and group_start == 0 and sets.last() is some(set) {
       set.outcome is :missed
@@ -490,7 +499,9 @@ fn lead_into_next_line(gap: [Text]) -> [Text] {
 // Returns where the next group begins, or none if a comma or the line's end comes first.
 fn lead_end(tokens: [Text], start: Size, is_bodyweight: Bool, dialect: Dialect) -> Size? {
   spec line = Layout { tokens, dialect, is_bodyweight }
-  claim if succeeds and result is some(end) { is_one_lead(line, start, end) }
+  claim if succeeds and result is some(end) {
+    is_one_lead(line, start, end) and line.group_at(end) is not none
+  }
 
   var last_mark = start
   for at in start..tokens.size {
@@ -514,7 +525,7 @@ fn lead_end(tokens: [Text], start: Size, is_bodyweight: Bool, dialect: Dialect) 
 
 // Unknown words before a group may name another exercise, or a plan: ", next week 325x5".
 fn read_lead(words: [Text]) -> Remark {
-  claim if succeeds { result.conveys(words) }
+  claim if succeeds { result.conveys(words) and not result.has_pr_mark }
 
   lead = read_remark(words, is_lead: true)
   if lead.details.has(:unknown) { fail Problem.words_between_sets }

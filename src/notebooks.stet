@@ -268,15 +268,35 @@ fn topics(sets: [LoggedSet]) -> List<Topic> {
   }
 
   var found = List<Topic>()
-  for set in sets {
-    for detail in set.details { found.push_unique(:detail(detail)) }
-    if set.guess is some(guess) { found.push_unique(:guess(guess)) }
-    if set.is_marked_pr {
-      found.push_unique(if is_marked_record(set) { :marked_record } else { :detail(:comment) })
+  for at, set in sets {
+    invariant every topic: Topic {
+      found.has(topic) == any done in sets[..at] { is_topic_of(done, topic) }
     }
+
+    add_topics(edit found, set)
   }
 
   found
+}
+
+fn add_topics(edit found: List<Topic>, set: LoggedSet) {
+  claim every topic: Topic {
+    found.has(topic) == ((old found).has(topic) or is_topic_of(set, topic))
+  }
+
+  for at, detail in set.details {
+    invariant every topic: Topic {
+      found.has(topic)
+        == ((old found).has(topic) or (topic is :detail(done) and set.details[..at].has(done)))
+    }
+
+    found.push_unique(:detail(detail))
+  }
+
+  if set.guess is some(guess) { found.push_unique(:guess(guess)) }
+  if set.is_marked_pr {
+    found.push_unique(if is_marked_record(set) { :marked_record } else { :detail(:comment) })
+  }
 }
 
 fn Reader.end_exercise(edit self) {

@@ -42,6 +42,10 @@ pub fn apply_outcome(edit group: [LoggedSet], words: [Text], dialect: Dialect) {
   require group.size > 0
   claim if succeeds { all_follow_from(group, old group) }
   claim if succeeds {
+    every at, set in group { set.is_marked_pr == (old group)[at].is_marked_pr }
+  }
+
+  claim if succeeds {
     every word in words { is_phrase_word(word) }
   }
 

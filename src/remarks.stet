@@ -27,9 +27,11 @@ pub spec fn Remark.carries(self, meaning: Meaning) -> Bool {
       outcome_named(word) == outcome or (word == "got" and outcome is :missed)
     }
     :detail(detail) => @details.has(detail)
-    :some_detail => @details.size > 0
+    :some_detail | :detail_or_mark => @details.size > 0
       or @has_label
+      or (meaning is :detail_or_mark and @has_pr_mark)
       or any word in @outcome_words { not is_phrase_word(word) }
+    :comment_or_mark => @details.has(:comment) or @has_pr_mark
     :nothing => true
   }
 }
@@ -83,12 +85,14 @@ pub fn read_remark(words: [Text], is_lead: Bool = false, may_mark_pr: Bool = fal
 
   claim if succeeds { result.conveys(words) }
   claim if succeeds and not mentions_outcome(words) { result.outcome_words.is_empty() }
+  claim if succeeds and result.has_pr_mark { may_mark_pr and words.has("pr") }
 
   var remark = Remark { is_about_whole_line: words.any(word => word is "all" | "both") }
   var others = List<Text>(), rest = words
   while rest is [word, ..] {
     invariant rest.size <= words.size and rest == words[words.size - rest.size..]
     invariant remark.outcome_words.is_empty()
+    invariant if remark.has_pr_mark { may_mark_pr and words.has("pr") }
     invariant every other in others { words.has(other) and detail_named(other) is none }
     invariant every at in 0..words.size - rest.size {
       others.has(words[at]) or remark.carries(meaning_of(words[at], has_qualifier(words)))
@@ -203,6 +207,14 @@ pub fn Remark.apply(self, edit line_sets: [LoggedSet], group_start: Size, dialec
   claim if succeeds {
     every at, set in line_sets {
       if at < group_start or @outcome_words.is_empty() { set.reps == (old line_sets)[at].reps }
+    }
+  }
+
+  // A PR marks the last set and no other, even beside "all".
+  claim if succeeds {
+    every at, set in line_sets {
+      set.is_marked_pr
+        == ((old line_sets)[at].is_marked_pr or (@has_pr_mark and at == line_sets.size - 1))
     }
   }
 

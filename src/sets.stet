@@ -28,13 +28,14 @@ pub spec fn is_consistent(set: LoggedSet) -> Bool {
   if set.outcome is :missed { set.reps < set.intended_reps } else { set.reps == set.intended_reps }
 }
 
-// All that remarks may do to a set. None takes back a miss, help or a detail.
+// All that remarks may do to a set. None takes back a miss, help, a detail or a PR.
 pub spec fn follows_from(set: LoggedSet, earlier: LoggedSet) -> Bool {
   set.weight == earlier.weight
     and set.intended_reps == earlier.intended_reps
     and (is_consistent(set) or not is_consistent(earlier))
     and (set.outcome is :missed or earlier.outcome is not :missed)
     and (set.outcome is not :completed or earlier.outcome is :completed)
+    and (set.is_marked_pr or not earlier.is_marked_pr)
     and every detail in earlier.details { set.details.has(detail) }
 }
 
@@ -59,6 +60,7 @@ pub fn LoggedSet.add_detail(edit self, detail: Detail) {
 
 pub fn LoggedSet.add_details(edit self, details: [Detail]) {
   claim follows_from(self, old self) and @reps == old @reps
+  claim @is_marked_pr == old @is_marked_pr
   claim every detail in details { @details.has(detail) }
   claim if details.has(:slingshot) or details.has(:reverse_bands) { @outcome is not :completed }
 

@@ -27,6 +27,13 @@ spec fn is_read_up_to(line: Layout, at: Int, sets: [LoggedSet], words: [Text]) -
     }
 }
 
+// There's a "pr" that's about the same group as this token.
+spec fn has_pr_for(line: Layout, at: Int) -> Bool {
+  any index, token in line.tokens {
+    token == "pr" and line.target_of(index) == line.target_of(at)
+  }
+}
+
 // No group begins here, and no separator follows a word that rules out a record.
 spec fn is_one_lead(line: Layout, start: Int, end: Int) -> Bool {
   0 <= start <= end < line.tokens.size and every index in start..end {
@@ -118,6 +125,7 @@ proof fn past_word(line: Layout, at: Int, sets: [LoggedSet], words: [Text]) {
   require 0 <= at < line.tokens.size and line.tokens[at] is not "," | ";" | "--" | "then"
   require is_read_up_to(line, at, sets, words) and line.group_at(at) is none
   claim is_read_up_to(line, at + 1, sets, words + [line.tokens[at]])
+  claim if line.tokens[at] == "pr" or has_pr_for(line, at) { has_pr_for(line, at + 1) }
 }
 
 proof fn across_words(line: Layout, start: Int, end: Int) {
