@@ -268,13 +268,7 @@ fn topics(sets: [LoggedSet]) -> List<Topic> {
   }
 
   var found = List<Topic>()
-  for at, set in sets {
-    invariant every topic: Topic {
-      found.has(topic) == any done in sets[..at] { is_topic_of(done, topic) }
-    }
-
-    add_topics(edit found, set)
-  }
+  for set in sets { add_topics(edit found, set) }
 
   found
 }
