@@ -64,4 +64,4 @@
 - A set that's marked `warmup` breaks a run, so the sets on either side of it aren't consecutive.
 - A PR after "then", or one that only a dash or brackets part from the next group after a comma or a semicolon, as in `365x3, (PR) 405x1` and `365x3, PR - 405x1`, stands before that group and marks nothing.
 - `340x8 (amrap) PR! 225x10` is refused, since the lead-in would take the mark from the 340 (rule 7).
-- Words that aren't understood undo a PR wherever they come from: another remark on the group, an "all" on the line, or the exercise's name.
+- Words that aren't understood undo a PR wherever they come from: another remark on the group, an "all" on the line, or a remark beside the exercise's name.
