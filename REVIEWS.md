@@ -86,3 +86,99 @@ Sets get the wrong weight or reps:
 - `squat 315x8 then failed` has no completed reps, and `405x1 no lift` has one. Both are reported.
 - `340x5+ 225x10` and `340x5+ - 225x10` lose their plus in silence. `340x5+ PR` is a record of five
   reps, with no assumption listed.
+
+## 2027-01-08, a second look at the same program
+
+I looked where the review above didn't, with about 350 small notebooks: roles, titles, headings,
+aliases, bodyweight lifts, gear that he went without, `--triple`, and finding templates. On 3,000
+random notebooks, the weights and records agreed with a model written apart from the program. Other
+encodings, swapped arguments and an output that's a link or a folder did no harm. 20,000 groups on
+one line, or 20,000 lines in one session, took under a second.
+
+The inputs are written as above. None of these bugs is among the six there, which still stand.
+
+### Bugs, worst first
+
+1. **Of two lifts that are each marked as helped or missed, the first is a record.**
+   `bench 315x1 - spotted 335x1 - spotted`
+   - Right: both are assisted, or a refusal (SPEC.md, and rule 3). Unlike in `385x1, missed 405x1`,
+     the second lift has its own word after it.
+   - Got: the 315 is completed and a record, and the line isn't listed. Commas do the same, and so
+     does `squat 405x1 - missed 405x1 - missed`.
+
+2. **Saying that he warmed up turns his work into warmups.** `squat warmups, then 315 3x5`
+   - Right: three working sets and a record, since they came after the warmups, or a refusal.
+   - Got: three warmups, no record and the template "warmups only". The line isn't listed, and the
+     same sets on a later day are no record either. `squat warm up, then 405x1` and
+     `squat 315 3x5 + warmups` do the same. So does `squat 315 3x5, no warmup`, though that's under
+     "Words that weren't understood".
+
+3. **`--triple sets-reps` overrules what he spelled out.** `squat 315x3 reps x5`, with that option
+   - Right: five sets of three, or a refusal (rule 1). The option is for bare numbers, and
+     `315 x 5 reps x 3 sets` is read as written in spite of it.
+   - Got: three sets of five, with a record of 315x5. `squat 405 for a single x3` gives one set, a
+     record of 405x3. Neither line is listed.
+
+4. **A title becomes sets.** `3/6 week 2 5x5` / `squat 315 5x5`
+   - Right: five sets, or a refusal, as for `3/6 Week 1: 5x5` (rule 1).
+   - Got: ten sets. Five are of an exercise "week" at 2 lb, one of them a record, and the template is
+     "week 5x5, squat 5x5". Only those names in the report show it. `3/6 day 1 5x5` does the same.
+
+5. **A slingshot on the last set makes the raw sets before it assisted.**
+   `bench 315 3x5, last set slingshot`
+   - Right: two completed sets and an assisted one, as with `last set helped`, or a refusal (rule 8).
+   - Got: all three have `"outcome": "assisted"`, and none is a record. The line is under "Slingshot"
+     and "Words that weren't understood". `315 3x5, spotted (last set)` marks all three too.
+
+6. **Gear that he went without is taken as used.** `bench 315x1 without the slingshot`
+   - Right: completed, as with `without slingshot`. NOTES.md says that such gear is only a comment.
+   - Got: assisted, no record, and listed under "Slingshot". `315x1 no belt/spot` is assisted too,
+     and is only under "Comments". `315x1 no bands/chains` loses its record to the chains.
+
+7. **Added weight is taken for the whole load.** `squat bar x10, +50x5`
+   - Right: 95 lb, or a refusal, as for `bar+50x5` (rule 1).
+   - Got: a record of 50x5. `squat 315x5, +10 lb x8` gives a squat record of 10x8. Neither is listed.
+
+8. **Singles become one long set.** `squat 315 for 3 singles`
+   - Right: three sets of one, or a refusal, as for `405 3 singles` (rule 1).
+   - Got: one completed 315x3, and the template "squat 1x3". `405 for 5 doubles` gives 405x5. They're
+     no records, and are under "Words that weren't understood".
+
+9. **Forced reps become another set.** `bench 225x8, 2 with help`
+   - Right: one set, or a refusal, as for `225x8, 2 forced` (rule 1).
+   - Got: 225x8 and 225x2, both assisted, and the template "bench press 8/2". The line isn't listed.
+     If he did mean a second set, the first wasn't assisted.
+
+10. **Coming back to an exercise keeps a session out of its template.** `squat 315x5` / `dl 405 5x5` /
+    `3/6` / `squat 315x5` / `dl 405 5x5` / `3/8` / `squat 335x1` / `bench 225x5` / `squat 315x5` /
+    `dl 405 5x5`
+    - Right: one template. By README.md, 3/8 joins it, since it has all of its sets in order, and
+      they're six of that day's eight.
+    - Got: 3/8 has a template of its own.
+
+### For the owner to decide
+
+These follow README.md or NOTES.md, or could fairly have been wanted, but each could hurt.
+
+A lift that was helped, or never done, can be a record:
+- `3/6 skipped` / `squat 405x5` gives a record, as do the titles `next week` and `didn't lift`. The
+  title `planned` is refused, and so is `3/6 skipped squat 405x5`. Likewise the title `slingshot` is
+  refused, but below `3/6 slingshots`, `bench 365x1` is a record. Each is listed as a title.
+- In `bench 225x3, slingshot 315x3, + chains 335x1 PR`, the 335 is a record, though the slingshot may
+  still be on. `335x1 + chains PR` there is refused.
+
+A session gets the wrong routine:
+- With `squat 5/5/5+` and then `squat 5/3/1+` as routines, the day
+  `squat 300x5, 340x3, 380x1+ got 4, 300 5x5` joins the first, by its back-off sets. The 380 is an
+  extra set, and the 300 and 340 before it stay warmups. A 3/3/3+ day with such sets does the same.
+
+A best lift is a warmup, and so no record, with nothing in the report to say so:
+- The 315 in `squat 315x10, 365x1`, `bench 315x1, shirt 405x1` and `bench 315x1, 365x2 spotted`.
+- All three sets of twelve in `pullups 3x12, bw+5x5`, since only the added weight is compared.
+
+Others:
+- In `squat warmup: 135x5, 225x3, 295x1` / `work: 315 3x5`, the 295 is work and a record.
+- `3/6 Wed squat 335x5` is an exercise called "wed squat", so a later `squat 325x5` is a record.
+- For `bench w/ 80 lb chains:` / `315x3`, the report shows just `315x3` under "Chains". The 80 lb is
+  in neither the file nor the report.
+- In `pullups bw x10` / `8/6`, the second line is a date with no sets, and leaves no trace.
