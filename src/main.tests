@@ -814,3 +814,15 @@ test "lines that are marked PR are listed in the notebook's order" with scenario
       == ["bench press: 140x1 record, 130x1 record", "bench press: 160x1 record"]
   })
 }
+
+test "help on both sides of a later group is refused" with scenarios {
+  expect_refusal("bench 315x1 - spotted 335x1 - spotted", 2, "Write '315x1 spotted, 335x1 spotted'")
+}
+
+test "a miss of the last one that leads into a later group is refused" with scenarios {
+  expect_refusal(
+    "squat 315 3x5, last one missed 335x1",
+    2,
+    "Write '315 3x5, last one missed, 335x1'",
+  )
+}
