@@ -395,3 +395,58 @@ test "'empty bar' means just what 'bar' does, wherever it stands" {
 
   expect sets_in("alias bar = 35lb\nsquat empty bar x10") == sets_in("squat 35lb x10")
 }
+
+// Ways to say why a lift doesn't count. Those in one row may be the same thing said of two lifts.
+const reasons: List<Text> = [
+  "missed,failed last rep,f,spotted,spotter helped,last rep forced",
+  "slingshot,w/ sling shot",
+  "reverse bands,reverse band",
+  "banded,w/ minis",
+  "chains,+ 80 lb of chain",
+  "boards,w/ two board",
+  "on pins",
+  "suit",
+  "briefs",
+]
+
+// He may write each lift's reason after it, with no mark before the next lift.
+test "a reason on both sides of a lift is refused just if the first may be the lift's before" {
+  (joint, lead_in) = (each(",", ";", " -", " then"), each("", "top set -"))
+  for row, firsts in reasons {
+    for other_row, seconds in reasons {
+      for first in firsts.split(',') {
+        for second in seconds.split(',') {
+          for end in [" S", " - S", " (S), raw 225x5", ", belt, S"] {
+            after = end.replace("S", second)
+            sets = sets_in("bench 315x1{joint} {lead_in} {first} 335x2{after}")
+            expect sets?.map(set => set.counts_for_records).first_items(2)
+              == if row == other_row { none } else { [true, false] }
+          }
+        }
+      }
+    }
+  }
+}
+
+test "a count that falls short is a miss after its lift, but going without a thing isn't" {
+  word = each("missed", "spotted", "chains")
+  expect (sets_in("bench 315x1, {word} 335x3 got 2") is none) == (word != "chains")
+  for end in ["no spot", "no chains", "got it", "belt", ", {word} 355x1"] {
+    expect sets_in("bench 315x1, {word} 335x3 {end}")?.first()?.counts_for_records == true
+  }
+}
+
+test "the last of several sets or reps never counts if the words after them may be about it" {
+  (joint, lead_in) = (each(",", ";", " -", " then"), each("", "top set -"))
+  for before in ["315x1", "315x0", "135x5, 315 1x1", "315x2", "315 2x1", "315x1,1", "315 3x5"] {
+    is_one_single = before is "315x1" | "315x0" | "135x5, 315 1x1"
+    for which in ["last", "last one", "last rep", "the last set", "last 2 reps", "last two sets"] {
+      for word in ["missed", "spotter helped"] {
+        for words in ["{which} {word}", "{word} {which}"] {
+          sets = sets_in("squat {before}{joint} {lead_in} {words} 335 2x3")
+          expect (sets is not none) == is_one_single
+        }
+      }
+    }
+  }
+}
