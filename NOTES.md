@@ -33,6 +33,7 @@
 - A dash or brackets may set lead-ins off from their group, unless a remark comes before them.
 - `365x3, (missed) 405x1`, `365x3, then slingshot, 405x1` and `385x1, missed and hit 405x1` are refused, since the remark may be about either weight.
 - A miss or a spotter's help that leads straight into a group lighter than the one before it is refused, as in `405x1 - missed 315x5`. At the start of a line, it marks that line's group whatever its weight.
+- A group has a miss, help or gear on both sides if any remark after it says so, even the "got" of `385x1, missed 405x3 got 2`. Words that lead straight into the next group aren't after it, so `385x1, missed 405x1, missed 405x1` is accepted. So is a line's first group, whatever is on both sides of it.
 - A miss, help or chains in front of a later group may carry on, so `315x1, slingshot 365x1, 385x1` is refused. It's accepted if the 385 has such a word in front too, or if all that may carry on has been ended.
 - `raw` ends everything that may carry on. Otherwise gear is only ended by "no" or "without" with the same gear, and a spotter's help by `unassisted`, `no spot` or `no help`. Any of these ends a miss. Boards, blocks and pins are different gear, and so are a suit, a shirt and briefs.
 - Help and gear carry on in the same way to a line with no name, past notes, blank lines and headings such as `back off:`. So does any that follows "then" or comes before a colon at the end of a line. A miss doesn't, and naming the exercise again starts afresh.

@@ -337,8 +337,11 @@ test "a miss or help between two weights marks the first, unless the second is n
     }
 
     for weight in ["315lb", "320lb", "145kg"] {
-      sets = sets_in("squat 315lb x2{joint} {words} {weight} x5")
-      expect sets?.map(set => set.outcome is :completed) == [true, false]
+      for reps in [1, 2] {
+        sets = sets_in("squat 315lb x{reps}{joint} {words} {weight} x5")
+        expect sets?.map(set => set.outcome is :completed)
+          == if reps > 1 and words.contains("last") { none } else { [true, false] }
+      }
     }
   }
 }

@@ -11,7 +11,7 @@ import ./meanings { Meaning, has_qualifier, heeds, is_harmless_word, meaning_of,
 import ./outcomes { mentions_outcome, outcome_named }
 import ./plans { casts_doubt_on_name }
 import ./problems { Problem }
-import ./reach { Reach }
+import ./reach { Cause, Reach, causes_in, repeats_any }
 import ./remarks { Remark, read_remark, role_named }
 import ./sets { LoggedSet, Role, all_follow_from }
 import ./tokens { is_number, is_separator, is_word }
@@ -313,6 +313,7 @@ fn read_sets(
   var line_details = List<Detail>()  // "All" and "both" cover the groups that are to come, too.
   var latest_target: Size? = none    // This set is a plus set if a plus follows its group.
   var bare_plus_sets = List<Size>()
+  var lead_causes = List<Cause>()  // These led straight into the latest group, after another.
   var at: Size = 0
   var group_start: Size = 0
   var gap_start: Size = 0  // This is the first token after the latest group.
@@ -343,6 +344,11 @@ fn read_sets(
         fail Problem.miss_or_back_off
       }
 
+      // In "315 3x5, last one missed 335x1", the last one is more likely a 315.
+      if not sets.is_empty() and words.has("last") and not is_one_single(sets[group_start..]) {
+        fail Problem.last_of_which
+      }
+
       if latest_target is some(target) and is_plus_before_group(tokens[gap_start..at]) {
         bare_plus_sets.push(target)
       }
@@ -357,6 +363,7 @@ fn read_sets(
       line_details.extend(lead.line_details())
       proof past_group(line, at, before, words, group, lead, sets)
 
+      lead_causes = causes_in(words)
       words.clear()
       is_after_separator = false
       is_group_said_alike = false
@@ -400,6 +407,10 @@ fn read_sets(
       remark = read_remark(words, may_mark_pr: may_mark_pr)
       remark.apply(edit sets, group_start, dialect)
       line_details.extend(remark.line_details())
+
+      // In "315x1 - spotted 335x1 - spotted", the first "spotted" is more likely the 315's.
+      if repeats_any(words, lead_causes) { fail Problem.on_both_sides }
+
       spec remark_end = if is_separator(token) { at - 1 } else { at }
       proof past_remark(line, remark_end, before, words, remark, sets)
       words.clear()
@@ -460,6 +471,8 @@ fn assume_only_targets(edit sets: [LoggedSet], plus_sets: [Size]) {
 fn is_step_down(sets: [LoggedSet], next: Group) -> Bool {
   sets.last() is some(before) and next.sets.any(set => set.weight.mass() < before.weight.mass())
 }
+
+fn is_one_single(group: [LoggedSet]) -> Bool { group is [only] and only.intended_reps == 1 }
 
 fn went_alike(group: [LoggedSet]) -> Bool { group.all(set => set.outcome == group[0].outcome) }
 

@@ -100,11 +100,12 @@ pub fn Line.written(self, dialect: Dialect) -> Text {
 }
 
 // Words in front of any group but the last might be about the rest of the line too, and words in
-// front of a lighter group might be about the one before.
+// front of a lighter group might be about the one before. So might "last", unless that's a single.
 fn Line.has_ending_in_front(self, dialect: Dialect) -> Bool {
   @works is [.., before, last]
     and last.ending_place is :in_front
     and last.ending is not :got_none
+    and (last.ending is :helped or (before.sets == 1 and before.scheme is :singles))
     and @in_pounds(last, dialect) >= @in_pounds(before, dialect)
 }
 

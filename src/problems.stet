@@ -12,6 +12,8 @@ pub table Problem    | message: Str {
   split_load         | "what was the whole load? Write 95x5, bw+25x5 or bw x5 assisted"
   unclear_outcome    | "which set was missed or helped? Write 'last rep missed' or 'last set got 3'"
   miss_or_back_off   | "which weight was missed or helped? Write '405x1 missed, 315x5' or '405x1, 315x5 missed'"
+  last_of_which      | "the last of which weight? Write '315 3x5, last one missed, 335x1' or '315 3x5, 335x1 missed'"
+  on_both_sides      | "is that about one weight or two? Write '315x1 spotted, 335x1 spotted', or say it just once"
   miss_in_list       | "is the miss already taken off those reps? Write 315 3x5, last set got 4"
   impossible_outcome | "the miss or the help doesn't fit the sets and reps that were written"
   stray_number       | "something here counts, but isn't a set. Write sets as 315x5, and a comma before a remark"

@@ -3,7 +3,7 @@ import ./details { Detail, leading_detail }
 import ./outcomes { outcome_named }
 
 // Why a set may not count for records.
-type Cause = miss | spotter | gear(Text)
+pub type Cause = miss | spotter | gear(Text)
 
 pub data Reach {
   causes: List<Cause> = [],
@@ -21,13 +21,27 @@ pub fn Reach.enter(edit self, lead: [Text]) -> Bool {
 
 // Takes in words that may hold for later groups, but end nothing.
 pub fn Reach.add(edit self, words: [Text]) {
-  for term in terms_of(words) {
-    if cause_named(term) is some(cause) { @causes.push_unique(cause) }
-  }
+  for cause in causes_in(words) { @causes.push_unique(cause) }
 }
 
 // A miss never carries to the next line.
 pub fn Reach.end_line(edit self) { @causes.retain(cause => cause is not :miss) }
+
+// Whether the words say one of these causes again. A miss and a spotter's help count as one.
+pub fn repeats_any(words: [Text], causes: [Cause]) -> Bool {
+  not causes.is_empty() and causes_in(words).any(again => {
+    causes.any(cause => cause == again or (cause is not :gear(_) and again is not :gear(_)))
+  })
+}
+
+pub fn causes_in(words: [Text]) -> List<Cause> {
+  var causes = List<Cause>()
+  for term in terms_of(words) {
+    if cause_named(term) is some(cause) { causes.push_unique(cause) }
+  }
+
+  causes
+}
 
 // Keeps the words of "reverse bands" or "no spot" together.
 fn terms_of(words: [Text]) -> List<List<Text>> {
