@@ -826,3 +826,7 @@ test "a miss of the last one that leads into a later group is refused" with scen
     "Write '315 3x5, last one missed, 335x1'",
   )
 }
+
+test "a lift that's only mentioned is refused" with scenarios {
+  expect_refusal(each("squat 385x1 (PR was 405x1)", "squat 315x5 (was 305x5)"), 2, "'note'")
+}
