@@ -453,3 +453,49 @@ test "the last of several sets or reps never counts if the words after them may 
     }
   }
 }
+
+test "no lift is recorded if 'was' or 'were' leads into it" {
+  word = each("was", "Were", "z")
+  for words in [
+    "W", "PR W", "W at", "top set W", "top set - W", "W easy", "W w/ belt", "warmups W",
+  ] {
+    for group in ["405x1", "3x5 @ 405", "bw+25x5"] {
+      for line in [
+        "squat S",
+        "S",
+        "3/5 squat S",
+        "squat:\nS",
+        "squat 385x1\nS",
+        "squat 385x1\n(S)",
+        "squat 385x1 (S)",
+        "squat 385x1, S",
+        "squat 135x5, 385x1. S, 225x8",
+        "squat 385x1 then S",
+      ] {
+        said = "{words.replace("W", word)} {group}"
+        expect sets_in("alias z = was\n{line.replace("S", said)}") is none
+      }
+    }
+  }
+
+  for start in ["{word} squat", "squat {word}:", "squat ({word} sore),", "3/5 {word} cold, squat"] {
+    expect sets_in("alias z = was\n{start} 405x1") is none
+  }
+}
+
+test "a 'was' or 'were' that leads into no lift changes none" {
+  word = each("was", "were")
+  for lines in [
+    "dl 455x1 W easy, 475x1",
+    "dl 455x1 (W easy) 475x1",
+    "dl 455x1, W easy - 475x1",
+    "dl 455x1, top set (W easy) 475x1",
+    "dl 455x1, 475x1 W spotted",
+    "dl 455x1, last rep W helped\n475x1",
+    "3/5 W cold\nnote: PR W 500x1\ndl 455x1",
+    "dl w/ belt, W easy:\n455x1",
+  ] {
+    expect sets_in(lines.replace("W", word)) is some(sets)
+      and sets == sets_in(lines.replace("W", ""))
+  }
+}
