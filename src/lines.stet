@@ -9,7 +9,7 @@ import ./layout { Layout }
 import ./lead_ins { is_only_lead_ins, leading_lead_in }
 import ./meanings { Meaning, has_qualifier, heeds, is_harmless_word, meaning_of, rules_out_record }
 import ./outcomes { mentions_outcome, outcome_named }
-import ./plans { casts_doubt_on_name }
+import ./plans { casts_doubt_on_name, tells_of_past }
 import ./problems { Problem }
 import ./reach { Cause, Reach, causes_in, repeats_any }
 import ./remarks { Remark, read_remark, role_named }
@@ -98,6 +98,7 @@ pub fn read_set_line(tokens: [Text], previous: Subject?, dialect: Dialect) -> Se
   start = first_group_start(tokens, dialect)
   if is_load_split(tokens[..start], tokens[start..]) { fail Problem.split_load }
   (name, remark_words) = split_head(tokens[..start])
+  if start < tokens.size and tells_of_past(tokens[..start]) { fail Problem.only_mentioned }
   var head = read_remark(remark_words, is_lead: true)
   prove has_qualifier(tokens) or not has_qualifier(remark_words)
   prove every word in tokens[..start] {
@@ -338,6 +339,7 @@ fn read_sets(
       // In ", slingshot 365x1, 405x1", the 405 may or may not be in the slingshot too.
       if not sets.is_empty() and not reach.enter(words) { fail Problem.words_between_sets }
       if may_be_about_next_group(tokens[gap_start..at]) { fail Problem.words_between_sets }
+      if tells_of_past(last_phrase(tokens[gap_start..at])) { fail Problem.only_mentioned }
 
       // In "405x1 - missed 315x5", the miss is more likely the 405.
       if not lead.outcome_words.is_empty() and is_step_down(sets, group) {
@@ -446,6 +448,12 @@ fn read_sets(
   assume_only_targets(edit sets, bare_plus_sets)
   proof stays_heeded(line, remarked, sets)
   sets
+}
+
+// Returns the words that lead straight into the group after this gap.
+fn last_phrase(gap: [Text]) -> [Text] {
+  mark = gap.find_last_where(token => is_separator(token)) else return gap
+  gap[mark + 1..]
 }
 
 fn is_plus_at_end(gap: [Text]) -> Bool {

@@ -10,6 +10,9 @@ pub fn says_not_done(word: Str) -> Bool {
   is_plan(word) or singular(word) is "skip" | "skipped" | "next" | "tomorrow" | "yesterday"
 }
 
+// In front of a group, as in "(PR was 405x1)", these may tell of another day.
+pub fn tells_of_past(words: [Text]) -> Bool { words.any(word => word is "was" | "were") }
+
 // A plan or an attempt, as in "tried 500x1", mustn't pass for a new exercise.
 pub fn casts_doubt_on_name(word: Str) -> Bool {
   stem = singular(word)

@@ -30,5 +30,6 @@ pub table Problem    | message: Str {
   bad_scheme         | "a routine's scheme has from 1 to 20 sets of from 1 to 1000 reps, and no weight"
   name_taken         | "a different routine above has this name. Give this one another"
   title_changes_sets | "a title can't change the sets below it. Write this beside the sets that it's about"
+  only_mentioned     | "is that a lift from another day? Put it on a line that begins with 'note', or write '455x1 was easy, 475x1'"
   maybe_not_lifted   | "was this lifted that day? Write 'squat 500x1 missed', or begin the line with 'note'"
 }
