@@ -830,3 +830,7 @@ test "a miss of the last one that leads into a later group is refused" with scen
 test "a lift that's only mentioned is refused" with scenarios {
   expect_refusal(each("squat 385x1 (PR was 405x1)", "squat 315x5 (was 305x5)"), 2, "'note'")
 }
+
+test "a rating in front of RPE is refused" with scenarios {
+  expect_refusal("squat 405x1, 9 RPE", 2, "Write '405x1 RPE 9'")
+}
