@@ -46,6 +46,7 @@
 - Gear, a comment or help that's read as a remark beside an exercise's name covers all its sets, even on the lines that continue it. The report lists the lines of sets, and not their heading. A label doesn't cover them. "Both" spreads a detail over its line, as "all" does.
 - `385x1, 405x1 missed (both)` and `405x1 both missed` are refused, since they don't say which other set is meant. So are `315 2x5, last rep missed (both)`, `315 2x1, last 2 reps forced` and `315x5 got 3, got 4`.
 - In `12x3`, a first number up to 12 with no unit counts sets. After `@`, a number up to 10 with no unit rates the effort.
+- `405x1, 9 (RPE)`, `405x1, 9 @ RPE` and `405x1x9 RPE` are refused as `405x1, 9 RPE` is. In `405x1 (RPE)` and `405x1 @ 9 RPE`, the RPE is a word that isn't understood.
 - To catch slips, a weight is at most 10,000, a set at most 1,000 reps, a group at most 20 sets, and the later numbers of `5,5,4` at most 30. A weight has no comma, and a list of reps keeps to commas or to slashes, so `315x5, 8/10` is refused.
 - Exactly two counts of reps joined by a slash are refused, since `315x4/5` may be four out of five. A number after the slash isn't an amount of gear, so `315x4/5 chains` is refused too.
 - A weight of 30 or less with no unit is refused for more than 30 reps, however the group is written, as in `20x225` or `bw+25x50`. The bar and bodyweight alone aren't.

@@ -3,6 +3,7 @@ import ./details { detail_named }
 import ./dialect { Dialect }
 import ./outcomes { outcome_named }
 import ./problems { Problem }
+import ./remarks { effort_size }
 import ./sets { LoggedSet, Reps, is_consistent }
 import ./tokens { is_number, is_separator, whole_number }
 import ./weights { Amount, Hundredths, Unit, Weight, unit_named }
@@ -145,8 +146,23 @@ pub fn read_group(tokens: [Text], dialect: Dialect, is_bodyweight_lift: Bool) ->
   may_be_reps = load.is_unit_assumed and not load.is_bar and load.weight.amount <= max_listed_reps
   if may_be_reps and sets.any(set => set.reps > max_listed_reps) { fail Problem.reps_first }
 
+  if not load.ends_group and may_end_with_rating(tokens[..token_count], tokens[token_count..]) {
+    fail Problem.reps_or_rating
+  }
+
   may_take_plus = not load.ends_group and token_count == reader.at
   Group { sets, is_unit_assumed: load.is_unit_assumed, token_count, may_take_plus }
+}
+
+// Whether a group's last count may be the rating of an RPE that has none, as in "405x1, 9 RPE". If
+// it would be a set of its own, so may that of "405x1, 9 (RPE)".
+fn may_end_with_rating(group: [Text], after: [Text]) -> Bool {
+  is_set_off = group.last_items(2) is ["," | "/", _] and after is ["--" | "@", ..]
+  rest = if is_set_off { after[1..] } else { after }
+  group.last() != "sets"
+    and rest is ["rpe", ..]
+    and effort_size(rest) is none
+    and effort_size(rest[1..]) is none
 }
 
 // Reads the "+ got 8" after a group whose last set is `target`. Returns the set that he did, and

@@ -6,6 +6,7 @@ pub table Problem    | message: Str {
   bad_set_count      | "one weight takes from 1 to 20 sets at a time"
   no_weight          | "which number is the weight? Write 3x5 @ 10lb, or 10lb x 5"
   reps_or_weight     | "is that number reps or a weight? Write both, as in 95x5"
+  reps_or_rating     | "is that number reps or a rating? Write '405x1 RPE 9', with the rating last"
   reps_first         | "which number is the weight? Write 225x20, or 20lb x50"
   reps_out_of        | "is that two sets, or reps out of a target? Write 315x4,5 or 315x5 got 4"
   sets_or_reps       | "which number counts the sets? Write 315 3x5, or 3 sets of 5 at 315"

@@ -143,7 +143,7 @@ fn says_which_sets(before: [Text], term: [Text]) -> Bool {
 }
 
 // Returns how many words "@ 8" or "rpe 8.5" takes.
-fn effort_size(words: [Text]) -> Size? {
+pub fn effort_size(words: [Text]) -> Size? {
   (rating, size) = match words {
     ["@", "rpe", number, ..] => (number, 3)
     ["@" | "rpe", number, ..] => (number, 2)
