@@ -834,3 +834,7 @@ test "a lift that's only mentioned is refused" with scenarios {
 test "a rating in front of RPE is refused" with scenarios {
   expect_refusal("squat 405x1, 9 RPE", 2, "Write '405x1 RPE 9'")
 }
+
+test "a weight with a decimal comma after a set is refused" with scenarios {
+  expect_refusal("squat 60kg x5, 22,5kg x5", 2, "Write 22.5kg")
+}
