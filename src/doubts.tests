@@ -536,3 +536,40 @@ test "an RPE that takes no reps for its rating is just a word that isn't underst
   expect sets_in("row {line.replace("W", "RPE")}") is some(sets)
     and sets == sets_in("row {line.replace("W", "w/ Joe")}")
 }
+
+// What may follow a list of reps and a comma.
+table Sequel | written: Str     | is_weight: Bool {
+  with_unit  | "5kg x5"         | true
+  aliased    | "5k x5"          | true
+  unitless   | "25x12"          | true
+  with_sets  | "75 3x5"         | true
+  spelled    | "5 for a triple" | true
+  added      | "+5x5"           | true
+  bar        | "bar x10"        | true
+  gear       | "5kg of chain"   | true
+  more_reps  | "5"              | false
+  rated_reps | "5,4 @ 9"        | false
+  sets_first | "3x5 @ 50"       | false
+  remark     | "belt"           | false
+  label      | "back off 50x5"  | false
+}
+
+test "a later count is refused just if its spaces make it look like the start of the next weight" {
+  sequel = each(Sequel.all)
+  for start in ["squat 60x5,", "squat 60kg x5, 5 ,", "squat 60x5 / 5 /", "dips:\nbw+10x5,"] {
+    for space in ["", " ", "  ", "\t", "\u{a0}"] {
+      for comma in [",", ", ", " ,"] {
+        above = "units kg\nalias k = kg\n{start}"
+        sets = sets_in("{above}{space}22{comma}{sequel.written}")
+        is_one_number = space != "" and comma == "," and sequel.is_weight
+        expect sets == if is_one_number { none } else { sets_in("{above} 22 , {sequel.written}") }
+        if not is_one_number and not start.ends_with("/") { expect sets is not none }
+      }
+    }
+  }
+}
+
+test "a group's first count may have only a comma between it and the next weight" {
+  group = each("60 x 5", "60 for 5", "60 3 x 5", "3x5 @ 60")
+  expect sets_in("squat {group},50x5") is some(sets) and sets == sets_in("squat {group}, 50x5")
+}
