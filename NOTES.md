@@ -48,6 +48,7 @@
 - In `12x3`, a first number up to 12 with no unit counts sets. After `@`, a number up to 10 with no unit rates the effort.
 - `405x1, 9 (RPE)`, `405x1, 9 @ RPE` and `405x1x9 RPE` are refused as `405x1, 9 RPE` is. In `405x1 (RPE)` and `405x1 @ 9 RPE`, the RPE is a word that isn't understood.
 - To catch slips, a weight is at most 10,000, a set at most 1,000 reps, a group at most 20 sets, and the later numbers of `5,5,4` at most 30. A weight has no comma, and a list of reps keeps to commas or to slashes, so `315x5, 8/10` is refused.
+- The weight in a refused `60x5, 22,5kg x5` may also be the bar, bodyweight or an amount of gear with its unit, and the line may be an alias. `60x5, 5,3x5 @ 50` is accepted, since no weight follows the comma.
 - Exactly two counts of reps joined by a slash are refused, since `315x4/5` may be four out of five. A number after the slash isn't an amount of gear, so `315x4/5 chains` is refused too.
 - A weight of 30 or less with no unit is refused for more than 30 reps, however the group is written, as in `20x225` or `bw+25x50`. The bar and bodyweight alone aren't.
 - The bar is 45 lb or 20 kg. A bodyweight set records only the added weight.

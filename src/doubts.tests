@@ -569,6 +569,10 @@ test "a later count is refused just if its spaces make it look like the start of
   }
 }
 
+test "an alias can't hide a comma in a weight" {
+  expect sets_in("alias usual = 60kg x5, 22,5kg x5\nsquat usual") is none
+}
+
 test "a group's first count may have only a comma between it and the next weight" {
   group = each("60 x 5", "60 for 5", "60 3 x 5", "3x5 @ 60")
   expect sets_in("squat {group},50x5") is some(sets) and sets == sets_in("squat {group}, 50x5")

@@ -154,6 +154,18 @@ pub fn read_group(tokens: [Text], dialect: Dialect, is_bodyweight_lift: Bool) ->
   Group { sets, is_unit_assumed: load.is_unit_assumed, token_count, may_take_plus }
 }
 
+// This is true of "5kg" and "25x12", but not of "3x5 @ 25" or of one more count in a list of reps.
+pub fn begins_with_weight(tokens: [Text], dialect: Dialect) -> Bool {
+  if tokens is [number, unit, ..] and is_number(number) and unit_named(unit) is not none {
+    return true
+  }
+
+  var reader = Reader { tokens, dialect }
+  if reader.sets_first(is_bodyweight_lift: true) is not none { return false }
+  reader.at = 0
+  reader.weight_first() is not none
+}
+
 // Whether a group's last count may be the rating of an RPE that has none, as in "405x1, 9 RPE". If
 // it would be a set of its own, so may that of "405x1, 9 (RPE)".
 fn may_end_with_rating(group: [Text], after: [Text]) -> Bool {

@@ -7,6 +7,7 @@ import ./dates { begins_with_date, read_date }
 import ./details { Detail, leading_detail }
 import ./dialect { Dialect }
 import ./exercises { exercise_name, is_familiar }
+import ./groups { begins_with_weight }
 import ./lead_ins { is_only_lead_ins }
 import ./lines { SetLine, Subject, first_group_start, read_set_line }
 import ./named_routines { NamedRoutine, read_routine }
@@ -15,7 +16,7 @@ import ./plans { is_plan }
 import ./problems { Problem }
 import ./records { is_marked_record }
 import ./sets { Guess, LoggedSet }
-import ./tokens { add_words, is_number, is_word, tokenize }
+import ./tokens { add_words, after_inner_commas, is_number, is_word, tokenize }
 import ./weights { Unit, unit_named }
 
 // An entry is one exercise's sets, with no other exercise between them.
@@ -131,8 +132,10 @@ fn Reader.read_line(edit self, line: Line) {
   match written {
     ["#" | "note" | "notes", ..] => @report(:note, line)
     ["units", name] => @set_unit(unit_named(name) else fail Problem.bad_setting)
-    ["alias", word, "=", _, ..] if is_word(word) and word != "x" =>
+    ["alias", word, "=", _, ..] if is_word(word) and word != "x" => {
+      @refuse_split_weight(line)
       @aliases[word] = @expanded(written[3..])
+    }
     ["units" | "alias", ..] => fail Problem.bad_setting
     ["routine", ..] => @add_routine(written, line)
     ["end", "routines"] => @active_routines.clear()
@@ -233,6 +236,7 @@ fn Reader.add_sets(edit self, tokens: [Text], line: Line) {
   }
 
   found = read_set_line(tokens, @subject, @dialect)
+  @refuse_split_weight(line)
   if found.names_exercise { @end_exercise() }
   @subject = found.subject
   exercise = found.subject.exercise
@@ -259,6 +263,13 @@ fn Reader.add_sets(edit self, tokens: [Text], line: Line) {
     entry.sets.extend(found.sets)
   } else {
     session.entries.push(Entry { exercise, sets: found.sets })
+  }
+}
+
+// The 22 of "60kg x5, 22,5kg x5" reads as more reps with 60, but is more likely part of a weight.
+fn Reader.refuse_split_weight(self, line: Line) {
+  for rest in after_inner_commas(line.text) {
+    if begins_with_weight(@expanded(tokenize(rest)), @dialect) { fail Problem.comma_in_weight }
   }
 }
 

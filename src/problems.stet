@@ -2,6 +2,7 @@
 
 pub table Problem    | message: Str {
   bad_weight         | "a weight is from 0 to 10000, with no comma and at most two decimals"
+  comma_in_weight    | "is that comma inside a weight? Write 22.5kg x5, or put a space after the comma"
   bad_reps           | "reps are a whole number from 0 to 1000"
   bad_set_count      | "one weight takes from 1 to 20 sets at a time"
   no_weight          | "which number is the weight? Write 3x5 @ 10lb, or 10lb x 5"

@@ -52,6 +52,23 @@ fn eat_number(edit scanner: scan.Scanner, is_after_spaced_comma: Bool) -> Text {
   scanner.text_since(start)
 }
 
+// Tokens don't keep the spaces that tell "60x5, 22,5kg x5" from "30x10,10,25x12". This finds each
+// comma that may be inside a number like that 22,5, and returns the text from it to the next comma.
+pub fn after_inner_commas(line: Str) -> List<Str> {
+  parts = line.split(',').list()
+  var found = List<Str>()
+  for at in 1..parts.size {
+    (whole, after_slash) = parts[at - 1].cut_last('/')
+    (space, count) = leading_space(after_slash else whole)
+    is_spaced_count = not space.is_empty() and count.parse_digits(10) is not none
+    if is_spaced_count and leading_space(parts[at]).0.is_empty() { found.push(parts[at]) }
+  }
+
+  found
+}
+
+fn leading_space(text: Str) -> (Str, Str) { unicode.split_prefix_where(text, c => c.is_space()) }
+
 // Returns two tokens if the word has a times sign stuck to it, as in 100kgx5.
 fn eat_word(edit scanner: scan.Scanner) -> List<Text> {
   if scanner.eat("w/o ") { return ["without"] }
