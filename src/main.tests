@@ -838,3 +838,47 @@ test "a rating in front of RPE is refused" with scenarios {
 test "a weight with a decimal comma after a set is refused" with scenarios {
   expect_refusal("squat 60kg x5, 22,5kg x5", 2, "Write 22.5kg")
 }
+
+test "lines that are close to the refused ones are read" with scenarios {
+  notebook = """
+    3/4/19
+    squat 385x1, missed 405x1
+    bench 315x1 spotted, 335x1 spotted
+    dl 455x1 was easy, 475x1
+    row 185x5,5,4 RPE 8
+    press 135x1, missed last set 145 2x2
+    curl 30x10,10,25x12
+    """
+  printed = """
+    Converted 15 sets in 1 session, with weights in kg.
+
+    Templates
+      1. squat 2x1, bench press 2x1, deadlift 2x1, row 5/5/4, overhead press 1/2/2, curl 10/10/12 (once, on 2019-03-04)
+
+    Exercises
+      bench press: 2 sets
+      curl: 3 sets
+      deadlift: 2 sets
+      overhead press: 3 sets
+      row: 3 sets
+      squat: 2 sets
+
+    Assumed: no rep of a missed set was completed
+      line 6 (2019-03-04): press 135x1, missed last set 145 2x2
+
+    Not recorded: Effort ratings
+      line 5 (2019-03-04): row 185x5,5,4 RPE 8
+
+    Not recorded: Comments
+      line 4 (2019-03-04): dl 455x1 was easy, 475x1
+
+    """
+  expect_conversion(notebook, printed, [
+    "squat: 385x1 record, 405x0 missed",
+    "bench press: 315x1 assisted, 335x1 assisted",
+    "deadlift: 455x1 record, 475x1 record",
+    "row: 185x5 record, 185x5, 185x4",
+    "overhead press: 135x1 record, 145x2 record, 145x0 missed",
+    "curl: 30x10 record, 30x10, 25x12 record",
+  ])
+}
