@@ -882,3 +882,37 @@ test "lines that are close to the refused ones are read" with scenarios {
     "curl: 30x10 record, 30x10, 25x12 record",
   ])
 }
+
+test "saying that he warmed up leaves his work as work" with scenarios {
+  notebook = """
+    3/4/19
+    squat warmups, then 315 3x5
+    bench 225 3x5 + warmups
+    dl 405x5, no warmup
+    press 95x5, 125x1 warmup, then 135 3x5
+    """
+  printed = """
+    Converted 12 sets in 1 session, with weights in kg.
+
+    Templates
+      1. squat 3x5, bench press 3x5, deadlift 1x5, overhead press 3x5 (once, on 2019-03-04)
+
+    Exercises
+      bench press: 3 sets
+      deadlift: 1 set
+      overhead press: 5 sets
+      squat: 3 sets
+
+    Not recorded: Comments
+      line 2 (2019-03-04): squat warmups, then 315 3x5
+      line 3 (2019-03-04): bench 225 3x5 + warmups
+      line 4 (2019-03-04): dl 405x5, no warmup
+
+    """
+  expect_conversion(notebook, printed, [
+    "squat: 315x5 record, 315x5, 315x5",
+    "bench press: 225x5 record, 225x5, 225x5",
+    "deadlift: 405x5 record",
+    "overhead press: 95x5 warmup, 125x1 warmup, 135x5 record, 135x5, 135x5",
+  ])
+}
