@@ -1,0 +1,88 @@
+// Which sets a word for a warmup marks, and what the report says if it marks none.
+import ./dialect { Dialect }
+import ./helpers { days_of }
+import ./notebooks { Topic, read_notebook }
+
+const warmup_words: List<Text> = ["warmup", "Warmups", "warm up", "warm-ups", "wu"]
+
+fn topics_on(lines: Str, line_number: Int) -> Set<Topic> {
+  findings = read_notebook("3/4/19\n{lines}", Dialect {}).findings
+  Set.of(findings.filter(found => found.line_number == line_number).map(found => found.topic))
+}
+
+// The words stand for the W. They have to change no set, and only add a comment to one line.
+fn expect_only_comment(lines: Str, words: Str, line_number: Int) {
+  (said, unsaid) = (lines.replace("W", words), lines.replace("W", ""))
+  expect days_of("3/4/19\n{said}") == days_of("3/4/19\n{unsaid}")
+  for number in 2..=5 {
+    var expected = topics_on(unsaid, number)
+    if number == line_number { expected.add(:detail(:comment)) }
+    expect topics_on(said, number) == expected
+  }
+}
+
+test "a warmup that 'then' parts from its sets is only a comment" {
+  (lines, line_number) = each(
+    ("squat W, then 315 3x5", 2),
+    ("squat W then 135x5, 315x5\n335x1", 2),
+    ("squat (W) then top set 315x5", 2),
+    ("squat work, W, then 135x5, 315x5", 2),
+    ("squat w/ chains, W, then W, then 315x5", 2),
+    ("W, then squat 315x5", 2),
+    ("3/5 W then squat 315x5", 2),
+    ("squat 135x5\nW, then 315x5", 3),
+    ("squat W, then:\n315 3x5", 2),
+    ("squat W:\nthen 315 3x5\n335x1", 3),
+    ("squat W\nback off:\nthen 315x5", 4),
+    ("squat 315x5 then W", 2),
+    ("squat 315x5, then belt, W\n335x1", 2),
+    ("squat 315x5, then W, 335x1", 2),
+    ("squat 315x5 then (W) 335x1", 2),
+  )
+  for word in warmup_words { expect_only_comment(lines, word, line_number) }
+}
+
+test "a warmup that's said to go with a group, or not to, is only a comment" {
+  link = each("+", "plus", "with", "w/", "after", "no", "without", "w/o")
+  for group in ["315 3x5", "3x5 @ 315", "315x5,5,4", "315x5+ got 8", "135x5, 315x5"] {
+    for rest in [
+      " W",
+      ", W",
+      " (W)",
+      " W, 335x1",
+      ", (W) 335x1",
+      " then W, 335x1",
+      " W\n335x1",
+      ", belt W PR",
+      " W, last set helped",
+      " W w/ chains",
+      " W work",
+    ] {
+      for word in warmup_words {
+        expect_only_comment("squat {group}{rest}", "{link} {word}", 2)
+      }
+    }
+  }
+}
+
+test "any other word for a warmup marks its sets, and isn't reported" {
+  (lines, roles) = each(
+    ("125x1 W, then 135x5", "w."),
+    ("125x1, W then 135x5", "w."),
+    ("125x1 (W)\nthen 135x5", "w."),
+    ("W 125x1, then 135x5", "w."),
+    ("then W 125x1, 135x5", "w."),
+    ("w/ W 125x1, 135x5", "w."),
+    ("W:\n125x1\nthen 135x5", "w."),
+    ("135x5 then W 125x1", ".w"),
+    ("135x5 then 125x1 W", ".w"),
+    ("135x5, + W 125x1", ".w"),
+    ("125x1 then 130x1 both W, 135x5", "ww."),
+  )
+  for word in warmup_words {
+    said = "press {lines.replace("W", word)}"
+    sets = days_of("3/4/19\n{said}")[0][0].sets
+    expect sets.map(set => if set.role is :warmup { "w" } else { "." }).join("") == roles
+    expect read_notebook("3/4/19\n{said}", Dialect {}).findings.is_empty()
+  }
+}
