@@ -3,7 +3,7 @@ import ./details { detail_named }
 import ./dialect { Dialect }
 import ./outcomes { outcome_named }
 import ./problems { Problem }
-import ./remarks { effort_size }
+import ./remarks { begins_with_warmup_aside, effort_size }
 import ./sets { LoggedSet, Reps, is_consistent }
 import ./tokens { is_number, is_separator, whole_number }
 import ./weights { Amount, Hundredths, Unit, Weight, unit_named }
@@ -261,7 +261,7 @@ fn Reader.scheme_from(edit self, first: Reps) -> List<Reps>? {
   // A list keeps to one mark, since the 8/10 of "315x5, 8/10" is a rating or a date.
   mark = if @peek() == "/" { "/" } else { "," }
   var scheme: List<Reps> = [first]
-  while @peek() == mark and is_number(@peek(1)) and may_follow_listed_reps(@peek(2)) {
+  while @peek() == mark and is_number(@peek(1)) and may_follow_listed_reps(@tokens[@at + 2..]) {
     @at += 1
     reps = try @reps()
     if reps > max_listed_reps { fail Problem.reps_or_weight }
@@ -278,8 +278,11 @@ fn Reader.scheme_from(edit self, first: Reps) -> List<Reps>? {
 }
 
 // Tells the 4 of "225x5,4" from a number that isn't a set, as in "225x5, 2 forced".
-fn may_follow_listed_reps(token: Str) -> Bool {
-  is_separator(token) or token is "" | "/" | "@" | "rpe" | "with" | "+" | "last"
+fn may_follow_listed_reps(rest: [Text]) -> Bool {
+  token = rest.first() else return true
+  is_separator(token)
+    or token is "/" | "@" | "rpe" | "with" | "+" | "last"
+    or begins_with_warmup_aside(rest)
 }
 
 // Reads "315", "140kg", "bar", "bw", "bw+25" or "+25".

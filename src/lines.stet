@@ -12,7 +12,7 @@ import ./outcomes { mentions_outcome, outcome_named }
 import ./plans { casts_doubt_on_name, tells_of_past }
 import ./problems { Problem }
 import ./reach { Cause, Reach, causes_in, repeats_any }
-import ./remarks { Remark, read_remark, role_named }
+import ./remarks { Follows, Remark, read_remark, role_named }
 import ./sets { LoggedSet, Role, all_follow_from }
 import ./tokens { is_number, is_separator, is_word }
 import ./weights { unit_named }
@@ -97,7 +97,8 @@ pub fn read_set_line(tokens: [Text], previous: Subject?, dialect: Dialect) -> Se
 
   start = first_group_start(tokens, dialect)
   if is_load_split(tokens[..start], tokens[start..]) { fail Problem.split_load }
-  (name, remark_words) = split_head(tokens[..start])
+  head_words = without_past_warmups(tokens[..start])
+  (name, remark_words) = split_head(head_words)
   if start < tokens.size and tells_of_past(tokens[..start]) { fail Problem.only_mentioned }
   var head = read_remark(remark_words, is_lead: true)
   prove has_qualifier(tokens) or not has_qualifier(remark_words)
@@ -120,7 +121,11 @@ pub fn read_set_line(tokens: [Text], previous: Subject?, dialect: Dialect) -> Se
     fail Problem.may_carry_on
   }
 
-  head.role = head.role else subject.next_role
+  // A warmup that's over marks no set, even from a heading, and is reported as a label is.
+  is_heading_past = subject.next_role == :warmup and head_words.has("then")
+  if is_heading_past or head_words.size < start { head.has_label = true }
+  if not is_heading_past { head.role = head.role else subject.next_role }
+
   is_bodyweight = is_bodyweight_lift(subject.exercise)
   var sets = read_sets(tokens[start..], head, edit reach, is_bodyweight, dialect)
   subject.next_role = if sets.is_empty() { head.role } else { none }
@@ -170,6 +175,12 @@ fn is_kind_of_bar(word: Str) -> Bool {
 fn is_load_split(head: [Text], groups: [Text]) -> Bool {
   if head.last() == "bar" { return groups is ["+", ..] }
   head.last_items(2) is ["bw" | "bodyweight", "--"] and not groups.is_empty()
+}
+
+// In "squat warmups, then 315 3x5", the warmups came before the sets.
+fn without_past_warmups(head: [Text]) -> List<Text> {
+  end = head.find_last_where(token => token == "then") else 0
+  head[..end].filter(word => role_named(word) != :warmup) + head[end..]
 }
 
 // Returns none unless the words are an exercise's name, with no load, remark or lead-in.
@@ -315,6 +326,7 @@ fn read_sets(
   var latest_target: Size? = none    // This set is a plus set if a plus follows its group.
   var bare_plus_sets = List<Size>()
   var lead_causes = List<Cause>()  // These led straight into the latest group, after another.
+  var follows = Follows.group
   var at: Size = 0
   var group_start: Size = 0
   var gap_start: Size = 0  // This is the first token after the latest group.
@@ -367,6 +379,7 @@ fn read_sets(
 
       lead_causes = causes_in(words)
       words.clear()
+      follows = :group
       is_after_separator = false
       is_group_said_alike = false
       if group.is_unit_assumed { is_any_unit_assumed = true }
@@ -406,7 +419,7 @@ fn read_sets(
     if is_separator(token) or at == tokens.size {
       may_mark_pr = words.has("pr")
         and not is_before_group(tokens[gap_start..at - 1], tokens[at - 1..], is_bodyweight, dialect)
-      remark = read_remark(words, may_mark_pr: may_mark_pr)
+      remark = read_remark(words, may_mark_pr: may_mark_pr, follows: follows)
       remark.apply(edit sets, group_start, dialect)
       line_details.extend(remark.line_details())
 
@@ -417,6 +430,7 @@ fn read_sets(
       proof past_remark(line, remark_end, before, words, remark, sets)
       words.clear()
       is_after_separator = true
+      if token == "then" { follows = :then }
 
       // In "315 2x5, last rep missed (both)", the "both" would have to stretch the miss.
       if remark.says_only_all() { is_group_said_alike = true }
@@ -491,7 +505,9 @@ fn may_be_about_next_group(gap: [Text]) -> Bool {
   phrases = gap[start..].split_where(token => is_separator(token))
 
   // The last phrase leads straight into the second group, so it was given to that one.
-  phrases[..phrases.size - 1].any(words => read_remark(words, is_lead: true).rules_out_record())
+  phrases[..phrases.size - 1].any(
+    words => read_remark(words, is_lead: true, follows: :group).rules_out_record()
+  )
 }
 
 // Whether a PR belongs with the next group, as in "365x3, (PR) 405x1" or "365x3, then PR". `before`

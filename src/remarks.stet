@@ -77,8 +77,23 @@ pub table role_named(word: Str) -> Role? {
   else                          => none
 }
 
-// Only words that lead into a group may hold lead-ins. A PR that can't be a mark is a comment.
-pub fn read_remark(words: [Text], is_lead: Bool = false, may_mark_pr: Bool = false) -> Remark {
+// After a group, "+ warmups" and "no warmup" are about other sets, which he didn't write down.
+pub fn begins_with_warmup_aside(words: [Text]) -> Bool {
+  words is ["+" | "plus" | "with" | "after" | "no" | "without", word, ..]
+    and role_named(word) == :warmup
+}
+
+// What a remark comes after. A "then" parts it from its group.
+pub type Follows = nothing | group | then
+
+// Only words that lead into a group may hold lead-ins. A PR that can't be a mark is a comment, and
+// so is a word for a warmup that can't be about the group.
+pub fn read_remark(
+  words: [Text],
+  is_lead: Bool = false,
+  may_mark_pr: Bool = false,
+  follows: Follows = :nothing,
+) -> Remark {
   claim if succeeds {
     every word in words { result.carries(meaning_of(word, has_qualifier(words))) }
   }
@@ -115,8 +130,15 @@ pub fn read_remark(words: [Text], is_lead: Bool = false, may_mark_pr: Bool = fal
       used = size
     } else if gear_amount_size(rest, before: words[..words.size - rest.size]) is some(size) {
       used = size
+    } else if follows is not :nothing and begins_with_warmup_aside(rest) {
+      remark.details.push_unique(:comment)
+      used = 2
     } else if role_named(word) is some(role) {
-      remark.role = role
+      if role is :warmup and follows is :then {
+        remark.details.push_unique(:comment)
+      } else {
+        remark.role = role
+      }
     } else if word == "amrap" and others.is_empty() and rest.get(1) != ":" {
       // "No amrap" says something else, and "amrap:" is about the line below.
       remark.details.push_unique(:comment)

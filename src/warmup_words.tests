@@ -56,7 +56,7 @@ test "a warmup that's said to go with a group, or not to, is only a comment" {
       ", belt W PR",
       " W, last set helped",
       " W w/ chains",
-      " W work",
+      ", W work",
     ] {
       for word in warmup_words {
         expect_only_comment("squat {group}{rest}", "{link} {word}", 2)
