@@ -916,3 +916,49 @@ test "saying that he warmed up leaves his work as work" with scenarios {
     "overhead press: 95x5 warmup, 125x1 warmup, 135x5 record, 135x5, 135x5",
   ])
 }
+
+test "a lift that ends the help or gear at the start of its line is a record" with scenarios {
+  notebook = """
+    3/4/19
+    bench 225x5
+    slingshot 315x3, raw 335x1
+    3/11/19
+    bench 225x5
+    spotted 315x1, no spot 340x1 PR
+    3/18/19
+    bench 225x5
+    chains 315x1, no chains 345x1
+    """
+  printed = """
+    Converted 9 sets in 3 sessions, with weights in kg.
+
+    Templates
+      1. bench press 3/1 (once, on 2019-03-04)
+      2. bench press 2x1 (2 sessions, 2019-03-11 to 2019-03-18)
+
+    Exercises
+      bench press: 9 sets
+
+    Records marked PR
+      line 6 (2019-03-11): spotted 315x1, no spot 340x1 PR
+
+    Not recorded: Chains (these sets don't count for records)
+      line 9 (2019-03-18): chains 315x1, no chains 345x1
+
+    Not recorded: Slingshot (these sets don't count for records)
+      line 3 (2019-03-04): slingshot 315x3, raw 335x1
+
+    Not recorded: Belts, wraps, sleeves and straps
+      line 3 (2019-03-04): slingshot 315x3, raw 335x1
+
+    Not recorded: Comments
+      line 6 (2019-03-11): spotted 315x1, no spot 340x1 PR
+      line 9 (2019-03-18): chains 315x1, no chains 345x1
+
+    """
+  expect_conversion(notebook, printed, [
+    "bench press: 225x5 warmup, 315x3 assisted, 335x1 record",
+    "bench press: 225x5 warmup, 315x1 assisted, 340x1 record",
+    "bench press: 225x5 warmup, 315x1, 345x1 record",
+  ])
+}
