@@ -225,18 +225,14 @@ fn which_may_count(leads: [Lead]) -> List<Bool> {
 // each single whether it counts.
 fn expect_clear_or_refused(start: Str, joints: [Text], leads: [Lead]) {
   may_count = which_may_count(leads)
-  var text: Text = start, is_clear = true, counts = List<Bool>(), is_line_aided = false
+  var text: Text = start, is_clear = true
   for at, lead in leads {
     text.add("{joints[at]}{lead.written} 315x1")
     if not may_count[at] and lead.adds.is_empty() { is_clear = false }
-
-    // What begins a line covers all of it.
-    if joints[at].ends_with("\n") { is_line_aided = not lead.adds.is_empty() }
-    counts.push(may_count[at] and not is_line_aided)
   }
 
   found = sets_in(text)?.last_items(leads.size).map(set => set.counts_for_records)
-  expect found == if is_clear { counts } else { none }
+  expect found == if is_clear { may_count } else { none }
 }
 
 test "a lift counts for records just if he has ended the help and gear before it" {
@@ -268,6 +264,92 @@ test "help and gear reach as far, wherever he breaks the line" {
 
       expect_clear_or_refused("bench:", [cut, cut, cut], chosen)
     }
+  }
+}
+
+fn Aid.helps(self) -> Bool { self is :spotter | :slingshot | :reverse }
+
+fn Aid.endings(self) -> List<Lead> {
+  @ended_by.split(',').map(written => Lead { written, ends: [self] })
+}
+
+// Writes a line with no name that begins with two aids, with a PR on each single. One is a record
+// just if he had no help with it, and counts just if he had no aid at all.
+fn expect_aids_end(above: Str, first: Aid, second: Aid, later: [Lead]) {
+  var text = "{above}\n{first.written} {second.written} 315x1 PR"
+  var from_start: List<Aid> = [first, second], from_later = List<Aid>(), is_clear = true
+  var expected: List<(Bool, Bool)> = [(not first.helps() and not second.helps(), false)]
+  for lead in later {
+    text.add(", {lead.written} 315x1 PR")
+    from_start.retain(aid => not lead.ends.has(aid))
+    from_later.retain(aid => not lead.ends.has(aid))
+    from_later.extend(lead.adds)
+    in_use = from_start + from_later
+    expected.push((not in_use.any(aid => aid.helps()), in_use.is_empty()))
+
+    // Below a heading, it's clear that what begins the line covers the rest.
+    in_doubt = if above.ends_with(":") { from_later } else { in_use }
+    if lead.adds.is_empty() and not in_doubt.is_empty() { is_clear = false }
+  }
+
+  found =
+    sets_in(text)?.last_items(expected.size).map(set => (set.is_record, set.counts_for_records))
+  expect found == if is_clear { expected } else { none }
+}
+
+test "what begins a line with no name covers it just until it's ended" {
+  (above, first) = (each("bench:", "bench 225x5"), each(Aid.all))
+  for second in Aid.all {
+    for lead in all_leads().filter(lead => lead.adds.is_empty()) {
+      for last in [Lead { written: "" }] + second.endings() {
+        expect_aids_end(above, first, second, [lead, last])
+      }
+    }
+  }
+}
+
+test "ending one help makes no record of a lift that may have had another" {
+  above = each("bench:", "bench 225x5")
+  (first, other) = (each(Aid.all.filter(aid => aid.helps())), each(Aid.slingshot, Aid.spotter))
+  if first == other { return }
+  for ending in first.endings() {
+    expect_aids_end(above, first, first, [
+      Lead { written: other.written, adds: [other] },
+      Lead { written: "{ending.written} w/ chains", adds: [:chains], ends: [first] },
+      Lead { written: "no chains {other.endings()[0].written}", ends: [:chains, other] },
+    ])
+
+    lines =
+      "{above}\n{other.written} 305x1\n{first.written} 315x1, {ending.written} chains 335x1 PR"
+    expect sets_in(lines)?.last()?.is_record == false
+  }
+}
+
+test "nothing ends what stands beside the name" {
+  aid = each(Aid.all)
+  for ending in aid.endings() + [Lead { written: "raw" }] {
+    for joint in [" ", ":\n", ":\n{aid.written} ", " 225x5\n{aid.written} "] {
+      sets = sets_in("bench w/ {aid.written}{joint}315x1, {ending.written} 335x1 PR")
+      expect sets?.last()?.counts_for_records == false
+      expect sets?.last()?.is_record == not aid.helps()
+    }
+  }
+}
+
+test "only what a line's first words leave unended may carry on below it" {
+  above = each("bench:", "bench 225x5")
+  expect sets_in("{above}\nslingshot 315x3, raw 335x1\n345x1")?.last()?.is_record == true
+  expect sets_in("{above}\nslingshot chains 315x3, no chains 335x1\n345x1") is none
+}
+
+test "a lead-in doesn't decide whether help has ended" {
+  above = each("bench:", "bench 225x5")
+  for gap in [", L raw", ", L - raw", ", L (raw)", " - L (raw)", ", L raw -", ", L (raw) belt"] {
+    line = "{above}\nslingshot 315x3{gap} 335x1"
+    (led_in, plain) = (sets_in(line.replace("L", "top set")), sets_in(line.replace("L", "")))
+    expect led_in is none or plain is none or led_in == plain
+    expect led_in is none or led_in?.last()?.is_record == true
+    if above == "bench 225x5" or gap.ends_with("raw") { expect led_in is not none }
   }
 }
 
