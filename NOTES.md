@@ -17,6 +17,7 @@
 11. Routines and plus sets change nothing in the file or the report of a notebook that has neither.
 12. A PR mark changes nothing in the file but whether its own set is a record.
 13. A notebook with no PR in it gives the same file as it did before there were PR marks.
+14. Ending one kind of help or gear never makes a record of an earlier set, or of one that still has other help.
 
 ## Other rules
 - "Last one missed" is the last rep, and the report lists each such line. `--last-one set` makes it the last set.
@@ -37,6 +38,9 @@
 - A group has a miss, help or gear on both sides if any remark after it says so, even the "got" of `385x1, missed 405x3 got 2`. Words that lead straight into the next group aren't after it, so `385x1, missed 405x1, missed 405x1` is accepted. So is a line's first group, whatever is on both sides of it.
 - A miss, help or chains in front of a later group may carry on, so `315x1, slingshot 365x1, 385x1` is refused. It's accepted if the 385 has such a word in front too, or if all that may carry on has been ended.
 - `raw` ends everything that may carry on. Otherwise gear is only ended by "no" or "without" with the same gear, and a spotter's help by `unassisted`, `no spot` or `no help`. Any of these ends a miss. Boards, blocks and pins are different gear, and so are a suit, a shirt and briefs.
+- Words only end help or gear if they lead into their group. So below the heading `bench:`, the 335 is assisted in `slingshot 315x3, 335x1 raw` and `slingshot 315x3, (raw) 335x1`. `slingshot 315x3, top set (raw) 335x1` is refused there, since the lead-in would change the 335 (rule 7).
+- Gear that begins a line with no name can be ended even if he said "all" there, as in `w/ chains all 315x1, no chains 335x1`. An "all" anywhere later covers the whole line.
+- If the help that begins a line is ended while other help may carry on, the set stays assisted (rule 14), as the 335 does in `spotted 315x1, slingshot 325x1, no spot w/ chains 335x1`.
 - Help and gear carry on in the same way to a line with no name, past notes, blank lines and headings such as `back off:`. So does any that follows "then" or comes before a colon at the end of a line. A miss doesn't, and naming the exercise again starts afresh.
 - On a line with no name, a weight with no unit is refused if the exercise's latest line of weights had a unit that isn't the notebook's. The bar is such a weight, and bodyweight isn't. A `units` line starts afresh, as naming the exercise does.
 - A remark may stand on either side of a lead-in, as in `top set w/ belt 365x3`. The "set" of `missed last set 315 3x5` isn't a link, and `warm up to` marks a warmup.

@@ -344,13 +344,19 @@ test "only what a line's first words leave unended may carry on below it" {
 
 test "a lead-in doesn't decide whether help has ended" {
   above = each("bench:", "bench 225x5")
-  for gap in [", L raw", ", L - raw", ", L (raw)", " - L (raw)", ", L raw -", ", L (raw) belt"] {
+  for gap in [", L raw", ", L - raw", ", L (raw)", " - L (raw)", ", L (raw) belt"] {
     line = "{above}\nslingshot 315x3{gap} 335x1"
     (led_in, plain) = (sets_in(line.replace("L", "top set")), sets_in(line.replace("L", "")))
     expect led_in is none or plain is none or led_in == plain
     expect led_in is none or led_in?.last()?.is_record == true
     if above == "bench 225x5" or gap.ends_with("raw") { expect led_in is not none }
   }
+}
+
+test "a 'raw' that doesn't lead straight into a lift ends nothing" {
+  rest = each(", 335x1 raw", ", (raw) 335x1", ", raw - 335x1", ", top set raw - 335x1")
+  expect sets_in("bench 225x5\nslingshot 315x3{rest}") is none
+  expect sets_in("bench:\nslingshot 315x3{rest}")?.last()?.outcome == :assisted
 }
 
 test "no lift counts for records if the line above ends by leading into it with help or gear" {

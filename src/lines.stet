@@ -11,7 +11,7 @@ import ./meanings { Meaning, has_qualifier, heeds, is_harmless_word, meaning_of,
 import ./outcomes { mentions_outcome, outcome_named }
 import ./plans { casts_doubt_on_name, tells_of_past }
 import ./problems { Problem }
-import ./reach { Cause, Reach, causes_in, repeats_any }
+import ./reach { Cause, Cover, Reach, causes_in, repeats_any }
 import ./remarks { Follows, Remark, read_remark, role_named }
 import ./sets { LoggedSet, Role, all_follow_from }
 import ./tokens { is_number, is_separator, is_word }
@@ -107,9 +107,16 @@ pub fn read_set_line(tokens: [Text], previous: Subject?, dialect: Dialect) -> Se
   }
 
   is_assisted = head.mentions(:assisted)
+  var cover = Cover {}
   var subject = if name.is_empty() {
     // Words that we don't know may name another exercise, as in "w/ belt: squat 405x1".
     if head.details.has(:unknown) { fail Problem.no_exercise }
+    cover = Cover {
+      causes: causes_in(remark_words),
+      details: head.details,
+      has_spotter: is_assisted,
+    }
+
     previous else fail Problem.no_exercise
   } else {
     Subject { exercise: exercise_name(name), details: head.details, is_assisted }
@@ -127,25 +134,20 @@ pub fn read_set_line(tokens: [Text], previous: Subject?, dialect: Dialect) -> Se
   if not is_heading_past { head.role = head.role else subject.next_role }
 
   is_bodyweight = is_bodyweight_lift(subject.exercise)
-  var sets = read_sets(tokens[start..], head, edit reach, is_bodyweight, dialect)
+  var sets = read_sets(tokens[start..], head, cover, edit reach, is_bodyweight, dialect)
   subject.next_role = if sets.is_empty() { head.role } else { none }
   if not sets.is_empty() {
-    // Below a heading, the words that begin this line cover it, and may cover the next.
-    if subject.reach is none and name.is_empty() { reach.add(remark_words) }
     reach.end_line()
     subject.reach = reach
   }
 
   spec unmarked = sets
-  spec own = Subject { ..subject, details: head.details, is_assisted }
-  line_details = head.details + subject.details
   for edit set in sets {
-    set.add_details(line_details)
-    if is_assisted or subject.is_assisted { set.mark_assisted() }
+    set.add_details(subject.details)
+    if subject.is_assisted { set.mark_assisted() }
   }
 
   proof stays_heeded(subject.layout(tokens[start..], dialect), unmarked, sets)
-  prove every set in sets { own.covers(set) }
   SetLine { subject, names_exercise: not name.is_empty(), head_has_label: head.has_label, sets }
 }
 
@@ -307,6 +309,7 @@ fn is_numbered_term(words: [Text]) -> Bool {
 fn read_sets(
   tokens: [Text],
   head: Remark,
+  first_cover: Cover,
   edit reach: Reach,
   is_bodyweight: Bool,
   dialect: Dialect,
@@ -326,6 +329,7 @@ fn read_sets(
   var latest_target: Size? = none    // This set is a plus set if a plus follows its group.
   var bare_plus_sets = List<Size>()
   var lead_causes = List<Cause>()  // These led straight into the latest group, after another.
+  var cover = copy first_cover, covers = List<Cover>()  // There's one for each set.
   var follows = Follows.group
   var at: Size = 0
   var group_start: Size = 0
@@ -348,10 +352,18 @@ fn read_sets(
       if not words.is_empty() and not is_after_separator { fail Problem.words_between_sets }
       lead = if sets.is_empty() { head } else { read_lead(words) }
 
+      // In "slingshot 315x3, top set (raw) 335x1", the lead-in mustn't be what ends the slingshot.
+      straight_words = last_phrase(tokens[gap_start..at])
+      straight_cover = cover.after(straight_words, reach)
+      cover = cover.after(words, reach)
+      if cover != straight_cover and reach.is_settled_by(straight_words) {
+        fail Problem.words_between_sets
+      }
+
       // In ", slingshot 365x1, 405x1", the 405 may or may not be in the slingshot too.
       if not sets.is_empty() and not reach.enter(words) { fail Problem.words_between_sets }
       if may_be_about_next_group(tokens[gap_start..at]) { fail Problem.words_between_sets }
-      if tells_of_past(last_phrase(tokens[gap_start..at])) { fail Problem.only_mentioned }
+      if tells_of_past(straight_words) { fail Problem.only_mentioned }
 
       // In "405x1 - missed 315x5", the miss is more likely the 405.
       if not lead.outcome_words.is_empty() and is_step_down(sets, group) {
@@ -369,12 +381,13 @@ fn read_sets(
 
       group_start = sets.size
       sets.extend(group.sets)
+      covers.grow_to(sets.size, cover)
       latest_target = if group.may_take_plus { sets.size - 1 } else { none }
       proof keeps_reps(line, at, before, words, group)
       prove if is_without_outcome { lead.outcome_words.is_empty() and line.has_reps_of(sets) }
       prove if lead.mentions(:missed) { lead.carries(:outcome(:missed)) }
       lead.apply(edit sets, group_start, dialect)
-      line_details.extend(lead.line_details())
+      if group_start > 0 { line_details.extend(lead.line_details()) }
       proof past_group(line, at, before, words, group, lead, sets)
 
       lead_causes = causes_in(words)
@@ -451,14 +464,18 @@ fn read_sets(
     reach.has_other_unit = has_other_unit
   }
 
-  reach.add(lead_into_next_line(tokens[gap_start..]))
+  reach.add(cover.causes + causes_in(lead_into_next_line(tokens[gap_start..])))
 
   if latest_target is some(target) and is_plus_at_end(tokens[gap_start..]) {
     bare_plus_sets.push(target)
   }
 
   spec remarked = sets
-  for edit set in sets { set.add_details(line_details) }
+  for index, edit set in sets {
+    set.add_details(line_details)
+    covers[index].apply(edit set)
+  }
+
   assume_only_targets(edit sets, bare_plus_sets)
   proof stays_heeded(line, remarked, sets)
   sets

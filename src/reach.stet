@@ -1,9 +1,10 @@
 // What was said of earlier groups of sets, and may still hold for the next one.
 import ./details { Detail, leading_detail }
 import ./outcomes { outcome_named }
+import ./sets { LoggedSet }
 
 // Why a set may not count for records.
-pub type Cause = miss | spotter | gear(Text)
+pub type Cause = miss | spotter | gear(Detail, piece: Text)
 
 pub data Reach {
   causes: List<Cause> = [],
@@ -13,24 +14,68 @@ pub data Reach {
 // Takes in the words in front of a group. Returns false if they leave it open whether the group
 // counts for records, as in the 335 of ", slingshot 315x3, 335x1".
 pub fn Reach.enter(edit self, lead: [Text]) -> Bool {
-  terms = terms_of(lead)
-  @causes.retain(cause => not terms.any(term => ends(term, cause)))
-  @add(lead)
-  @causes.is_empty() or terms.any(term => cause_named(term) is not none)
+  is_clear = @is_settled_by(lead)
+  @causes.retain(cause => not is_ended_by(cause, lead))
+  @add(causes_in(lead))
+  is_clear
 }
 
-// Takes in words that may hold for later groups, but end nothing.
-pub fn Reach.add(edit self, words: [Text]) {
-  for cause in causes_in(words) { @causes.push_unique(cause) }
+pub fn Reach.is_settled_by(self, lead: [Text]) -> Bool {
+  @causes.all(cause => is_ended_by(cause, lead)) or not causes_in(lead).is_empty()
+}
+
+// Takes in causes that may hold for later groups.
+pub fn Reach.add(edit self, causes: [Cause]) {
+  for cause in causes { @causes.push_unique(cause) }
 }
 
 // A miss never carries to the next line.
 pub fn Reach.end_line(edit self) { @causes.retain(cause => cause is not :miss) }
 
+// What's said before the first group of a line with no name, as far as it holds for a later one.
+pub data Cover {
+  causes: List<Cause> = [],
+  details: List<Detail> = [],
+  has_spotter: Bool = false,
+  may_have_other_help: Bool = false,
+}
+
+// Returns what's left for the group that these words lead into. `reach` hasn't taken them in yet.
+pub fn Cover.after(self, lead: [Text], reach: Reach) -> Cover {
+  ended = @causes.filter(cause => is_ended_by(cause, lead))
+  causes = @causes.filter(cause => not ended.has(cause))
+  Cover {
+    causes,
+    details: @details.filter(detail => has_gear(causes, detail) or not has_gear(ended, detail)),
+    has_spotter: @has_spotter and not is_ended_by(:spotter, lead),
+
+    // In "spotted 315x1, slingshot 325x1, no spot w/ chains 335x1", the slingshot may still be on.
+    may_have_other_help: @is_help()
+      and reach.causes.any(cause => is_help(cause) and not is_ended_by(cause, lead)),
+  }
+}
+
+pub fn Cover.apply(self, edit set: LoggedSet) {
+  set.add_details(@details)
+  if @is_help() { set.mark_assisted() }
+}
+
+fn Cover.is_help(self) -> Bool {
+  @has_spotter or @may_have_other_help or @details.any(detail => detail.assists())
+}
+
+fn is_help(cause: Cause) -> Bool {
+  cause is :spotter or (cause is :gear(detail, _) and detail.assists())
+}
+
+fn has_gear(causes: [Cause], detail: Detail) -> Bool {
+  causes.any(cause => cause is :gear(used, _) and used == detail)
+}
+
 // Whether the words say one of these causes again. A miss and a spotter's help count as one.
 pub fn repeats_any(words: [Text], causes: [Cause]) -> Bool {
   not causes.is_empty() and causes_in(words).any(again => {
-    causes.any(cause => cause == again or (cause is not :gear(_) and again is not :gear(_)))
+    causes.any(cause => cause == again or (cause is not :gear(_, _) and again is not :gear(_, _)))
   })
 }
 
@@ -57,7 +102,7 @@ fn terms_of(words: [Text]) -> List<List<Text>> {
 
 fn cause_named(term: [Text]) -> Cause? {
   if leading_detail(term) is some((detail, _)) {
-    return if detail.rules_out_record { :gear(piece_named(term[0], detail)) } else { none }
+    return if detail.rules_out_record { :gear(detail, piece_named(term[0], detail)) } else { none }
   }
 
   if term[0] == "got" { return :miss }
@@ -68,6 +113,8 @@ fn cause_named(term: [Text]) -> Cause? {
 fn piece_named(word: Str, detail: Detail) -> Text {
   if detail is :short_range | :suit { word.trim_suffix("s") } else { detail.name }
 }
+
+fn is_ended_by(cause: Cause, lead: [Text]) -> Bool { terms_of(lead).any(term => ends(term, cause)) }
 
 fn ends(term: [Text], cause: Cause) -> Bool {
   match term {
