@@ -1,7 +1,7 @@
 # Notes
 
 ## Open questions
-- **Should `405x1 slingshot PR` be a record?** It isn't. The ticket says "whatever gear I used", but a slingshot and reverse bands count as help, and rule 3 says that a lift that was missed or helped is never a record. So the PR on such a set, as on `405x1 missed PR` or `405x1 spotted PR`, is only listed under "Comments".
+None.
 
 ## Rules that must always hold
 1. Every set that I wrote down comes out once, with its date, its weight and the reps that I completed. Every set in the file is one that I did, in the unit that I meant.
