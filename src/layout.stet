@@ -1,7 +1,7 @@
 // Which sets a line's tokens spell out, and which of them a word is about. Only claims use this.
 import ./dialect { Dialect }
 import ./groups { Group, is_group_token, read_group }
-import ./meanings { Meaning, has_qualifier, heeds, meaning_of, rules_out_record }
+import ./meanings { Meaning, has_qualifier, heeds, may_end, meaning_of, rules_out_record }
 import ./sets { LoggedSet, all_follow_from }
 
 pub data Layout { tokens: [Text], dialect: Dialect, is_bodyweight: Bool }
@@ -70,6 +70,13 @@ pub spec fn Layout.is_heeded(self, at: Int, sets: [LoggedSet]) -> Bool {
     sets.get(@target_of(at)) is some(set) and heeds(set, meaning)
   } else {
     meaning is :nothing or any set in sets { heeds(set, meaning) }
+  }
+}
+
+// Whether a word that may end this help or gear stands somewhere before the group of this set.
+pub spec fn Layout.may_have_ended(self, meaning: Meaning, set_at: Int) -> Bool {
+  any index, token in @tokens {
+    may_end(token, meaning) and @sets_from(0).size - @sets_from(index).size <= set_at
   }
 }
 

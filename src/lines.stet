@@ -7,11 +7,13 @@ import ./exercises { exercise_name, is_bodyweight_lift }
 import ./groups { Group, read_group }
 import ./layout { Layout }
 import ./lead_ins { is_only_lead_ins, leading_lead_in }
-import ./meanings { Meaning, has_qualifier, heeds, is_harmless_word, meaning_of, rules_out_record }
+import ./meanings {
+  Meaning, has_qualifier, heeds, is_harmless_word, may_end, meaning_of, rules_out_record,
+}
 import ./outcomes { mentions_outcome, outcome_named }
 import ./plans { casts_doubt_on_name, tells_of_past }
 import ./problems { Problem }
-import ./reach { Cause, Cover, Reach, causes_in, repeats_any }
+import ./reach { Cause, Cover, Reach, apply_covers, causes_in, repeats_any }
 import ./remarks { Follows, Remark, read_remark, role_named }
 import ./sets { LoggedSet, Role, all_follow_from }
 import ./tokens { is_number, is_separator, is_word }
@@ -48,8 +50,12 @@ spec fn is_never_in_name(word: Str) -> Bool {
     or detail_named(word) is some(:bands | :chains | :slingshot | :suit)
 }
 
-spec fn SetLine.heeds_head(self, meaning: Meaning) -> Bool {
-  is_on_every_set = every set in @sets { heeds(set, meaning) }
+// Only on a line with no name can later words end what's said before the first group.
+spec fn SetLine.heeds_head(self, meaning: Meaning, line: Layout) -> Bool {
+  is_on_every_set = every at, set in @sets {
+    heeds(set, meaning) or (not @names_exercise and line.may_have_ended(meaning, at))
+  }
+
   match meaning {
     :outcome(:missed) => @sets.last() is some(set) and set.outcome is :missed
     :outcome(_) => is_on_every_set and (@subject.is_assisted or not @names_exercise)
@@ -80,7 +86,12 @@ pub fn read_set_line(tokens: [Text], previous: Subject?, dialect: Dialect) -> Se
   // A miss, help or such gear as chains can't get lost in the exercise's name.
   claim if succeeds {
     every word in tokens[..head_size] {
-      if is_never_in_name(word) { result.heeds_head(meaning_of(word, has_qualifier(tokens))) }
+      if is_never_in_name(word) {
+        result.heeds_head(
+          meaning_of(word, has_qualifier(tokens)),
+          result.subject.layout(tokens[head_size..], dialect),
+        )
+      }
     }
   }
 
@@ -320,6 +331,14 @@ fn read_sets(
   claim if succeeds { line.is_read_as(result) }
   claim if succeeds { line.has_marks_of(result) }
   claim if succeeds and is_without_outcome { line.has_reps_of(result) }
+  claim if succeeds {
+    every at, set in result {
+      every meaning: Meaning {
+        if first_cover.carries(meaning) { heeds(set, meaning) or line.may_have_ended(meaning, at) }
+      }
+    }
+  }
+
   claim if succeeds and head.mentions(:missed) {
     result.last() is some(set) and set.outcome is :missed
   }
@@ -342,6 +361,8 @@ fn read_sets(
     invariant line.has_marks_of(sets)
     invariant if words.has("pr") and line.group_at(at) is none { has_pr_for(line, at) }
     invariant if is_without_outcome { not mentions_outcome(words) and line.has_reps_of(sets) }
+    invariant covers.size == sets.size and are_left_of(line, first_cover, covers, cover)
+    invariant words.is_empty() or has_endings_of(line, words, sets.size)
     invariant if head.mentions(:missed) and group_start == 0 and sets.last() is some(set) {
       set.outcome is :missed
     }
@@ -353,6 +374,8 @@ fn read_sets(
       lead = if sets.is_empty() { head } else { read_lead(words) }
 
       // In "slingshot 315x3, top set (raw) 335x1", the lead-in mustn't be what ends the slingshot.
+      spec cover_before = cover
+      spec covers_before = covers
       straight_words = last_phrase(tokens[gap_start..at])
       straight_cover = cover.after(straight_words, reach)
       cover = cover.after(words, reach)
@@ -382,6 +405,7 @@ fn read_sets(
       group_start = sets.size
       sets.extend(group.sets)
       covers.grow_to(sets.size, cover)
+      proof stays_left(line, first_cover, covers_before, cover_before, words, covers, cover)
       latest_target = if group.may_take_plus { sets.size - 1 } else { none }
       proof keeps_reps(line, at, before, words, group)
       prove if is_without_outcome { lead.outcome_words.is_empty() and line.has_reps_of(sets) }
@@ -419,6 +443,10 @@ fn read_sets(
       }
 
       words.extend(without_marks(tokens[at..end]))
+      prove every word in words {
+        waiting.has(word) or tokens[at..end].has(word) or word == "working"
+      }
+
       proof past_lead(line, at - 1, sets, waiting, end, words)
       at = end
       continue
@@ -464,19 +492,20 @@ fn read_sets(
     reach.has_other_unit = has_other_unit
   }
 
-  reach.add(cover.causes + causes_in(lead_into_next_line(tokens[gap_start..])))
+  reach.add(cover.causes)
+  reach.add(causes_in(lead_into_next_line(tokens[gap_start..])))
 
   if latest_target is some(target) and is_plus_at_end(tokens[gap_start..]) {
     bare_plus_sets.push(target)
   }
 
   spec remarked = sets
-  for index, edit set in sets {
-    set.add_details(line_details)
-    covers[index].apply(edit set)
-  }
-
+  for edit set in sets { set.add_details(line_details) }
   assume_only_targets(edit sets, bare_plus_sets)
+  prove all_follow_from(sets, remarked)
+  apply_covers(edit sets, covers)
+  prove all_follow_from(sets, remarked)
+  proof stays_covered(line, first_cover, covers, cover, sets)
   proof stays_heeded(line, remarked, sets)
   sets
 }
@@ -580,6 +609,7 @@ fn lead_end(tokens: [Text], start: Size, is_bodyweight: Bool, dialect: Dialect) 
 // Unknown words before a group may name another exercise, or a plan: ", next week 325x5".
 fn read_lead(words: [Text]) -> Remark {
   claim if succeeds { result.conveys(words) and not result.has_pr_mark }
+  claim if succeeds and not mentions_outcome(words) { result.outcome_words.is_empty() }
 
   lead = read_remark(words, is_lead: true)
   if lead.details.has(:unknown) { fail Problem.words_between_sets }

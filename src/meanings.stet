@@ -55,6 +55,15 @@ pub spec fn heeds(set: LoggedSet, meaning: Meaning) -> Bool {
   }
 }
 
+// Nothing else can end a spotter's help or gear, as "raw", "no spot" and "no chains" do.
+pub spec fn may_end(word: Str, meaning: Meaning) -> Bool {
+  match meaning {
+    :outcome(:assisted) => word is "raw" | "unassisted" | "spot" | "help"
+    :detail(_) => word is "raw" | "no" | "without"
+    else => false
+  }
+}
+
 pub spec fn rules_out_record(meaning: Meaning) -> Bool {
   meaning is :outcome(_) or (meaning is :detail(detail) and detail.rules_out_record)
 }

@@ -1,7 +1,8 @@
 // What was said of earlier groups of sets, and may still hold for the next one.
 import ./details { Detail, leading_detail }
+import ./meanings { Meaning, heeds, may_end }
 import ./outcomes { outcome_named }
-import ./sets { LoggedSet }
+import ./sets { LoggedSet, all_follow_from }
 
 // Why a set may not count for records.
 pub type Cause = miss | spotter | gear(Detail, piece: Text)
@@ -40,8 +41,25 @@ pub data Cover {
   may_have_other_help: Bool = false,
 }
 
+pub spec fn Cover.carries(self, meaning: Meaning) -> Bool {
+  (meaning is :outcome(:assisted) and @has_spotter)
+    or (meaning is :detail(detail) and @details.has(detail))
+}
+
+pub spec fn Cover.is_heeded_by(self, set: LoggedSet) -> Bool {
+  every meaning: Meaning {
+    if @carries(meaning) { heeds(set, meaning) }
+  }
+}
+
 // Returns what's left for the group that these words lead into. `reach` hasn't taken them in yet.
 pub fn Cover.after(self, lead: [Text], reach: Reach) -> Cover {
+  claim every meaning: Meaning {
+    if @carries(meaning) {
+      result.carries(meaning) or any word in lead { may_end(word, meaning) }
+    }
+  }
+
   ended = @causes.filter(cause => is_ended_by(cause, lead))
   causes = @causes.filter(cause => not ended.has(cause))
   Cover {
@@ -55,9 +73,20 @@ pub fn Cover.after(self, lead: [Text], reach: Reach) -> Cover {
   }
 }
 
-pub fn Cover.apply(self, edit set: LoggedSet) {
-  set.add_details(@details)
-  if @is_help() { set.mark_assisted() }
+// Each set has its own cover.
+pub fn apply_covers(edit sets: [LoggedSet], covers: [Cover]) {
+  require covers.size == sets.size
+  claim all_follow_from(sets, old sets)
+  claim every at, set in sets {
+    set.reps == (old sets)[at].reps
+      and set.is_marked_pr == (old sets)[at].is_marked_pr
+      and covers[at].is_heeded_by(set)
+  }
+
+  for at, edit set in sets {
+    set.add_details(covers[at].details)
+    if covers[at].is_help() { set.mark_assisted() }
+  }
 }
 
 fn Cover.is_help(self) -> Bool {
@@ -90,8 +119,14 @@ pub fn causes_in(words: [Text]) -> List<Cause> {
 
 // Keeps the words of "reverse bands" or "no spot" together.
 fn terms_of(words: [Text]) -> List<List<Text>> {
+  claim every term in result {
+    every word in term { words.has(word) }
+  }
+
   var terms = List<List<Text>>(), rest = words
   while not rest.is_empty() {
+    invariant rest.size <= words.size and rest == words[words.size - rest.size..]
+
     size = leading_detail(rest)?.1 else 1
     terms.push(copy rest[..size])
     rest = rest[size..]
@@ -114,14 +149,25 @@ fn piece_named(word: Str, detail: Detail) -> Text {
   if detail is :short_range | :suit { word.trim_suffix("s") } else { detail.name }
 }
 
-fn is_ended_by(cause: Cause, lead: [Text]) -> Bool { terms_of(lead).any(term => ends(term, cause)) }
+fn is_ended_by(cause: Cause, lead: [Text]) -> Bool {
+  claim if result and cause is :spotter {
+    any word in lead { may_end(word, :outcome(:assisted)) }
+  }
+
+  claim if result and cause is :gear(detail, _) {
+    any word in lead { may_end(word, :detail(detail)) }
+  }
+
+  terms_of(lead).any(term => ends(term, cause))
+}
 
 fn ends(term: [Text], cause: Cause) -> Bool {
   match term {
     ["raw"] => true
     ["unassisted"] | ["no", "spot" | "help"] => cause is :miss | :spotter
-    ["no" | "without", _, ..] =>
-      cause_named(term[1..]) is some(absent) and (cause == absent or cause is :miss)
+    ["no" | "without", _, ..] => cause_named(term[1..]) is some(absent)
+      and absent is :gear(_, _)
+      and (cause == absent or cause is :miss)
     else => false
   }
 }

@@ -34,6 +34,33 @@ spec fn has_pr_for(line: Layout, at: Int) -> Bool {
   }
 }
 
+// The cover of the set at this position has all that the first one had, unless it may have ended.
+spec fn is_left_of(line: Layout, first: Cover, cover: Cover, set_at: Int) -> Bool {
+  every meaning: Meaning {
+    if first.carries(meaning) {
+      cover.carries(meaning) or line.may_have_ended(meaning, set_at)
+    }
+  }
+}
+
+spec fn are_left_of(line: Layout, first: Cover, covers: [Cover], next: Cover) -> Bool {
+  opaque
+
+  is_left_of(line, first, next, covers.size)
+    and every at, cover in covers { is_left_of(line, first, cover, at) }
+}
+
+// Each of these words that may end something stands before the set at this position.
+spec fn has_endings_of(line: Layout, words: [Text], set_at: Int) -> Bool {
+  opaque
+
+  every word in words {
+    every meaning: Meaning {
+      if may_end(word, meaning) { line.may_have_ended(meaning, set_at) }
+    }
+  }
+}
+
 // No group begins here, and no separator follows a word that rules out a record.
 spec fn is_one_lead(line: Layout, start: Int, end: Int) -> Bool {
   0 <= start <= end < line.tokens.size and every index in start..end {
@@ -126,6 +153,9 @@ proof fn past_word(line: Layout, at: Int, sets: [LoggedSet], words: [Text]) {
   require is_read_up_to(line, at, sets, words) and line.group_at(at) is none
   claim is_read_up_to(line, at + 1, sets, words + [line.tokens[at]])
   claim if line.tokens[at] == "pr" or has_pr_for(line, at) { has_pr_for(line, at + 1) }
+  claim if words.is_empty() or has_endings_of(line, words, sets.size) {
+    has_endings_of(line, words + [line.tokens[at]], sets.size)
+  }
 }
 
 proof fn across_words(line: Layout, start: Int, end: Int) {
@@ -155,7 +185,16 @@ proof fn past_lead(
   require every word in before { is_harmless_word(word) }
   require has_words_of(words, line.tokens[mark + 1..end])
   require has_qualifier(line.tokens) or has_qualifier(before) or not has_qualifier(words)
+  require every word in words {
+    before.has(word) or line.tokens[mark + 1..end].has(word) or word == "working"
+  }
+
   claim is_read_up_to(line, end, sets, words)
+  claim if has_endings_of(line, before, sets.size) { has_endings_of(line, words, sets.size) }
+
+  prove every index in mark + 1..end { line.sets_from(index) == line.sets_from(mark) } by {
+    across_words(line, mark, index)
+  }
 
   across_words(line, mark, end)
   marks_mean_nothing(line)
@@ -176,4 +215,42 @@ proof fn is_harmless(line: Layout, start: Int, end: Int, words: [Text], aside: R
 proof fn keeps_reps(line: Layout, at: Int, sets: [LoggedSet], words: [Text], group: Group) {
   require is_read_up_to(line, at, sets, words) and line.group_at(at) == group
   claim if line.has_reps_of(sets) { line.has_reps_of(sets + group.sets) }
+}
+
+proof fn stays_left(
+  line: Layout,
+  first: Cover,
+  before: [Cover],
+  latest: Cover,
+  words: [Text],
+  covers: [Cover],
+  next: Cover,
+) {
+  require are_left_of(line, first, before, latest)
+  require words.is_empty() or has_endings_of(line, words, before.size)
+  require before.is_prefix_of(covers)
+    and every at in before.size..covers.size { covers[at] == next }
+  require every meaning: Meaning {
+    if latest.carries(meaning) {
+      next.carries(meaning) or any word in words { may_end(word, meaning) }
+    }
+  }
+
+  claim are_left_of(line, first, covers, next)
+}
+
+proof fn stays_covered(
+  line: Layout,
+  first: Cover,
+  covers: [Cover],
+  next: Cover,
+  sets: [LoggedSet],
+) {
+  require are_left_of(line, first, covers, next) and covers.size == sets.size
+  require every at, set in sets { covers[at].is_heeded_by(set) }
+  claim every at, set in sets {
+    every meaning: Meaning {
+      if first.carries(meaning) { heeds(set, meaning) or line.may_have_ended(meaning, at) }
+    }
+  }
 }
