@@ -3,7 +3,7 @@ import ./details { detail_named }
 import ./dialect { Dialect }
 import ./outcomes { outcome_named }
 import ./problems { Problem }
-import ./remarks { begins_with_warmup_aside, effort_size }
+import ./remarks { begins_with_warmup_aside }
 import ./sets { LoggedSet, Reps, is_consistent }
 import ./tokens { is_number, is_separator, whole_number }
 import ./weights { Amount, Hundredths, Unit, Weight, unit_named }
@@ -23,6 +23,7 @@ pub data Group {
   sets: List<LoggedSet>,
   is_unit_assumed: Bool,
   token_count: Size,
+  ends_with_load: Bool,
   may_take_plus: Bool,  // A plus after "3x5 @ 315" or after "got 8" makes no plus set.
 }
 
@@ -146,12 +147,14 @@ pub fn read_group(tokens: [Text], dialect: Dialect, is_bodyweight_lift: Bool) ->
   may_be_reps = load.is_unit_assumed and not load.is_bar and load.weight.amount <= max_listed_reps
   if may_be_reps and sets.any(set => set.reps > max_listed_reps) { fail Problem.reps_first }
 
-  if not load.ends_group and may_end_with_rating(tokens[..token_count], tokens[token_count..]) {
-    fail Problem.reps_or_rating
-  }
-
   may_take_plus = not load.ends_group and token_count == reader.at
-  Group { sets, is_unit_assumed: load.is_unit_assumed, token_count, may_take_plus }
+  Group {
+    sets,
+    is_unit_assumed: load.is_unit_assumed,
+    token_count,
+    ends_with_load: load.ends_group,
+    may_take_plus,
+  }
 }
 
 // This is true of "5kg" and "25x12", but not of "3x5 @ 25" or of one more count in a list of reps.
@@ -164,17 +167,6 @@ pub fn begins_with_weight(tokens: [Text], dialect: Dialect) -> Bool {
   if reader.sets_first(is_bodyweight_lift: true) is not none { return false }
   reader.at = 0
   reader.weight_first() is not none
-}
-
-// Whether a group's last count may be the rating of an RPE that has none, as in "405x1, 9 RPE". If
-// it would be a set of its own, so may that of "405x1, 9 (RPE)".
-fn may_end_with_rating(group: [Text], after: [Text]) -> Bool {
-  is_set_off = group.last_items(2) is ["," | "/", _] and after is ["--" | "@", ..]
-  rest = if is_set_off { after[1..] } else { after }
-  group.last() != "sets"
-    and rest is ["rpe", ..]
-    and effort_size(rest) is none
-    and effort_size(rest[1..]) is none
 }
 
 // Reads the "+ got 8" after a group whose last set is `target`. Returns the set that he did, and

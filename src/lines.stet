@@ -14,7 +14,7 @@ import ./outcomes { mentions_outcome, outcome_named }
 import ./plans { casts_doubt_on_name, tells_of_past }
 import ./problems { Problem }
 import ./reach { Cause, Cover, Reach, apply_covers, causes_in, repeats_any }
-import ./remarks { Follows, Remark, read_remark, role_named }
+import ./remarks { Follows, Remark, may_end_with_rating, read_remark, role_named }
 import ./sets { LoggedSet, Role, all_follow_from }
 import ./tokens { is_number, is_separator, is_word }
 import ./weights { unit_named }
@@ -159,7 +159,21 @@ pub fn read_set_line(tokens: [Text], previous: Subject?, dialect: Dialect) -> Se
   }
 
   proof stays_heeded(subject.layout(tokens[start..], dialect), unmarked, sets)
-  SetLine { subject, names_exercise: not name.is_empty(), head_has_label: head.has_label, sets }
+  line = SetLine {
+    subject,
+    names_exercise: not name.is_empty(),
+    head_has_label: head.has_label,
+    sets,
+  }
+
+  // Whatever the head carries is in the cover or in the subject, and so on the sets.
+  prove every meaning: Meaning {
+    if head.carries(meaning) and meaning is not :outcome(:completed) {
+      line.heeds_head(meaning, line.subject.layout(tokens[start..], dialect))
+    }
+  }
+
+  line
 }
 
 // Returns the number of tokens if there's no group.
@@ -371,6 +385,12 @@ fn read_sets(
     spec waiting = words
     if read_group(tokens[at..], dialect, is_bodyweight) is some(group) {
       if not words.is_empty() and not is_after_separator { fail Problem.words_between_sets }
+      group_end = at + group.token_count
+      if not group.ends_with_load
+          and may_end_with_rating(tokens[at..group_end], tokens[group_end..]) {
+        fail Problem.reps_or_rating
+      }
+
       lead = if sets.is_empty() { head } else { read_lead(words) }
 
       // In "slingshot 315x3, top set (raw) 335x1", the lead-in mustn't be what ends the slingshot.
@@ -420,7 +440,7 @@ fn read_sets(
       is_after_separator = false
       is_group_said_alike = false
       if group.is_unit_assumed { is_any_unit_assumed = true }
-      at += group.token_count
+      at = group_end
       gap_start = at
       continue
     }

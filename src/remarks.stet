@@ -165,7 +165,7 @@ fn says_which_sets(before: [Text], term: [Text]) -> Bool {
 }
 
 // Returns how many words "@ 8" or "rpe 8.5" takes.
-pub fn effort_size(words: [Text]) -> Size? {
+fn effort_size(words: [Text]) -> Size? {
   (rating, size) = match words {
     ["@", "rpe", number, ..] => (number, 3)
     ["@" | "rpe", number, ..] => (number, 2)
@@ -173,6 +173,17 @@ pub fn effort_size(words: [Text]) -> Size? {
   }
 
   if (try rating.to_float()) <= F64(max_effort) { size } else { none }
+}
+
+// Whether a group's last count may be the rating of an RPE that has none, as in "405x1, 9 RPE". If
+// it would be a set of its own, so may that of "405x1, 9 (RPE)".
+pub fn may_end_with_rating(group: [Text], after: [Text]) -> Bool {
+  is_set_off = group.last_items(2) is ["," | "/", _] and after is ["--" | "@", ..]
+  rest = if is_set_off { after[1..] } else { after }
+  group.last() != "sets"
+    and rest is ["rpe", ..]
+    and effort_size(rest) is none
+    and effort_size(rest[1..]) is none
 }
 
 // Returns how many words the amount takes in "2 chains" or "80 lb of chain". A bare number can't
