@@ -331,6 +331,7 @@ fn is_numbered_term(words: [Text]) -> Bool {
 }
 
 // A remark is about the group before it, unless it leads straight into one: ", missed 405x1".
+// `first_cover` is empty if the line has a name, since its subject then covers every set.
 fn read_sets(
   tokens: [Text],
   head: Remark,
@@ -405,18 +406,7 @@ fn read_sets(
 
       // In ", slingshot 365x1, 405x1", the 405 may or may not be in the slingshot too.
       if not sets.is_empty() and not reach.enter(words) { fail Problem.words_between_sets }
-      if may_be_about_next_group(tokens[gap_start..at]) { fail Problem.words_between_sets }
-      if tells_of_past(straight_words) { fail Problem.only_mentioned }
-
-      // In "405x1 - missed 315x5", the miss is more likely the 405.
-      if not lead.outcome_words.is_empty() and is_step_down(sets, group) {
-        fail Problem.miss_or_back_off
-      }
-
-      // In "315 3x5, last one missed 335x1", the last one is more likely a 315.
-      if not sets.is_empty() and words.has("last") and not is_one_single(sets[group_start..]) {
-        fail Problem.last_of_which
-      }
+      refuse_doubtful_lead(lead, tokens[gap_start..at], sets[group_start..], group)
 
       if latest_target is some(target) and is_plus_before_group(tokens[gap_start..at]) {
         bare_plus_sets.push(target)
@@ -431,6 +421,8 @@ fn read_sets(
       prove if is_without_outcome { lead.outcome_words.is_empty() and line.has_reps_of(sets) }
       prove if lead.mentions(:missed) { lead.carries(:outcome(:missed)) }
       lead.apply(edit sets, group_start, dialect)
+
+      // The cover has the head's details, so that they can end.
       if group_start > 0 { line_details.extend(lead.line_details()) }
       proof past_group(line, at, before, words, group, lead, sets)
 
@@ -528,6 +520,19 @@ fn read_sets(
   proof stays_covered(line, first_cover, covers, cover, sets)
   proof stays_heeded(line, remarked, sets)
   sets
+}
+
+// The gap is all that stands between `group` and the one before, which is empty at a line's start.
+fn refuse_doubtful_lead(lead: Remark, gap: [Text], before: [LoggedSet], group: Group) {
+  if may_be_about_next_group(gap) { fail Problem.words_between_sets }
+  if tells_of_past(last_phrase(gap)) { fail Problem.only_mentioned }
+  if before.is_empty() or lead.outcome_words.is_empty() { return }
+
+  // In "405x1 - missed 315x5", the miss is more likely the 405.
+  if is_step_down(before, group) { fail Problem.miss_or_back_off }
+
+  // In "315 3x5, last one missed 335x1", the last one is more likely a 315.
+  if lead.outcome_words.has("last") and not is_one_single(before) { fail Problem.last_of_which }
 }
 
 // Returns the words that lead straight into the group after this gap.
