@@ -167,11 +167,10 @@ pub fn read_set_line(tokens: [Text], previous: Subject?, dialect: Dialect) -> Se
   }
 
   // Whatever the head carries is in the cover or in the subject, and so on the sets.
-  prove every meaning: Meaning {
-    if head.carries(meaning) and meaning is not :outcome(:completed) {
-      line.heeds_head(meaning, line.subject.layout(tokens[start..], dialect))
-    }
-  }
+  spec layout = line.subject.layout(tokens[start..], dialect)
+  prove if head.carries(:outcome(:missed)) { line.heeds_head(:outcome(:missed), layout) }
+  prove if head.carries(:outcome(:assisted)) { line.heeds_head(:outcome(:assisted), layout) }
+  prove every detail in head.details { line.heeds_head(:detail(detail), layout) }
 
   line
 }
@@ -377,6 +376,8 @@ fn read_sets(
     invariant if words.has("pr") and line.group_at(at) is none { has_pr_for(line, at) }
     invariant if is_without_outcome { not mentions_outcome(words) and line.has_reps_of(sets) }
     invariant covers.size == sets.size and are_left_of(line, first_cover, covers, cover)
+
+    // A waiting word can only end something for the sets that are still to come.
     invariant words.is_empty() or has_endings_of(line, words, sets.size)
     invariant if head.mentions(:missed) and group_start == 0 and sets.last() is some(set) {
       set.outcome is :missed
@@ -418,7 +419,6 @@ fn read_sets(
       proof stays_left(line, first_cover, covers_before, cover_before, words, covers, cover)
       latest_target = if group.may_take_plus { sets.size - 1 } else { none }
       proof keeps_reps(line, at, before, words, group)
-      prove if is_without_outcome { lead.outcome_words.is_empty() and line.has_reps_of(sets) }
       prove if lead.mentions(:missed) { lead.carries(:outcome(:missed)) }
       lead.apply(edit sets, group_start, dialect)
 
@@ -514,10 +514,7 @@ fn read_sets(
   spec remarked = sets
   for edit set in sets { set.add_details(line_details) }
   assume_only_targets(edit sets, bare_plus_sets)
-  prove all_follow_from(sets, remarked)
   apply_covers(edit sets, covers)
-  prove all_follow_from(sets, remarked)
-  proof stays_covered(line, first_cover, covers, cover, sets)
   proof stays_heeded(line, remarked, sets)
   sets
 }

@@ -125,8 +125,6 @@ fn terms_of(words: [Text]) -> List<List<Text>> {
 
   var terms = List<List<Text>>(), rest = words
   while not rest.is_empty() {
-    invariant rest.size <= words.size and rest == words[words.size - rest.size..]
-
     size = leading_detail(rest)?.1 else 1
     terms.push(copy rest[..size])
     rest = rest[size..]

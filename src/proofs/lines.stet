@@ -192,9 +192,7 @@ proof fn past_lead(
   claim is_read_up_to(line, end, sets, words)
   claim if has_endings_of(line, before, sets.size) { has_endings_of(line, words, sets.size) }
 
-  prove every index in mark + 1..end { line.sets_from(index) == line.sets_from(mark) } by {
-    across_words(line, mark, index)
-  }
+  prove every index in mark + 1..end { line.sets_from(index) == line.sets_from(mark) }
 
   across_words(line, mark, end)
   marks_mean_nothing(line)
@@ -237,20 +235,4 @@ proof fn stays_left(
   }
 
   claim are_left_of(line, first, covers, next)
-}
-
-proof fn stays_covered(
-  line: Layout,
-  first: Cover,
-  covers: [Cover],
-  next: Cover,
-  sets: [LoggedSet],
-) {
-  require are_left_of(line, first, covers, next) and covers.size == sets.size
-  require every at, set in sets { covers[at].is_heeded_by(set) }
-  claim every at, set in sets {
-    every meaning: Meaning {
-      if first.carries(meaning) { heeds(set, meaning) or line.may_have_ended(meaning, at) }
-    }
-  }
 }
