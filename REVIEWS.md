@@ -12,6 +12,8 @@ unless it's said to be refused.
 
 ### Bugs, worst first
 
+Bugs 1 to 3 have since been fixed.
+
 1. **An earlier lift that he mentions becomes a set of that day.** `squat 385x1 (PR was 405x1)`
    - Right: one set, or a refusal, as for `(PR is 405x1)` and `(old PR 395x1)`. Rule 1 in NOTES.md
      says that every set in the file is one that he did.
@@ -72,8 +74,8 @@ A record is lost or misplaced:
   makes one called "new", which takes the lines below it, as `got 405x1` and `did 405x1` do.
 - `bench slingshot 315x3` / `raw 335x1 PR` makes the 335 assisted, since gear beside a name covers
   the lines below it even after `raw`.
-- `315x1 slingshot PR` is no record, though the ticket says "whatever gear I used". This is the open
-  question in NOTES.md.
+- `315x1 slingshot PR` is no record, though the ticket says "whatever gear I used". The owner has since
+  decided that it stays so.
 
 Sets get the wrong date:
 - `8/10 felt good` or `10/10/10` moves the sets below it to August 10 or to 2010. `Mar 5 1930` is in
@@ -98,6 +100,8 @@ one line, or 20,000 lines in one session, took under a second.
 The inputs are written as above. None of these bugs is among the six there, which still stand.
 
 ### Bugs, worst first
+
+Bugs 1 and 2 have since been fixed.
 
 1. **Of two lifts that are each marked as helped or missed, the first is a record.**
    `bench 315x1 - spotted 335x1 - spotted`
