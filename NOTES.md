@@ -30,6 +30,7 @@ None.
 - A title is refused if it may change the sets below it, as "slingshot day" and "planned" do, or if a number follows a familiar lift in it, as in `3/4 squat 405`.
 - A line with no name is refused if words that aren't understood come before its sets, as in `w/ belt: squat 405x1`.
 - A name alone is a heading if sets follow it. It needs a colon, unless it's a squat, press, deadlift, row, curl or bodyweight lift. A role in a heading, as in `bench warmup:`, marks the first group below it. A warmup there marks nothing if "then" comes before that group on its line, and it's that line that's listed under "Comments".
+- Before "then", a warmup takes its `+`, "plus", "with", "after", "no" or "without" with it, so `bench no warmup, then slingshot 315x1` has the slingshot.
 - `135x5 then 225x5 both warmups` marks both, since no "then" stands between the word and its own group.
 - A lead-in between two groups needs a comma or another separator before it. After its sets, as in `365x3 top set`, a label other than `amrap` is a remark that isn't understood.
 - A dash or brackets may set lead-ins off from their group, unless a remark comes before them.

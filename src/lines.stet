@@ -14,7 +14,9 @@ import ./outcomes { mentions_outcome, outcome_named }
 import ./plans { casts_doubt_on_name, tells_of_past }
 import ./problems { Problem }
 import ./reach { Cause, Cover, Reach, apply_covers, causes_in, repeats_any }
-import ./remarks { Follows, Remark, may_end_with_rating, read_remark, role_named }
+import ./remarks {
+  Follows, Remark, begins_with_warmup_aside, may_end_with_rating, read_remark, role_named,
+}
 import ./sets { LoggedSet, Role, all_follow_from }
 import ./tokens { is_number, is_separator, is_word }
 import ./weights { unit_named }
@@ -203,10 +205,22 @@ fn is_load_split(head: [Text], groups: [Text]) -> Bool {
   head.last_items(2) is ["bw" | "bodyweight", "--"] and not groups.is_empty()
 }
 
-// In "squat warmups, then 315 3x5", the warmups came before the sets.
+// In "squat warmups, then 315 3x5", the warmups came before the sets. The "no" of "no warmup, then
+// slingshot" has to go with its word, or it would be about the slingshot.
 fn without_past_warmups(head: [Text]) -> List<Text> {
+  claim every word in result { head.has(word) }
+  claim every word in head {
+    if is_never_in_name(word) { result.has(word) }
+  }
+
   end = head.find_last_where(token => token == "then") else 0
-  head[..end].filter(word => role_named(word) != :warmup) + head[end..]
+  var words = List<Text>()
+  for at, word in head {
+    is_warmup = role_named(word) == :warmup or begins_with_warmup_aside(head[at..])
+    if at >= end or not is_warmup { words.push(word) }
+  }
+
+  words
 }
 
 // Returns none unless the words are an exercise's name, with no load, remark or lead-in.

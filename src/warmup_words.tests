@@ -65,6 +65,14 @@ test "a warmup that's said to go with a group, or not to, is only a comment" {
   }
 }
 
+test "the 'no' of a warmup before 'then' never goes to the help or gear after it" {
+  link = each("+", "plus", "with", "after", "no", "w/o")
+  for aid in ["", "slingshot", "spot", "chains"] {
+    expect_only_comment("bench W, then {aid} 315x1", "{link} warmup", 2)
+    expect_only_comment("bench 225x5\nW then {aid} 315x1", "{link} warmups", 3)
+  }
+}
+
 test "any other word for a warmup marks its sets, and isn't reported" {
   (lines, roles) = each(
     ("125x1 W, then 135x5", "w."),
