@@ -962,3 +962,250 @@ test "a lift that ends the help or gear at the start of its line is a record" wi
     "bench press: 225x5 warmup, 315x1, 345x1 record",
   ])
 }
+
+test "a week with dates in three forms, a title and notes" with scenarios {
+  notebook = """
+    # book one
+    Mon 3/4/19
+    squat 135x5, 315 for three sets of five, last one missed
+    3/6 cold garage
+    dl 3x5 @ 365
+    note: back is sore
+    March 8, 2019
+    sq 320x5x3
+    """
+  printed = """
+    Converted 10 sets in 3 sessions, with weights in kg.
+
+    Templates
+      1. squat 3x5 (2 sessions, 2019-03-04 to 2019-03-08)
+      2. deadlift 3x5 (once, on 2019-03-06)
+
+    Exercises
+      deadlift: 3 sets
+      squat: 7 sets
+
+    Assumed: only the last rep was missed
+      line 3 (2019-03-04): squat 135x5, 315 for three sets of five, last one missed
+
+    Not recorded: Notes and titles
+      line 1: # book one
+      line 4 (2019-03-06): 3/6 cold garage
+      line 6 (2019-03-06): note: back is sore
+
+    """
+  expect_conversion(notebook, printed, [
+    "squat: 135x5 warmup, 315x5 record, 315x5, 315x4 missed",
+    "deadlift: 365x5 record, 365x5, 365x5",
+    "squat: 320x5 record, 320x5, 320x5",
+  ])
+}
+
+test "the options for 'last one' and for triples reach the report" with scenarios {
+  notebook = """
+    3/4/19
+    squat 315x3x5, last one missed
+    bench 225x2x8
+    """
+  printed = """
+    Converted 5 sets in 1 session, with weights in kg.
+
+    Templates
+      1. squat 3x5, bench press 2x8 (once, on 2019-03-04)
+
+    Exercises
+      bench press: 2 sets
+      squat: 3 sets
+
+    Assumed: no rep of a missed set was completed
+      line 2 (2019-03-04): squat 315x3x5, last one missed
+
+    """
+  with_notebook(notebook, () => {
+    expect run_command("log --out app.json --last-one set --triple sets-reps")
+      == CommandResult { exit_code: 0, stdout: printed }
+  })
+}
+
+test "an alias, a change of unit and bodyweight lifts aren't reported" with scenarios {
+  notebook = """
+    alias ng = missed
+    3/4/19
+    squat 225x5
+    units kg
+    145x1, 150x1 ng
+    pullups 3x8
+    dips bw+10x5
+    """
+  printed = """
+    Converted 7 sets in 1 session, with weights in kg.
+
+    Templates
+      1. squat 2x1, pull up 3x8, dip 1x5 (once, on 2019-03-04)
+
+    Exercises
+      dip: 1 set
+      pull up: 3 sets
+      squat: 3 sets
+
+    """
+  expect_conversion(notebook, printed, [
+    "squat: 225x5 warmup, 319.67x1 record, 330.69x0 missed",
+    "pull up: 0x8 record, 0x8, 0x8",
+    "dip: 22.05x5 record",
+  ])
+}
+
+test "sessions share a template despite their accessories, and warmups alone get their own"
+    with scenarios {
+  notebook = """
+    3/4/19
+    squat 315 3x5
+    curl 65 2x10
+    3/6/19
+    squat 320 3x5
+    dips 2x8
+    3/6/19
+    bench 95x5 warmup
+    3/8/19
+    squat 345 3x3
+    """
+  printed = """
+    Converted 14 sets in 4 sessions, with weights in kg.
+
+    Templates
+      1. squat 3x5 (2 sessions, 2019-03-04 to 2019-03-06)
+      2. warmups only (once, on 2019-03-06)
+      3. squat 3x3 (once, on 2019-03-08)
+
+    Exercises
+      bench press: 1 set
+      curl: 2 sets
+      dip: 2 sets
+      squat: 9 sets
+
+    """
+  expect_conversion(notebook, printed, [
+    "squat: 315x5 record, 315x5, 315x5",
+    "curl: 65x10 record, 65x10",
+    "squat: 320x5 record, 320x5, 320x5",
+    "dip: 0x8 record, 0x8",
+    "bench press: 95x5 warmup",
+    "squat: 345x3 record, 345x3, 345x3",
+  ])
+}
+
+test "gear reaches until it's ended, past 'raw' beside a name, and over its line with 'all'"
+    with scenarios {
+  notebook = """
+    3/4/19
+    bench:
+    slingshot chains 315x1, no chains 335x1 PR
+    3/6/19
+    bench w/ bands:
+    raw 275x1
+    3/8/19
+    bench 185 2x3 all w/ chains, 195x1 PR
+    200x1
+    """
+  printed = """
+    Converted 7 sets in 3 sessions, with weights in kg.
+
+    Templates
+      1. bench press 2x1 (once, on 2019-03-04)
+      2. bench press 1x1 (once, on 2019-03-06)
+      3. bench press 3/3/1/1 (once, on 2019-03-08)
+
+    Exercises
+      bench press: 7 sets
+
+    Records marked PR
+      line 8 (2019-03-08): bench 185 2x3 all w/ chains, 195x1 PR
+
+    Not recorded: Bands (these sets don't count for records)
+      line 6 (2019-03-06): raw 275x1
+
+    Not recorded: Chains (these sets don't count for records)
+      line 3 (2019-03-04): slingshot chains 315x1, no chains 335x1 PR
+      line 8 (2019-03-08): bench 185 2x3 all w/ chains, 195x1 PR
+
+    Not recorded: Slingshot (these sets don't count for records)
+      line 3 (2019-03-04): slingshot chains 315x1, no chains 335x1 PR
+
+    Not recorded: Belts, wraps, sleeves and straps
+      line 6 (2019-03-06): raw 275x1
+
+    Not recorded: Comments
+      line 3 (2019-03-04): slingshot chains 315x1, no chains 335x1 PR
+
+    """
+  expect_conversion(notebook, printed, [
+    "bench press: 315x1 assisted, 335x1 assisted",
+    "bench press: 275x1",
+    "bench press: 185x3, 185x3, 195x1 record, 200x1 record",
+  ])
+}
+
+test "a heading's warmup goes to its first group, unless 'then' comes first" with scenarios {
+  notebook = """
+    3/4/19
+    bench warmup:
+    215x1, 225x5
+    squat warmup:
+    then 315 3x5
+    dl 365x3, top set (belt) 405x1 - new PR
+    """
+  printed = """
+    Converted 7 sets in 1 session, with weights in kg.
+
+    Templates
+      1. bench press 1x5, squat 3x5, deadlift 3/1 (once, on 2019-03-04)
+
+    Exercises
+      bench press: 2 sets
+      deadlift: 2 sets
+      squat: 3 sets
+
+    Records marked PR
+      line 6 (2019-03-04): dl 365x3, top set (belt) 405x1 - new PR
+
+    Not recorded: Belts, wraps, sleeves and straps
+      line 6 (2019-03-04): dl 365x3, top set (belt) 405x1 - new PR
+
+    Not recorded: Comments
+      line 5 (2019-03-04): then 315 3x5
+      line 6 (2019-03-04): dl 365x3, top set (belt) 405x1 - new PR
+
+    """
+  expect_conversion(notebook, printed, [
+    "bench press: 215x1 warmup, 225x5 record",
+    "squat: 315x5 record, 315x5, 315x5",
+    "deadlift: 365x3 record, 405x1 record",
+  ])
+}
+
+test "the notebook is left as it was if it's named as the output" with scenarios {
+  notebook = "3/4/19\nsquat 315 3x5\n"
+  with_notebook(notebook, () => {
+    expect run_command("log --out log")
+      == CommandResult { exit_code: 2, stderr: "liftlog: --out is the notebook itself\n" }
+    expect read_file("log") == notebook
+  })
+}
+
+test "each unreadable line is shown with its advice, and no file is made" with scenarios {
+  complaints = """
+    line 2: squat 315
+      expected an exercise and its sets, as in 'squat 315x5', or a line that begins with 'note'
+    line 3: 2/30/19
+      expected a real date, such as 2019-03-04, 3/4/19 or March 4, 2019
+    line 4: bench 225x5, next week 230x5
+      was this lifted that day? Write 'squat 500x1 missed', or begin the line with 'note'
+    liftlog: nothing was written. Mend the lines above, and run it again
+
+    """
+  with_notebook("3/4/19\nsquat 315\n2/30/19\nbench 225x5, next week 230x5\n", () => {
+    expect run_command("log --out new.json") == CommandResult { exit_code: 1, stderr: complaints }
+    expect read_file("new.json") is none
+  })
+}
