@@ -332,3 +332,19 @@ test "nothing is assumed of any other plus" {
   )
   expect not assumed_targets("sq {line}").has(true)
 }
+
+test "a line's first fault is reported, unless the words with it depend on a faulty group" {
+  expect shown("sq 365x3{each(" twice,", ", (twice)")} 405x1001") fails :stray_number
+  expect shown(
+    "sq 365x3{each(" belt", ", (PR twice)", ", top set (twice)")} 405x1001"
+  ) fails :bad_reps
+}
+
+test "a lead-in that ends a miss, or one help of two, is refused too" {
+  bench = read_line("bench:").subject
+  line = each(
+    "missed 315x1, top set (raw) 335x1",
+    "slingshot 315x1, spotted 325x1, top set (no spot) chains 335x1",
+  )
+  expect shown(line, bench) fails :words_between_sets
+}
