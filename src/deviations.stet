@@ -1,6 +1,6 @@
 // Lists how a session differs from its template. It can't lack a set, so there's no such case.
 import ./history { PerformedExercise, PerformedSet, slot_count, work_of }
-import ./routines { Placement, Slot }
+import ./shapes { Placement, Slot }
 import ./sets { Reps }
 
 pub type Kind = extra_exercise | extra_set | different_reps
@@ -56,7 +56,7 @@ spec fn is_real_for_set(
   }
 }
 
-// The placements are those of the template in the day's routine.
+// The placements are those of the template in the day's shape.
 pub fn deviations_of(
   day: [PerformedExercise],
   template: [Slot],
@@ -80,7 +80,7 @@ pub fn deviations_of(
     }
 
     working = done.working_sets()
-    if working.is_empty() { continue }  // Warmups alone take no slot in the routine.
+    if working.is_empty() { continue }  // Warmups alone take no slot in the shape.
 
     exercise_number = index + 1
     if placements.find_where(placement => placement.slot == slot) is some(at) {

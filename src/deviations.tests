@@ -1,11 +1,11 @@
-import ./helpers { days_of, routine }
-import ./history { routine_of }
-import ./routines { place }
+import ./helpers { days_of, shape }
+import ./history { shape_of }
+import ./shapes { place }
 
 fn deviations_from(template: Str, lines: Str) -> List<Deviation> {
   days = days_of("3/4/19\n{lines}")
-  placements = place(routine(template), routine_of(days[0])) else panic("the template fits")
-  deviations_of(days[0], routine(template), placements)
+  placements = place(shape(template), shape_of(days[0])) else panic("the template fits")
+  deviations_of(days[0], shape(template), placements)
 }
 
 test "warmups and weights aren't deviations" {

@@ -1,22 +1,20 @@
-import ./helpers { routine }
+import ./helpers { shape }
 
-fn discover_all(sessions: [Routine]) -> Grouping {
+fn discover_all(sessions: [Shape]) -> Grouping {
   discover(sessions, List<Choice?>.filled(sessions.size, none))
 }
 
 // Returns each session's template, written as the sessions are.
 fn templates_for(sessions: Str) -> Text {
-  grouping = discover_all(sessions.split(',').map(session => routine(session)))
-  grouping.memberships
-    .map(member => written(grouping.templates[member.template].routine))
-    .join(", ")
+  grouping = discover_all(sessions.split(',').map(session => shape(session)))
+  grouping.memberships.map(member => written(grouping.templates[member.template].shape)).join(", ")
 }
 
 fn written(slots: [Slot]) -> Text {
   slots.map(slot => slot.exercise + ":" + slot.reps.map(reps => "{reps}").join("")).join(" ")
 }
 
-test "an odd day joins the routine that it strays from, even if it came first" {
+test "an odd day joins the template that it strays from, even if it came first" {
   expect templates_for("sq:555 curl:8, sq:558, dl:5, sq:555, dl:5, sq:555")
     == "sq:555, sq:555, dl:5, sq:555, dl:5, sq:555"
 
@@ -34,7 +32,7 @@ test "a day that was cut short gets a shorter template, and the full days keep t
   expect templates_for(sessions) == sessions
 }
 
-test "a routine is found even if it was never done on its own" {
+test "a shape is found even if it was never done on its own" {
   expect templates_for("sq:555 curl:88, sq:555 dip:88, sq:555 row:88") == "sq:555, sq:555, sq:555"
 }
 
@@ -52,7 +50,7 @@ table Piece | text: Str {
 }
 
 test "equal sessions share a template, and none is spare" (days: List<List<Piece>>) {
-  sessions = days.map(day => routine(day.map(piece => piece.text).join(" ")))
+  sessions = days.map(day => shape(day.map(piece => piece.text).join(" ")))
   grouping = discover_all(sessions)
   chosen = grouping.memberships.map(member => member.template)
   for at, session in sessions {

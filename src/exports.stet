@@ -4,10 +4,10 @@ import time { Date }
 import ./deviations { Deviation, deviations_of, is_real }
 import ./discovery { discover }
 import ./fitting { join_routines, only_promotes }
-import ./history { PerformedExercise, keeps_entries, replay, routine_of }
+import ./history { PerformedExercise, keeps_entries, replay, shape_of }
 import ./named_routines { NamedRoutine }
 import ./notebooks { Session }
-import ./routines { Placement, Routine, Slot, is_drawn_from, is_placed }
+import ./shapes { Placement, Shape, Slot, is_drawn_from, is_placed }
 import ./weights { Unit }
 
 pub data Export {
@@ -18,7 +18,7 @@ pub data Export {
 }
 
 // Ids count from 1, in the list's order.
-pub data Template { id: Int, name: Text, exercises: Routine }
+pub data Template { id: Int, name: Text, exercises: Shape }
 
 pub data PerformedSession {
   date: Date,
@@ -49,7 +49,7 @@ pub fn convert(sessions: [Session], routines: [NamedRoutine], unit: Unit) -> Exp
     1 <= session.template <= result.templates.size
       and is_placed(
         result.templates[session.template - 1].exercises,
-        routine_of(session.exercises),
+        shape_of(session.exercises),
         session.placements,
       )
   }
@@ -60,7 +60,7 @@ pub fn convert(sessions: [Session], routines: [NamedRoutine], unit: Unit) -> Exp
       template.name == routine.name and template.exercises == routine.slots()
     })
       or any session in result.sessions {
-        is_drawn_from(template.exercises, routine_of(session.exercises))
+        is_drawn_from(template.exercises, shape_of(session.exercises))
       }
   }
 
@@ -79,18 +79,18 @@ pub fn convert(sessions: [Session], routines: [NamedRoutine], unit: Unit) -> Exp
 
   var days = replay(sessions, unit)
   joined = join_routines(routines, sessions, edit days)
-  grouping = discover(days.map(day => routine_of(day)), joined)
+  grouping = discover(days.map(day => shape_of(day)), joined)
 
   var templates = List<Template>()
   for at, pattern in grouping.templates {
     invariant templates.size == at and every index, template in templates {
       template.id == index + 1
-        and template.exercises == grouping.templates[index].routine
+        and template.exercises == grouping.templates[index].shape
         and if grouping.templates[index].name is some(given) { template.name == given }
     }
 
-    name = pattern.name else template_name(pattern.routine)
-    templates.push(Template { id: at + 1, name, exercises: pattern.routine })
+    name = pattern.name else template_name(pattern.shape)
+    templates.push(Template { id: at + 1, name, exercises: pattern.shape })
   }
 
   var performed = List<PerformedSession>()
@@ -112,9 +112,9 @@ pub fn convert(sessions: [Session], routines: [NamedRoutine], unit: Unit) -> Exp
 }
 
 // Returns a name such as "squat 3x5, deadlift 5/3/1".
-fn template_name(routine: [Slot]) -> Text {
-  if routine.is_empty() { return "warmups only" }
-  routine.map(slot => "{slot.exercise} {scheme(slot)}").join(", ")
+fn template_name(shape: [Slot]) -> Text {
+  if shape.is_empty() { return "warmups only" }
+  shape.map(slot => "{slot.exercise} {scheme(slot)}").join(", ")
 }
 
 fn scheme(slot: Slot) -> Text {

@@ -1,9 +1,9 @@
 // Decides which named routine a session joins, and turns the warmups of its runs into work.
 import ./discovery { Choice, Pattern }
-import ./history { PerformedExercise, PerformedSet, routine_of, slot_count, work_of }
+import ./history { PerformedExercise, PerformedSet, shape_of, slot_count, work_of }
 import ./named_routines { NamedRoutine, Prescription }
 import ./notebooks { Entry, Session }
-import ./routines { Placement, best_start, is_placed }
+import ./shapes { Placement, best_start, is_placed }
 import ./runs { find_run }
 
 // A session's exercises as they are once it has joined the routine.
@@ -32,7 +32,7 @@ pub spec fn only_promotes(
 }
 
 pub spec fn is_template_of(routine: NamedRoutine, template: Pattern) -> Bool {
-  template.name == routine.name and template.routine == routine.slots()
+  template.name == routine.name and template.shape == routine.slots()
 }
 
 // Returns the routine that each session joins, if any.
@@ -46,7 +46,7 @@ pub fn join_routines(
   claim every at, session in sessions {
     match result[at] {
       some(choice) => only_promotes(days[at], (old days)[at], session.entries)
-        and is_placed(choice.template.routine, routine_of(days[at]), choice.placements)
+        and is_placed(choice.template.shape, shape_of(days[at]), choice.placements)
         and any routine in routines { is_template_of(routine, choice.template) }
       none => days[at] == (old days)[at]
     }
@@ -56,7 +56,7 @@ pub fn join_routines(
   for at, session in sessions {
     found = best_fit(routines, session, days[at]) else continue
     routine = routines[found.routine]
-    template = Pattern { name: routine.name, routine: routine.slots() }
+    template = Pattern { name: routine.name, shape: routine.slots() }
     joined[at] = Choice { template, placements: found.placements }
     days[at] = found.exercises
   }
@@ -70,7 +70,7 @@ fn best_fit(routines: [NamedRoutine], session: Session, day: [PerformedExercise]
     session.routines.has(found.routine)
       and found.routine < routines.size
       and only_promotes(found.exercises, day, session.entries)
-      and is_placed(routines[found.routine].slots(), routine_of(found.exercises), found.placements)
+      and is_placed(routines[found.routine].slots(), shape_of(found.exercises), found.placements)
   }
 
   var best: Fit? = none
@@ -101,7 +101,7 @@ fn fit(
   require entries.size == day.size
   claim if result is some((exercises, placements)) {
     only_promotes(exercises, day, entries)
-      and is_placed(routine.slots(), routine_of(exercises), placements)
+      and is_placed(routine.slots(), shape_of(exercises), placements)
   }
 
   var exercises = List<PerformedExercise>(), placements = List<Placement>()

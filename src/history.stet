@@ -1,7 +1,7 @@
 // Turns the notebook's sets into the app's: converted, with their roles and records.
 import ./notebooks { Entry, Session }
 import ./records { Bests, counts_for_records, is_marked_record }
-import ./routines { Routine, Slot }
+import ./shapes { Shape, Slot }
 import ./sets { LoggedSet, Outcome, Reps, Role }
 import ./warmups { roles_of }
 import ./weights { Hundredths, Unit, Weight }
@@ -125,7 +125,7 @@ pub spec fn work_of(done: PerformedExercise) -> [PerformedSet] {
   done.sets.filter(set => set.role is :working)
 }
 
-// Warmups alone take no slot in a routine.
+// Warmups alone take no slot in a shape.
 pub spec fn slot_count(day: [PerformedExercise]) -> Int {
   day.count(done => work_of(done).size > 0)
 }
@@ -134,8 +134,8 @@ spec fn is_slot_of(slot: Slot, done: PerformedExercise) -> Bool {
   slot.exercise == done.exercise and slot.reps == work_of(done).map(set => set.intended_reps)
 }
 
-// A routine has the reps that he set out to do, so a bad day doesn't look like a new program.
-pub fn routine_of(day: [PerformedExercise]) -> Routine {
+// A shape has the reps that he set out to do, so a bad day doesn't look like a new program.
+pub fn shape_of(day: [PerformedExercise]) -> Shape {
   claim every name: Text {
     result.sum(slot => if slot.exercise == name { slot.reps.size } else { 0 })
       == day.sum(done => if done.exercise == name {
@@ -152,11 +152,11 @@ pub fn routine_of(day: [PerformedExercise]) -> Routine {
     }
   }
 
-  var routine = List<Slot>()
+  var shape = List<Slot>()
   for done in day {
     reps = done.working_sets().map(set => set.intended_reps)
-    if not reps.is_empty() { routine.push(Slot { exercise: done.exercise, reps }) }
+    if not reps.is_empty() { shape.push(Slot { exercise: done.exercise, reps }) }
   }
 
-  routine
+  shape
 }

@@ -1,4 +1,4 @@
-import ./helpers { days_of, routine }
+import ./helpers { days_of, shape }
 
 table Lift | written: Str {
   light    | "135x5"
@@ -22,9 +22,9 @@ test "records go by date and by exercise, and a warmup is never one" {
     == [[[false, true, false]], [[false], [true]]]
 }
 
-test "a routine has the intended reps of the working sets" {
+test "a shape has the intended reps of the working sets" {
   days = days_of("3/4/19 rows 95x9 warmup\nsq 135x8, 315 3x5, last one missed")
-  expect routine_of(days[0]) == routine("squat:555")
+  expect shape_of(days[0]) == shape("squat:555")
 }
 
 test "a set that overloads the bar takes no record from the sets before it" (lifts: Lifts) {

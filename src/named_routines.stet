@@ -3,7 +3,7 @@ import unicode
 import ./groups { SetCount }
 import ./lines { bare_name }
 import ./problems { Problem }
-import ./routines { Routine, Slot }
+import ./shapes { Shape, Slot }
 import ./sets { Reps }
 import ./tokens { whole_number }
 
@@ -12,7 +12,7 @@ pub data Prescription { slot: Slot, has_slashes: Bool } where slot.reps.size > 0
 
 pub data NamedRoutine { name: Text, exercises: List<Prescription> }
 
-pub fn NamedRoutine.slots(self) -> Routine { @exercises.map(exercise => exercise.slot) }
+pub fn NamedRoutine.slots(self) -> Shape { @exercises.map(exercise => exercise.slot) }
 
 // The line begins with "routine". The tokens are those after its "=", with aliases spelled out.
 pub fn read_routine(line: Str, tokens: [Text]) -> NamedRoutine {

@@ -5,7 +5,7 @@ fn notebook_of(text: Str) -> Notebook {
   read_notebook(text, Dialect {}) catch e { fail e.lines[0].problem }
 }
 
-fn slots_of(exercises: Str) -> Routine {
+fn slots_of(exercises: Str) -> Shape {
   notebook_of("alias fs = front squat\nroutine A = {exercises}").routines[0].slots()
 }
 

@@ -6,13 +6,13 @@ import ./sets { Reps }
 pub data Slot {
   exercise: Text,
   reps: List<Reps>,
-  last_set_plus: Bool = false,  // In a named routine, the last set may have more reps than this.
+  last_set_plus: Bool = false,  // In a named shape, the last set may have more reps than this.
 }
 
 pub Slot is Json { omits_defaults = true }
 
-// Weights aren't part of a routine, since they change from week to week.
-pub type Routine = List<Slot>
+// Weights aren't part of a shape, since they change from week to week.
+pub type Shape = List<Slot>
 
 // Where a template's slot was performed: in which of the session's slots, and from which set on.
 pub data Placement { slot: Size, first_set: Size }
@@ -76,7 +76,7 @@ fn equal_sets(planned: [Reps], performed: [Reps]) -> Int {
   count
 }
 
-pub fn set_count(routine: [Slot]) -> Int { routine.sum(slot => slot.reps.size) }
+pub fn set_count(shape: [Slot]) -> Int { shape.sum(slot => slot.reps.size) }
 
 const similar_percent = 60
 

@@ -1,20 +1,17 @@
-import ./helpers { routine }
+import ./helpers { shape }
 
-fn likeness_of(template: Str, session: Str) -> Int? {
-  likeness(routine(template), routine(session))
-}
+fn likeness_of(template: Str, session: Str) -> Int? { likeness(shape(template), shape(session)) }
 
 test "a template is placed around extra sets and exercises" {
-  expect place(routine("sq:555 bp:55"), routine("sq:1555 row:8 bp:555"))
+  expect place(shape("sq:555 bp:55"), shape("sq:1555 row:8 bp:555"))
     == [Placement { slot: 0, first_set: 1 }, Placement { slot: 2, first_set: 0 }]
 }
 
 test "a session that lacks a set, or has another order, doesn't fit" {
-  expect place(routine("sq:555 bp:55"), routine(each("sq:555", "sq:55 bp:555", "bp:55 sq:555")))
-    is none
+  expect place(shape("sq:555 bp:55"), shape(each("sq:555", "sq:55 bp:555", "bp:55 sq:555"))) is none
 }
 
-test "a routine is just like itself" (session: Routine) {
+test "a shape is just like itself" (session: Shape) {
   expect likeness(session, session) == set_count(session)
 }
 
