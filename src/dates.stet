@@ -1,7 +1,7 @@
 // Reads the date that begins a session: 2019-03-04, Mon 3/4/19, March 4th, 2019, or just 3/4.
 import time { Date }
 import ./problems { Problem }
-import ./tokens { is_number, is_separator }
+import ./tokens { is_number, is_punctuation }
 
 // A date with no year that's further on than this is more likely out of order.
 const max_days_to_infer_year = 180
@@ -29,7 +29,7 @@ pub fn begins_with_date(tokens: [Text]) -> Bool {
 // Returns the date, and the rest of the line.
 pub fn read_date(tokens: [Text], previous: Date?) -> (Date, List<Text>) {
   has_weekday = tokens is [word, ..] and position_in(weekdays, word) is not none
-  written = written_date(if has_weekday { skip_marks(tokens[1..]) } else { tokens })
+  written = written_date(if has_weekday { skip_punctuation(tokens[1..]) } else { tokens })
     else fail Problem.bad_date
 
   date = if written.year is some(year) {
@@ -38,7 +38,7 @@ pub fn read_date(tokens: [Text], previous: Date?) -> (Date, List<Text>) {
     next_date(previous else fail Problem.no_year, written.month, written.day)
   }
 
-  rest = skip_marks(written.rest)
+  rest = skip_punctuation(written.rest)
   if written.year is none and stray_year(rest) is some(year) and year != date.year {
     fail Problem.bad_date
   }
@@ -76,7 +76,7 @@ fn spelled_date(tokens: [Text]) -> WrittenDate? {
   day = try (try after_month.first()).to_int()
   has_suffix = after_month is [_, "st" | "nd" | "rd" | "th", ..]
   after_day = after_month[if has_suffix { 2 } else { 1 }..]
-  rest = skip_marks(after_day)
+  rest = skip_punctuation(after_day)
   is_set_off = after_day[..after_day.size - rest.size].has("--")
   match rest {
     ["'" | "’", year, ..] => WrittenDate { year: try read_year(year), month, day, rest: rest[2..] }
@@ -119,7 +119,7 @@ fn next_date(previous: Date, month: Int, day: Int) -> Date {
 
 fn month_and_rest(tokens: [Text]) -> (Int, [Text])? {
   index = try position_in(months, try tokens.first())
-  (index + 1, skip_marks(tokens[1..]))
+  (index + 1, skip_punctuation(tokens[1..]))
 }
 
 // Three letters or more stand for the name that they begin.
@@ -127,10 +127,8 @@ fn position_in(names: [Text], word: Str) -> Size? {
   if word.size < 3 { none } else { names.find_where(name => name.starts_with(word)) }
 }
 
-fn skip_marks(tokens: [Text]) -> [Text] {
-  tokens[tokens.find_where(token => not is_mark(token)) else tokens.size..]
+fn skip_punctuation(tokens: [Text]) -> [Text] {
+  tokens[tokens.find_where(token => not is_punctuation(token)) else tokens.size..]
 }
 
-fn ends_phrase(after: [Text]) -> Bool { after.first_items(1).all(token => is_mark(token)) }
-
-fn is_mark(token: Str) -> Bool { is_separator(token) or token == ":" }
+fn ends_phrase(after: [Text]) -> Bool { after.first_items(1).all(token => is_punctuation(token)) }

@@ -9,7 +9,7 @@ import ./runs { find_run }
 // A session's exercises as they are once it has joined the routine.
 data Fit { routine: Size, exercises: List<PerformedExercise>, placements: List<Placement> }
 
-// The visit is as it was, except that sets which he didn't mark as warmups may have become work.
+// The visit is as it was, except that sets which he didn't call warmups may have become work.
 spec fn is_promoted(visit: PerformedExercise, plain: PerformedExercise, entry: Entry) -> Bool {
   visit.exercise == plain.exercise
     and visit.sets.size == plain.sets.size
@@ -17,7 +17,7 @@ spec fn is_promoted(visit: PerformedExercise, plain: PerformedExercise, entry: E
       visit.sets[at] == set
         or (visit.sets[at] == PerformedSet { ..set, role: :working }
           and entry.sets.get(at) is some(logged)
-          and logged.marked_role != :warmup)
+          and logged.written_role != :warmup)
     }
 }
 

@@ -14,7 +14,10 @@ pub type SetCount = Int where 1 <= it <= 20
 const max_likely_sets = 12
 
 // In "45x10, 95", the 95 is more likely a weight whose reps were left out.
-const max_listed_reps = 30
+const max_likely_reps = 30
+
+// A weight up to this with no unit may be a count of reps, as the 20 of 20x225 is.
+const max_doubtful_weight = max_likely_reps
 
 // In "15x12 @ 8", the 8 rates the effort.
 pub const max_effort = 10
@@ -144,8 +147,9 @@ pub fn read_group(tokens: [Text], dialect: Dialect, is_bodyweight_lift: Bool) ->
   }
 
   // 20x225 is more likely twenty reps with 225.
-  may_be_reps = load.is_unit_assumed and not load.is_bar and load.weight.amount <= max_listed_reps
-  if may_be_reps and sets.any(set => set.reps > max_listed_reps) { fail Problem.reps_first }
+  may_be_reps =
+    load.is_unit_assumed and not load.is_bar and load.weight.amount <= max_doubtful_weight
+  if may_be_reps and sets.any(set => set.reps > max_likely_reps) { fail Problem.reps_first }
 
   may_take_plus = not load.ends_group and token_count == reader.at
   Group {
@@ -196,7 +200,7 @@ fn Reader.sets_first(edit self, is_bodyweight_lift: Bool) -> (Load, List<Reps>)?
   has_link = @eat("@") or @eat("at") or @eat("x")
   if has_link and @load() is some(load) {
     is_clearly_weight = not load.is_unit_assumed
-      or load.weight.amount > max_listed_reps
+      or load.weight.amount > max_doubtful_weight
       or (load.weight.amount > max_effort and not may_be_triple)
     if is_clearly_weight {
       return (Load { ..load, ends_group: true }, repeated(count, reps))
@@ -250,18 +254,20 @@ fn Reader.scheme_from(edit self, first: Reps) -> List<Reps>? {
     return repeated(first, Reps.of(second) else fail Problem.bad_reps)
   }
 
-  // A list keeps to one mark, since the 8/10 of "315x5, 8/10" is a rating or a date.
-  mark = if @peek() == "/" { "/" } else { "," }
+  // A list keeps to one separator, since the 8/10 of "315x5, 8/10" is a rating or a date.
+  separator = if @peek() == "/" { "/" } else { "," }
   var scheme: List<Reps> = [first]
-  while @peek() == mark and is_number(@peek(1)) and may_follow_listed_reps(@tokens[@at + 2..]) {
+  while @peek() == separator
+      and is_number(@peek(1))
+      and may_follow_listed_reps(@tokens[@at + 2..]) {
     @at += 1
     reps = try @reps()
-    if reps > max_listed_reps { fail Problem.reps_or_weight }
+    if reps > max_likely_reps { fail Problem.reps_or_weight }
     scheme.push(reps)
   }
 
   // 315x4/5 may be four reps out of five. In "315x5/5/4 belt", it's the 4 that can't be read.
-  if mark == "/" and scheme.size == 2 {
+  if separator == "/" and scheme.size == 2 {
     fail if @peek() == "/" { Problem.stray_number } else { Problem.reps_out_of }
   }
 

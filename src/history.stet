@@ -100,7 +100,7 @@ fn replay_entry(entry: Entry, roles: [Role], unit: Unit, edit bests: Bests) -> P
 
   var sets = List<PerformedSet>()
   for at, set in entry.sets {
-    // An unmarked warmup isn't celebrated, but a later set has to beat it.
+    // A warmup with no PR mark isn't celebrated, but a later set has to beat it.
     is_best = bests.add(set)
     sets.push(PerformedSet {
       weight: set.weight.amount_in(unit),

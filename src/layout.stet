@@ -85,7 +85,7 @@ pub spec fn Layout.is_read_as(self, sets: [LoggedSet]) -> Bool {
 }
 
 // Each set with a PR mark is the last of a group that a "pr" is about.
-pub spec fn Layout.has_marks_of(self, sets: [LoggedSet]) -> Bool {
+pub spec fn Layout.has_pr_marks_of(self, sets: [LoggedSet]) -> Bool {
   every at, set in sets {
     if set.is_marked_pr {
       any index, token in @tokens { token == "pr" and @target_of(index) == at }

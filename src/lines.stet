@@ -18,7 +18,7 @@ import ./remarks {
   Follows, Remark, begins_with_warmup_aside, may_end_with_rating, read_remark, role_named,
 }
 import ./sets { LoggedSet, Role, all_follow_from }
-import ./tokens { is_number, is_separator, is_word }
+import ./tokens { is_number, is_punctuation, is_separator, is_word }
 import ./weights { unit_named }
 
 // What the start of a line says about all of its sets, and those of the lines that continue it.
@@ -62,7 +62,7 @@ spec fn SetLine.heeds_head(self, meaning: Meaning, line: Layout) -> Bool {
     :outcome(:missed) => @sets.last() is some(set) and set.outcome is :missed
     :outcome(_) => is_on_every_set and (@subject.is_assisted or not @names_exercise)
     :detail(detail) => is_on_every_set and (@subject.details.has(detail) or not @names_exercise)
-    :some_detail | :comment_or_mark | :detail_or_mark | :nothing => true
+    :some_detail | :comment_or_pr_mark | :detail_or_pr_mark | :nothing => true
   }
 }
 
@@ -82,7 +82,7 @@ pub fn read_set_line(tokens: [Text], previous: Subject?, dialect: Dialect) -> Se
 
   // No set is marked PR unless the line says so of its group.
   claim if succeeds {
-    result.subject.layout(tokens[head_size..], dialect).has_marks_of(result.sets)
+    result.subject.layout(tokens[head_size..], dialect).has_pr_marks_of(result.sets)
   }
 
   // A miss, help or such gear as chains can't get lost in the exercise's name.
@@ -154,13 +154,13 @@ pub fn read_set_line(tokens: [Text], previous: Subject?, dialect: Dialect) -> Se
     subject.reach = reach
   }
 
-  spec unmarked = sets
+  spec uncovered = sets
   for edit set in sets {
     set.add_details(subject.details)
-    if subject.is_assisted { set.mark_assisted() }
+    if subject.is_assisted { set.add_help() }
   }
 
-  proof stays_heeded(subject.layout(tokens[start..], dialect), unmarked, sets)
+  proof stays_heeded(subject.layout(tokens[start..], dialect), uncovered, sets)
   line = SetLine {
     subject,
     names_exercise: not name.is_empty(),
@@ -248,7 +248,7 @@ fn split_head(head: [Text]) -> (List<Text>, List<Text>) {
     every word in result.1 { head.has(word) or word == "working" }
   }
 
-  words = without_marks(head)
+  words = as_one_phrase(head)
   end = name_end(words)
   var name = List<Text>(), remark = List<Text>(), rest = words[..end]
   while rest is [word, ..] {
@@ -276,22 +276,22 @@ fn split_head(head: [Text]) -> (List<Text>, List<Text>) {
   (name, remark + words[end..])
 }
 
-fn without_marks(head: [Text]) -> List<Text> {
-  claim every token in head {
+// Rewrites the tokens as a phrase that means the same without punctuation. The "work" of "work: up
+// to" is a role, so it becomes "working", or it would turn into the link "work up to".
+fn as_one_phrase(tokens: [Text]) -> List<Text> {
+  claim every token in tokens {
     result.has(token) or token is "," | ";" | "--" | "then" | ":" | "work"
   }
 
-  claim every word in result { head.has(word) or word == "working" }
+  claim every word in result { tokens.has(word) or word == "working" }
 
   var words = List<Text>()
-  for at, token in head {
-    invariant has_words_of(words, head[..at])
-    invariant if at > 0 and head[at - 1] == "work" { words.last() == "work" }
+  for at, token in tokens {
+    invariant has_words_of(words, tokens[..at])
 
-    if is_separator(token) or token == ":" {
-      // "work: up to" marks a role, so it mustn't turn into the link "work up to".
-      if at > 0 and head[at - 1] == "work" { words[words.size - 1] = "working" }
-    } else {
+    if token == "work" and tokens.get(at + 1) is some(next) and is_punctuation(next) {
+      words.push("working")
+    } else if not is_punctuation(token) {
       words.push(token)
     }
   }
@@ -357,7 +357,7 @@ fn read_sets(
   spec line = Layout { tokens, dialect, is_bodyweight }
   spec is_without_outcome = head.outcome_words.is_empty() and not mentions_outcome(tokens)
   claim if succeeds { line.is_read_as(result) }
-  claim if succeeds { line.has_marks_of(result) }
+  claim if succeeds { line.has_pr_marks_of(result) }
   claim if succeeds and is_without_outcome { line.has_reps_of(result) }
   claim if succeeds {
     every at, set in result {
@@ -386,7 +386,7 @@ fn read_sets(
     invariant at <= tokens.size and (at < tokens.size or words.is_empty())
     invariant sets.size > 0 or not is_after_separator
     invariant is_read_up_to(line, at, sets, words)
-    invariant line.has_marks_of(sets)
+    invariant line.has_pr_marks_of(sets)
     invariant if words.has("pr") and line.group_at(at) is none { has_pr_for(line, at) }
     invariant if is_without_outcome { not mentions_outcome(words) and line.has_reps_of(sets) }
     invariant covers.size == sets.size and are_left_of(line, first_cover, covers, cover)
@@ -455,11 +455,11 @@ fn read_sets(
     at += 1
 
     // A dash or a bracket doesn't part a lead-in from its group: ", back off - 275x8".
-    is_mark_in_lead = token is ";" | "--"
+    is_separator_in_lead = token is ";" | "--"
       and is_after_separator
       and not words.is_empty()
       and is_only_lead_ins(words)
-    if is_mark_in_lead and lead_end(tokens, at, is_bodyweight, dialect) is some(end) {
+    if is_separator_in_lead and lead_end(tokens, at, is_bodyweight, dialect) is some(end) {
       // In "340x8 (amrap) PR! 225x10", the lead-in would take the mark from the 340.
       for index in at..end {
         (earlier, later) = (tokens[gap_start..index], tokens[index..])
@@ -468,7 +468,7 @@ fn read_sets(
         }
       }
 
-      words.extend(without_marks(tokens[at..end]))
+      words.extend(as_one_phrase(tokens[at..end]))
       prove every word in words {
         waiting.has(word) or tokens[at..end].has(word) or word == "working"
       }
@@ -548,8 +548,8 @@ fn refuse_doubtful_lead(lead: Remark, gap: [Text], before: [LoggedSet], group: G
 
 // Returns the words that lead straight into the group after this gap.
 fn last_phrase(gap: [Text]) -> [Text] {
-  mark = gap.find_last_where(token => is_separator(token)) else return gap
-  gap[mark + 1..]
+  separator = gap.find_last_where(token => is_separator(token)) else return gap
+  gap[separator + 1..]
 }
 
 fn is_plus_at_end(gap: [Text]) -> Bool {
@@ -622,21 +622,29 @@ fn lead_end(tokens: [Text], start: Size, is_bodyweight: Bool, dialect: Dialect) 
     is_one_lead(line, start, end) and line.group_at(end) is not none
   }
 
-  var last_mark = start
+  var last_separator = start
   for at in start..tokens.size {
     invariant every index in start..at { line.group_at(index) is none }
-    invariant every index in last_mark + 1..at { tokens[index] is not "," | ";" | "--" | "then" }
+    invariant every index in last_separator + 1..at {
+      tokens[index] is not "," | ";" | "--" | "then"
+    }
 
     if read_group(tokens[at..], dialect, is_bodyweight) is not none {
       // In "365x3, top set (missed) 405x1", the miss may be about either weight.
-      aside = read_lead(without_marks(tokens[start..last_mark]))
+      aside = read_lead(as_one_phrase(tokens[start..last_separator]))
       if aside.rules_out_record() or aside.role is not none { fail Problem.words_between_sets }
-      proof is_harmless(line, start, last_mark, without_marks(tokens[start..last_mark]), aside)
+      proof is_harmless(
+        line,
+        start,
+        last_separator,
+        as_one_phrase(tokens[start..last_separator]),
+        aside,
+      )
       return at
     }
 
     if tokens[at] is "," | "then" { return none }
-    if tokens[at] is ";" | "--" { last_mark = at }
+    if tokens[at] is ";" | "--" { last_separator = at }
   }
 
   none

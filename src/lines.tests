@@ -111,7 +111,7 @@ test "lead-ins and details alone continue the exercise above" {
   expect shown("top set: 365x3") fails :no_exercise
 }
 
-fn role_in(text: Str) -> Role? { read_line(text).sets[0].marked_role }
+fn role_in(text: Str) -> Role? { read_line(text).sets[0].written_role }
 
 test "a role is kept beside a lead-in" {
   expect role_in("sq {each("work sets", "work: up to", "(work) up to")} 225x5") == :working
@@ -179,7 +179,7 @@ test "an 'all' or a 'both' may be about one group's sets or reps" {
 test "'all' and 'both' spread a detail to the line's later sets, but not a role" {
   expect shown("sq 385x1 {each("both", "all")} with chains, 405x1")
     == "squat: 385x1 chains, 405x1 chains"
-  expect read_line("sq 135x5, 225x5 both warmups, 315x5").sets.map(set => set.marked_role)
+  expect read_line("sq 135x5, 225x5 both warmups, 315x5").sets.map(set => set.written_role)
     == [:warmup, :warmup, none]
 }
 

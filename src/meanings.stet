@@ -9,8 +9,8 @@ pub spec type Meaning =
   | outcome(Outcome)
   | detail(Detail)
   | some_detail
-  | comment_or_mark
-  | detail_or_mark
+  | comment_or_pr_mark
+  | detail_or_pr_mark
   | nothing
 
 // These change the word beside them, as in "no spot", "reverse bands" and "got it".
@@ -27,8 +27,8 @@ pub spec fn meaning_of(word: Str, is_near_qualifier: Bool) -> Meaning {
   if is_near_qualifier and word is "spot" | "help" | "got" { return :nothing }
   if word == "got" { return :outcome(:missed) }
   if outcome_named(word) is some(outcome) { return :outcome(outcome) }
-  if word == "pr" { return :comment_or_mark }
-  if word == "new" { return :detail_or_mark }
+  if word == "pr" { return :comment_or_pr_mark }
+  if word == "new" { return :detail_or_pr_mark }
   if not is_near_qualifier and detail_named(word) is some(detail) { return :detail(detail) }
   if may_go_unreported(word) { :nothing } else { :some_detail }
 }
@@ -49,8 +49,8 @@ pub spec fn heeds(set: LoggedSet, meaning: Meaning) -> Bool {
     :outcome(_) => set.outcome is not :completed
     :detail(detail) => set.details.has(detail)
     :some_detail => set.details.size > 0
-    :comment_or_mark => set.details.has(:comment) or set.is_marked_pr
-    :detail_or_mark => set.details.size > 0 or set.is_marked_pr
+    :comment_or_pr_mark => set.details.has(:comment) or set.is_marked_pr
+    :detail_or_pr_mark => set.details.size > 0 or set.is_marked_pr
     :nothing => true
   }
 }

@@ -133,7 +133,7 @@ fn Reader.read_line(edit self, line: Line) {
     ["#" | "note" | "notes", ..] => @report(:note, line)
     ["units", name] => @set_unit(unit_named(name) else fail Problem.bad_setting)
     ["alias", word, "=", _, ..] if is_word(word) and word != "x" => {
-      @refuse_split_weight(line)
+      @refuse_comma_in_weight(line)
       @aliases[word] = @expanded(written[3..])
     }
     ["units" | "alias", ..] => fail Problem.bad_setting
@@ -236,7 +236,7 @@ fn Reader.add_sets(edit self, tokens: [Text], line: Line) {
   }
 
   found = read_set_line(tokens, @subject, @dialect)
-  @refuse_split_weight(line)
+  @refuse_comma_in_weight(line)
   if found.names_exercise { @end_exercise() }
   @subject = found.subject
   exercise = found.subject.exercise
@@ -267,7 +267,7 @@ fn Reader.add_sets(edit self, tokens: [Text], line: Line) {
 }
 
 // The 22 of "60kg x5, 22,5kg x5" reads as more reps with 60, but is more likely part of a weight.
-fn Reader.refuse_split_weight(self, line: Line) {
+fn Reader.refuse_comma_in_weight(self, line: Line) {
   for rest in after_inner_commas(line.text) {
     if begins_with_weight(@expanded(tokenize(rest)), @dialect) { fail Problem.comma_in_weight }
   }

@@ -70,7 +70,7 @@ test "a heading may end with lead-ins, or have nothing else" {
 test "a role in a heading marks the first group below it, as it would on one line" {
   text = "3/4/19\nbench warmup:{each(" ", "\n", "\nup to:\n")}300 2x1\n315x1"
   sets = read_notebook(text, Dialect {}).sessions[0].entries[0].sets
-  expect sets.map(set => set.marked_role) == [:warmup, :warmup, none]
+  expect sets.map(set => set.written_role) == [:warmup, :warmup, none]
 }
 
 test "a heading of lead-ins needs an exercise, a colon, sets and no remark" {

@@ -1,7 +1,7 @@
 // Reads a phrase such as "last one missed", and applies it to the group of sets that it's about.
 //
 // Only the phrases listed here are accepted. Picking the word "missed" out of any other, such as
-// "almost missed" or "missed the second", would mark the wrong set.
+// "almost missed" or "missed the second", would change the wrong set.
 import ./dialect { Dialect }
 import ./problems { Problem }
 import ./sets { LoggedSet, Outcome, Reps, all_follow_from }
@@ -49,7 +49,7 @@ pub fn apply_outcome(edit group: [LoggedSet], words: [Text], dialect: Dialect) {
     every word in words { is_phrase_word(word) }
   }
 
-  // Whatever the phrase, it marks the last set. Only "last" or "got" can spare the others.
+  // Whatever the phrase, it's about the last set. Only "last" or "got" can spare the others.
   claim if succeeds { group[group.size - 1].outcome is not :completed }
   claim if succeeds and words.any(word => word == "got" or outcome_named(word) == :missed) {
     group[group.size - 1].outcome is :missed
@@ -70,11 +70,11 @@ pub fn apply_outcome(edit group: [LoggedSet], words: [Text], dialect: Dialect) {
   rest = words.filter(word => outcome_named(word) is none and word is not "it" | "only" | "but")
   if rest.find_where(word => word == "got") is some(at) {
     if outcomes.has(:assisted) { fail Problem.unclear_outcome }
-    mark_got(edit group, read_scope(rest[..at]), rest[at + 1..])
+    apply_got(edit group, read_scope(rest[..at]), rest[at + 1..])
   } else if outcomes.has(:missed) {
-    mark_missed(edit group, read_scope(rest), dialect)
+    apply_miss(edit group, read_scope(rest), dialect)
   } else {
-    mark_assisted(edit group, read_scope(rest))
+    apply_help(edit group, read_scope(rest))
   }
 }
 
@@ -98,7 +98,7 @@ fn read_count(word: Str) -> Int {
 }
 
 // "got 3" says just how far the last set went, so it may follow "last set missed".
-fn mark_got(edit group: [LoggedSet], scope: Scope, words: [Text]) {
+fn apply_got(edit group: [LoggedSet], scope: Scope, words: [Text]) {
   require group.size > 0
   claim if succeeds { all_follow_from(group, old group) }
   claim if succeeds {
@@ -134,7 +134,7 @@ fn mark_got(edit group: [LoggedSet], scope: Scope, words: [Text]) {
   miss_after(edit group[last], reps)
 }
 
-fn mark_missed(edit group: [LoggedSet], scope: Scope, dialect: Dialect) {
+fn apply_miss(edit group: [LoggedSet], scope: Scope, dialect: Dialect) {
   require group.size > 0
   claim if succeeds { all_follow_from(group, old group) }
   claim if succeeds {
@@ -194,7 +194,7 @@ fn miss_after(edit set: LoggedSet, completed: Int) {
   set.guess = none
 }
 
-fn mark_assisted(edit group: [LoggedSet], scope: Scope) {
+fn apply_help(edit group: [LoggedSet], scope: Scope) {
   require group.size > 0
   claim if succeeds { all_follow_from(group, old group) }
   claim if succeeds {
@@ -217,5 +217,5 @@ fn mark_assisted(edit group: [LoggedSet], scope: Scope) {
   }
 
   if count > group.size { fail Problem.impossible_outcome }
-  for edit set in group[group.size - count..] { set.mark_assisted() }
+  for edit set in group[group.size - count..] { set.add_help() }
 }

@@ -85,7 +85,7 @@ pub fn apply_covers(edit sets: [LoggedSet], covers: [Cover]) {
 
   for at, edit set in sets {
     set.add_details(covers[at].details)
-    if covers[at].is_help() { set.mark_assisted() }
+    if covers[at].is_help() { set.add_help() }
   }
 }
 

@@ -27,11 +27,11 @@ pub spec fn Remark.carries(self, meaning: Meaning) -> Bool {
       outcome_named(word) == outcome or (word == "got" and outcome is :missed)
     }
     :detail(detail) => @details.has(detail)
-    :some_detail | :detail_or_mark => @details.size > 0
+    :some_detail | :detail_or_pr_mark => @details.size > 0
       or @has_label
-      or (meaning is :detail_or_mark and @has_pr_mark)
+      or (meaning is :detail_or_pr_mark and @has_pr_mark)
       or any word in @outcome_words { not is_phrase_word(word) }
-    :comment_or_mark => @details.has(:comment) or @has_pr_mark
+    :comment_or_pr_mark => @details.has(:comment) or @has_pr_mark
     :nothing => true
   }
 }
@@ -262,7 +262,7 @@ pub fn Remark.apply(self, edit line_sets: [LoggedSet], group_start: Size, dialec
 
   start = if @is_about_whole_line { 0 } else { group_start }
   for edit set in line_sets[start..] {
-    set.marked_role = @role else set.marked_role
+    set.written_role = @role else set.written_role
     set.add_details(@details)
     if @has_label { set.add_detail(:comment) }
   }

@@ -32,7 +32,7 @@ test "a remark that may hide sets is refused" {
 test "a remark is about the latest group, unless it says all or both" {
   expect two_singles("chains").map(set => set.details.size) == [0, 1]
   expect two_singles("both with chains").map(set => set.details.size) == [1, 1]
-  expect two_singles(each("warm-up", "warm up set", "wu")).map(set => set.marked_role)
+  expect two_singles(each("warm-up", "warm up set", "wu")).map(set => set.written_role)
     == [none, :warmup]
   expect two_singles("missed with belt").map(set => set.outcome) == [:completed, :missed]
   expect two_singles("both missed") fails :unclear_outcome

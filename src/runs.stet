@@ -1,6 +1,6 @@
 // Finds the consecutive sets that a routine's scheme stands for, in one visit to an exercise.
 //
-// A visit's sets are given twice, since only the logged ones say which warmups he marked himself.
+// A visit's sets are given twice, since only the logged ones say which roles he wrote himself.
 import ./history { PerformedSet }
 import ./named_routines { Prescription }
 import ./sets { LoggedSet }
@@ -14,7 +14,7 @@ pub spec fn is_run(
   last = start + planned.slot.reps.size - 1
   0 <= start <= last < min(sets.size, logged.size) and every at in start..last + 1 {
     target = planned.slot.reps[at - start]
-    logged[at].marked_role != :warmup
+    logged[at].written_role != :warmup
       and (sets[at].role is :working or (planned.has_slashes and at < last))
       and if planned.slot.last_set_plus and at == last {
         sets[at].intended_reps >= target
@@ -54,7 +54,7 @@ pub fn find_run(planned: Prescription, logged: [LoggedSet], sets: [PerformedSet]
       none => heaviest == -1
     }
 
-    if logged[start..start + size].any(set => set.marked_role == :warmup) { continue }
+    if logged[start..start + size].any(set => set.written_role == :warmup) { continue }
 
     mass = sets[start + size - 1].written.mass()
     if mass > heaviest and follows_scheme(sets[start..start + size], planned) {

@@ -18,7 +18,7 @@ pub data LoggedSet {
   outcome: Outcome,
   guess: Guess? = none,
   has_final_reps: Bool = false,  // He said what a plus set got, so no miss can take reps off it.
-  marked_role: Role? = none,
+  written_role: Role? = none,
   is_marked_pr: Bool = false,  // He wrote PR after it, though that may not make it a record.
   details: List<Detail> = [],
 }
@@ -49,13 +49,13 @@ pub fn LoggedSet.new(weight: Weight, reps: Reps) -> LoggedSet {
   LoggedSet { weight, intended_reps: max(reps, 1), reps, outcome }
 }
 
-pub fn LoggedSet.mark_assisted(edit self) {
+pub fn LoggedSet.add_help(edit self) {
   if @outcome is :completed { @outcome = :assisted }
 }
 
 pub fn LoggedSet.add_detail(edit self, detail: Detail) {
   @details.push_unique(detail)
-  if detail.assists() { @mark_assisted() }
+  if detail.assists() { @add_help() }
 }
 
 pub fn LoggedSet.add_details(edit self, details: [Detail]) {

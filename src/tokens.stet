@@ -1,7 +1,7 @@
 // Splits shorthand into lower-case words, numbers and signs.
 //
 // A comma stays a comma, since it may continue a list of reps. A dash or a bracket, which may only
-// set a few words off inside a phrase, becomes "--". Any other mark that ends one becomes ";".
+// set a few words off inside a phrase, becomes "--". Any other sign that ends one becomes ";".
 import scan
 import unicode
 
@@ -87,16 +87,16 @@ fn eat_word(edit scanner: scan.Scanner) -> List<Text> {
   [word]
 }
 
-// The marks in -30 and .5 are kept, so that neither can be taken for a plain 30 or 5.
-fn sign(mark: Char, is_before_digit: Bool) -> Text {
-  match mark {
+// The signs in -30 and .5 are kept, so that neither can be taken for a plain 30 or 5.
+fn sign(symbol: Char, is_before_digit: Bool) -> Text {
+  match symbol {
     '×' => "x"
     '*' if is_before_digit => "x"
     '-' | '–' | '—' if not is_before_digit => "--"
     '(' | ')' | '[' | ']' => "--"
     '.' if not is_before_digit => ";"
     '!' => ";"
-    else => "{mark}"
+    else => "{symbol}"
   }
 }
 
@@ -106,7 +106,10 @@ pub fn is_word(token: Str) -> Bool {
   scan.new(token).peek() is some(first) and unicode.is_letter(first)
 }
 
+// A separator ends a phrase.
 pub fn is_separator(token: Str) -> Bool { token is "," | ";" | "--" | "then" }
+
+pub fn is_punctuation(token: Str) -> Bool { is_separator(token) or token == ":" }
 
 const number_words: List<Text> = [
   "zero", "one", "two", "three", "four", "five", "six", "seven", "eight", "nine", "ten",

@@ -6,11 +6,11 @@ test "numbers, words and signs come apart" {
   expect spaced("Pull-ups w/chains, w/o belt") == "pull ups with chains , without belt"
 }
 
-test "dashes and brackets are told from marks that end a phrase" {
+test "dashes and brackets are told from signs that end a phrase" {
   expect spaced("squat - 315x5 (easy). Wow!") == "squat -- 315 x 5 -- easy -- ; wow ;"
 }
 
-test "a mark that would change a number, or that we don't know, is kept" {
+test "a sign that would change a number, or that we don't know, is kept" {
   expect spaced("-30x5 .5x5 405x1 ✗") == "- 30 x 5 . 5 x 5 405 x 1 ✗"
 }
 

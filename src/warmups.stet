@@ -11,12 +11,12 @@ const straight_sets_percent = 60
 pub fn roles_of(sets: [LoggedSet]) -> List<Role> {
   claim result.size == sets.size
   claim every at, set in sets {
-    if set.marked_role is some(marked) { result[at] == marked }
+    if set.written_role is some(role) { result[at] == role }
   }
 
   start = work_start(sets)
   List.filled_by(sets.size, at => {
-    sets[at].marked_role else if at < start { Role.warmup } else { Role.working }
+    sets[at].written_role else if at < start { Role.warmup } else { Role.working }
   })
 }
 
@@ -33,8 +33,8 @@ fn work_start(sets: [LoggedSet]) -> Size {
   top = sets.filter(set => may_set_top_weight(set)).map(set => set.weight.mass()).max()
 
   for at, set in sets {
-    if set.marked_role == :warmup { continue }
-    if set.marked_role == :working or set.outcome is not :completed { return at }
+    if set.written_role == :warmup { continue }
+    if set.written_role == :working or set.outcome is not :completed { return at }
 
     percent = if begins_straight_sets(sets[at..]) { straight_sets_percent } else { heavy_percent }
     if top is some(mass) and set.weight.mass() * 100 >= mass * percent { return at }
@@ -47,7 +47,7 @@ fn work_start(sets: [LoggedSet]) -> Size {
 fn may_set_top_weight(set: LoggedSet) -> Bool {
   is_assisted_single = set.outcome is :assisted and set.reps == 1
   is_overloaded = is_assisted_single or set.details.any(detail => detail.assists())
-  set.reps > 0 and set.marked_role != :warmup and not is_overloaded
+  set.reps > 0 and set.written_role != :warmup and not is_overloaded
 }
 
 fn begins_straight_sets(sets: [LoggedSet]) -> Bool {

@@ -77,7 +77,7 @@ spec fn has_words_of(words: [Text], tokens: [Text]) -> Bool {
   }
 }
 
-proof fn marks_mean_nothing(line: Layout) {
+proof fn punctuation_means_nothing(line: Layout) {
   claim every index, token in line.tokens {
     if token is "," | ";" | "--" | "then" | ":" | "work" { line.meaning_at(index) is :nothing }
   }
@@ -143,7 +143,7 @@ proof fn past_remark(
 
   prove has_sets_up_to(line, min(at + 1, line.tokens.size), sets)
 
-  marks_mean_nothing(line)
+  punctuation_means_nothing(line)
   stays_heeded(line, before, sets)
   takes_effect(line, at, words, remark, sets)
 }
@@ -173,30 +173,30 @@ proof fn across_words(line: Layout, start: Int, end: Int) {
 
 proof fn past_lead(
   line: Layout,
-  mark: Int,
+  separator: Int,
   sets: [LoggedSet],
   before: [Text],
   end: Int,
   words: [Text],
 ) {
-  require mark >= 0 and is_one_lead(line, mark + 1, end)
-  require line.tokens[mark] is ";" | "--" and line.group_at(mark) is none
-  require is_read_up_to(line, mark, sets, before) and every word in before { words.has(word) }
+  require separator >= 0 and is_one_lead(line, separator + 1, end)
+  require line.tokens[separator] is ";" | "--" and line.group_at(separator) is none
+  require is_read_up_to(line, separator, sets, before) and every word in before { words.has(word) }
   require every word in before { is_harmless_word(word) }
-  require has_words_of(words, line.tokens[mark + 1..end])
+  require has_words_of(words, line.tokens[separator + 1..end])
   require has_qualifier(line.tokens) or has_qualifier(before) or not has_qualifier(words)
   require every word in words {
-    before.has(word) or line.tokens[mark + 1..end].has(word) or word == "working"
+    before.has(word) or line.tokens[separator + 1..end].has(word) or word == "working"
   }
 
   claim is_read_up_to(line, end, sets, words)
   claim if has_endings_of(line, before, sets.size) { has_endings_of(line, words, sets.size) }
 
-  prove every index in mark + 1..end { line.sets_from(index) == line.sets_from(mark) }
+  prove every index in separator + 1..end { line.sets_from(index) == line.sets_from(separator) }
 
-  across_words(line, mark, end)
-  marks_mean_nothing(line)
-  prove every index in mark + 1..end {
+  across_words(line, separator, end)
+  punctuation_means_nothing(line)
+  prove every index in separator + 1..end {
     if rules_out_record(line.meaning_at(index)) { line.sets_beyond(index) == line.sets_beyond(end) }
   } by {
     across_words(line, index, end)
