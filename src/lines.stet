@@ -11,12 +11,11 @@ import ./meanings {
   Meaning, has_qualifier, heeds, is_harmless_word, may_end, meaning_of, rules_out_record,
 }
 import ./outcomes { mentions_outcome, outcome_named }
+import ./places { Place }
 import ./plans { casts_doubt_on_name, tells_of_past }
 import ./problems { Problem }
 import ./reach { Cause, Cover, Reach, apply_covers, causes_in, repeats_any }
-import ./remarks {
-  Follows, Remark, begins_with_warmup_aside, may_end_with_rating, read_remark, role_named,
-}
+import ./remarks { Remark, begins_with_warmup_aside, may_end_with_rating, read_remark, role_named }
 import ./sets { LoggedSet, Role, all_follow_from }
 import ./tokens { is_number, is_punctuation, is_separator, is_word }
 import ./weights { unit_named }
@@ -113,7 +112,7 @@ pub fn read_set_line(tokens: [Text], previous: Subject?, dialect: Dialect) -> Se
   head_words = without_past_warmups(tokens[..start])
   (name, remark_words) = split_head(head_words)
   if start < tokens.size and tells_of_past(tokens[..start]) { fail Problem.only_mentioned }
-  var head = read_remark(remark_words, is_lead: true)
+  var head = read_remark(remark_words, :lead)
   prove has_qualifier(tokens) or not has_qualifier(remark_words)
   prove every word in tokens[..start] {
     if is_never_in_name(word) { head.carries(meaning_of(word, has_qualifier(tokens))) }
@@ -377,7 +376,7 @@ fn read_sets(
   var bare_plus_sets = List<Size>()
   var lead_causes = List<Cause>()  // These led straight into the latest group, after another.
   var cover = copy first_cover, covers = List<Cover>()  // There's one for each set.
-  var follows = Follows.group
+  var place = Place.after_group
   var at: Size = 0
   var group_start: Size = 0
   var gap_start: Size = 0  // This is the first token after the latest group.
@@ -442,7 +441,7 @@ fn read_sets(
 
       lead_causes = causes_in(words)
       words.clear()
-      follows = :group
+      place = :after_group
       is_after_separator = false
       is_group_said_alike = false
       if group.is_unit_assumed { is_any_unit_assumed = true }
@@ -484,9 +483,10 @@ fn read_sets(
     }
 
     if is_separator(token) or at == tokens.size {
-      may_mark_pr = words.has("pr")
-        and not is_before_group(tokens[gap_start..at - 1], tokens[at - 1..], is_bodyweight, dialect)
-      remark = read_remark(words, may_mark_pr: may_mark_pr, follows: follows)
+      is_set_off = place is :after_group
+        and words.has("pr")
+        and is_before_group(tokens[gap_start..at - 1], tokens[at - 1..], is_bodyweight, dialect)
+      remark = read_remark(words, if is_set_off { :set_off } else { place })
       remark.apply(edit sets, group_start, dialect)
       line_details.extend(remark.line_details())
 
@@ -497,7 +497,7 @@ fn read_sets(
       proof past_remark(line, remark_end, before, words, remark, sets)
       words.clear()
       is_after_separator = true
-      if token == "then" { follows = :then }
+      if token == "then" { place = :across_then }
 
       // In "315 2x5, last rep missed (both)", the "both" would have to stretch the miss.
       if remark.says_only_all() { is_group_said_alike = true }
@@ -587,9 +587,7 @@ fn may_be_about_next_group(gap: [Text]) -> Bool {
   phrases = gap[start..].split_where(token => is_separator(token))
 
   // The last phrase leads straight into the second group, so it was given to that one.
-  phrases[..phrases.size - 1].any(
-    words => read_remark(words, is_lead: true, follows: :group).rules_out_record()
-  )
+  phrases[..phrases.size - 1].any(words => read_remark(words, :doubtful_lead).rules_out_record())
 }
 
 // Whether a PR belongs with the next group, as in "365x3, (PR) 405x1" or "365x3, then PR". `before`
@@ -655,7 +653,7 @@ fn read_lead(words: [Text]) -> Remark {
   claim if succeeds { result.conveys(words) and not result.has_pr_mark }
   claim if succeeds and not mentions_outcome(words) { result.outcome_words.is_empty() }
 
-  lead = read_remark(words, is_lead: true)
+  lead = read_remark(words, :lead)
   if lead.details.has(:unknown) { fail Problem.words_between_sets }
 
   // In "405x1, missed and back off 315x5", the miss is more likely the 405.

@@ -5,6 +5,7 @@ import ./groups { max_effort }
 import ./lead_ins { leading_lead_in }
 import ./meanings { Meaning, has_qualifier, heeds, meaning_of }
 import ./outcomes { apply_outcome, is_phrase_word, mentions_outcome, outcome_named }
+import ./places { Place }
 import ./plans { says_not_done }
 import ./problems { Problem }
 import ./sets { LoggedSet, Outcome, Role, all_follow_from }
@@ -83,43 +84,33 @@ pub fn begins_with_warmup_aside(words: [Text]) -> Bool {
     and role_named(word) == :warmup
 }
 
-// What a remark comes after. A "then" parts it from its group.
-pub type Follows = nothing | group | then
-
-// Only words that lead into a group may hold lead-ins. A PR that can't be a mark is a comment, and
-// so is a word for a warmup that can't be about the group.
-pub fn read_remark(
-  words: [Text],
-  is_lead: Bool = false,
-  may_mark_pr: Bool = false,
-  follows: Follows = :nothing,
-) -> Remark {
+pub fn read_remark(words: [Text], place: Place) -> Remark {
   claim if succeeds {
     every word in words { result.carries(meaning_of(word, has_qualifier(words))) }
   }
 
   claim if succeeds { result.conveys(words) }
   claim if succeeds and not mentions_outcome(words) { result.outcome_words.is_empty() }
-  claim if succeeds and result.has_pr_mark { may_mark_pr and words.has("pr") }
+  claim if succeeds and result.has_pr_mark { place is :after_group and words.has("pr") }
 
   var remark = Remark { is_about_whole_line: words.any(word => word is "all" | "both") }
   var others = List<Text>(), rest = words
   while rest is [word, ..] {
     invariant rest.size <= words.size and rest == words[words.size - rest.size..]
     invariant remark.outcome_words.is_empty()
-    invariant if remark.has_pr_mark { may_mark_pr and words.has("pr") }
+    invariant if remark.has_pr_mark { place is :after_group and words.has("pr") }
     invariant every other in others { words.has(other) and detail_named(other) is none }
     invariant every at in 0..words.size - rest.size {
       others.has(words[at]) or remark.carries(meaning_of(words[at], has_qualifier(words)))
     }
 
     var used = 1
-    if is_lead
+    if place.may_hold_lead_ins()
         and leading_lead_in(rest) is some((kind, size))
         and not says_which_sets(others, rest[..size]) {
       if kind is :label { remark.has_label = true }
       used = size
-    } else if may_mark_pr and rest is ["pr", ..] | ["new", "pr", ..] {
+    } else if place.may_mark_pr() and rest is ["pr", ..] | ["new", "pr", ..] {
       remark.has_pr_mark = true
       if word == "new" { used = 2 }
     } else if effort_size(rest) is some(size) {
@@ -130,11 +121,11 @@ pub fn read_remark(
       used = size
     } else if gear_amount_size(rest, before: words[..words.size - rest.size]) is some(size) {
       used = size
-    } else if follows is not :nothing and begins_with_warmup_aside(rest) {
+    } else if place is not :lead and begins_with_warmup_aside(rest) {
       remark.details.push_unique(:comment)
       used = 2
     } else if role_named(word) is some(role) {
-      if role is :warmup and follows is :then {
+      if role is :warmup and place is :across_then {
         remark.details.push_unique(:comment)
       } else {
         remark.role = role

@@ -1,12 +1,12 @@
 import ./tokens { tokenize }
 import ./weights { Weight }
 
-fn details_of(text: Str) -> List<Detail> { read_remark(tokenize(text)).details }
+fn details_of(text: Str) -> List<Detail> { read_remark(tokenize(text), :after_group).details }
 
 // Applies a remark that follows the second of two singles.
 fn two_singles(text: Str) -> List<LoggedSet> {
   var singles = List.filled(2, LoggedSet(Weight { amount: 405, unit: :lb }, 1))
-  read_remark(tokenize(text)).apply(edit singles, 1, Dialect {})
+  read_remark(tokenize(text), :after_group).apply(edit singles, 1, Dialect {})
   singles
 }
 
