@@ -3,9 +3,9 @@ import ./details { detail_named }
 import ./dialect { Dialect }
 import ./outcomes { outcome_named }
 import ./problems { Problem }
-import ./remarks { begins_with_warmup_aside }
 import ./sets { LoggedSet, Reps, is_consistent }
 import ./tokens { is_number, is_separator, whole_number }
+import ./warmup_words { warmup_aside_size }
 import ./weights { Amount, Hundredths, Unit, Weight, unit_named }
 
 pub type SetCount = Int where 1 <= it <= 20
@@ -280,7 +280,7 @@ fn may_follow_listed_reps(rest: [Text]) -> Bool {
   token = rest.first() else return true
   is_separator(token)
     or token is "/" | "@" | "rpe" | "with" | "+" | "last"
-    or begins_with_warmup_aside(rest)
+    or warmup_aside_size(rest, :after_group) is not none
 }
 
 // Reads "315", "140kg", "bar", "bw", "bw+25" or "+25".

@@ -15,9 +15,10 @@ import ./places { Place }
 import ./plans { casts_doubt_on_name, tells_of_past }
 import ./problems { Problem }
 import ./reach { Cause, Cover, Reach, apply_covers, causes_in, repeats_any }
-import ./remarks { Remark, begins_with_warmup_aside, may_end_with_rating, read_remark, role_named }
+import ./remarks { Remark, may_end_with_rating, read_remark }
 import ./sets { LoggedSet, Role, all_follow_from }
 import ./tokens { is_number, is_punctuation, is_separator, is_word }
+import ./warmup_words { is_heading_an_aside, role_named, without_warmup_asides }
 import ./weights { unit_named }
 
 // What the start of a line says about all of its sets, and those of the lines that continue it.
@@ -33,7 +34,7 @@ pub data Subject {
 pub data SetLine {
   subject: Subject,
   names_exercise: Bool,
-  head_has_label: Bool,
+  head_has_comment: Bool,
   sets: List<LoggedSet>,
 }
 
@@ -109,7 +110,7 @@ pub fn read_set_line(tokens: [Text], previous: Subject?, dialect: Dialect) -> Se
 
   start = first_group_start(tokens, dialect)
   if is_load_split(tokens[..start], tokens[start..]) { fail Problem.split_load }
-  head_words = without_past_warmups(tokens[..start])
+  (head_words, has_warmup_aside) = without_warmup_asides(tokens[..start])
   (name, remark_words) = split_head(head_words)
   if start < tokens.size and tells_of_past(tokens[..start]) { fail Problem.only_mentioned }
   var head = read_remark(remark_words, :lead)
@@ -140,10 +141,12 @@ pub fn read_set_line(tokens: [Text], previous: Subject?, dialect: Dialect) -> Se
     fail Problem.may_carry_on
   }
 
-  // A warmup that's over marks no set, even from a heading, and is reported as a label is.
-  is_heading_past = subject.next_role == :warmup and head_words.has("then")
-  if is_heading_past or head_words.size < start { head.has_label = true }
-  if not is_heading_past { head.role = head.role else subject.next_role }
+  head.has_warmup_aside = has_warmup_aside
+  if subject.next_role is some(role) and is_heading_an_aside(role, head_words) {
+    head.has_warmup_aside = true
+  } else {
+    head.role = head.role else subject.next_role
+  }
 
   is_bodyweight = is_bodyweight_lift(subject.exercise)
   var sets = read_sets(tokens[start..], head, cover, edit reach, is_bodyweight, dialect)
@@ -163,7 +166,7 @@ pub fn read_set_line(tokens: [Text], previous: Subject?, dialect: Dialect) -> Se
   line = SetLine {
     subject,
     names_exercise: not name.is_empty(),
-    head_has_label: head.has_label,
+    head_has_comment: head.has_line_comment(),
     sets,
   }
 
@@ -202,24 +205,6 @@ fn is_kind_of_bar(word: Str) -> Bool {
 fn is_load_split(head: [Text], groups: [Text]) -> Bool {
   if head.last() == "bar" { return groups is ["+", ..] }
   head.last_items(2) is ["bw" | "bodyweight", "--"] and not groups.is_empty()
-}
-
-// In "squat warmups, then 315 3x5", the warmups came before the sets. The "no" of "no warmup, then
-// slingshot" has to go with its word, or it would be about the slingshot.
-fn without_past_warmups(head: [Text]) -> List<Text> {
-  claim every word in result { head.has(word) }
-  claim every word in head {
-    if is_never_in_name(word) { result.has(word) }
-  }
-
-  end = head.find_last_where(token => token == "then") else 0
-  var words = List<Text>()
-  for at, word in head {
-    is_warmup = role_named(word) == :warmup or begins_with_warmup_aside(head[at..])
-    if at >= end or not is_warmup { words.push(word) }
-  }
-
-  words
 }
 
 // Returns none unless the words are an exercise's name, with no load, remark or lead-in.

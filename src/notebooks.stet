@@ -250,7 +250,7 @@ fn Reader.add_sets(edit self, tokens: [Text], line: Line) {
     }
 
     if not is_heading { fail Problem.bad_name }
-    if found.head_has_label { @report(:detail(:comment), line) }
+    if found.head_has_comment { @report(:detail(:comment), line) }
     @empty_heading = line.refused(:bad_name)
     return
   }

@@ -10,6 +10,7 @@ import ./plans { says_not_done }
 import ./problems { Problem }
 import ./sets { LoggedSet, Outcome, Role, all_follow_from }
 import ./tokens { is_number, whole_number }
+import ./warmup_words { role_named, warmup_aside_size }
 import ./weights { unit_named }
 
 pub data Remark {
@@ -17,7 +18,8 @@ pub data Remark {
   role: Role? = none,
   outcome_words: List<Text> = [],
   is_about_whole_line: Bool = false,
-  has_label: Bool = false,  // Unlike a detail, a label beside a name doesn't cover later lines.
+  has_label: Bool = false,
+  has_warmup_aside: Bool = false,
   has_pr_mark: Bool = false,
 }
 
@@ -29,7 +31,7 @@ pub spec fn Remark.carries(self, meaning: Meaning) -> Bool {
     }
     :detail(detail) => @details.has(detail)
     :some_detail | :detail_or_pr_mark => @details.size > 0
-      or @has_label
+      or @has_line_comment()
       or (meaning is :detail_or_pr_mark and @has_pr_mark)
       or any word in @outcome_words { not is_phrase_word(word) }
     :comment_or_pr_mark => @details.has(:comment) or @has_pr_mark
@@ -59,29 +61,21 @@ pub fn Remark.rules_out_record(self) -> Bool {
   not @outcome_words.is_empty() or @details.any(detail => detail.rules_out_record)
 }
 
+// Such a comment is reported for its own line. Unlike a detail, it never covers the lines below.
+pub fn Remark.has_line_comment(self) -> Bool { @has_label or @has_warmup_aside }
+
 // Such a remark, as in "missed (both)", can only stretch another.
 pub fn Remark.says_only_all(self) -> Bool {
   @is_about_whole_line
     and @outcome_words.is_empty()
     and @details.is_empty()
     and @role is none
+    and not @has_warmup_aside
     and not @has_pr_mark
 }
 
 pub fn Remark.line_details(self) -> List<Detail> {
   if @is_about_whole_line { @details } else { [] }
-}
-
-pub table role_named(word: Str) -> Role? {
-  "warmup" or "warmups" or "wu" => :warmup
-  "work" or "working"           => :working
-  else                          => none
-}
-
-// After a group, "+ warmups" and "no warmup" are about other sets, which he didn't write down.
-pub fn begins_with_warmup_aside(words: [Text]) -> Bool {
-  words is ["+" | "plus" | "with" | "after" | "no" | "without", word, ..]
-    and role_named(word) == :warmup
 }
 
 pub fn read_remark(words: [Text], place: Place) -> Remark {
@@ -121,15 +115,11 @@ pub fn read_remark(words: [Text], place: Place) -> Remark {
       used = size
     } else if gear_amount_size(rest, before: words[..words.size - rest.size]) is some(size) {
       used = size
-    } else if place is not :lead and begins_with_warmup_aside(rest) {
-      remark.details.push_unique(:comment)
-      used = 2
+    } else if warmup_aside_size(rest, place) is some(size) {
+      remark.has_warmup_aside = true
+      used = size
     } else if role_named(word) is some(role) {
-      if role is :warmup and place is :across_then {
-        remark.details.push_unique(:comment)
-      } else {
-        remark.role = role
-      }
+      remark.role = role
     } else if word == "amrap" and others.is_empty() and rest.get(1) != ":" {
       // "No amrap" says something else, and "amrap:" is about the line below.
       remark.details.push_unique(:comment)
@@ -255,7 +245,7 @@ pub fn Remark.apply(self, edit line_sets: [LoggedSet], group_start: Size, dialec
   for edit set in line_sets[start..] {
     set.written_role = @role else set.written_role
     set.add_details(@details)
-    if @has_label { set.add_detail(:comment) }
+    if @has_line_comment() { set.add_detail(:comment) }
   }
 
   if @has_pr_mark { line_sets[line_sets.size - 1].is_marked_pr = true }

@@ -57,7 +57,10 @@ spec fn Reader.raises(self, line: Line, topic: Topic) -> Bool {
 }
 
 spec fn has_topic(reading: SetLine, topic: Topic) -> Bool {
-  if reading.sets.is_empty() { return reading.head_has_label and topic is :detail(:comment) }
+  if reading.sets.is_empty() {
+    return reading.head_has_comment and topic is :detail(:comment)
+  }
+
   any set in reading.sets { is_topic_of(set, topic) }
 }
 
