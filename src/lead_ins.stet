@@ -1,5 +1,6 @@
 // Words that lead into a group of sets and change none of them, such as "top set" or "up to".
 import ./meanings { is_harmless_word }
+import ./tokens { is_punctuation }
 
 // A label is reported as a comment, and a link isn't reported.
 pub type LeadIn = label | link
@@ -33,4 +34,30 @@ pub fn is_only_lead_ins(words: [Text]) -> Bool {
   }
 
   rest.is_empty()
+}
+
+pub spec fn has_words_of(words: [Text], tokens: [Text]) -> Bool {
+  every token in tokens {
+    words.has(token) or token is "," | ";" | "--" | "then" | ":" | "work"
+  }
+}
+
+// Rewrites the tokens as a phrase that means the same without punctuation. The "work" of "work: up
+// to" is a role, so it becomes "working", or it would turn into the link "work up to".
+pub fn as_one_phrase(tokens: [Text]) -> List<Text> {
+  claim has_words_of(result, tokens)
+  claim every word in result { tokens.has(word) or word == "working" }
+
+  var words = List<Text>()
+  for at, token in tokens {
+    invariant has_words_of(words, tokens[..at])
+
+    if token == "work" and tokens.get(at + 1) is some(next) and is_punctuation(next) {
+      words.push("working")
+    } else if not is_punctuation(token) {
+      words.push(token)
+    }
+  }
+
+  words
 }

@@ -1,25 +1,25 @@
 // Reads a line of sets, such as "squat 135x5, 315 3x5, last one missed".
 part proofs/lines
 
-import ./details { Detail, detail_named, leading_detail }
+import ./details { Detail }
 import ./dialect { Dialect }
-import ./exercises { exercise_name, is_bodyweight_lift }
+import ./exercises { is_bodyweight_lift }
 import ./groups { Group, read_group }
+import ./heads { Head, first_group_start, read_head }
 import ./layout { Layout }
-import ./lead_ins { is_only_lead_ins, leading_lead_in }
+import ./lead_ins { as_one_phrase, has_words_of, is_only_lead_ins, leading_lead_in }
 import ./meanings {
   Meaning, has_qualifier, heeds, is_harmless_word, may_end, meaning_of, rules_out_record,
 }
-import ./outcomes { mentions_outcome, outcome_named }
+import ./names { is_never_in_name }
+import ./outcomes { mentions_outcome }
 import ./places { Place }
-import ./plans { casts_doubt_on_name, tells_of_past }
+import ./plans { tells_of_past }
 import ./problems { Problem }
 import ./reach { Cause, Cover, Reach, apply_covers, causes_in, repeats_any }
 import ./remarks { Remark, may_end_with_rating, read_remark }
 import ./sets { LoggedSet, Role, all_follow_from }
-import ./tokens { is_number, is_punctuation, is_separator, is_word }
-import ./warmup_words { is_heading_an_aside, role_named, without_warmup_asides }
-import ./weights { unit_named }
+import ./tokens { is_separator }
 
 // What the start of a line says about all of its sets, and those of the lines that continue it.
 pub data Subject {
@@ -45,11 +45,6 @@ fn Subject.layout(self, tokens: [Text], dialect: Dialect) -> Layout {
 spec fn Subject.covers(self, set: LoggedSet) -> Bool {
   (set.outcome is not :completed or not @is_assisted)
     and every detail in @details { set.details.has(detail) }
-}
-
-spec fn is_never_in_name(word: Str) -> Bool {
-  outcome_named(word) is not none
-    or detail_named(word) is some(:bands | :chains | :slingshot | :suit)
 }
 
 // Only on a line with no name can later words end what's said before the first group.
@@ -109,43 +104,20 @@ pub fn read_set_line(tokens: [Text], previous: Subject?, dialect: Dialect) -> Se
   }
 
   start = first_group_start(tokens, dialect)
-  if is_load_split(tokens[..start], tokens[start..]) { fail Problem.split_load }
-  (head_words, has_warmup_aside) = without_warmup_asides(tokens[..start])
-  (name, remark_words) = split_head(head_words)
-  if start < tokens.size and tells_of_past(tokens[..start]) { fail Problem.only_mentioned }
-  var head = read_remark(remark_words, :lead)
-  prove has_qualifier(tokens) or not has_qualifier(remark_words)
-  prove every word in tokens[..start] {
-    if is_never_in_name(word) { head.carries(meaning_of(word, has_qualifier(tokens))) }
-  }
-
+  Head { exercise, words, remark: head } = read_head(tokens, start, previous?.next_role)
   is_assisted = head.mentions(:assisted)
   var cover = Cover {}
-  var subject = if name.is_empty() {
-    // Words that we don't know may name another exercise, as in "w/ belt: squat 405x1".
-    if head.details.has(:unknown) { fail Problem.no_exercise }
-    cover = Cover {
-      causes: causes_in(remark_words),
-      details: head.details,
-      has_spotter: is_assisted,
-    }
-
-    previous else fail Problem.no_exercise
+  var subject = if exercise is some(name) {
+    Subject { exercise: name, details: head.details, is_assisted }
   } else {
-    Subject { exercise: exercise_name(name), details: head.details, is_assisted }
+    cover = Cover { causes: causes_in(words), details: head.details, has_spotter: is_assisted }
+    previous else fail Problem.no_exercise
   }
 
   // Below a line of sets, this one's first group is a later group of that line.
   var reach = subject.reach else Reach {}
-  if subject.reach is not none and start < tokens.size and not reach.enter(remark_words) {
+  if subject.reach is not none and start < tokens.size and not reach.enter(words) {
     fail Problem.may_carry_on
-  }
-
-  head.has_warmup_aside = has_warmup_aside
-  if subject.next_role is some(role) and is_heading_an_aside(role, head_words) {
-    head.has_warmup_aside = true
-  } else {
-    head.role = head.role else subject.next_role
   }
 
   is_bodyweight = is_bodyweight_lift(subject.exercise)
@@ -165,7 +137,7 @@ pub fn read_set_line(tokens: [Text], previous: Subject?, dialect: Dialect) -> Se
   proof stays_heeded(subject.layout(tokens[start..], dialect), uncovered, sets)
   line = SetLine {
     subject,
-    names_exercise: not name.is_empty(),
+    names_exercise: exercise is not none,
     head_has_comment: head.has_line_comment(),
     sets,
   }
@@ -177,154 +149,6 @@ pub fn read_set_line(tokens: [Text], previous: Subject?, dialect: Dialect) -> Se
   prove every detail in head.details { line.heeds_head(:detail(detail), layout) }
 
   line
-}
-
-// Returns the number of tokens if there's no group.
-pub fn first_group_start(tokens: [Text], dialect: Dialect) -> Size {
-  claim result <= tokens.size
-  claim every at in 0..result {
-    tokens[at] == "bar" or Layout { tokens, dialect, is_bodyweight: true }.group_at(at) is none
-  }
-
-  for at in 0..tokens.size {
-    if at > 0 and tokens[at] == "bar" and is_kind_of_bar(tokens[at - 1]) { continue }
-
-    // A faulty group is still a group, and its fault is reported when it's read in earnest.
-    group = read_group(tokens[at..], dialect, true) catch _ { return at }
-    if group is not none { return at }
-  }
-
-  tokens.size
-}
-
-fn is_kind_of_bar(word: Str) -> Bool {
-  word is "high" | "low" | "trap" | "hex" | "safety" | "ez" | "t" | "straight" | "cambered"
-}
-
-// The first group of "bar+50x5" or "bw - 30x5" has only half of the load.
-fn is_load_split(head: [Text], groups: [Text]) -> Bool {
-  if head.last() == "bar" { return groups is ["+", ..] }
-  head.last_items(2) is ["bw" | "bodyweight", "--"] and not groups.is_empty()
-}
-
-// Returns none unless the words are an exercise's name, with no load, remark or lead-in.
-pub fn bare_name(words: [Text]) -> Text? {
-  ends_with_load = match words {
-    [.., kind, "bar"] => not is_kind_of_bar(kind)
-    [.., "bar" | "bw" | "bodyweight"] => true
-    else => false
-  }
-
-  (name, remark) = split_head(words) catch _ { return none }
-  if ends_with_load or name.is_empty() or not remark.is_empty() { return none }
-  exercise_name(name)
-}
-
-// Splits what precedes the first set into the exercise's name and a remark.
-fn split_head(head: [Text]) -> (List<Text>, List<Text>) {
-  claim if succeeds {
-    every word in head {
-      if is_never_in_name(word) { result.1.has(word) }
-    }
-  }
-
-  claim if succeeds {
-    every word in result.1 { head.has(word) or word == "working" }
-  }
-
-  words = as_one_phrase(head)
-  end = name_end(words)
-  var name = List<Text>(), remark = List<Text>(), rest = words[..end]
-  while rest is [word, ..] {
-    invariant rest.size <= end and rest == words[end - rest.size..end]
-    invariant every at in 0..end - rest.size {
-      if is_never_in_name(words[at]) { remark.has(words[at]) }
-    }
-
-    size = remark_term_size(rest)
-    if size > 0 {
-      remark.extend(rest[..size])
-    } else if casts_doubt_on_name(word) {
-      fail Problem.maybe_not_lifted
-    } else if is_word(word) and (unit_named(word) is not none or word == "percent") {
-      fail Problem.mixed_units
-    } else if is_word(word) or (head.has(":") and is_numbered_term(rest)) {
-      name.push(word)
-    } else {
-      fail Problem.bad_name
-    }
-
-    rest = rest[max(size, 1)..]
-  }
-
-  (name, remark + words[end..])
-}
-
-// Rewrites the tokens as a phrase that means the same without punctuation. The "work" of "work: up
-// to" is a role, so it becomes "working", or it would turn into the link "work up to".
-fn as_one_phrase(tokens: [Text]) -> List<Text> {
-  claim every token in tokens {
-    result.has(token) or token is "," | ";" | "--" | "then" | ":" | "work"
-  }
-
-  claim every word in result { tokens.has(word) or word == "working" }
-
-  var words = List<Text>()
-  for at, token in tokens {
-    invariant has_words_of(words, tokens[..at])
-
-    if token == "work" and tokens.get(at + 1) is some(next) and is_punctuation(next) {
-      words.push("working")
-    } else if not is_punctuation(token) {
-      words.push(token)
-    }
-  }
-
-  words
-}
-
-// Returns where the name ends, so that just remarks and lead-ins are left. Details alone aren't a
-// name: "belt squat" is an exercise, but "belt 405x1" continues the one above.
-fn name_end(words: [Text]) -> Size {
-  var at: Size = 0
-  var end: Size = 0
-  var has_name = false
-  while words[at..] is [word, ..] and word is not "with" | "without" | "+" {
-    rest = words[at..]
-    size = leading_lead_in(rest)?.1 else remark_term_size(rest)
-    if size > 0 {
-      at += size
-    } else if leading_detail(rest) is some((detail, detail_size)) {
-      at += detail_size
-
-      // "squat belt" is a squat, but "squat paused" is an exercise of its own.
-      if detail is not :gear | :comment { end = at }
-    } else {
-      at += 1
-      end = at
-      has_name = true
-    }
-  }
-
-  if has_name { end } else { 0 }
-}
-
-// Returns how many of the leading words are a remark even inside a name, as in "banded bench".
-fn remark_term_size(words: [Text]) -> Size {
-  claim if is_never_in_name(words[0]) { result > 0 }
-
-  if outcome_named(words[0]) is not none or role_named(words[0]) is not none { return 1 }
-  match leading_detail(words) {
-    some((:bands | :chains | :reverse_bands | :slingshot | :suit, size)) => size
-    some((_, size)) if words[0] == "no" => size
-    else => 0
-  }
-}
-
-// Accepts the "2 board" of "2 board press:", but not a weight or a misspelled date.
-fn is_numbered_term(words: [Text]) -> Bool {
-  words is [number, "board" | "inch" | "in" | "count" | "ct" | "sec" | "arm" | "leg", ..]
-    and is_number(number)
 }
 
 // A remark is about the group before it, unless it leads straight into one: ", missed 405x1".

@@ -1,7 +1,7 @@
 // Reads a routine that he names himself: "routine Squat week 1 = squat 5/5/5+, leg curl 3x10".
 import unicode
 import ./groups { SetCount }
-import ./lines { bare_name }
+import ./names { bare_name }
 import ./problems { Problem }
 import ./shapes { Shape, Slot }
 import ./sets { Reps }

@@ -8,8 +8,9 @@ import ./details { Detail, leading_detail }
 import ./dialect { Dialect }
 import ./exercises { exercise_name, is_familiar }
 import ./groups { begins_with_weight }
+import ./heads { first_group_start }
 import ./lead_ins { is_only_lead_ins }
-import ./lines { SetLine, Subject, first_group_start, read_set_line }
+import ./lines { SetLine, Subject, read_set_line }
 import ./named_routines { NamedRoutine, read_routine }
 import ./outcomes { mentions_outcome }
 import ./plans { is_plan }

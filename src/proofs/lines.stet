@@ -71,12 +71,6 @@ spec fn is_one_lead(line: Layout, start: Int, end: Int) -> Bool {
   }
 }
 
-spec fn has_words_of(words: [Text], tokens: [Text]) -> Bool {
-  every token in tokens {
-    words.has(token) or token is "," | ";" | "--" | "then" | ":" | "work"
-  }
-}
-
 proof fn punctuation_means_nothing(line: Layout) {
   claim every index, token in line.tokens {
     if token is "," | ";" | "--" | "then" | ":" | "work" { line.meaning_at(index) is :nothing }
