@@ -5,7 +5,7 @@ import ./details { Detail }
 import ./dialect { Dialect }
 import ./exercises { is_bodyweight_lift }
 import ./groups { Group, read_group }
-import ./heads { Head, first_group_start, read_head }
+import ./heads { first_group_start, read_head }
 import ./layout { Layout }
 import ./lead_ins { as_one_phrase, has_words_of, is_only_lead_ins, leading_lead_in }
 import ./meanings {
@@ -16,18 +16,19 @@ import ./outcomes { mentions_outcome }
 import ./places { Place }
 import ./plans { tells_of_past }
 import ./problems { Problem }
-import ./reach { Cause, Cover, Reach, apply_covers, causes_in, repeats_any }
+import ./reach { Cause, Cover, Doubts, causes_in, repeats_any }
 import ./remarks { Remark, may_end_with_rating, read_remark }
 import ./sets { LoggedSet, Role, all_follow_from }
 import ./tokens { is_separator }
 
-// What the start of a line says about all of its sets, and those of the lines that continue it.
+// The exercise that a line is about, and all that a line which continues it has to know.
 pub data Subject {
   exercise: Text,
-  details: List<Detail> = [],
-  is_assisted: Bool = false,
+  cover: Cover,             // This stood beside the name.
   next_role: Role? = none,  // The role in a heading waits for the first group below it.
-  reach: Reach? = none,     // This is none until there's a line of sets.
+  has_sets: Bool = false,
+  doubts: Doubts = Doubts {},
+  has_other_unit: Bool = false,  // The latest line of weights had a unit that isn't the notebook's.
 }
 
 // A line with no sets may be a heading for the lines below it.
@@ -42,11 +43,6 @@ fn Subject.layout(self, tokens: [Text], dialect: Dialect) -> Layout {
   Layout { tokens, dialect, is_bodyweight: is_bodyweight_lift(@exercise) }
 }
 
-spec fn Subject.covers(self, set: LoggedSet) -> Bool {
-  (set.outcome is not :completed or not @is_assisted)
-    and every detail in @details { set.details.has(detail) }
-}
-
 // Only on a line with no name can later words end what's said before the first group.
 spec fn SetLine.heeds_head(self, meaning: Meaning, line: Layout) -> Bool {
   is_on_every_set = every at, set in @sets {
@@ -55,8 +51,8 @@ spec fn SetLine.heeds_head(self, meaning: Meaning, line: Layout) -> Bool {
 
   match meaning {
     :outcome(:missed) => @sets.last() is some(set) and set.outcome is :missed
-    :outcome(_) => is_on_every_set and (@subject.is_assisted or not @names_exercise)
-    :detail(detail) => is_on_every_set and (@subject.details.has(detail) or not @names_exercise)
+    :outcome(_) | :detail(_) =>
+      is_on_every_set and (@subject.cover.carries(meaning) or not @names_exercise)
     :some_detail | :comment_or_pr_mark | :detail_or_pr_mark | :nothing => true
   }
 }
@@ -95,58 +91,44 @@ pub fn read_set_line(tokens: [Text], previous: Subject?, dialect: Dialect) -> Se
   // What's said beside a name covers the lines that continue it.
   claim if succeeds and not result.names_exercise {
     previous is some(above)
-      and result.subject
-        == Subject { ..above, next_role: result.subject.next_role, reach: result.subject.reach }
+      and result.subject.exercise == above.exercise
+      and result.subject.cover == above.cover
   }
 
   claim if succeeds {
-    every set in result.sets { result.subject.covers(set) }
+    every set in result.sets { result.subject.cover.is_heeded_by(set) }
   }
 
   start = first_group_start(tokens, dialect)
-  Head { exercise, words, remark: head } = read_head(tokens, start, previous?.next_role)
-  is_assisted = head.mentions(:assisted)
+  head = read_head(tokens, start, previous?.next_role)
   var cover = Cover {}
-  var subject = if exercise is some(name) {
-    Subject { exercise: name, details: head.details, is_assisted }
+  var subject = if head.exercise is some(exercise) {
+    Subject { exercise, cover: Cover.of(head) }
   } else {
-    cover = Cover { causes: causes_in(words), details: head.details, has_spotter: is_assisted }
+    cover = Cover.of(head)
     previous else fail Problem.no_exercise
   }
 
   // Below a line of sets, this one's first group is a later group of that line.
-  var reach = subject.reach else Reach {}
-  if subject.reach is not none and start < tokens.size and not reach.enter(words) {
-    fail Problem.may_carry_on
+  if subject.has_sets and start < tokens.size {
+    if not subject.doubts.are_settled_by(head.words) { fail Problem.may_carry_on }
+    subject.doubts.take_in(head.words)
   }
 
   is_bodyweight = is_bodyweight_lift(subject.exercise)
-  var sets = read_sets(tokens[start..], head, cover, edit reach, is_bodyweight, dialect)
-  subject.next_role = if sets.is_empty() { head.role } else { none }
-  if not sets.is_empty() {
-    reach.end_line()
-    subject.reach = reach
-  }
+  var sets = read_sets(tokens[start..], head.remark, cover, edit subject, is_bodyweight, dialect)
+  subject.next_role = if sets.is_empty() { head.remark.role } else { none }
+  if not sets.is_empty() { subject.has_sets = true }
 
   spec uncovered = sets
-  for edit set in sets {
-    set.add_details(subject.details)
-    if subject.is_assisted { set.add_help() }
-  }
-
+  subject.cover.apply(edit sets)
   proof stays_heeded(subject.layout(tokens[start..], dialect), uncovered, sets)
   line = SetLine {
     subject,
-    names_exercise: exercise is not none,
-    head_has_comment: head.has_line_comment(),
+    names_exercise: head.exercise is not none,
+    head_has_comment: head.remark.has_line_comment(),
     sets,
   }
-
-  // Whatever the head carries is in the cover or in the subject, and so on the sets.
-  spec layout = line.subject.layout(tokens[start..], dialect)
-  prove if head.carries(:outcome(:missed)) { line.heeds_head(:outcome(:missed), layout) }
-  prove if head.carries(:outcome(:assisted)) { line.heeds_head(:outcome(:assisted), layout) }
-  prove every detail in head.details { line.heeds_head(:detail(detail), layout) }
 
   line
 }
@@ -157,7 +139,7 @@ fn read_sets(
   tokens: [Text],
   head: Remark,
   first_cover: Cover,
-  edit reach: Reach,
+  edit subject: Subject,
   is_bodyweight: Bool,
   dialect: Dialect,
 ) -> List<LoggedSet> {
@@ -221,14 +203,18 @@ fn read_sets(
       spec cover_before = cover
       spec covers_before = covers
       straight_words = last_phrase(tokens[gap_start..at])
-      straight_cover = cover.after(straight_words, reach)
-      cover = cover.after(words, reach)
-      if cover != straight_cover and reach.is_settled_by(straight_words) {
+      straight_cover = cover.after(straight_words, subject.doubts)
+      cover = cover.after(words, subject.doubts)
+      if cover != straight_cover and subject.doubts.are_settled_by(straight_words) {
         fail Problem.words_between_sets
       }
 
       // In ", slingshot 365x1, 405x1", the 405 may or may not be in the slingshot too.
-      if not sets.is_empty() and not reach.enter(words) { fail Problem.words_between_sets }
+      if not sets.is_empty() {
+        if not subject.doubts.are_settled_by(words) { fail Problem.words_between_sets }
+        subject.doubts.take_in(words)
+      }
+
       refuse_doubtful_lead(lead, tokens[gap_start..at], sets[group_start..], group)
 
       if latest_target is some(target) and is_plus_before_group(tokens[gap_start..at]) {
@@ -322,13 +308,14 @@ fn read_sets(
   }
 
   has_other_unit = sets.any(set => set.weight.unit != dialect.unit)
-  if is_any_unit_assumed and (has_other_unit or reach.has_other_unit) { fail Problem.mixed_units }
+  if is_any_unit_assumed and (has_other_unit or subject.has_other_unit) { fail Problem.mixed_units }
   if has_other_unit or sets.any(set => set.weight.amount > 0) {
-    reach.has_other_unit = has_other_unit
+    subject.has_other_unit = has_other_unit
   }
 
-  reach.add(cover.causes)
-  reach.add(causes_in(lead_into_next_line(tokens[gap_start..])))
+  if not sets.is_empty() {
+    subject.doubts.end_line(cover, lead_into_next_line(tokens[gap_start..]))
+  }
 
   if latest_target is some(target) and is_plus_at_end(tokens[gap_start..]) {
     bare_plus_sets.push(target)
@@ -337,7 +324,7 @@ fn read_sets(
   spec remarked = sets
   for edit set in sets { set.add_details(line_details) }
   assume_only_targets(edit sets, bare_plus_sets)
-  apply_covers(edit sets, covers)
+  for index, own in covers { own.apply(edit sets[index..index + 1]) }
   proof stays_heeded(line, remarked, sets)
   sets
 }

@@ -47,7 +47,7 @@ test "a line with no name continues the one above, with its gear" {
   heading = read_line("reverse band bench:")
   expect shown("belt 405x1", heading.subject) == "bench press: 405x1 assisted gear reverse_bands"
   continued = read_line("chains 405x1", heading.subject).subject
-  expect Subject { ..continued, reach: none } == heading.subject
+  expect Subject { ..continued, has_sets: false, doubts: Doubts {} } == heading.subject
   expect shown("405x1") fails :no_exercise
 }
 

@@ -71,3 +71,9 @@ pub spec fn rules_out_record(meaning: Meaning) -> Bool {
 pub spec fn is_harmless_word(word: Str) -> Bool {
   not rules_out_record(meaning_of(word, false)) and not rules_out_record(meaning_of(word, true))
 }
+
+pub spec fn says_spotted(words: [Text]) -> Bool {
+  any word in words {
+    meaning_of(word, has_qualifier(words)) is :outcome(:assisted)
+  }
+}

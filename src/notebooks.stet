@@ -156,9 +156,7 @@ fn Reader.read_line(edit self, line: Line) {
 // This also settles whether a unit on the line above carries on.
 fn Reader.set_unit(edit self, unit: Unit) {
   @dialect.unit = unit
-  if edit @subject is some(subject) and edit subject.reach is some(reach) {
-    reach.has_other_unit = false
-  }
+  if edit @subject is some(subject) { subject.has_other_unit = false }
 }
 
 // A routine that's written again is resumed, in its first place.

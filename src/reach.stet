@@ -1,49 +1,37 @@
-// What was said of earlier groups of sets, and may still hold for the next one.
+// How far help and gear reach beyond the group that they're written in front of.
+//
+// A `Cover` is what's known to hold, and is put on the sets. `Doubts` are what may or may not still
+// hold. They're never put on a set, and a group that doesn't settle them is refused.
 import ./details { Detail, leading_detail }
-import ./meanings { Meaning, heeds, may_end }
+import ./heads { Head }
+import ./meanings { Meaning, heeds, may_end, says_spotted }
 import ./outcomes { outcome_named }
-import ./sets { LoggedSet, all_follow_from }
+import ./sets { LoggedSet, is_annotated }
 
 // Why a set may not count for records.
-pub type Cause = miss | spotter | gear(Detail, piece: Text)
+pub type Cause =
+  | miss
+  | spotter
+  | gear(Detail, piece: Text)
+  | some_help  // He hasn't ended all of the help that he named, so he's taken to have had some.
 
-pub data Reach {
-  causes: List<Cause> = [],
-  has_other_unit: Bool = false,  // The latest line of weights had a unit that isn't the notebook's.
+fn Cause.is_help(self) -> Bool {
+  self is :spotter | :some_help or (self is :gear(detail, _) and detail.assists())
 }
 
-// Takes in the words in front of a group. Returns false if they leave it open whether the group
-// counts for records, as in the 335 of ", slingshot 315x3, 335x1".
-pub fn Reach.enter(edit self, lead: [Text]) -> Bool {
-  is_clear = @is_settled_by(lead)
-  @causes.retain(cause => not is_ended_by(cause, lead))
-  @add(causes_in(lead))
-  is_clear
-}
-
-pub fn Reach.is_settled_by(self, lead: [Text]) -> Bool {
-  @causes.all(cause => is_ended_by(cause, lead)) or not causes_in(lead).is_empty()
-}
-
-// Takes in causes that may hold for later groups.
-pub fn Reach.add(edit self, causes: [Cause]) {
-  for cause in causes { @causes.push_unique(cause) }
-}
-
-// A miss never carries to the next line.
-pub fn Reach.end_line(edit self) { @causes.retain(cause => cause is not :miss) }
-
-// What's said before the first group of a line with no name, as far as it holds for a later one.
+// What a line's head says of the sets after it. Beside a name, it covers all of the exercise's
+// sets. On a line with no name it covers that line, and later words may end its causes.
 pub data Cover {
   causes: List<Cause> = [],
-  details: List<Detail> = [],
-  has_spotter: Bool = false,
-  may_have_other_help: Bool = false,
+  other_details: List<Detail> = [],  // These are such as a belt or a comment, which nothing ends.
 }
 
 pub spec fn Cover.carries(self, meaning: Meaning) -> Bool {
-  (meaning is :outcome(:assisted) and @has_spotter)
-    or (meaning is :detail(detail) and @details.has(detail))
+  match meaning {
+    :outcome(:assisted) => @causes.has(:spotter)
+    :detail(detail) => has_gear(@causes, detail) or @other_details.has(detail)
+    else => false
+  }
 }
 
 pub spec fn Cover.is_heeded_by(self, set: LoggedSet) -> Bool {
@@ -52,49 +40,77 @@ pub spec fn Cover.is_heeded_by(self, set: LoggedSet) -> Bool {
   }
 }
 
-// Returns what's left for the group that these words lead into. `reach` hasn't taken them in yet.
-pub fn Cover.after(self, lead: [Text], reach: Reach) -> Cover {
+pub fn Cover.of(head: Head) -> Cover {
+  claim every detail in head.remark.details { result.carries(:detail(detail)) }
+  claim if says_spotted(head.words) { result.carries(:outcome(:assisted)) }
+
+  causes = causes_in(head.words)
+  other_details = head.remark.details.filter(detail => not has_gear(causes, detail))
+  Cover { causes, other_details }
+}
+
+// Returns what's left for the group that these words lead into. `doubts` haven't taken them in yet.
+pub fn Cover.after(self, lead: [Text], doubts: Doubts) -> Cover {
   claim every meaning: Meaning {
     if @carries(meaning) {
       result.carries(meaning) or any word in lead { may_end(word, meaning) }
     }
   }
 
-  ended = @causes.filter(cause => is_ended_by(cause, lead))
-  causes = @causes.filter(cause => not ended.has(cause))
-  Cover {
-    causes,
-    details: @details.filter(detail => has_gear(causes, detail) or not has_gear(ended, detail)),
-    has_spotter: @has_spotter and not is_ended_by(:spotter, lead),
+  var causes = @causes.filter(cause => cause is not :some_help and not is_ended_by(cause, lead))
 
-    // In "spotted 315x1, slingshot 325x1, no spot w/ chains 335x1", the slingshot may still be on.
-    may_have_other_help: @is_help()
-      and reach.causes.any(cause => is_help(cause) and not is_ended_by(cause, lead)),
+  // In "spotted 315x1, slingshot 325x1, no spot w/ chains 335x1", the slingshot may still be on.
+  if @causes.any(cause => cause.is_help()) and doubts.has_help_after(lead) {
+    causes.push(:some_help)
+  }
+
+  Cover { causes, other_details: copy @other_details }
+}
+
+pub fn Cover.apply(self, edit sets: [LoggedSet]) {
+  claim every at, set in sets { is_annotated(set, (old sets)[at]) and @is_heeded_by(set) }
+
+  for edit set in sets {
+    for cause in @causes {
+      match cause {
+        :miss => {}  // The head's own remark says which reps were missed.
+        :spotter | :some_help => set.add_help()
+        :gear(detail, _) => set.add_detail(detail)
+      }
+    }
+
+    set.add_details(@other_details)
   }
 }
 
-// Each set has its own cover.
-pub fn apply_covers(edit sets: [LoggedSet], covers: [Cover]) {
-  require covers.size == sets.size
-  claim all_follow_from(sets, old sets)
-  claim every at, set in sets {
-    set.reps == (old sets)[at].reps
-      and set.is_marked_pr == (old sets)[at].is_marked_pr
-      and covers[at].is_heeded_by(set)
-  }
+// What led into an exercise's earlier groups, and hasn't been ended since.
+pub data Doubts { causes: List<Cause> = [] }
 
-  for at, edit set in sets {
-    set.add_details(covers[at].details)
-    if covers[at].is_help() { set.add_help() }
-  }
+// Whether the words in front of a group make it clear if it counts for records. Those of the 335 in
+// ", slingshot 315x3, 335x1" don't.
+pub fn Doubts.are_settled_by(self, lead: [Text]) -> Bool {
+  @causes.all(cause => is_ended_by(cause, lead)) or not causes_in(lead).is_empty()
 }
 
-fn Cover.is_help(self) -> Bool {
-  @has_spotter or @may_have_other_help or @details.any(detail => detail.assists())
+// Drops the doubts that the words in front of a group end, and adds those that they raise.
+pub fn Doubts.take_in(edit self, lead: [Text]) {
+  @causes.retain(cause => not is_ended_by(cause, lead))
+  @add(causes_in(lead))
 }
 
-fn is_help(cause: Cause) -> Bool {
-  cause is :spotter or (cause is :gear(detail, _) and detail.assists())
+// The help and gear that still cover a line, or that its last words lead into, may carry on below.
+pub fn Doubts.end_line(edit self, cover: Cover, lead: [Text]) {
+  @add(cover.causes)
+  @add(causes_in(lead))
+  @causes.retain(cause => cause is :spotter | :gear(_, _))
+}
+
+fn Doubts.add(edit self, causes: [Cause]) {
+  for cause in causes { @causes.push_unique(cause) }
+}
+
+fn Doubts.has_help_after(self, lead: [Text]) -> Bool {
+  @causes.any(cause => cause.is_help() and not is_ended_by(cause, lead))
 }
 
 fn has_gear(causes: [Cause], detail: Detail) -> Bool {
@@ -109,6 +125,8 @@ pub fn repeats_any(words: [Text], causes: [Cause]) -> Bool {
 }
 
 pub fn causes_in(words: [Text]) -> List<Cause> {
+  claim if says_spotted(words) { result.has(:spotter) }
+
   var causes = List<Cause>()
   for term in terms_of(words) {
     if cause_named(term) is some(cause) { causes.push_unique(cause) }

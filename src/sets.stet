@@ -43,6 +43,13 @@ pub spec fn all_follow_from(sets: [LoggedSet], earlier: [LoggedSet]) -> Bool {
   sets.size == earlier.size and every at, set in sets { follows_from(set, earlier[at]) }
 }
 
+// The set may have gained help, details or a guess, but no miss or PR mark.
+pub spec fn is_annotated(set: LoggedSet, earlier: LoggedSet) -> Bool {
+  follows_from(set, earlier)
+    and set.reps == earlier.reps
+    and set.is_marked_pr == earlier.is_marked_pr
+}
+
 // Zero reps, as in 405x0, is a missed single.
 pub fn LoggedSet.new(weight: Weight, reps: Reps) -> LoggedSet {
   outcome: Outcome = if reps == 0 { :missed } else { :completed }
