@@ -35,6 +35,10 @@ pub fn Layout.group_at(self, at: Int) -> Group? {
   read_group(@tokens[at..], @dialect, @is_bodyweight) catch _ { none }
 }
 
+pub spec fn Layout.has_no_group(self, start: Int, end: Int) -> Bool {
+  0 <= start <= end <= @tokens.size and every at in start..end { @group_at(at) is none }
+}
+
 // The sets of all the groups from this token on, before any remark has changed them.
 pub spec fn Layout.sets_from(self, at: Int) -> [LoggedSet] {
   decreases @tokens.size - at

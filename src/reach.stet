@@ -6,6 +6,7 @@ import ./details { Detail, leading_detail }
 import ./heads { Head }
 import ./meanings { Meaning, heeds, may_end, says_spotted }
 import ./outcomes { outcome_named }
+import ./problems { Problem }
 import ./sets { LoggedSet, is_annotated }
 
 // Why a set may not count for records.
@@ -49,22 +50,30 @@ pub fn Cover.of(head: Head) -> Cover {
   Cover { causes, other_details }
 }
 
-// Returns what's left for the group that these words lead into. `doubts` haven't taken them in yet.
-pub fn Cover.after(self, lead: [Text], doubts: Doubts) -> Cover {
+// Drops what a later group's lead ends. `straight` is the part of it after any dash or bracket, and
+// `doubts` haven't taken it in yet.
+pub fn Cover.take_in(edit self, lead: [Text], straight: [Text], doubts: Doubts) {
   claim every meaning: Meaning {
-    if @carries(meaning) {
-      result.carries(meaning) or any word in lead { may_end(word, meaning) }
+    if (old self).carries(meaning) {
+      @carries(meaning) or any word in lead { may_end(word, meaning) }
     }
   }
 
-  var causes = @causes.filter(cause => cause is not :some_help and not is_ended_by(cause, lead))
-
-  // In "spotted 315x1, slingshot 325x1, no spot w/ chains 335x1", the slingshot may still be on.
-  if @causes.any(cause => cause.is_help()) and doubts.has_help_after(lead) {
-    causes.push(:some_help)
+  // In "slingshot 315x3, top set (raw) 335x1", the lead-in mustn't be what ends the slingshot.
+  left = @causes_after(lead, doubts)
+  if left != @causes_after(straight, doubts) and doubts.are_settled_by(straight) {
+    fail Problem.words_between_sets
   }
 
-  Cover { causes, other_details: copy @other_details }
+  @causes = left
+}
+
+fn Cover.causes_after(self, lead: [Text], doubts: Doubts) -> List<Cause> {
+  var left = @causes.filter(cause => cause is not :some_help and not is_ended_by(cause, lead))
+
+  // In "spotted 315x1, slingshot 325x1, no spot w/ chains 335x1", the slingshot may still be on.
+  if @causes.any(cause => cause.is_help()) and doubts.has_help_after(lead) { left.push(:some_help) }
+  left
 }
 
 pub fn Cover.apply(self, edit sets: [LoggedSet]) {
@@ -99,9 +108,9 @@ pub fn Doubts.take_in(edit self, lead: [Text]) {
 }
 
 // The help and gear that still cover a line, or that its last words lead into, may carry on below.
-pub fn Doubts.end_line(edit self, cover: Cover, lead: [Text]) {
+pub fn Doubts.end_line(edit self, cover: Cover, last_causes: [Cause]) {
   @add(cover.causes)
-  @add(causes_in(lead))
+  @add(last_causes)
   @causes.retain(cause => cause is :spotter | :gear(_, _))
 }
 

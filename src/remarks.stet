@@ -85,14 +85,16 @@ pub fn read_remark(words: [Text], place: Place) -> Remark {
 
   claim if succeeds { result.conveys(words) }
   claim if succeeds and not mentions_outcome(words) { result.outcome_words.is_empty() }
-  claim if succeeds and result.has_pr_mark { place is :after_group and words.has("pr") }
+  claim if succeeds and result.has_pr_mark {
+    place is :after_group | :before_colon and words.has("pr")
+  }
 
   var remark = Remark { is_about_whole_line: words.any(word => word is "all" | "both") }
   var others = List<Text>(), rest = words
   while rest is [word, ..] {
     invariant rest.size <= words.size and rest == words[words.size - rest.size..]
     invariant remark.outcome_words.is_empty()
-    invariant if remark.has_pr_mark { place is :after_group and words.has("pr") }
+    invariant if remark.has_pr_mark { place is :after_group | :before_colon and words.has("pr") }
     invariant every other in others { words.has(other) and detail_named(other) is none }
     invariant every at in 0..words.size - rest.size {
       others.has(words[at]) or remark.carries(meaning_of(words[at], has_qualifier(words)))
