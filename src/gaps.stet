@@ -2,11 +2,12 @@
 //
 // The first phrases are remarks on that group. The rest are the lead of the next one. That's the
 // last phrase alone, unless a lead-in begins it sooner, as in ", back off (belt) 275x8".
-import ./dialect { Dialect }
+part proofs/gaps
+
 import ./groups { Group, read_group }
 import ./layout { Layout }
 import ./lead_ins { as_one_phrase, has_words_of, is_only_lead_ins, leading_lead_in }
-import ./meanings { has_qualifier, is_harmless_word, meaning_of, rules_out_record }
+import ./meanings { is_harmless_word, rules_out_record }
 import ./outcomes { mentions_outcome }
 import ./places { Place }
 import ./plans { tells_of_past }
@@ -23,97 +24,35 @@ pub data Phrase { start: Size, end: Size, place: Place }
 pub type Sequel = group(Group) | faulty(Problem) | line_end
 
 // All that stands between a group and its sequel. There's always a phrase, though it may be empty.
-pub data Gap { tokens: [Text], phrases: List<Phrase>, remark_count: Size, sequel: Sequel }
-
-// No word is left out of the phrases, and no group begins among them.
-pub spec fn Gap.is_cut_from(self, line: Layout, start: Int) -> Bool {
-  @tokens == line.tokens
-    and @phrases.last() is some(last)
-    and are_phrases_of(@phrases, @tokens, start, last.end)
-    and is_next_sequel(@sequel, line, start, last.end)
-    and if @sequel is :line_end { @remark_count == @phrases.size } else { @has_lead() }
-}
-
-// A lead of several phrases begins with lead-ins, unless its group is faulty.
-spec fn Gap.has_lead(self) -> Bool {
-  first = @phrases.get(@remark_count) else return false
-  @remark_count == @phrases.size - 1
-    or @sequel is :faulty(_)
-    or every at in first.start..first.end {
-      @tokens.get(at) is some(word) and is_harmless_word(word)
-    }
-}
-
-spec fn are_phrases_of(phrases: [Phrase], tokens: [Text], start: Int, end: Int) -> Bool {
-  every at, phrase in phrases {
-    start <= phrase.start <= phrase.end <= end <= tokens.size
-      and has_no_separator(tokens, phrase.start, phrase.end)
-      and if at == 0 {
-        phrase.start == start
-      } else {
-        phrase.start == phrases[at - 1].end + 1
-          and tokens[phrase.start - 1] is "," | ";" | "--" | "then"
-      }
-  }
-}
-
-pub spec fn has_no_separator(tokens: [Text], start: Int, end: Int) -> Bool {
-  0 <= start <= end <= tokens.size
-    and every at in start..end { tokens[at] is not "," | ";" | "--" | "then" }
-}
-
-spec fn is_next_sequel(sequel: Sequel, line: Layout, start: Int, end: Int) -> Bool {
-  line.has_no_group(start, end) and match sequel {
-    :group(group) => line.group_at(end) == group
-    :faulty(_) => true
-    :line_end => end == line.tokens.size
-  }
-}
-
-// The words are those of tokens[start..end], and none before `straight` rules out a record.
-pub spec fn is_lead_of(words: [Text], tokens: [Text], start: Int, straight: Int, end: Int) -> Bool {
-  0 <= start <= straight
-    and has_no_separator(tokens, straight, end)
-    and has_words_of(words, tokens[start..end])
-    and every word in words { tokens[start..end].has(word) or word == "working" }
-    and every at in start..straight {
-      not rules_out_record(meaning_of(tokens[at], has_qualifier(tokens)))
-    }
-}
+pub data Gap { line: Layout, phrases: List<Phrase>, remark_count: Size, sequel: Sequel }
 
 // `start` is the first token after a group.
-pub fn read_gap(tokens: [Text], start: Size, dialect: Dialect, is_bodyweight: Bool) -> Gap {
-  require start <= tokens.size
-  claim result.is_cut_from(Layout { tokens, dialect, is_bodyweight }, start)
+pub fn read_gap(line: Layout, start: Size) -> Gap {
+  require start <= line.tokens.size
+  claim result.is_cut_from(line, start)
 
-  (end, sequel) = find_sequel(tokens, start, dialect, is_bodyweight)
-  phrases = cut_phrases(tokens, start, end)
-  var gap = Gap { tokens, remark_count: phrases.size, phrases, sequel }
+  (end, sequel) = find_sequel(line, start)
+  phrases = cut_phrases(line.tokens, start, end)
+  var gap = Gap { line, remark_count: phrases.size, phrases, sequel }
   if gap.sequel is not :line_end { gap.remark_count = gap.find_lead() }
   gap
 }
 
-fn find_sequel(
-  tokens: [Text],
-  start: Size,
-  dialect: Dialect,
-  is_bodyweight: Bool,
-) -> (Size, Sequel) {
-  require start <= tokens.size
-  spec line = Layout { tokens, dialect, is_bodyweight }
+fn find_sequel(line: Layout, start: Size) -> (Size, Sequel) {
+  require start <= line.tokens.size
   claim is_next_sequel(result.1, line, start, result.0)
 
-  for at in start..tokens.size {
+  for at in start..line.tokens.size {
     invariant every index in start..at { line.group_at(index) is none }
 
-    found = read_group(tokens[at..], dialect, is_bodyweight) catch problem {
+    found = read_group(line.tokens[at..], line.dialect, line.is_bodyweight) catch problem {
       return (at, :faulty(problem))
     }
 
     if found is some(group) { return (at, :group(group)) }
   }
 
-  (tokens.size, :line_end)
+  (line.tokens.size, :line_end)
 }
 
 fn cut_phrases(tokens: [Text], start: Size, end: Size) -> List<Phrase> {
@@ -161,7 +100,7 @@ fn Gap.find_lead(self) -> Size {
   var first = @phrases.size - 1
   for at in reverse 1..@phrases.size - 1 {
     (phrase, words) = (@phrases[at], @words_of(@phrases[at]))
-    if @tokens[phrase.end] is "," | "then" { break }
+    if @line.tokens[phrase.end] is "," | "then" { break }
     if not words.is_empty() and is_only_lead_ins(words) { first = at }
 
     // What such a PR means depends on the group, so the group's fault is the one to report.
@@ -171,7 +110,7 @@ fn Gap.find_lead(self) -> Size {
   first
 }
 
-pub fn Gap.words_of(self, phrase: Phrase) -> [Text] { @tokens[phrase.start..phrase.end] }
+pub fn Gap.words_of(self, phrase: Phrase) -> [Text] { @line.tokens[phrase.start..phrase.end] }
 
 pub fn Gap.remarks(self) -> [Phrase] { @phrases[..@remark_count] }
 
@@ -182,18 +121,11 @@ fn Gap.last_phrase(self) -> Phrase { @phrases[@phrases.size - 1] }
 // These lead into the next group with no separator after them.
 pub fn Gap.straight_words(self) -> [Text] { @words_of(@last_phrase()) }
 
-// Where the phrase begins, or where the gap ends if there are no more.
-pub spec fn Gap.start_of(self, at: Int) -> Int {
-  @phrases.get(at)?.start else @phrases.last()?.end else 0
-}
-
 // Returns the lead as one phrase.
 pub fn Gap.lead_words(self) -> List<Text> {
   proved require @sequel is :group(_) and @has_lead()
-  proved require are_phrases_of(@phrases, @tokens, @phrases[0].start, @end())
-  claim if succeeds {
-    is_lead_of(result, @tokens, @start_of(@remark_count), @last_phrase().start, @end())
-  }
+  proved require are_phrases_of(@phrases, @line.tokens, @phrases[0].start, @end())
+  claim if succeeds { @has_lead_words(result) }
 
   // In "405x1 missed 385x1", nothing parts the miss from either weight.
   if @phrases.size == 1 and not @straight_words().is_empty() { fail Problem.words_between_sets }
@@ -202,7 +134,7 @@ pub fn Gap.lead_words(self) -> List<Text> {
   [lead_in, second, ..] = lead else return copy @straight_words()
 
   // In "365x3, top set (missed) 405x1", the miss may be about either weight.
-  between = read_lead(as_one_phrase(@tokens[second.start..@last_phrase().start]))
+  between = read_lead(as_one_phrase(@line.tokens[second.start..@last_phrase().start]))
   if between.rules_out_record() or between.role is not none { fail Problem.words_between_sets }
 
   // In "340x8 (amrap) PR! 225x10", the lead-in would take the mark from the 340.
@@ -210,7 +142,7 @@ pub fn Gap.lead_words(self) -> List<Text> {
     fail Problem.words_between_sets
   }
 
-  @words_of(lead_in) + as_one_phrase(@tokens[second.start..@end()])
+  @words_of(lead_in) + as_one_phrase(@line.tokens[second.start..@end()])
 }
 
 // Unknown words before a group may name another exercise, or a plan: ", next week 325x5".
@@ -271,6 +203,6 @@ pub fn Gap.has_bare_plus(self) -> Bool {
     return @phrases[1..].all(phrase => @words_of(phrase).is_empty())
   }
 
-  @tokens[plus.end] is "," | ";" | "then"
+  @line.tokens[plus.end] is "," | ";" | "then"
     and @phrases[1..@phrases.size - 1].all(phrase => is_only_lead_ins(@words_of(phrase)))
 }

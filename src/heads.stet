@@ -3,7 +3,7 @@ import ./dialect { Dialect }
 import ./exercises { exercise_name }
 import ./groups { read_group }
 import ./layout { Layout }
-import ./meanings { has_qualifier, meaning_of }
+import ./meanings { has_qualifier }
 import ./names { is_kind_of_bar, is_never_in_name, split_off_name }
 import ./outcomes { mentions_outcome }
 import ./plans { tells_of_past }
@@ -39,11 +39,11 @@ pub fn read_head(tokens: [Text], size: Size, heading_role: Role?) -> Head {
   require size <= tokens.size
   claim if succeeds { not result.remark.has_pr_mark }
   claim if succeeds and not mentions_outcome(tokens) { result.remark.outcome_words.is_empty() }
+  claim if succeeds { result.remark.conveys(result.words) }
+  claim if succeeds { has_qualifier(tokens) or not has_qualifier(result.words) }
   claim if succeeds {
     every word in tokens[..size] {
-      if is_never_in_name(word) {
-        result.remark.carries(meaning_of(word, has_qualifier(tokens)))
-      }
+      if is_never_in_name(word) { result.words.has(word) }
     }
   }
 
@@ -53,7 +53,8 @@ pub fn read_head(tokens: [Text], size: Size, heading_role: Role?) -> Head {
   (name, words) = split_off_name(kept)
   if not rest.is_empty() and tells_of_past(head) { fail Problem.only_mentioned }
 
-  var remark = Remark { ..read_remark(words, :lead), has_warmup_aside }
+  var remark = read_remark(words, :lead)
+  if has_warmup_aside { remark.has_warmup_aside = true }
   if not name.is_empty() { return Head { exercise: exercise_name(name), words, remark } }
 
   // Words that we don't know may name another exercise, as in "w/ belt: squat 405x1".

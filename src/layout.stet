@@ -1,9 +1,11 @@
-// Which sets a line's tokens spell out, and which of them a word is about. Only claims use this.
+// Which sets a line's tokens spell out, and which of them a word is about.
+// The line reader is given a Layout too, but only claims use its methods.
 import ./dialect { Dialect }
 import ./groups { Group, is_group_token, read_group }
 import ./meanings { Meaning, has_qualifier, heeds, may_end, meaning_of, rules_out_record }
 import ./sets { LoggedSet, all_follow_from }
 
+// The tokens are a line's, from its first group on.
 pub data Layout { tokens: [Text], dialect: Dialect, is_bodyweight: Bool }
 
 // Separators, and the words that groups are written with, needn't be reported.

@@ -3,7 +3,7 @@ import ./dialect { Dialect }
 import ./exercises { is_bodyweight_lift }
 import ./heads { Head, first_group_start, read_head }
 import ./layout { Layout }
-import ./line_sets { LineSets, read_sets }
+import ./line_sets { LineSets, is_covered, read_sets, stays_heeded }
 import ./meanings { Meaning, has_qualifier, heeds, meaning_of }
 import ./names { is_never_in_name }
 import ./outcomes { mentions_outcome }
@@ -31,6 +31,8 @@ pub data SetLine {
 }
 
 fn Subject.layout(self, tokens: [Text], dialect: Dialect) -> Layout {
+  from tokens
+
   Layout { tokens, dialect, is_bodyweight: is_bodyweight_lift(@exercise) }
 }
 
@@ -117,6 +119,20 @@ pub fn read_set_line(tokens: [Text], previous: Subject?, dialect: Dialect) -> Se
 
 // Returns the sets of a line of this exercise, whose tokens are those after its head.
 fn Subject.read_groups(edit self, head: Head, tokens: [Text], dialect: Dialect) -> List<LoggedSet> {
+  proved require not head.remark.has_pr_mark
+  spec line = (old self).layout(tokens, dialect)
+  claim if succeeds { line.is_read_as(result) and line.has_pr_marks_of(result) }
+  claim if succeeds and head.remark.outcome_words.is_empty() and not mentions_outcome(tokens) {
+    line.has_reps_of(result)
+  }
+
+  claim if succeeds {
+    every set in result { @cover.is_heeded_by(set) }
+  }
+
+  claim if succeeds and head.exercise is none { is_covered(line, Cover.of(head), result) }
+  claim if succeeds and head.remark.mentions(:missed) { result.last()?.outcome == :missed }
+
   // Below a line of sets, this one's first group is a later group of that line.
   if @has_sets {
     if not @doubts.are_settled_by(head.words) { fail Problem.may_carry_on }
@@ -124,11 +140,12 @@ fn Subject.read_groups(edit self, head: Head, tokens: [Text], dialect: Dialect) 
   }
 
   line_cover = if head.exercise is none { Cover.of(head) } else { Cover {} }
-  var found =
-    read_sets(tokens, head.remark, line_cover, edit @doubts, dialect, is_bodyweight_lift(@exercise))
+  var found = read_sets(@layout(tokens, dialect), head.remark, line_cover, edit @doubts)
   @take_in_units(found, dialect.unit)
   @has_sets = true
+  spec uncovered = found.sets
   @cover.apply(edit found.sets)
+  proof stays_heeded(line, uncovered, found.sets)
   take found.sets
 }
 

@@ -4,7 +4,7 @@
 // hold. They're never put on a set, and a group that doesn't settle them is refused.
 import ./details { Detail, leading_detail }
 import ./heads { Head }
-import ./meanings { Meaning, heeds, may_end, says_spotted }
+import ./meanings { Meaning, has_qualifier, heeds, may_end, meaning_of, says_spotted }
 import ./outcomes { outcome_named }
 import ./problems { Problem }
 import ./sets { LoggedSet, is_annotated }
@@ -137,11 +137,18 @@ pub fn causes_in(words: [Text]) -> List<Cause> {
   claim if says_spotted(words) { result.has(:spotter) }
 
   var causes = List<Cause>()
-  for term in terms_of(words) {
+  terms = terms_of(words)
+  for at, term in terms {
+    invariant if has_spotter(terms[..at]) { causes.has(:spotter) }
+
     if cause_named(term) is some(cause) { causes.push_unique(cause) }
   }
 
   causes
+}
+
+spec fn has_spotter(terms: [List<Text>]) -> Bool {
+  any term in terms { term is [word] and outcome_named(word) == :assisted }
 }
 
 // Keeps the words of "reverse bands" or "no spot" together.
@@ -150,8 +157,15 @@ fn terms_of(words: [Text]) -> List<List<Text>> {
     every word in term { words.has(word) }
   }
 
+  claim if says_spotted(words) { has_spotter(result) }
+
   var terms = List<List<Text>>(), rest = words
   while not rest.is_empty() {
+    invariant rest.size <= words.size and rest == words[words.size - rest.size..]
+    invariant has_spotter(terms) or every at in 0..words.size - rest.size {
+      meaning_of(words[at], has_qualifier(words)) is not :outcome(:assisted)
+    }
+
     size = leading_detail(rest)?.1 else 1
     terms.push(copy rest[..size])
     rest = rest[size..]
