@@ -43,8 +43,6 @@ fn find_sequel(line: Layout, start: Size) -> (Size, Sequel) {
   claim is_next_sequel(result.1, line, start, result.0)
 
   for at in start..line.tokens.size {
-    invariant every index in start..at { line.group_at(index) is none }
-
     found = read_group(line.tokens[at..], line.dialect, line.is_bodyweight) catch problem {
       return (at, :faulty(problem))
     }

@@ -50,8 +50,6 @@ pub fn as_one_phrase(tokens: [Text]) -> List<Text> {
 
   var words = List<Text>()
   for at, token in tokens {
-    invariant has_words_of(words, tokens[..at])
-
     if token == "work" and tokens.get(at + 1) is some(next) and is_punctuation(next) {
       words.push("working")
     } else if not is_punctuation(token) {

@@ -55,10 +55,9 @@ pub fn read_sets(line: Layout, head: Remark, first_cover: Cover, edit doubts: Do
   reader.add_first_group(head)
   prove if head.mentions(:missed) { head.carries(:outcome(:missed)) }
   loop {
-    invariant identical(reader.line, line) and reader.latest.end <= line.tokens.size
+    // The latest group has its lead, but not yet its remarks or its cover.
     invariant is_read_up_to(line, reader.latest.end, reader.sets)
     invariant if is_without_outcome { line.has_reps_of(reader.sets) }
-    invariant reader.latest.first_set < reader.sets.size
     invariant is_covered(line, first_cover, reader.sets[..reader.latest.first_set])
     invariant is_left_of(line, first_cover, cover, reader.latest.first_set)
     invariant if head.mentions(:missed) and reader.latest.first_set == 0 {
@@ -82,10 +81,7 @@ pub fn read_sets(line: Layout, head: Remark, first_cover: Cover, edit doubts: Do
   // A miss in the head is only clear if there's just one group for it to be about.
   if head.mentions(:missed) and reader.latest.first_set > 0 { fail Problem.unclear_outcome }
 
-  spec remarked = reader.sets
-  prove is_read_up_to(line, line.tokens.size, remarked)
   for edit set in reader.sets { set.add_details(reader.line_details) }
-  proof stays_heeded(line, remarked, reader.sets)
   LineSets { sets: take reader.sets, is_any_unit_assumed: reader.is_any_unit_assumed }
 }
 
@@ -186,7 +182,6 @@ fn Reader.apply_remarks(edit self, gap: Gap) {
   var is_said_alike = false
   for at, phrase in gap.remarks() {
     invariant is_read_up_to(@line, gap.start_of(at), @sets)
-    invariant all_follow_from(@sets, old @sets) and keeps_reps(@line, old @sets, @sets)
 
     spec before = @sets
     words = gap.words_of(phrase)

@@ -4,7 +4,7 @@ import ./exercises { is_bodyweight_lift }
 import ./heads { Head, first_group_start, read_head }
 import ./layout { Layout }
 import ./line_sets { LineSets, is_covered, read_sets, stays_heeded }
-import ./meanings { Meaning, has_qualifier, heeds, meaning_of }
+import ./meanings { Meaning, has_qualifier, heeds, meaning_of, says_spotted }
 import ./names { is_never_in_name }
 import ./outcomes { mentions_outcome }
 import ./problems { Problem }
@@ -109,12 +109,20 @@ pub fn read_set_line(tokens: [Text], previous: Subject?, dialect: Dialect) -> Se
   }
 
   subject.next_role = if is_heading { head.remark.role } else { none }
-  SetLine {
+  line = SetLine {
     subject,
     names_exercise: head.exercise is not none,
     head_has_comment: head.remark.has_line_comment(),
     sets,
   }
+
+  // Whatever the head says is in a cover or on the last set.
+  spec layout = line.subject.layout(tokens[start..], dialect)
+  prove if head.remark.carries(:outcome(:missed)) { line.heeds_head(:outcome(:missed), layout) }
+  prove if says_spotted(head.words) { line.heeds_head(:outcome(:assisted), layout) }
+  prove every detail in head.remark.details { line.heeds_head(:detail(detail), layout) }
+
+  line
 }
 
 // Returns the sets of a line of this exercise, whose tokens are those after its head.

@@ -14,7 +14,7 @@ pub type Cause =
   | miss
   | spotter
   | gear(Detail, piece: Text)
-  | some_help  // He hasn't ended all of the help that he named, so he's taken to have had some.
+  | some_help  // A cover that had help keeps this for as long as any other help is in doubt.
 
 fn Cause.is_help(self) -> Bool {
   self is :spotter | :some_help or (self is :gear(detail, _) and detail.assists())
@@ -24,13 +24,14 @@ fn Cause.is_help(self) -> Bool {
 // sets. On a line with no name it covers that line, and later words may end its causes.
 pub data Cover {
   causes: List<Cause> = [],
-  other_details: List<Detail> = [],  // These are such as a belt or a comment, which nothing ends.
+  other_details: List<Detail> = [],  // These, such as a belt or a comment, are never ended.
 }
 
 pub spec fn Cover.carries(self, meaning: Meaning) -> Bool {
   match meaning {
     :outcome(:assisted) => @causes.has(:spotter)
-    :detail(detail) => has_gear(@causes, detail) or @other_details.has(detail)
+    :detail(detail) => @other_details.has(detail)
+      or any cause in @causes { cause is :gear(used, _) and used == detail }
     else => false
   }
 }

@@ -31,7 +31,8 @@ pub spec fn Remark.carries(self, meaning: Meaning) -> Bool {
     }
     :detail(detail) => @details.has(detail)
     :some_detail | :detail_or_pr_mark => @details.size > 0
-      or @has_line_comment()
+      or @has_label
+      or @has_warmup_aside
       or (meaning is :detail_or_pr_mark and @has_pr_mark)
       or any word in @outcome_words { not is_phrase_word(word) }
     :comment_or_pr_mark => @details.has(:comment) or @has_pr_mark

@@ -152,7 +152,5 @@ proof fn endings_come_first(line: Layout, start: Int, end: Int, words: [Text], s
     }
   }
 
-  prove every index in start..end { line.sets_from(index) == line.sets_from(start) } by {
-    across_words(line, start, index)
-  }
+  prove every index in start..end { line.sets_from(index) == line.sets_from(start) }
 }
