@@ -1,18 +1,10 @@
 // Writes lines that a lifter may mean more than one way. Each has to be refused, or else do no harm
 // whichever way he meant it. These tests know nothing of how the reader decides.
 import ./dialect { Dialect }
-import ./helpers { days_of }
-import ./history { PerformedExercise, PerformedSet }
+import ./helpers { days_of, exercises_in, expect_refused_or, sets_in }
+import ./history { PerformedSet }
 import ./notebooks { read_notebook }
 import ./weights { Unit }
-
-// Returns none if the notebook is refused.
-fn exercises_in(lines: Str) -> List<PerformedExercise>? {
-  days = days_of("3/4/19\n{lines}") catch _ { return none }
-  days.flat_map(day => day)
-}
-
-fn sets_in(lines: Str) -> List<PerformedSet>? { exercises_in(lines)?.flat_map(done => done.sets) }
 
 const spoilers: List<Text> = ["missed", "spotter helped", "slingshot", "w/ chains", "boards"]
 const other_remarks: List<Text> = ["", "paused", "no belt", "easy", "work", "top set"]
@@ -132,12 +124,6 @@ test "a year that's written is the session's" {
       expect date_of("{day}{year}{title}") is none | some("2020-03-05")
     }
   }
-}
-
-// Each set is a weight in pounds, and its reps.
-fn expect_refused_or(line: Str, lifted: [(Int, Int)]) {
-  sets = sets_in(line) else return
-  expect sets.map(set => (set.written.amount.units / 100, Int(set.reps))) == lifted
 }
 
 test "shorthand that isn't in the README is refused, or read as he meant it" {

@@ -1,10 +1,4 @@
-import ./dialect { Dialect }
-import ./notebooks { read_notebook }
-
-fn export_of(text: Str) -> Export {
-  notebook = read_notebook(text, Dialect {})
-  convert(notebook.sessions, notebook.routines, :kg)
-}
+import ./helpers { export_of }
 
 test "the whole file for one missed set" {
   expect json.encode(export_of("3/4/19 squat 315x5 got 4"))

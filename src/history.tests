@@ -1,4 +1,4 @@
-import ./helpers { days_of, shape }
+import ./helpers { days_of, records_in, shape }
 
 table Lift | written: Str {
   light    | "135x5"
@@ -11,10 +11,6 @@ table Lift | written: Str {
 }
 
 type Lifts = List<Lift> where 1 <= it.size <= 6
-
-fn records_in(notebook: Str) -> List<Bool> {
-  days_of(notebook)[0].flat_map(done => done.sets.map(set => set.is_record))
-}
 
 test "records go by date and by exercise, and a warmup is never one" {
   days = days_of("3/8/19 sq 135x10\nbp 135x10\n3/4/19 sq 135x10, 315 2x5")
@@ -32,7 +28,7 @@ test "a set that overloads the bar takes no record from the sets before it" (lif
   for added in ["405x5 slingshot", "225x5 slingshot", "405x3 reverse bands", "405x1 spotted"] {
     for joint in [", ", "\n", "\nrows 135x8 warmup\nbench "] {
       after = records_in("{raw}{joint}{added}")
-      for at, was_record in records_in(raw) { expect after[at] or not was_record }
+      for at, before in records_in(raw).bytes { expect after[at] == 'R' or before != 'R' }
     }
   }
 }

@@ -1,21 +1,4 @@
-import ./sets { Role }
-import ./tokens { tokenize }
-
-fn read_line(text: Str, previous: Subject? = none) -> SetLine {
-  read_set_line(tokenize(text), previous, Dialect {})
-}
-
-fn shown(text: Str, previous: Subject? = none) -> Text {
-  line = read_line(text, previous)
-  sets = line.sets.map(set => {
-    var words: List<Text> = ["{set.weight.amount.text().without_trailing_zeros()}x{set.reps}"]
-    if set.outcome is not :completed { words.push(set.outcome.name) }
-    for detail in set.details { words.push(detail.name) }
-    words.join(" ")
-  })
-
-  "{line.subject.exercise}: {sets.join(", ")}"
-}
+import ./helpers { read_line, shown }
 
 test "the spec's example" {
   expect shown("squat 315 for three sets of five, last one missed")

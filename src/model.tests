@@ -2,14 +2,13 @@
 // really done. The checks use none of the converter's own rules.
 import json
 import ./dialect { Dialect }
-import ./exports { Export, convert }
+import ./exports { Export }
+import ./helpers { conversion_of, export_of }
 import ./history { PerformedSet }
-import ./model_lines { Mark }
-import ./model_notebooks { Day, Diary, Done, diary_of }
-import ./notebooks { read_notebook }
-import ./reports { report }
 import ./sets { Outcome }
 import ./weights { Unit }
+import ./model_lines { Mark }
+import ./model_notebooks { Day, Diary, Done, diary_of }
 
 data Fact {
   exercise: Text,
@@ -140,14 +139,8 @@ test "the file and the report say what was done" (
   line_end: LineEnd,
 ) {
   diary = diary_of(days, dialect)
-  notebook = read_notebook(diary.lines.join(line_end.text), dialect)
-  export = convert(notebook.sessions, notebook.routines, unit)
-  expect_truth(diary, unit, json.encode(export), report(export, notebook.findings))
-}
-
-fn export_of(text: Str, dialect: Dialect) -> Export {
-  notebook = read_notebook(text, dialect)
-  convert(notebook.sessions, notebook.routines, :kg)
+  (export, printed) = conversion_of(diary.lines.join(line_end.text), dialect, unit)
+  expect_truth(diary, unit, json.encode(export), printed)
 }
 
 test "a PR changes nothing in the file but its own set's record" (

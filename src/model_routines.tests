@@ -1,9 +1,8 @@
 // Converts generated training with its routine lines and without, and checks what they changed
 // against a slow model of fitting. The model shares no code with the converter.
-import ./dialect { Dialect }
-import ./exports { Export, PerformedSession, convert }
+import ./exports { Export, PerformedSession }
+import ./helpers { export_of }
 import ./history { PerformedExercise }
-import ./notebooks { read_notebook }
 
 // There are few of each, so that routines often fit.
 type Lift = squat | row
@@ -48,7 +47,7 @@ fn Planned.written(self) -> Text {
   "{@lift.name} {scheme}{if @is_plus { "+" } else { "" }}"
 }
 
-fn export_of(plans: [Plan], days: [Day]) -> Export {
+fn notebook_text(plans: [Plan], days: [Day]) -> Text {
   var text = ""
   for at, plan in plans {
     text.add("routine R{at} = {plan.map(planned => planned.written()).join(", ")}\n")
@@ -62,8 +61,7 @@ fn export_of(plans: [Plan], days: [Day]) -> Export {
     }
   }
 
-  notebook = read_notebook(text, Dialect {})
-  convert(notebook.sessions, notebook.routines, :kg)
+  text
 }
 
 // Returns the positions of the sets that the scheme takes.
@@ -150,7 +148,7 @@ fn template_names(export: Export) -> List<Text> {
 }
 
 test "naming routines changes just what the model says" (plans: Plans, days: Days) {
-  (plain, named) = (export_of([], days), export_of(plans, days))
+  (plain, named) = (export_of(notebook_text([], days)), export_of(notebook_text(plans, days)))
   names = template_names(named)
   var other_days = List<Day>(), other_names = List<Text>()
   for at, day in days {
@@ -174,7 +172,7 @@ test "naming routines changes just what the model says" (plans: Plans, days: Day
     }
   }
 
-  expect other_names == template_names(export_of([], other_days))
+  expect other_names == template_names(export_of(notebook_text([], other_days)))
   expect named.templates.map(template => template.name) == Set.of(names).keys()
   expect named.unused_routines
     == List.filled_by(plans.size, at => "R{at}").filter(name => not names.has(name))

@@ -1,19 +1,4 @@
-fn outline(text: Str) -> Text {
-  read_notebook(text, Dialect {}).sessions
-    .map(session => {
-      entries = session.entries.map(entry => "{entry.exercise} {entry.sets.size}")
-      "{session.date} {entries.join(", ")}"
-    })
-    .join("; ")
-}
-
-fn problems_in(text: Str) -> List<(Int, Problem)> {
-  _ = read_notebook(text, Dialect {}) catch e {
-    return e.lines.map(line => (line.line_number, line.problem))
-  }
-
-  []
-}
+import ./helpers { outline, problems_in }
 
 test "lines about one exercise make one entry" {
   text = "3/4/19 heavy\r\nSquat\r\n  135x5\r\nsq 315 3x5\r\n\r\n-----\r\nzerchers:\r\n225x5\r\nsquat 225x10"

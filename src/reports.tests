@@ -1,11 +1,4 @@
-import ./dialect { Dialect }
-import ./exports { convert }
-import ./notebooks { read_notebook }
-
-fn report_on(text: Str) -> Text {
-  notebook = read_notebook(text, Dialect {})
-  report(convert(notebook.sessions, notebook.routines, :kg), notebook.findings)
-}
+import ./helpers { report_on }
 
 test "the whole report" {
   notebook = """

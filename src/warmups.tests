@@ -1,10 +1,8 @@
-import ./dialect { Dialect }
-import ./lines { read_set_line }
-import ./tokens { tokenize }
+import ./helpers { read_line }
 
 // Shows a dot for a warmup and a W for a working set.
 fn roles(text: Str) -> Text {
-  line = read_set_line(tokenize("squat {text}"), none, Dialect {})
+  line = read_line("squat {text}")
   roles_of(line.sets).map(role => if role is :warmup { "." } else { "W" }).join("")
 }
 
