@@ -89,7 +89,7 @@ fn report_unreadable(unreadable: Unreadable) -> u8 {
   io.report(1, "liftlog: nothing was written. Mend the lines above, and run it again")
 }
 
-fn main() -> u8 {
+pub fn main() -> u8 {
   options = cli.read<Options>("liftlog") catch e { return cli.report(e) }
   run(options) catch failure {
     return match failure {

@@ -2,26 +2,13 @@
 import server/scenarios {
   CommandResult, check_all_or_nothing, check_concurrent, read_file, run_command, start_command,
 }
-import ./exports { Export }
-import ./history { PerformedExercise, PerformedSet }
+import ./commands {
+  converted, expect_conversion, expect_refusal, exported_sets, first_sets, with_notebook,
+}
 import ./model { expect_truth }
 import ./model_notebooks { Day, diary_of }
 
 const example = "3/4/19\nsquat 315 for three sets of five, last one missed\n"
-
-fn with_notebook(text: Str, scene: fn()) {
-  scenarios.run(main, autostart: false, files: [("log", text), ("app.json", "old")], scene)
-}
-
-fn converted(options: Str) -> Export {
-  expect run_command("log -o app.json {options}").exit_code == 0
-  saved = read_file("app.json") else panic("the file is there")
-  json.try_decode<Export>(saved) else panic("the file is an export")
-}
-
-fn first_sets(options: Str) -> List<PerformedSet> {
-  converted(options).sessions[0].exercises[0].sets
-}
 
 test "the spec's example" with scenarios {
   with_notebook(example, () => {
@@ -96,27 +83,6 @@ test "a reader that goes away ends the tool with 141" with scenarios {
     process.close_output()
     expect process.wait_for_exit(1m) == 141
   })
-}
-
-// Checks the report, and each exercise's sets in the app's file.
-fn expect_conversion(notebook: Str, printed: Str, exercises: [Text]) {
-  with_notebook(notebook, () => {
-    expect run_command("log --out app.json") == CommandResult { exit_code: 0, stdout: printed }
-    days = converted("--to lb").sessions
-    expect days.flat_map(day => day.exercises.map(done => shown(done))) == exercises
-  })
-}
-
-fn shown(done: PerformedExercise) -> Text {
-  sets = done.sets.map(set => {
-    var words: List<Text> = ["{set.weight.text().without_trailing_zeros()}x{set.reps}"]
-    if set.role is :warmup { words.push("warmup") }
-    if set.outcome is not :completed { words.push(set.outcome.name) }
-    if set.is_record { words.push("record") }
-    words.join(" ")
-  })
-
-  "{done.exercise}: {sets.join(", ")}"
 }
 
 test "a label continues the exercise above, and is reported" with scenarios {
@@ -273,18 +239,6 @@ test "a remark after a name is reported, and is no part of it" with scenarios {
     "clean and jerk: 135x1 record",
     "deadlift sumo: 405x1 record",
   ])
-}
-
-// The line has to be listed with what to write, and the app's file left alone.
-fn expect_refusal(lines: Str, line_number: Int, advice: Str) {
-  notebook = "3/4/19\n{lines}\n"
-  with_notebook(notebook, () => {
-    refused = run_command("log --out app.json")
-    expect refused.exit_code == 1 and refused.stdout == ""
-    [listed, message, _] = refused.stderr.lines().list() else panic("one line is listed")
-    expect listed == "line {line_number}: {notebook.lines().list()[line_number - 1]}"
-    expect message.contains(advice) and read_file("app.json") == "old"
-  })
 }
 
 test "a slingshot that may carry on to the next line is refused" with scenarios {
@@ -810,7 +764,7 @@ test "lines that are marked PR are listed in the notebook's order" with scenario
   with_notebook(notebook, () => {
     expect run_command("log --out app.json --from kg --to lb")
       == CommandResult { exit_code: 0, stdout: printed }
-    expect converted("--to lb").sessions.map(day => shown(day.exercises[0]))
+    expect converted("--to lb").sessions.map(day => exported_sets(day.exercises[0]))
       == ["bench press: 140x1 record, 130x1 record", "bench press: 160x1 record"]
   })
 }
