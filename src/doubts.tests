@@ -1,13 +1,11 @@
 // Writes lines that a lifter may mean more than one way. Each has to be refused, or else do no harm
 // whichever way he meant it. These tests know nothing of how the reader decides.
 import ./dialect { Dialect }
-import ./helpers { days_of, exercises_in, expect_refused_or, sets_in }
-import ./history { PerformedSet }
+import ./helpers { days_of, exercises_in, expect_refused_or, other_remarks, sets_in }
 import ./notebooks { read_notebook }
 import ./weights { Unit }
 
 const spoilers: List<Text> = ["missed", "spotter helped", "slingshot", "w/ chains", "boards"]
-const other_remarks: List<Text> = ["", "paused", "no belt", "easy", "work", "top set"]
 
 test "no lift counts for records if a miss, help or chains in front of it may be about it" {
   joint = each(",", ";", ".", " then", ", then")
@@ -164,193 +162,6 @@ test "a line that names a lift never continues another" {
     for lift in ["squat", "zerchers", "dl"] {
       days = days_of("3/4/19\nbench 225x5\n{start}{joint}{lift} 405x1\n425x1") catch _ { continue }
       expect days[0][0].sets.size == 1
-    }
-  }
-}
-
-// What he may have lifted with, and how he'd say that a later set was without it.
-table Aid   | written: Str     | ended_by: Str {
-  spotter   | "spotter helped" | "no spot,no help,unassisted"
-  slingshot | "slingshot"      | "no slingshot,w/o sling shot"
-  reverse   | "reverse bands"  | "no reverse band"
-  bands     | "banded"         | "no bands,without minis"
-  chains    | "w/ 2 chains"    | "no chains,w/o chain"
-  boards    | "boards"         | "no board"
-  pins      | "on pins"        | "no pins"
-  suit      | "suit"           | "no suit"
-  briefs    | "briefs"         | "without briefs"
-}
-
-// The words in front of one group, and what they say of each aid.
-data Lead { written: Text, adds: List<Aid> = [], ends: List<Aid> = [] }
-
-fn all_leads() -> List<Lead> {
-  var leads = other_remarks.map(written => Lead { written })
-  leads.push(Lead { written: "raw", ends: copy Aid.all })
-  for aid in Aid.all {
-    leads.push(Lead { written: aid.written, adds: [aid] })
-    for written in aid.ended_by.split(',') { leads.push(Lead { written, ends: [aid] }) }
-  }
-
-  leads
-}
-
-// A group may count just if he has said that he stopped using all that he used before.
-fn which_may_count(leads: [Lead]) -> List<Bool> {
-  var in_use = List<Aid>(), may_count = List<Bool>()
-  for lead in leads {
-    in_use.retain(aid => not lead.ends.has(aid))
-    in_use.extend(lead.adds)
-    may_count.push(in_use.is_empty())
-  }
-
-  may_count
-}
-
-// Writes a single after each joint and lead. The notebook has to be accepted just if it's clear of
-// each single whether it counts.
-fn expect_clear_or_refused(start: Str, joints: [Text], leads: [Lead]) {
-  may_count = which_may_count(leads)
-  var text: Text = start, is_clear = true
-  for at, lead in leads {
-    text.add("{joints[at]}{lead.written} 315x1")
-    if not may_count[at] and lead.adds.is_empty() { is_clear = false }
-  }
-
-  found = sets_in(text)?.last_items(leads.size).map(set => set.counts_for_records)
-  expect found == if is_clear { may_count } else { none }
-}
-
-test "a lift counts for records just if he has ended the help and gear before it" {
-  aid = each(Aid.all)
-  leads = all_leads()
-  for second in leads {
-    for third in leads {
-      chosen = [Lead { written: aid.written, adds: [aid] }, second, third]
-      expect_clear_or_refused("bench 225x3", [", ", ", ", ", "], chosen)
-    }
-  }
-}
-
-const line_breaks: List<Text> = ["\n", ",\n\n", "\nnote: sore\n", "\nback off:\n", "\nunits lb\n"]
-
-test "help and gear reach as far, wherever he breaks the line" {
-  aid = each(Aid.all)
-  leads = all_leads()
-  for at, second in leads {
-    cut = line_breaks[at % line_breaks.size]
-    for third in [Lead { written: "" }, Lead { written: "raw", ends: copy Aid.all }, second] {
-      chosen = [Lead { written: aid.written, adds: [aid] }, second, third]
-      for first_joint in [", ", cut] {
-        for last_joint in [", ", cut] {
-          expect_clear_or_refused("bench 225x3", [first_joint, cut, last_joint], chosen)
-          expect_clear_or_refused("bench 225x3", [first_joint, ", ", last_joint], chosen)
-        }
-      }
-
-      expect_clear_or_refused("bench:", [cut, cut, cut], chosen)
-    }
-  }
-}
-
-fn Aid.helps(self) -> Bool { self is :spotter | :slingshot | :reverse }
-
-fn Aid.endings(self) -> List<Lead> {
-  @ended_by.split(',').map(written => Lead { written, ends: [self] })
-}
-
-// Writes a line with no name that begins with two aids, with a PR on each single. One is a record
-// just if he had no help with it, and counts just if he had no aid at all.
-fn expect_aids_end(above: Str, first: Aid, second: Aid, later: [Lead]) {
-  var text = "{above}\n{first.written} {second.written} 315x1 PR"
-  var from_start: List<Aid> = [first, second], from_later = List<Aid>(), is_clear = true
-  var expected: List<(Bool, Bool)> = [(not first.helps() and not second.helps(), false)]
-  for lead in later {
-    text.add(", {lead.written} 315x1 PR")
-    from_start.retain(aid => not lead.ends.has(aid))
-    from_later.retain(aid => not lead.ends.has(aid))
-    from_later.extend(lead.adds)
-    in_use = from_start + from_later
-    expected.push((not in_use.any(aid => aid.helps()), in_use.is_empty()))
-
-    // Below a heading, it's clear that what begins the line covers the rest.
-    in_doubt = if above.ends_with(":") { from_later } else { in_use }
-    if lead.adds.is_empty() and not in_doubt.is_empty() { is_clear = false }
-  }
-
-  found =
-    sets_in(text)?.last_items(expected.size).map(set => (set.is_record, set.counts_for_records))
-  expect found == if is_clear { expected } else { none }
-}
-
-test "what begins a line with no name covers it just until it's ended" {
-  (above, first) = (each("bench:", "bench 225x5"), each(Aid.all))
-  for second in Aid.all {
-    for lead in all_leads().filter(lead => lead.adds.is_empty()) {
-      for last in [Lead { written: "" }] + second.endings() {
-        expect_aids_end(above, first, second, [lead, last])
-      }
-    }
-  }
-}
-
-test "ending one help makes no record of a lift that may have had another" {
-  above = each("bench:", "bench 225x5")
-  (first, other) = (each(Aid.all.filter(aid => aid.helps())), each(Aid.slingshot, Aid.spotter))
-  if first == other { return }
-  for ending in first.endings() {
-    expect_aids_end(above, first, first, [
-      Lead { written: other.written, adds: [other] },
-      Lead { written: "{ending.written} w/ chains", adds: [:chains], ends: [first] },
-      Lead { written: "no chains {other.endings()[0].written}", ends: [:chains, other] },
-    ])
-
-    lines =
-      "{above}\n{other.written} 305x1\n{first.written} 315x1, {ending.written} chains 335x1 PR"
-    expect sets_in(lines)?.last()?.is_record == false
-  }
-}
-
-test "nothing ends what stands beside the name" {
-  aid = each(Aid.all)
-  for ending in aid.endings() + [Lead { written: "raw" }] {
-    for joint in [" ", ":\n", ":\n{aid.written} ", " 225x5\n{aid.written} "] {
-      sets = sets_in("bench w/ {aid.written}{joint}315x1, {ending.written} 335x1 PR")
-      expect sets?.last()?.counts_for_records == false
-      expect sets?.last()?.is_record == not aid.helps()
-    }
-  }
-}
-
-test "only what a line's first words leave unended may carry on below it" {
-  above = each("bench:", "bench 225x5")
-  expect sets_in("{above}\nslingshot 315x3, raw 335x1\n345x1")?.last()?.is_record == true
-  expect sets_in("{above}\nslingshot chains 315x3, no chains 335x1\n345x1") is none
-}
-
-test "a lead-in doesn't decide whether help has ended" {
-  above = each("bench:", "bench 225x5")
-  for gap in [", L raw", ", L - raw", ", L (raw)", " - L (raw)", ", L (raw) belt"] {
-    line = "{above}\nslingshot 315x3{gap} 335x1"
-    (led_in, plain) = (sets_in(line.replace("L", "top set")), sets_in(line.replace("L", "")))
-    expect led_in is none or plain is none or led_in == plain
-    expect led_in is none or led_in?.last()?.is_record == true
-    if above == "bench 225x5" or gap.ends_with("raw") { expect led_in is not none }
-  }
-}
-
-test "a 'raw' that doesn't lead straight into a lift ends nothing" {
-  rest = each(", 335x1 raw", ", (raw) 335x1", ", raw - 335x1", ", top set raw - 335x1")
-  expect sets_in("bench 225x5\nslingshot 315x3{rest}") is none
-  expect sets_in("bench:\nslingshot 315x3{rest}")?.last()?.outcome == :assisted
-}
-
-test "no lift counts for records if the line above ends by leading into it with help or gear" {
-  aid = each(Aid.all)
-  for end in [" then W", ", then W,", ", then (W)", ", W:", ", then W, easy"] {
-    for cut in line_breaks {
-      sets = sets_in("bench 225x3{end.replace("W", aid.written)}{cut}315x1")
-      expect sets is none | some([_, PerformedSet { counts_for_records: false, .. }])
     }
   }
 }

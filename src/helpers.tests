@@ -91,3 +91,6 @@ pub fn export_of(text: Str, dialect: Dialect = Dialect {}) -> Export {
 }
 
 pub fn report_on(text: Str) -> Text { conversion_of(text, Dialect {}, :kg).1 }
+
+// None of these is a miss, help or gear, and none ends one.
+pub const other_remarks: List<Text> = ["", "paused", "no belt", "easy", "work", "top set"]

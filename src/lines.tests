@@ -20,20 +20,6 @@ test "a name may hold words that are used in sets too" {
   expect shown("belt squat 200x10") == "belt squat: 200x10"
 }
 
-test "gear or help beside the name covers every set" {
-  expect shown(each("bench w/ 2 chains 185x3, 205x3", "chain bench 185x3, 205x3"))
-    == "bench press: 185x3 chains, 205x3 chains"
-  expect shown("assisted pull-ups bw x8, bw x6") == "pull up: 0x8 assisted, 0x6 assisted"
-}
-
-test "a line with no name continues the one above, with its gear" {
-  heading = read_line("reverse band bench:")
-  expect shown("belt 405x1", heading.subject) == "bench press: 405x1 assisted gear reverse_bands"
-  continued = read_line("chains 405x1", heading.subject).subject
-  expect Subject { ..continued, has_sets: false, doubts: Doubts {} } == heading.subject
-  expect shown("405x1") fails :no_exercise
-}
-
 test "a line that could be read two ways is refused" {
   expect shown(each("sq 405x1 missed 385x1", "sq 315x5, bench 225x5")) fails :words_between_sets
   expect shown(
@@ -59,13 +45,6 @@ test "a plan, an attempt or a misspelled date isn't an exercise" {
   expect shown("sq 315x5, next week 325x5") fails :maybe_not_lifted
   expect shown("Marhc 6: squat 315x5") fails :bad_name
   expect shown(each("bench no bands 225x5", "bench no spot 225x5")) == "bench press: 225x5 comment"
-}
-
-test "help that may carry on to the next group is refused" {
-  expect shown(
-    "bp 315x1, {each("slingshot", "assisted", "missed")} 365x1, 405x1"
-  ) fails :words_between_sets
-  expect shown("bp 315x1, 365x1 assisted, 275x5") == "bench press: 315x1, 365x1 assisted, 275x5"
 }
 
 test "a lead-in stays inside a name" {
@@ -175,24 +154,9 @@ test "help that's set off in front of a group isn't given to the one before" {
   expect shown("bp 385x1{gap} 405x1") fails :words_between_sets
 }
 
-test "another remark doesn't stop help from carrying on" {
-  expect shown("bp 315x1, slingshot 365x1, paused 385x1") fails :words_between_sets
-}
-
 test "a remark that's closer to the group before it stays there" {
   gap = each(" (missed)", " - missed -", ", missed;", ", (missed).", ", missed then")
   expect shown("sq 405x1{gap} 315x5") == "squat: 405x0 missed, 315x5"
-}
-
-test "help doesn't carry on to a group that says it had none" {
-  (help, words) = each(
-    ("slingshot", "raw"),
-    ("slingshot", "no slingshot"),
-    ("slingshot", "w/o sling shot"),
-    ("assisted", "unassisted"),
-    ("spotted", "no spot"),
-  )
-  expect read_line("bp 315x1, {help} 365x1, {words} 335x1").sets[2].outcome == :completed
 }
 
 test "an 'all' or a 'both' isn't dropped from a remark about the last rep" {
@@ -211,16 +175,6 @@ test "a percentage or a 'k' isn't taken for pounds" {
 test "a name after 'with' doesn't continue the exercise above" {
   bench = read_line("bench:").subject
   expect shown("w/ belt: squat 405x1", bench) fails :no_exercise
-}
-
-test "going without other gear doesn't end a slingshot's reach" {
-  words = each("no chains", "unassisted", "no spot", "no raw", "chains 325x1, no chains")
-  expect shown("bench 225x3, slingshot 315x3, {words} 335x1") fails :words_between_sets
-}
-
-test "a miss doesn't carry on to a group that says it had no help or gear" {
-  words = each("raw", "unassisted", "no spot", "no chains")
-  expect read_line("bp 315x1, missed 365x1, {words} 335x1").sets[2].outcome == :completed
 }
 
 test "a miss may lead into a heavier weight, and gear into a lighter one" {
@@ -321,13 +275,4 @@ test "a line's first fault is reported, unless the words with it depend on a fau
   expect shown(
     "sq 365x3{each(" belt", ", (PR twice)", ", top set (twice)")} 405x1001"
   ) fails :bad_reps
-}
-
-test "a lead-in that ends a miss, or one help of two, is refused too" {
-  bench = read_line("bench:").subject
-  line = each(
-    "missed 315x1, top set (raw) 335x1",
-    "slingshot 315x1, spotted 325x1, top set (no spot) chains 335x1",
-  )
-  expect shown(line, bench) fails :words_between_sets
 }

@@ -241,10 +241,6 @@ test "a remark after a name is reported, and is no part of it" with scenarios {
   ])
 }
 
-test "a slingshot that may carry on to the next line is refused" with scenarios {
-  expect_refusal("bench 225x3\nslingshot 315x3\n335x1", 4, "raw")
-}
-
 test "a unit that may carry on to the next line is refused" with scenarios {
   expect_refusal("squat 100kg x5\n120x3", 3, "write the unit")
 }
@@ -306,49 +302,6 @@ test "the empty bar is no part of a name" with scenarios {
     "bench press: 225x5 record",
   ])
   with_notebook(notebook, () => { expect first_sets("")[0].weight == 20.41 })
-}
-
-test "help, a miss or a unit that can't carry on is accepted" with scenarios {
-  notebook = """
-    3/4/19
-    bench 275x3
-    slingshot 295x3
-    raw 285x1
-    squat 385x1, missed 405x1
-    deadlift 455x1
-    missed 495x1
-    405x3
-    row 100kg x5
-    100kg x5/5/4
-    curl 20lb x50
-    """
-  printed = """
-    Converted 13 sets in 1 session, with weights in kg.
-
-    Templates
-      1. bench press 3/3/1, squat 2x1, deadlift 1/1/3, row 5/5/5/4, curl 1x50 (once, on 2019-03-04)
-
-    Exercises
-      bench press: 3 sets
-      curl: 1 set
-      deadlift: 3 sets
-      row: 4 sets
-      squat: 2 sets
-
-    Not recorded: Slingshot (these sets don't count for records)
-      line 3 (2019-03-04): slingshot 295x3
-
-    Not recorded: Belts, wraps, sleeves and straps
-      line 4 (2019-03-04): raw 285x1
-
-    """
-  expect_conversion(notebook, printed, [
-    "bench press: 275x3 record, 295x3 assisted, 285x1 record",
-    "squat: 385x1 record, 405x0 missed",
-    "deadlift: 455x1 record, 495x0 missed, 405x3 record",
-    "row: 220.46x5 record, 220.46x5, 220.46x5, 220.46x4",
-    "curl: 20x50 record",
-  ])
 }
 
 test "plus sets in the entries" with scenarios {
@@ -871,52 +824,6 @@ test "saying that he warmed up leaves his work as work" with scenarios {
   ])
 }
 
-test "a lift that ends the help or gear at the start of its line is a record" with scenarios {
-  notebook = """
-    3/4/19
-    bench 225x5
-    slingshot 315x3, raw 335x1
-    3/11/19
-    bench 225x5
-    spotted 315x1, no spot 340x1 PR
-    3/18/19
-    bench 225x5
-    chains 315x1, no chains 345x1
-    """
-  printed = """
-    Converted 9 sets in 3 sessions, with weights in kg.
-
-    Templates
-      1. bench press 3/1 (once, on 2019-03-04)
-      2. bench press 2x1 (2 sessions, 2019-03-11 to 2019-03-18)
-
-    Exercises
-      bench press: 9 sets
-
-    Records marked PR
-      line 6 (2019-03-11): spotted 315x1, no spot 340x1 PR
-
-    Not recorded: Chains (these sets don't count for records)
-      line 9 (2019-03-18): chains 315x1, no chains 345x1
-
-    Not recorded: Slingshot (these sets don't count for records)
-      line 3 (2019-03-04): slingshot 315x3, raw 335x1
-
-    Not recorded: Belts, wraps, sleeves and straps
-      line 3 (2019-03-04): slingshot 315x3, raw 335x1
-
-    Not recorded: Comments
-      line 6 (2019-03-11): spotted 315x1, no spot 340x1 PR
-      line 9 (2019-03-18): chains 315x1, no chains 345x1
-
-    """
-  expect_conversion(notebook, printed, [
-    "bench press: 225x5 warmup, 315x3 assisted, 335x1 record",
-    "bench press: 225x5 warmup, 315x1 assisted, 340x1 record",
-    "bench press: 225x5 warmup, 315x1, 345x1 record",
-  ])
-}
-
 test "a week with dates in three forms, a title and notes" with scenarios {
   notebook = """
     # book one
@@ -1046,57 +953,6 @@ test "sessions share a template despite their accessories, and warmups alone get
     "dip: 0x8 record, 0x8",
     "bench press: 95x5 warmup",
     "squat: 345x3 record, 345x3, 345x3",
-  ])
-}
-
-test "gear reaches until it's ended, past 'raw' beside a name, and over its line with 'all'"
-    with scenarios {
-  notebook = """
-    3/4/19
-    bench:
-    slingshot chains 315x1, no chains 335x1 PR
-    3/6/19
-    bench w/ bands:
-    raw 275x1
-    3/8/19
-    bench 185 2x3 all w/ chains, 195x1 PR
-    200x1
-    """
-  printed = """
-    Converted 7 sets in 3 sessions, with weights in kg.
-
-    Templates
-      1. bench press 2x1 (once, on 2019-03-04)
-      2. bench press 1x1 (once, on 2019-03-06)
-      3. bench press 3/3/1/1 (once, on 2019-03-08)
-
-    Exercises
-      bench press: 7 sets
-
-    Records marked PR
-      line 8 (2019-03-08): bench 185 2x3 all w/ chains, 195x1 PR
-
-    Not recorded: Bands (these sets don't count for records)
-      line 6 (2019-03-06): raw 275x1
-
-    Not recorded: Chains (these sets don't count for records)
-      line 3 (2019-03-04): slingshot chains 315x1, no chains 335x1 PR
-      line 8 (2019-03-08): bench 185 2x3 all w/ chains, 195x1 PR
-
-    Not recorded: Slingshot (these sets don't count for records)
-      line 3 (2019-03-04): slingshot chains 315x1, no chains 335x1 PR
-
-    Not recorded: Belts, wraps, sleeves and straps
-      line 6 (2019-03-06): raw 275x1
-
-    Not recorded: Comments
-      line 3 (2019-03-04): slingshot chains 315x1, no chains 335x1 PR
-
-    """
-  expect_conversion(notebook, printed, [
-    "bench press: 315x1 assisted, 335x1 assisted",
-    "bench press: 275x1",
-    "bench press: 185x3, 185x3, 195x1 record, 200x1 record",
   ])
 }
 

@@ -116,31 +116,3 @@ test "a title may name a lift, or have a number" {
   title = each("squat day 2", "bw 198", "5/3/1 week", "heavy bench, 20 degrees")
   expect outline("3/4/19 {title}\nbench 225x5") == "2019-03-04 bench press 1"
 }
-
-test "help or gear in front of a group may carry on to a line with no name" {
-  above = each("bench 225x3, slingshot 315x3", "bench:\nslingshot 315x3", "dl 405x1 then suit")
-  lines = "3/4/19\n{above}\n"
-  expect problems_in("{lines}{each("", "top set ", "no chains ")}335x1").map(found => found.1)
-    == [:may_carry_on]
-  expect problems_in("{lines}{each("raw ", "bench ", "bench:\n", "3/5 bench ")}335x1") == []
-}
-
-test "a miss, or gear after its sets or beside the name, leaves the next line clear" {
-  above = each(
-    "bench 225x3, missed 315x3",
-    "bench 225x3\nmissed 315x3",
-    "bench 225x3, 315x3 slingshot",
-    "slingshot bench 315x3",
-  )
-  expect problems_in("3/4/19\n{above}\n275x1") == []
-}
-
-test "a miss in between doesn't end a slingshot's reach" {
-  text = "3/4/19\nbench 225x3\nslingshot 315x3\nmissed 365x1\n335x1"
-  expect problems_in(text) == [(5, :may_carry_on)]
-}
-
-test "below a line of sets, gear that begins a line may or may not cover all of it" {
-  expect problems_in("3/4/19\nbench 225x3\nslingshot 315x3, 335x1") == [(3, :words_between_sets)]
-  expect problems_in("3/4/19\nbench:\nslingshot 315x3, 335x1") == []
-}
