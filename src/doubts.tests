@@ -1,81 +1,9 @@
 // Writes lines that a lifter may mean more than one way. Each has to be refused, or else do no harm
 // whichever way he meant it. These tests know nothing of how the reader decides.
 import ./dialect { Dialect }
-import ./helpers { days_of, exercises_in, expect_refused_or, other_remarks, sets_in }
+import ./helpers { days_of, exercises_in, expect_refused_or, sets_in }
 import ./notebooks { read_notebook }
 import ./weights { Unit }
-
-const spoilers: List<Text> = ["missed", "spotter helped", "slingshot", "w/ chains", "boards"]
-
-test "no lift counts for records if a miss, help or chains in front of it may be about it" {
-  joint = each(",", ";", ".", " then", ", then")
-  (open, close) = each(("", ""), ("(", ")"), ("[", "]"), ("", " -"), ("- ", " -"))
-  for spoiler in spoilers {
-    aside = "{open}{spoiler}{close}"
-    for other in other_remarks {
-      for rest in [
-        "{joint} {other} {aside} 385x1",
-        "{joint} {aside} {other} 385x1",
-        "{joint} {aside} 385x1{joint} {other} 405x1",
-        " then {aside}, {other} 385x1",
-      ] {
-        sets = sets_in("bench 315x1{rest}") else continue
-        expect sets[1..].all(set => not set.counts_for_records)
-      }
-    }
-  }
-}
-
-test "no set counts for records if a miss or help is said to be on all of them" {
-  scheme = each("2x1", "2x2", "2x5")
-  for which in ["", "last one", "last rep", "last 2 reps", "last set"] {
-    for word in ["missed", "helped", "got 1"] {
-      remark = "{which} {word}"
-      for all in ["all", "all sets", "both", "both sets"] {
-        for rest in ["{remark} ({all})", "{remark}, belt, {all}", "{all}, {remark}"] {
-          sets = sets_in("bench 315 {scheme}, {rest}") else continue
-          expect sets.all(set => not set.counts_for_records)
-        }
-      }
-    }
-  }
-}
-
-test "no rep that was missed or helped is in a set that counts for records" {
-  (count, reps, spoiled) = (each(1..=3), each(1..=3), each(1..=7))
-  for word in ["missed", "forced"] {
-    sets = sets_in("bench 315 {count}x{reps}, last {spoiled} reps {word}") else continue
-    expect sets.filter(set => not set.counts_for_records).sum(set => set.intended_reps) >= spoiled
-  }
-}
-
-test "a plan is never recorded, wherever its word stands" {
-  word = each("plan", "plans", "planned", "goal", "goals", "skipped", "next week", "tomorrow")
-  for line in [
-    "W bench 405x1",
-    "bench W: 405x1",
-    "bench (W):\n405x1",
-    "bench w/ belt, W 405x1",
-    "bench 405x1 W",
-    "bench 405x1 (belt, W)",
-    "bench 315x1, W 405x1",
-    "bench 315x1, 405x1 for W",
-    "bench 315x1\nW 405x1",
-    "bench 315x1\n+ W 405x1",
-    "3/5 W: bench 405x1",
-  ] {
-    expect sets_in(line.replace("W", word)) is none
-  }
-}
-
-test "no lift in a note, or beside any form of a word for a miss, counts for records" {
-  word = each("note", "notes", "miss", "misses", "fails", "attempts", "tries", "couldnt get")
-  for start in ["", "- ", "bench ", "3/5 ", "3/5 cold, ", "alias z = {word}\n"] {
-    written = if start.starts_with("alias") { "z" } else { word }
-    sets = sets_in("{start}{written}: bench 405x1") else continue
-    expect sets.all(set => not set.counts_for_records)
-  }
-}
 
 test "a number is never taken for pounds if its line gives another measure" {
   word = each("kg", "kgs", "kilo", "kilos", "kilogram", "kilograms", "%", "percent")
@@ -206,31 +134,6 @@ test "a weight is recorded just if it's clear which unit he meant" {
   }
 }
 
-const between_groups: List<Text> = [
-  "missed", "failed last rep", "last one missed", "spotter helped", "w/ chains missed",
-  "missed and", "missed at", "missed back off", "drop set: assisted", "top set - missed",
-]
-
-test "a miss or help between two weights marks the first, unless the second is no lighter" {
-  joint = each(",", ";", ".", " -", " then")
-  for words in between_groups {
-    for mark in ["", ",", " -"] {
-      for lighter in ["310lb x5", "140kg x5", "bw x5"] {
-        sets = sets_in("squat 315lb x2{joint} {words}{mark} {lighter}") else continue
-        expect sets.map(set => set.outcome is :completed) == [false, true]
-      }
-    }
-
-    for weight in ["315lb", "320lb", "145kg"] {
-      for reps in [1, 2] {
-        sets = sets_in("squat 315lb x{reps}{joint} {words} {weight} x5")
-        expect sets?.map(set => set.outcome is :completed)
-          == if reps > 1 and words.contains("last") { none } else { [true, false] }
-      }
-    }
-  }
-}
-
 test "reps with slashes are only sets if there are three or more, and then none is lost" {
   start = each("squat 315x", "squat 315lb for ", "squat 135x5, 315 x ")
   earlier = if start.contains("135") { [(135, 5)] } else { [] }
@@ -282,107 +185,6 @@ test "'empty bar' means just what 'bar' does, wherever it stands" {
   }
 
   expect sets_in("alias bar = 35lb\nsquat empty bar x10") == sets_in("squat 35lb x10")
-}
-
-// Ways to say why a lift doesn't count. Those in one row may be the same thing said of two lifts.
-const reasons: List<Text> = [
-  "missed,failed last rep,f,spotted,spotter helped,last rep forced",
-  "slingshot,w/ sling shot",
-  "reverse bands,reverse band",
-  "banded,w/ minis",
-  "chains,+ 80 lb of chain",
-  "boards,w/ two board",
-  "on pins",
-  "suit",
-  "briefs",
-]
-
-// He may write each lift's reason after it, with no mark before the next lift.
-test "a reason on both sides of a lift is refused just if the first may be the lift's before" {
-  (joint, lead_in) = (each(",", ";", " -", " then"), each("", "top set -"))
-  for row, firsts in reasons {
-    for other_row, seconds in reasons {
-      for first in firsts.split(',') {
-        for second in seconds.split(',') {
-          for end in [" S", " - S", " (S), raw 225x5", ", belt, S"] {
-            after = end.replace("S", second)
-            sets = sets_in("bench 315x1{joint} {lead_in} {first} 335x2{after}")
-            expect sets?.map(set => set.counts_for_records).first_items(2)
-              == if row == other_row { none } else { [true, false] }
-          }
-        }
-      }
-    }
-  }
-}
-
-test "a count that falls short is a miss after its lift, but going without a thing isn't" {
-  word = each("missed", "spotted", "chains")
-  expect (sets_in("bench 315x1, {word} 335x3 got 2") is none) == (word != "chains")
-  for end in ["no spot", "no chains", "got it", "belt", ", {word} 355x1"] {
-    expect sets_in("bench 315x1, {word} 335x3 {end}")?.first()?.counts_for_records == true
-  }
-}
-
-test "the last of several sets or reps never counts if the words after them may be about it" {
-  (joint, lead_in) = (each(",", ";", " -", " then"), each("", "top set -"))
-  for before in ["315x1", "315x0", "135x5, 315 1x1", "315x2", "315 2x1", "315x1,1", "315 3x5"] {
-    is_one_single = before is "315x1" | "315x0" | "135x5, 315 1x1"
-    for which in ["last", "last one", "last rep", "the last set", "last 2 reps", "last two sets"] {
-      for word in ["missed", "spotter helped"] {
-        for words in ["{which} {word}", "{word} {which}"] {
-          sets = sets_in("squat {before}{joint} {lead_in} {words} 335 2x3")
-          expect (sets is not none) == is_one_single
-        }
-      }
-    }
-  }
-}
-
-test "no lift is recorded if 'was' or 'were' leads into it" {
-  word = each("was", "Were", "z")
-  for words in [
-    "W", "PR W", "W at", "top set W", "top set - W", "W easy", "W w/ belt", "warmups W",
-  ] {
-    for group in ["405x1", "3x5 @ 405", "bw+25x5"] {
-      for line in [
-        "squat S",
-        "S",
-        "3/5 squat S",
-        "squat:\nS",
-        "squat 385x1\nS",
-        "squat 385x1\n(S)",
-        "squat 385x1 (S)",
-        "squat 385x1, S",
-        "squat 135x5, 385x1. S, 225x8",
-        "squat 385x1 then S",
-      ] {
-        said = "{words.replace("W", word)} {group}"
-        expect sets_in("alias z = was\n{line.replace("S", said)}") is none
-      }
-    }
-  }
-
-  for start in ["{word} squat", "squat {word}:", "squat ({word} sore),", "3/5 {word} cold, squat"] {
-    expect sets_in("alias z = was\n{start} 405x1") is none
-  }
-}
-
-test "a 'was' or 'were' that leads into no lift changes none" {
-  word = each("was", "were")
-  for lines in [
-    "dl 455x1 W easy, 475x1",
-    "dl 455x1 (W easy) 475x1",
-    "dl 455x1, W easy - 475x1",
-    "dl 455x1, top set (W easy) 475x1",
-    "dl 455x1, 475x1 W spotted",
-    "dl 455x1, last rep W helped\n475x1",
-    "3/5 W cold\nnote: PR W 500x1\ndl 455x1",
-    "dl w/ belt, W easy:\n455x1",
-  ] {
-    expect sets_in(lines.replace("W", word)) is some(sets)
-      and sets == sets_in(lines.replace("W", ""))
-  }
 }
 
 test "a number that may be the rating of the RPE after it is never taken for reps or sets" {

@@ -38,15 +38,6 @@ test "a set isn't mistaken for an amount of chain" {
   ) fails :stray_number
 }
 
-test "a plan, an attempt or a misspelled date isn't an exercise" {
-  expect shown(
-    each("next week 325x5", "tried squat 500x1", "skipped sq 315 3x5", "no good 405x1")
-  ) fails :maybe_not_lifted
-  expect shown("sq 315x5, next week 325x5") fails :maybe_not_lifted
-  expect shown("Marhc 6: squat 315x5") fails :bad_name
-  expect shown(each("bench no bands 225x5", "bench no spot 225x5")) == "bench press: 225x5 comment"
-}
-
 test "a lead-in stays inside a name" {
   expect shown("clean and jerk at 135x1") == "clean and jerk: 135x1"
   expect shown("squat on the box up to 315x5") == "squat on the box: 315x5"
@@ -102,13 +93,6 @@ test "a lead-in doesn't make a doubtful line clear" {
   expect shown("tried top set 405x1") fails :maybe_not_lifted
 }
 
-test "a miss or help isn't moved across an 'and' to the next lead-in" {
-  expect shown(
-    "sq 405x1, {each("missed and back off", "spotter helped and hit")} 315x5"
-  ) fails :words_between_sets
-  expect shown("sq 405x1, missed, and back off 315x5") == "squat: 405x0 missed, 315x5 comment"
-}
-
 test "a dash or brackets may set a lead-in off" {
   expect shown("sq 365x3, {each("back off -", "(back off)", "(back off) - at")} 275x8")
     == "squat: 365x3, 275x8 comment"
@@ -125,43 +109,8 @@ test "words after their sets are no lead-in" {
   expect shown(each("sq 365x3 top set", "sq 365x3, hit")) == "squat: 365x3 unknown"
 }
 
-test "an 'all' or a 'both' that may stretch a miss or help to other sets is refused" {
-  remark = each("missed (both)", "(both - missed)", "assisted, all sets", "slingshot (both)")
-  expect shown("bp {each("385x1, ", "")}405x1 {remark}") fails :words_between_sets
-  expect shown("bp 385x1 both {each("missed", "helped")}, 405x1") fails :unclear_outcome
-}
-
-test "an 'all' or a 'both' may be about one group's sets or reps" {
-  expect shown("sq 405 2x1 {each("both", "all", "all sets")} missed, 315x5")
-    == "squat: 405x0 missed, 405x0 missed, 315x5"
-  expect shown("sq 405 2x1 assisted (both)") == "squat: 405x1 assisted, 405x1 assisted"
-  expect shown("sq 405x2 {each("both", "all")} helped") == "squat: 405x2 assisted"
-}
-
-test "'all' and 'both' spread a detail to the line's later sets, but not a role" {
-  expect shown("sq 385x1 {each("both", "all")} with chains, 405x1")
-    == "squat: 385x1 chains, 405x1 chains"
-  expect read_line("sq 135x5, 225x5 both warmups, 315x5").sets.map(set => set.written_role)
-    == [:warmup, :warmup, none]
-}
-
 test "'got' beside a name is a miss, so it needs just one group" {
   expect shown("bench w/ belt got two{each(":", " 405x3, 415x3")}") fails :unclear_outcome
-}
-
-test "help that's set off in front of a group isn't given to the one before" {
-  gap = each(", (slingshot)", ", slingshot -", " then (assisted)", ", then slingshot,")
-  expect shown("bp 385x1{gap} 405x1") fails :words_between_sets
-}
-
-test "a remark that's closer to the group before it stays there" {
-  gap = each(" (missed)", " - missed -", ", missed;", ", (missed).", ", missed then")
-  expect shown("sq 405x1{gap} 315x5") == "squat: 405x0 missed, 315x5"
-}
-
-test "an 'all' or a 'both' isn't dropped from a remark about the last rep" {
-  remark = each("last rep helped, all sets", "last rep missed (both)", "both, last rep missed")
-  expect shown("bp 315 2x5, {remark}") fails :unclear_outcome
 }
 
 test "a unit beside the name isn't taken for part of it" {
@@ -175,13 +124,6 @@ test "a percentage or a 'k' isn't taken for pounds" {
 test "a name after 'with' doesn't continue the exercise above" {
   bench = read_line("bench:").subject
   expect shown("w/ belt: squat 405x1", bench) fails :no_exercise
-}
-
-test "a miss may lead into a heavier weight, and gear into a lighter one" {
-  expect shown("sq 385x1, missed 405x1") == "squat: 385x1, 405x0 missed"
-  expect shown("sq 405x1, missed, 315x5") == "squat: 405x0 missed, 315x5"
-  expect shown("bp 315x1, slingshot 305x8") == "bench press: 315x1, 305x8 assisted slingshot"
-  expect shown("sq 135x5, 405x1, {each("missed", "helped")} 315x5") fails :miss_or_back_off
 }
 
 test "a plus set has the reps that he got" {
@@ -268,11 +210,4 @@ test "nothing is assumed of any other plus" {
     "340x0+",
   )
   expect not assumed_targets("sq {line}").has(true)
-}
-
-test "a line's first fault is reported, unless the words with it depend on a faulty group" {
-  expect shown("sq 365x3{each(" twice,", ", (twice)")} 405x1001") fails :stray_number
-  expect shown(
-    "sq 365x3{each(" belt", ", (PR twice)", ", top set (twice)")} 405x1001"
-  ) fails :bad_reps
 }

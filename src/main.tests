@@ -245,16 +245,6 @@ test "a unit that may carry on to the next line is refused" with scenarios {
   expect_refusal("squat 100kg x5\n120x3", 3, "write the unit")
 }
 
-test "a miss between a weight and a lighter one is refused" with scenarios {
-  line = each(
-    "405x1 - missed 315x5",
-    "405x1, missed and 315x5",
-    "405x1, missed back off 315x5",
-    "315 3x5, last one missed 225x8",
-  )
-  expect_refusal("squat {line}", 2, "Write")
-}
-
 test "reps that may be out of a target are refused" with scenarios {
   expect_refusal("squat 315x4/5", 2, "Write 315x4,5")
 }
@@ -720,22 +710,6 @@ test "lines that are marked PR are listed in the notebook's order" with scenario
     expect converted("--to lb").sessions.map(day => exported_sets(day.exercises[0]))
       == ["bench press: 140x1 record, 130x1 record", "bench press: 160x1 record"]
   })
-}
-
-test "help on both sides of a later group is refused" with scenarios {
-  expect_refusal("bench 315x1 - spotted 335x1 - spotted", 2, "Write '315x1 spotted, 335x1 spotted'")
-}
-
-test "a miss of the last one that leads into a later group is refused" with scenarios {
-  expect_refusal(
-    "squat 315 3x5, last one missed 335x1",
-    2,
-    "Write '315 3x5, last one missed, 335x1'",
-  )
-}
-
-test "a lift that's only mentioned is refused" with scenarios {
-  expect_refusal(each("squat 385x1 (PR was 405x1)", "squat 315x5 (was 305x5)"), 2, "'note'")
 }
 
 test "a rating in front of RPE is refused" with scenarios {

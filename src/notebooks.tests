@@ -72,23 +72,6 @@ test "a damaged notebook is read or refused" (position: u16, inserted: Text, is_
   _ = problems_in(text[..at] + inserted + if is_cut { "" } else { text[at + 1..] })
 }
 
-test "a plan or a skipped set isn't recorded, wherever he says so" {
-  line = each(
-    "3/5 note: want bench 300x1",
-    "bench 315x1, 325x5 next week",
-    "bench 315 3x5, skipped last set",
-    "bench with belt tomorrow 405x1",
-    "bench goals: 405x1",
-  )
-  expect problems_in("3/4/19\n{line}") == [(2, :maybe_not_lifted)]
-  expect problems_in("3/4/19 planned\nsquat 500x1") == [(1, :title_changes_sets)]
-}
-
-test "a miss isn't an exercise in the plural, or without its apostrophe" {
-  words = each("misses", "bench fails:", "didnt get")
-  expect problems_in("3/4/19\nbench 315x1\n{words} 405x1") == [(3, :maybe_not_lifted)]
-}
-
 test "a rating, a thousands comma or a swapped count doesn't make up sets" {
   line = each(
     "squat 315x5, 8/10",

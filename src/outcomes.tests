@@ -1,3 +1,4 @@
+import ./helpers { sets_in }
 import ./tokens { tokenize }
 import ./weights { Weight }
 
@@ -83,4 +84,12 @@ test "help with more reps than the last set has isn't put on that set alone" {
 
 test "a second count of reps doesn't replace the first" {
   expect after([5], each("got 3, got 4", "last rep missed, got 2")) fails :unclear_outcome
+}
+
+test "no rep that was missed or helped is in a set that counts for records" {
+  (count, reps, spoiled) = (each(1..=3), each(1..=3), each(1..=7))
+  for word in ["missed", "forced"] {
+    sets = sets_in("bench 315 {count}x{reps}, last {spoiled} reps {word}") else continue
+    expect sets.filter(set => not set.counts_for_records).sum(set => set.intended_reps) >= spoiled
+  }
 }
