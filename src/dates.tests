@@ -1,3 +1,5 @@
+import ./dialect { Dialect }
+import ./notebooks { read_notebook }
 import ./tokens { tokenize }
 
 fn date_of(text: Str, previous: Str = "") -> Text {
@@ -61,4 +63,32 @@ test "a year in an odd place may agree with the date above" {
 test "a year has four digits from 1900 to 2099" {
   expect date_of("1/1/1900") == "1900-01-01" and date_of("2099-12-31") == "2099-12-31"
   expect date_of(each("12/31/1899", "2100-01-01", "0219-03-04")) fails :bad_date
+}
+
+// The date above is 2019-03-04. Returns none if the notebook is refused.
+fn session_date(line: Str) -> Text? {
+  notebook = read_notebook("3/4/19\n{line}\nsquat 315x5", Dialect {}) catch _ { return none }
+  "{notebook.sessions[0].date}"
+}
+
+const written_days: List<Text> = ["3/5", "Mar 5", "Tue, March 5th"]
+
+test "a title doesn't change a session's year" {
+  title =
+    each("10:30", "06:15 am", "0600", "1830", "20 degrees", "-10 outside", "(45)", "- 2000 kcal")
+  for day in written_days {
+    for joint in [" ", ", ", " - ", ": "] {
+      expect session_date("{day}{joint}{title}") is none | some("2019-03-05")
+    }
+  }
+}
+
+test "a year that's written is the session's" {
+  year =
+    each("/20", "/2020", "-20", "-2020", " 2020", ", 2020", " of 2020", " (2020)", " '20", " ‘20")
+  for day in written_days {
+    for title in ["", ": cold", " - cold"] {
+      expect session_date("{day}{year}{title}") is none | some("2020-03-05")
+    }
+  }
 }

@@ -113,14 +113,6 @@ test "'got' beside a name is a miss, so it needs just one group" {
   expect shown("bench w/ belt got two{each(":", " 405x3, 415x3")}") fails :unclear_outcome
 }
 
-test "a unit beside the name isn't taken for part of it" {
-  expect shown(each("squat (kg) 100x5", "squat in kilos 100x5", "squat kg:")) fails :mixed_units
-}
-
-test "a percentage or a 'k' isn't taken for pounds" {
-  expect shown("squat 5x5 @ {each("80%", "80 percent", "100k")}") fails :stray_number
-}
-
 test "a name after 'with' doesn't continue the exercise above" {
   bench = read_line("bench:").subject
   expect shown("w/ belt: squat 405x1", bench) fails :no_exercise

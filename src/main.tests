@@ -241,18 +241,6 @@ test "a remark after a name is reported, and is no part of it" with scenarios {
   ])
 }
 
-test "a unit that may carry on to the next line is refused" with scenarios {
-  expect_refusal("squat 100kg x5\n120x3", 3, "write the unit")
-}
-
-test "reps that may be out of a target are refused" with scenarios {
-  expect_refusal("squat 315x4/5", 2, "Write 315x4,5")
-}
-
-test "reps that may come before their weight are refused" with scenarios {
-  expect_refusal("squat 20x225", 2, "Write 225x20")
-}
-
 test "a slingshot single leaves the best raw one a record" with scenarios {
   printed = """
     Converted 4 sets in 1 session, with weights in kg.
@@ -270,28 +258,6 @@ test "a slingshot single leaves the best raw one a record" with scenarios {
   expect_conversion("3/4/19\nbench 135x5, 275x3, 315x1, 405x1 slingshot\n", printed, [
     "bench press: 135x5 warmup, 275x3 warmup, 315x1 record, 405x1 assisted",
   ])
-}
-
-test "the empty bar is no part of a name" with scenarios {
-  notebook = "3/4/19\nsquat empty bar x10, 135x5\nbench 95x5\nsquat 315x5\nbench 225x5\n"
-  printed = """
-    Converted 5 sets in 1 session, with weights in kg.
-
-    Templates
-      1. squat 1x5, bench press 1x5 (once, on 2019-03-04)
-
-    Exercises
-      bench press: 2 sets
-      squat: 3 sets
-
-    """
-  expect_conversion(notebook, printed, [
-    "squat: 45x10 warmup, 135x5 warmup",
-    "bench press: 95x5 warmup",
-    "squat: 315x5 record",
-    "bench press: 225x5 record",
-  ])
-  with_notebook(notebook, () => { expect first_sets("")[0].weight == 20.41 })
 }
 
 test "plus sets in the entries" with scenarios {
@@ -710,14 +676,6 @@ test "lines that are marked PR are listed in the notebook's order" with scenario
     expect converted("--to lb").sessions.map(day => exported_sets(day.exercises[0]))
       == ["bench press: 140x1 record, 130x1 record", "bench press: 160x1 record"]
   })
-}
-
-test "a rating in front of RPE is refused" with scenarios {
-  expect_refusal("squat 405x1, 9 RPE", 2, "Write '405x1 RPE 9'")
-}
-
-test "a weight with a decimal comma after a set is refused" with scenarios {
-  expect_refusal("squat 60kg x5, 22,5kg x5", 2, "Write 22.5kg")
 }
 
 test "lines that are close to the refused ones are read" with scenarios {

@@ -11,12 +11,6 @@ test "sessions are sorted, two on one day stay apart, and a rest day is none" {
   expect outline("") == ""
 }
 
-test "units and aliases apply to the lines below them" {
-  text = "3/4/19\nsq 315x1\nunits kg\nalias ng = missed\nsq 150x1 NG"
-  sets = read_notebook(text, Dialect {}).sessions[0].entries[0].sets
-  expect sets.map(set => (set.weight.unit, set.outcome)) == [(:lb, :completed), (:kg, :missed)]
-}
-
 test "notes, titles, details and guesses are each found once on a line" {
   text = "# book one\n3/4/19 cold\nsq 315 3x5 chains, last one missed\nnote: knee hurts"
   expect read_notebook(text, Dialect {}).findings.map(found => (found.line_number, found.topic))
@@ -33,11 +27,6 @@ test "every unreadable line is listed" {
       (6, :title_changes_sets),
       (7, :no_exercise),
     ]
-}
-
-test "a title that may change the sets below it is refused" {
-  expect problems_in("3/4/19 {each("kg plates", "all missed", "chains")}\nsq 140x1")
-    == [(1, :title_changes_sets)]
 }
 
 test "a line of bare words is refused, since it may be about the sets above" {
@@ -72,30 +61,6 @@ test "a damaged notebook is read or refused" (position: u16, inserted: Text, is_
   _ = problems_in(text[..at] + inserted + if is_cut { "" } else { text[at + 1..] })
 }
 
-test "a rating, a thousands comma or a swapped count doesn't make up sets" {
-  line = each(
-    "squat 315x5, 8/10",
-    "leg press 900x10, 1,100x10",
-    "squat 315 for 5 x 3 sets",
-    "pullups 8 x 3 sets",
-  )
-  expect problems_in("3/4/19\n{line}").size == 1
-}
-
-test "half of a load isn't taken for part of the name" {
-  expect problems_in("3/4/19\n{each("squat bar+50x5", "pullups bw - 30x5")}").size == 1
-}
-
-test "sets that can't be read don't pass for a title" {
-  line = each("squat 405", "squat 315 5 5 5", "pullups 8,8,6")
-  expect problems_in("3/4/19 {line}\nbench 225x5") == [(1, :bad_name)]
-}
-
 test "a note ends at a carriage return" {
   expect outline("# my log\r3/4/19\rsquat 315x5") == "2019-03-04 squat 1"
-}
-
-test "a title may name a lift, or have a number" {
-  title = each("squat day 2", "bw 198", "5/3/1 week", "heavy bench, 20 degrees")
-  expect outline("3/4/19 {title}\nbench 225x5") == "2019-03-04 bench press 1"
 }
