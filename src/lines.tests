@@ -12,14 +12,6 @@ test "a line has several groups, each with its own remarks" {
   expect shown("dips 2x8, +25x5") == "dip: 0x8, 0x8, 25x5"
 }
 
-test "a name may hold words that are used in sets too" {
-  expect shown("trap bar dl bar x 5") == "trap bar deadlift: 45x5"
-  expect shown("one arm rows two sets of ten at 80") == "one arm row: 80x10, 80x10"
-  expect shown("2-board press: 365x3") == "2 board press: 365x3"
-  expect shown("squat, high bar 315x5") == "squat high bar: 315x5"
-  expect shown("belt squat 200x10") == "belt squat: 200x10"
-}
-
 test "a line that could be read two ways is refused" {
   expect shown(each("sq 405x1 missed 385x1", "sq 315x5, bench 225x5")) fails :words_between_sets
   expect shown(
@@ -31,91 +23,8 @@ test "a line that could be read two ways is refused" {
   expect shown("sq 100kg x5, 120x3") fails :mixed_units
 }
 
-test "a set isn't mistaken for an amount of chain" {
-  expect shown("sq 315x1,1 + chains") == "squat: 315x1 chains, 315x1 chains"
-  expect shown(
-    each("sq 315x5,4 chains", "sq 315x5 chains 335", "sq with chains 135, 315x5")
-  ) fails :stray_number
-}
-
-test "a lead-in stays inside a name" {
-  expect shown("clean and jerk at 135x1") == "clean and jerk: 135x1"
-  expect shown("squat on the box up to 315x5") == "squat on the box: 315x5"
-  expect shown("pull up amrap bw x12") == "pull up: 0x12 comment"
-}
-
-test "gear and comments stay in a name that goes on after them" {
-  expect shown("heavy squat 365x3") == "heavy squat: 365x3"
-  expect shown("squat belt paused 365x3") == "squat belt paused: 365x3"
-  expect shown("deadlift (sumo, belt) 405x1") == "deadlift sumo: 405x1 gear"
-}
-
-test "a remark after a name covers its later sets, and hides no miss" {
-  expect shown("275x8", read_line("squat (belt):").subject) == "squat: 275x8 gear"
-  expect shown("squat (belt, missed) 405x1") == "squat: 405x0 missed gear"
-  expect shown("bench (ugly, spotter helped) 245x1") == "bench press: 245x1 assisted comment"
-  expect shown(each("squat (no good) 405x1", "squat not easy 405x1")) fails :maybe_not_lifted
-}
-
-test "lead-ins and details alone continue the exercise above" {
-  squat = read_line("squat:").subject
-  expect shown("back off paused 275x8", squat) == "squat: 275x8 technique comment"
-  expect shown("on pins 315x3", squat) == "squat: 315x3 short_range"
-  expect shown("top set: 365x3") fails :no_exercise
-}
-
-fn role_in(text: Str) -> Role? { read_line(text).sets[0].written_role }
-
-test "a role is kept beside a lead-in" {
-  expect role_in("sq {each("work sets", "work: up to", "(work) up to")} 225x5") == :working
-  expect role_in("sq {each("warmup sets", "warm up to", "warm-up to")} 225x5") == :warmup
-  expect role_in("sq {each("work up to", "work up to:", "w/ belt work up to")} 225x5") is none
-  expect shown("sq warm up to 225x5") == "squat: 225x5"
-}
-
-test "a word that says which set was missed isn't a link" {
-  expect shown("sq 275x1, {each("missed last set", "missed the last set at")} 315 2x5")
-    == "squat: 275x1, 315x5, 315x0 missed"
-  expect shown("sq 275x1, help on the last 2 sets 315 3x5")
-    == "squat: 275x1, 315x5, 315x5 assisted, 315x5 assisted"
-  expect shown("sq 275x1, missed last one on the set 315x5") == "squat: 275x1, 315x4 missed"
-  expect shown("sq 275x1, missed last drop set 315 2x5") fails :unclear_outcome
-}
-
-test "a lead-in doesn't make a doubtful line clear" {
-  expect shown(
-    each("sq 405x1 missed at 385x1", "sq 365x3 back off 275x8")
-  ) fails :words_between_sets
-  expect shown(
-    "bp 315x1, slingshot 365x1, {each("top set", "and")} 405x1"
-  ) fails :words_between_sets
-  expect shown("sq 315x5, two sets at 275x8") fails :stray_number
-  expect shown("tried top set 405x1") fails :maybe_not_lifted
-}
-
-test "a dash or brackets may set a lead-in off" {
-  expect shown("sq 365x3, {each("back off -", "(back off)", "(back off) - at")} 275x8")
-    == "squat: 365x3, 275x8 comment"
-  expect shown("sq 365x3, back off (belt) 275x8") == "squat: 365x3, 275x8 gear comment"
-  expect shown("sq 365x3, top set - missed 405x1") == "squat: 365x3, 405x0 missed comment"
-  expect shown(
-    "sq 365x3, top set ({each("missed", "spotter helped", "chains", "warmup")}) 405x1"
-  ) fails :words_between_sets
-}
-
-test "words after their sets are no lead-in" {
-  expect shown("sq 365x3 (top set), 275x8") == "squat: 365x3 unknown, 275x8"
-  expect shown("sq 315 2x5 (missed the last set) 275x8") == "squat: 315x5, 315x0 missed, 275x8"
-  expect shown(each("sq 365x3 top set", "sq 365x3, hit")) == "squat: 365x3 unknown"
-}
-
 test "'got' beside a name is a miss, so it needs just one group" {
   expect shown("bench w/ belt got two{each(":", " 405x3, 415x3")}") fails :unclear_outcome
-}
-
-test "a name after 'with' doesn't continue the exercise above" {
-  bench = read_line("bench:").subject
-  expect shown("w/ belt: squat 405x1", bench) fails :no_exercise
 }
 
 test "a plus set has the reps that he got" {

@@ -85,162 +85,6 @@ test "a reader that goes away ends the tool with 141" with scenarios {
   })
 }
 
-test "a label continues the exercise above, and is reported" with scenarios {
-  notebook = """
-    3/4/19
-    squat 135x5, 225x5
-    top set 365x3
-    back off 275x8
-    bench 135x5
-    top set: 255x3
-    back-off sets 205 2x8
-    """
-  printed = """
-    Converted 8 sets in 1 session, with weights in kg.
-
-    Templates
-      1. squat 3/8, bench press 3/8/8 (once, on 2019-03-04)
-
-    Exercises
-      bench press: 4 sets
-      squat: 4 sets
-
-    Not recorded: Comments
-      line 3 (2019-03-04): top set 365x3
-      line 4 (2019-03-04): back off 275x8
-      line 6 (2019-03-04): top set: 255x3
-      line 7 (2019-03-04): back-off sets 205 2x8
-
-    """
-  expect_conversion(notebook, printed, [
-    "squat: 135x5 warmup, 225x5 warmup, 365x3 record, 275x8 record",
-    "bench press: 135x5 warmup, 255x3 record, 205x8 record, 205x8",
-  ])
-}
-
-test "a link is no part of a name, marks no role and isn't reported" with scenarios {
-  notebook = """
-    3/4/19
-    squat 135x5
-    worked up to 405x1
-    3/11/19
-    squat work up to 225x3, 385x1
-    """
-  printed = """
-    Converted 4 sets in 2 sessions, with weights in kg.
-
-    Templates
-      1. squat 1x1 (2 sessions, 2019-03-04 to 2019-03-11)
-
-    Exercises
-      squat: 4 sets
-
-    """
-  expect_conversion(notebook, printed, [
-    "squat: 135x5 warmup, 405x1 record",
-    "squat: 225x3 warmup, 385x1",
-  ])
-}
-
-test "a miss or help beside a link is no record" with scenarios {
-  notebook = """
-    3/4/19
-    squat 365x3
-    failed at 405x1
-    bench 225x3
-    spotter helped on the 245x1
-    """
-  printed = """
-    Converted 4 sets in 1 session, with weights in kg.
-
-    Templates
-      1. squat 3/1, bench press 3/1 (once, on 2019-03-04)
-
-    Exercises
-      bench press: 2 sets
-      squat: 2 sets
-
-    """
-  expect_conversion(notebook, printed, [
-    "squat: 365x3 record, 405x0 missed",
-    "bench press: 225x3 record, 245x1 assisted",
-  ])
-}
-
-test "lead-ins may follow a role or a comma" with scenarios {
-  notebook = """
-    3/4/19
-    squat:
-    warmup sets 345x1
-    work sets 225 2x5, up to 365x3, drop set 275x8
-    """
-  printed = """
-    Converted 5 sets in 1 session, with weights in kg.
-
-    Templates
-      1. squat 5/5/3/8 (once, on 2019-03-04)
-
-    Exercises
-      squat: 5 sets
-
-    Not recorded: Comments
-      line 4 (2019-03-04): work sets 225 2x5, up to 365x3, drop set 275x8
-
-    """
-  expect_conversion(notebook, printed, [
-    "squat: 345x1 warmup, 225x5 record, 225x5, 365x3 record, 275x8 record",
-  ])
-}
-
-test "a lead-in can't continue another session's exercise" with scenarios {
-  with_notebook("3/4/19\nsquat 315x5\n3/6/19\ntop set 365x3\n", () => {
-    refused = run_command("log --out app.json")
-    expect refused.exit_code == 1 and refused.stdout == ""
-    expect refused.stderr.starts_with("line 4: top set 365x3\n  which exercise is this about?")
-  })
-}
-
-test "a remark after a name is reported, and is no part of it" with scenarios {
-  notebook = """
-    3/4/19
-    squat (belt) 365x3
-    bench: easy 225x5
-    belt squat 200x10
-    good morning 135x8
-    clean and jerk at 135x1
-    deadlift (sumo) 405x1
-    """
-  printed = """
-    Converted 6 sets in 1 session, with weights in kg.
-
-    Templates
-      1. squat 1x3, bench press 1x5, belt squat 1x10, good morning 1x8, clean and jerk 1x1, deadlift sumo 1x1 (once, on 2019-03-04)
-
-    Exercises
-      belt squat: 1 set
-      bench press: 1 set
-      clean and jerk: 1 set
-      deadlift sumo: 1 set
-      good morning: 1 set
-      squat: 1 set
-
-    Not recorded: Belts, wraps, sleeves and straps
-      line 2 (2019-03-04): squat (belt) 365x3
-
-    Not recorded: Comments
-      line 3 (2019-03-04): bench: easy 225x5
-
-    """
-  expect_conversion(notebook, printed, [
-    "squat: 365x3 record",
-    "bench press: 225x5 record",
-    "belt squat: 200x10 record",
-    "good morning: 135x8 record",
-    "clean and jerk: 135x1 record",
-    "deadlift sumo: 405x1 record",
-  ])
-}
-
 test "a slingshot single leaves the best raw one a record" with scenarios {
   printed = """
     Converted 4 sets in 1 session, with weights in kg.

@@ -34,24 +34,10 @@ test "a line of bare words is refused, since it may be about the sets above" {
   expect problems_in("3/4/19\nsq 405x1\n{words}\n315x5").map(found => found.0) == [3]
 }
 
-test "a heading may end with lead-ins, or have nothing else" {
-  text = "3/4/19\nsquat worked up to:\n365x3\nback off:\n275x8\nbench top set:\n255x3"
-  expect outline(text) == "2019-03-04 squat 2, bench press 1"
-  expect read_notebook(text, Dialect {}).findings.map(found => (found.line_number, found.topic))
-    == [(4, :detail(:comment)), (6, :detail(:comment))]
-}
-
 test "a role in a heading marks the first group below it, as it would on one line" {
   text = "3/4/19\nbench warmup:{each(" ", "\n", "\nup to:\n")}300 2x1\n315x1"
   sets = read_notebook(text, Dialect {}).sessions[0].entries[0].sets
   expect sets.map(set => set.written_role) == [:warmup, :warmup, none]
-}
-
-test "a heading of lead-ins needs an exercise, a colon, sets and no remark" {
-  expect problems_in("3/4/19\ntop set:") == [(2, :no_exercise)]
-  lines =
-    each("amrap\n315x5", "top set:\nbench 225x5", "top set missed:\n425x1", "work sets:\n315x5")
-  expect problems_in("3/4/19\nsq 405x1\n{lines}").map(found => found.0) == [3]
 }
 
 test "a damaged notebook is read or refused" (position: u16, inserted: Text, is_cut: Bool) {

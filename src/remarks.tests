@@ -1,3 +1,4 @@
+import ./helpers { shown }
 import ./tokens { tokenize }
 import ./weights { Weight }
 
@@ -40,4 +41,11 @@ test "a remark is about the latest group, unless it says all or both" {
 
 test "gear that lifts the bar makes a set assisted" {
   expect two_singles(each("slingshot", "reverse band"))[1].outcome == :assisted
+}
+
+test "a set isn't mistaken for an amount of chain" {
+  expect shown("sq 315x1,1 + chains") == "squat: 315x1 chains, 315x1 chains"
+  expect shown(
+    each("sq 315x5,4 chains", "sq 315x5 chains 335", "sq with chains 135, 315x5")
+  ) fails :stray_number
 }
