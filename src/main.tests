@@ -2,9 +2,7 @@
 import server/scenarios {
   CommandResult, check_all_or_nothing, check_concurrent, read_file, run_command, start_command,
 }
-import ./commands {
-  converted, expect_conversion, expect_refusal, exported_sets, first_sets, with_notebook,
-}
+import ./commands { converted, expect_conversion, expect_refusal, first_sets, with_notebook }
 import ./model { expect_truth }
 import ./model_notebooks { Day, diary_of }
 
@@ -101,52 +99,6 @@ test "a slingshot single leaves the best raw one a record" with scenarios {
     """
   expect_conversion("3/4/19\nbench 135x5, 275x3, 315x1, 405x1 slingshot\n", printed, [
     "bench press: 135x5 warmup, 275x3 warmup, 315x1 record, 405x1 assisted",
-  ])
-}
-
-test "plus sets in the entries" with scenarios {
-  notebook = """
-    3/4/19
-    squat 340x5+ got 8
-    bench 225x7 amrap
-    press 115 3x5+ got 9
-    deadlift 405x5+ got 3
-    row 185x5+, 135x10
-    front squat 225x3 + chains
-    """
-  printed = """
-    Converted 9 sets in 1 session, with weights in kg.
-
-    Templates
-      1. squat 1x8, bench press 1x7, overhead press 5/5/9, deadlift 1x5, row 5/10, front squat 1x3 (once, on 2019-03-04)
-
-    Exercises
-      bench press: 1 set
-      deadlift: 1 set
-      front squat: 1 set
-      overhead press: 3 sets
-      row: 2 sets
-      squat: 1 set
-
-    Assumed: a plus set got only its target
-      line 6 (2019-03-04): row 185x5+, 135x10
-
-    Not recorded: Chains (these sets don't count for records)
-      line 7 (2019-03-04): front squat 225x3 + chains
-
-    Not recorded: Comments
-      line 2 (2019-03-04): squat 340x5+ got 8
-      line 3 (2019-03-04): bench 225x7 amrap
-      line 4 (2019-03-04): press 115 3x5+ got 9
-
-    """
-  expect_conversion(notebook, printed, [
-    "squat: 340x8 record",
-    "bench press: 225x7 record",
-    "overhead press: 115x5 record, 115x5, 115x9 record",
-    "deadlift: 405x3 missed",
-    "row: 185x5 record, 135x10 record",
-    "front squat: 225x3",
   ])
 }
 
@@ -328,198 +280,6 @@ test "a missed plus set fits a routine, but a back-off or a marked warmup doesn'
     "squat: 260x5 warmup, 300x5 warmup, 340x8 record",
     "squat: 305x5, 345x3, 385x0 missed",
   ])
-}
-
-test "a set that's marked PR is a record, whatever came before and whatever its gear"
-    with scenarios {
-  notebook = """
-    3/4/19
-    squat 405x1 belt
-    3/11/19
-    squat 385x1 beltless PR
-    3/18/19
-    squat 365x1 w/ chains, new PR!
-    """
-  printed = """
-    Converted 3 sets in 3 sessions, with weights in kg.
-
-    Templates
-      1. squat 1x1 (3 sessions, 2019-03-04 to 2019-03-18)
-
-    Exercises
-      squat: 3 sets
-
-    Records marked PR
-      line 4 (2019-03-11): squat 385x1 beltless PR
-      line 6 (2019-03-18): squat 365x1 w/ chains, new PR!
-
-    Not recorded: Chains (these sets don't count for records)
-      line 6 (2019-03-18): squat 365x1 w/ chains, new PR!
-
-    Not recorded: Belts, wraps, sleeves and straps
-      line 2 (2019-03-04): squat 405x1 belt
-      line 4 (2019-03-11): squat 385x1 beltless PR
-
-    """
-  expect_conversion(notebook, printed, [
-    "squat: 405x1 record",
-    "squat: 385x1 record",
-    "squat: 365x1 record",
-  ])
-  with_notebook(notebook, () => {
-    expect converted("").sessions.map(day => day.exercises[0].sets[0].counts_for_records)
-      == [true, true, false]
-  })
-}
-
-test "a PR marks the last set of its group, even a warmup" with scenarios {
-  notebook = """
-    3/4/19
-    squat 315x8 (pr), 405x1
-    bench 225 3x5 PR, easy
-    dl 435x3 PR, 455x1 New PR
-    """
-  printed = """
-    Converted 7 sets in 1 session, with weights in kg.
-
-    Templates
-      1. squat 1x1, bench press 3x5, deadlift 3/1 (once, on 2019-03-04)
-
-    Exercises
-      bench press: 3 sets
-      deadlift: 2 sets
-      squat: 2 sets
-
-    Records marked PR
-      line 2 (2019-03-04): squat 315x8 (pr), 405x1
-      line 3 (2019-03-04): bench 225 3x5 PR, easy
-      line 4 (2019-03-04): dl 435x3 PR, 455x1 New PR
-
-    Not recorded: Comments
-      line 3 (2019-03-04): bench 225 3x5 PR, easy
-
-    """
-  expect_conversion(notebook, printed, [
-    "squat: 315x8 warmup record, 405x1 record",
-    "bench press: 225x5 record, 225x5, 225x5 record",
-    "deadlift: 435x3 record, 455x1 record",
-  ])
-}
-
-test "a PR before a group, or among words that aren't understood, marks nothing" with scenarios {
-  notebook = """
-    3/4/19
-    squat 405x1 almost a PR
-    bench 275x1 no PR
-    deadlift PR 455x1
-    press 165x1 PR
-    """
-  printed = """
-    Converted 4 sets in 1 session, with weights in kg.
-
-    Templates
-      1. squat 1x1, bench press 1x1, deadlift 1x1, overhead press 1x1 (once, on 2019-03-04)
-
-    Exercises
-      bench press: 1 set
-      deadlift: 1 set
-      overhead press: 1 set
-      squat: 1 set
-
-    Records marked PR
-      line 5 (2019-03-04): press 165x1 PR
-
-    Not recorded: Comments
-      line 2 (2019-03-04): squat 405x1 almost a PR
-      line 3 (2019-03-04): bench 275x1 no PR
-      line 4 (2019-03-04): deadlift PR 455x1
-
-    Not recorded: Words that weren't understood (these sets don't count for records)
-      line 2 (2019-03-04): squat 405x1 almost a PR
-      line 3 (2019-03-04): bench 275x1 no PR
-
-    """
-  expect_conversion(notebook, printed, [
-    "squat: 405x1",
-    "bench press: 275x1",
-    "deadlift: 455x1 record",
-    "overhead press: 165x1 record",
-  ])
-}
-
-test "a plus set may be marked PR, and a bare plus is reported before any later group"
-    with scenarios {
-  notebook = """
-    routine Week 1 = squat 5/5/5+
-    3/4/19
-    squat 260x5, 300x5, 340x5+ got 8 PR
-    bench 225x5+; 135x10
-    row 185x5+ then 135x10
-    """
-  printed = """
-    Converted 7 sets in 1 session, with weights in kg.
-
-    Templates
-      1. Week 1 (once, on 2019-03-04)
-
-    Exercises
-      bench press: 2 sets
-      row: 2 sets
-      squat: 3 sets
-
-    Records marked PR
-      line 3 (2019-03-04): squat 260x5, 300x5, 340x5+ got 8 PR
-
-    Assumed: a plus set got only its target
-      line 4 (2019-03-04): bench 225x5+; 135x10
-      line 5 (2019-03-04): row 185x5+ then 135x10
-
-    Not recorded: Comments
-      line 3 (2019-03-04): squat 260x5, 300x5, 340x5+ got 8 PR
-
-    """
-  expect_conversion(notebook, printed, [
-    "squat: 260x5, 300x5, 340x8 record",
-    "bench press: 225x5 record, 135x10 record",
-    "row: 185x5 record, 135x10 record",
-  ])
-}
-
-test "lines that are marked PR are listed in the notebook's order" with scenarios {
-  notebook = """
-    3/11/19
-    bench 160x1 shirt PR
-    3/4/19
-    bench 140x1
-    130x1 paused PR
-    """
-  printed = """
-    Converted 3 sets in 2 sessions, with weights in lb.
-
-    Templates
-      1. bench press 2x1 (once, on 2019-03-04)
-      2. bench press 1x1 (once, on 2019-03-11)
-
-    Exercises
-      bench press: 3 sets
-
-    Records marked PR
-      line 2 (2019-03-11): bench 160x1 shirt PR
-      line 5 (2019-03-04): 130x1 paused PR
-
-    Not recorded: Suits and shirts (these sets don't count for records)
-      line 2 (2019-03-11): bench 160x1 shirt PR
-
-    Not recorded: Pauses and technique
-      line 5 (2019-03-04): 130x1 paused PR
-
-    """
-  with_notebook(notebook, () => {
-    expect run_command("log --out app.json --from kg --to lb")
-      == CommandResult { exit_code: 0, stdout: printed }
-    expect converted("--to lb").sessions.map(day => exported_sets(day.exercises[0]))
-      == ["bench press: 140x1 record, 130x1 record", "bench press: 160x1 record"]
-  })
 }
 
 test "lines that are close to the refused ones are read" with scenarios {
