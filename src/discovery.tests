@@ -1,3 +1,5 @@
+import server/scenarios
+import ./commands { expect_conversion }
 import ./helpers { shape }
 
 fn discover_all(sessions: [Shape]) -> Grouping {
@@ -59,4 +61,43 @@ test "equal sessions share a template, and none is spare" (days: List<List<Piece
 
   expect Set.of(chosen).size == grouping.templates.size
   expect Set.of(grouping.templates).size == grouping.templates.size
+}
+
+test "sessions share a template despite their accessories, and warmups alone get their own"
+    with scenarios {
+  notebook = """
+    3/4/19
+    squat 315 3x5
+    curl 65 2x10
+    3/6/19
+    squat 320 3x5
+    dips 2x8
+    3/6/19
+    bench 95x5 warmup
+    3/8/19
+    squat 345 3x3
+    """
+  printed = """
+    Converted 14 sets in 4 sessions, with weights in kg.
+
+    Templates
+      1. squat 3x5 (2 sessions, 2019-03-04 to 2019-03-06)
+      2. warmups only (once, on 2019-03-06)
+      3. squat 3x3 (once, on 2019-03-08)
+
+    Exercises
+      bench press: 1 set
+      curl: 2 sets
+      dip: 2 sets
+      squat: 9 sets
+
+    """
+  expect_conversion(notebook, printed, [
+    "squat: 315x5 record, 315x5, 315x5",
+    "curl: 65x10 record, 65x10",
+    "squat: 320x5 record, 320x5, 320x5",
+    "dip: 0x8 record, 0x8",
+    "bench press: 95x5 warmup",
+    "squat: 345x3 record, 345x3, 345x3",
+  ])
 }

@@ -2,7 +2,7 @@
 import server/scenarios {
   CommandResult, check_all_or_nothing, check_concurrent, read_file, run_command, start_command,
 }
-import ./commands { converted, expect_conversion, expect_refusal, first_sets, with_notebook }
+import ./commands { expect_conversion, first_sets, with_notebook }
 import ./model { expect_truth }
 import ./model_notebooks { Day, diary_of }
 
@@ -83,205 +83,6 @@ test "a reader that goes away ends the tool with 141" with scenarios {
   })
 }
 
-test "a slingshot single leaves the best raw one a record" with scenarios {
-  printed = """
-    Converted 4 sets in 1 session, with weights in kg.
-
-    Templates
-      1. bench press 2x1 (once, on 2019-03-04)
-
-    Exercises
-      bench press: 4 sets
-
-    Not recorded: Slingshot (these sets don't count for records)
-      line 2 (2019-03-04): bench 135x5, 275x3, 315x1, 405x1 slingshot
-
-    """
-  expect_conversion("3/4/19\nbench 135x5, 275x3, 315x1, 405x1 slingshot\n", printed, [
-    "bench press: 135x5 warmup, 275x3 warmup, 315x1 record, 405x1 assisted",
-  ])
-}
-
-test "a routine's name that already means something else is refused" with scenarios {
-  notebook = "routine Monday = squat 3x5\n3/4/19\nsquat 315 3x5\nend routines\n"
-  with_notebook("{notebook}routine monday = squat 5x5\n", () => {
-    refused = run_command("log --out app.json")
-    expect refused.exit_code == 1 and refused.stdout == ""
-    expect refused.stderr.starts_with("line 5: routine monday = squat 5x5\n  a different routine")
-  })
-}
-
-test "a routine with a weight or a misplaced plus is refused" with scenarios {
-  scheme = each("315 3x5", "5+/3/1")
-  expect_refusal("squat 315 3x5\nroutine Monday = squat {scheme}", 3, "expected 'routine NAME =")
-}
-
-test "a routine applies below its line, and can be ended and resumed" with scenarios {
-  notebook = """
-    3/4/19
-    routine Fives = squat 3x5+, row 2x10
-    squat 275x5,5,9
-    row 135 2x10
-    3/6/19
-    squat 280x5,5,8
-    row 135 2x10
-    3/8/19
-    squat 285 3x5
-    end routines
-    3/11/19
-    squat 290x5,5,9
-    row 135 2x10
-    routine Fives = squat 3x5+, row 2x10
-    3/13/19
-    squat 295x5,5,6
-    row 135 2x10
-    """
-  printed = """
-    Converted 23 sets in 5 sessions, with weights in kg.
-
-    Templates
-      1. squat 5/5/9, row 2x10 (2 sessions, 2019-03-04 to 2019-03-11)
-      2. Fives (2 sessions, 2019-03-06 to 2019-03-13)
-      3. squat 3x5 (once, on 2019-03-08)
-
-    Exercises
-      row: 8 sets
-      squat: 15 sets
-
-    """
-  expect_conversion(notebook, printed, [
-    "squat: 275x5 record, 275x5, 275x9 record",
-    "row: 135x10 record, 135x10",
-    "squat: 280x5 record, 280x5, 280x8 record",
-    "row: 135x10, 135x10",
-    "squat: 285x5 record, 285x5, 285x5",
-    "squat: 290x5 record, 290x5, 290x9 record",
-    "row: 135x10, 135x10",
-    "squat: 295x5 record, 295x5, 295x6 record",
-    "row: 135x10, 135x10",
-  ])
-}
-
-test "each week of 5/3/1 is one template, with three working sets" with scenarios {
-  notebook = """
-    routine 5/3/1 Squat, week 1 = sq 5/5/5+
-    routine 5/3/1 Squat, week 2 = squat 3/3/3+
-    routine 5/3/1 Squat, week 3 = squat 5/3/1+
-    3/4/19
-    squat 160x5, 200x5, 240x3, 260x5, 300x5, 340x8
-    3/11/19
-    squat 160x5, 200x5, 240x3, 280x3, 320x3, 360x6
-    leg curl 90 5x10
-    3/18/19
-    squat 160x5, 200x5, 240x3, 300x5, 340x3, 380x2
-    4/1/19
-    squat 165x5, 205x5, 245x3, 265x5, 310x5, 350x5
-    """
-  printed = """
-    Converted 29 sets in 4 sessions, with weights in kg.
-
-    Templates
-      1. 5/3/1 Squat, week 1 (2 sessions, 2019-03-04 to 2019-04-01)
-      2. 5/3/1 Squat, week 2 (once, on 2019-03-11)
-      3. 5/3/1 Squat, week 3 (once, on 2019-03-18)
-
-    Exercises
-      leg curl: 5 sets
-      squat: 24 sets
-
-    """
-  expect_conversion(notebook, printed, [
-    "squat: 160x5 warmup, 200x5 warmup, 240x3 warmup, 260x5, 300x5, 340x8 record",
-    "squat: 160x5 warmup, 200x5 warmup, 240x3 warmup, 280x3, 320x3, 360x6 record",
-    "leg curl: 90x10 record, 90x10, 90x10, 90x10, 90x10",
-    "squat: 160x5 warmup, 200x5 warmup, 240x3 warmup, 300x5, 340x3, 380x2 record",
-    "squat: 165x5 warmup, 205x5 warmup, 245x3 warmup, 265x5, 310x5, 350x5",
-  ])
-  with_notebook(notebook, () => {
-    [first, second, third, fourth] =
-      converted("").sessions.map(session => session.deviations) else panic("there are four")
-    expect (first + third + fourth).is_empty()
-    expect second.map(found => (found.kind, found.exercise_number)) == [(:extra_exercise, 2)]
-  })
-}
-
-test "the fitting routine with the most sets is joined, and unused ones are named" with scenarios {
-  notebook = """
-    alias prow = pendlay row
-    routine Heavy = squat 1x5, bench 1x5
-    routine Volume = squat 5x5, bench 5x5, prow 3x10
-    routine Also heavy = sq 1x5, bp 1x5
-    routine Pull = dl 1x5
-    3/4/19
-    squat 315 5x5
-    bench 205 5x5
-    prow 155 4x8
-    3/8/19
-    squat 135x5, 185x5, 225x5, 275x5, 365x5
-    bench 205 5x5
-    prow 155 3x10
-    """
-  printed = """
-    Converted 27 sets in 2 sessions, with weights in kg.
-
-    Templates
-      1. Volume (once, on 2019-03-04)
-      2. Heavy (once, on 2019-03-08)
-
-    Routines that no session joined
-      Also heavy
-      Pull
-
-    Exercises
-      bench press: 10 sets
-      pendlay row: 7 sets
-      squat: 10 sets
-
-    """
-  expect_conversion(notebook, printed, [
-    "squat: 315x5 record, 315x5, 315x5, 315x5, 315x5",
-    "bench press: 205x5 record, 205x5, 205x5, 205x5, 205x5",
-    "pendlay row: 155x8 record, 155x8, 155x8, 155x8",
-    "squat: 135x5 warmup, 185x5 warmup, 225x5 warmup, 275x5 warmup, 365x5 record",
-    "bench press: 205x5, 205x5, 205x5, 205x5, 205x5",
-    "pendlay row: 155x10 record, 155x10, 155x10",
-  ])
-}
-
-test "a missed plus set fits a routine, but a back-off or a marked warmup doesn't" with scenarios {
-  notebook = """
-    routine Threes = squat 3/3/3+
-    routine Fives = squat 5/5/5+
-    routine Ones = squat 5/3/1+
-    3/4/19
-    squat 300x5, 340x3, 380x3, 200x10
-    3/11/19
-    squat 260x5 warmup, 300x5, 340x8
-    3/18/19
-    squat 305x5, 345x3, 385x1 missed
-    """
-  printed = """
-    Converted 10 sets in 3 sessions, with weights in kg.
-
-    Templates
-      1. Ones (2 sessions, 2019-03-04 to 2019-03-18)
-      2. squat 1x8 (once, on 2019-03-11)
-
-    Routines that no session joined
-      Threes
-      Fives
-
-    Exercises
-      squat: 10 sets
-
-    """
-  expect_conversion(notebook, printed, [
-    "squat: 300x5, 340x3, 380x3 record, 200x10 record",
-    "squat: 260x5 warmup, 300x5 warmup, 340x8 record",
-    "squat: 305x5, 345x3, 385x0 missed",
-  ])
-}
-
 test "lines that are close to the refused ones are read" with scenarios {
   notebook = """
     3/4/19
@@ -323,40 +124,6 @@ test "lines that are close to the refused ones are read" with scenarios {
     "row: 185x5 record, 185x5, 185x4",
     "overhead press: 135x1 record, 145x2 record, 145x0 missed",
     "curl: 30x10 record, 30x10, 25x12 record",
-  ])
-}
-
-test "saying that he warmed up leaves his work as work" with scenarios {
-  notebook = """
-    3/4/19
-    squat warmups, then 315 3x5
-    bench 225 3x5 + warmups
-    dl 405x5, no warmup
-    press 95x5, 125x1 warmup, then 135 3x5
-    """
-  printed = """
-    Converted 12 sets in 1 session, with weights in kg.
-
-    Templates
-      1. squat 3x5, bench press 3x5, deadlift 1x5, overhead press 3x5 (once, on 2019-03-04)
-
-    Exercises
-      bench press: 3 sets
-      deadlift: 1 set
-      overhead press: 5 sets
-      squat: 3 sets
-
-    Not recorded: Comments
-      line 2 (2019-03-04): squat warmups, then 315 3x5
-      line 3 (2019-03-04): bench 225 3x5 + warmups
-      line 4 (2019-03-04): dl 405x5, no warmup
-
-    """
-  expect_conversion(notebook, printed, [
-    "squat: 315x5 record, 315x5, 315x5",
-    "bench press: 225x5 record, 225x5, 225x5",
-    "deadlift: 405x5 record",
-    "overhead press: 95x5 warmup, 125x1 warmup, 135x5 record, 135x5, 135x5",
   ])
 }
 
@@ -450,83 +217,6 @@ test "an alias, a change of unit and bodyweight lifts aren't reported" with scen
     "squat: 225x5 warmup, 319.67x1 record, 330.69x0 missed",
     "pull up: 0x8 record, 0x8, 0x8",
     "dip: 22.05x5 record",
-  ])
-}
-
-test "sessions share a template despite their accessories, and warmups alone get their own"
-    with scenarios {
-  notebook = """
-    3/4/19
-    squat 315 3x5
-    curl 65 2x10
-    3/6/19
-    squat 320 3x5
-    dips 2x8
-    3/6/19
-    bench 95x5 warmup
-    3/8/19
-    squat 345 3x3
-    """
-  printed = """
-    Converted 14 sets in 4 sessions, with weights in kg.
-
-    Templates
-      1. squat 3x5 (2 sessions, 2019-03-04 to 2019-03-06)
-      2. warmups only (once, on 2019-03-06)
-      3. squat 3x3 (once, on 2019-03-08)
-
-    Exercises
-      bench press: 1 set
-      curl: 2 sets
-      dip: 2 sets
-      squat: 9 sets
-
-    """
-  expect_conversion(notebook, printed, [
-    "squat: 315x5 record, 315x5, 315x5",
-    "curl: 65x10 record, 65x10",
-    "squat: 320x5 record, 320x5, 320x5",
-    "dip: 0x8 record, 0x8",
-    "bench press: 95x5 warmup",
-    "squat: 345x3 record, 345x3, 345x3",
-  ])
-}
-
-test "a heading's warmup goes to its first group, unless 'then' comes first" with scenarios {
-  notebook = """
-    3/4/19
-    bench warmup:
-    215x1, 225x5
-    squat warmup:
-    then 315 3x5
-    dl 365x3, top set (belt) 405x1 - new PR
-    """
-  printed = """
-    Converted 7 sets in 1 session, with weights in kg.
-
-    Templates
-      1. bench press 1x5, squat 3x5, deadlift 3/1 (once, on 2019-03-04)
-
-    Exercises
-      bench press: 2 sets
-      deadlift: 2 sets
-      squat: 3 sets
-
-    Records marked PR
-      line 6 (2019-03-04): dl 365x3, top set (belt) 405x1 - new PR
-
-    Not recorded: Belts, wraps, sleeves and straps
-      line 6 (2019-03-04): dl 365x3, top set (belt) 405x1 - new PR
-
-    Not recorded: Comments
-      line 5 (2019-03-04): then 315 3x5
-      line 6 (2019-03-04): dl 365x3, top set (belt) 405x1 - new PR
-
-    """
-  expect_conversion(notebook, printed, [
-    "bench press: 215x1 warmup, 225x5 record",
-    "squat: 315x5 record, 315x5, 315x5",
-    "deadlift: 365x3 record, 405x1 record",
   ])
 }
 

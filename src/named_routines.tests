@@ -1,3 +1,5 @@
+import server/scenarios { run_command }
+import ./commands { expect_conversion, expect_refusal, with_notebook }
 import ./dialect { Dialect }
 import ./notebooks { Notebook, read_notebook }
 
@@ -80,4 +82,64 @@ test "a routine applies to the sessions that begin below it, until it's ended" {
 
   expect applied == ["", "A", "AB", "B", "", "AB"]
   expect notebook.routines.size == 2 and notebook.findings.is_empty()
+}
+
+test "a routine's name that already means something else is refused" with scenarios {
+  notebook = "routine Monday = squat 3x5\n3/4/19\nsquat 315 3x5\nend routines\n"
+  with_notebook("{notebook}routine monday = squat 5x5\n", () => {
+    refused = run_command("log --out app.json")
+    expect refused.exit_code == 1 and refused.stdout == ""
+    expect refused.stderr.starts_with("line 5: routine monday = squat 5x5\n  a different routine")
+  })
+}
+
+test "a routine with a weight or a misplaced plus is refused" with scenarios {
+  scheme = each("315 3x5", "5+/3/1")
+  expect_refusal("squat 315 3x5\nroutine Monday = squat {scheme}", 3, "expected 'routine NAME =")
+}
+
+test "a routine applies below its line, and can be ended and resumed" with scenarios {
+  notebook = """
+    3/4/19
+    routine Fives = squat 3x5+, row 2x10
+    squat 275x5,5,9
+    row 135 2x10
+    3/6/19
+    squat 280x5,5,8
+    row 135 2x10
+    3/8/19
+    squat 285 3x5
+    end routines
+    3/11/19
+    squat 290x5,5,9
+    row 135 2x10
+    routine Fives = squat 3x5+, row 2x10
+    3/13/19
+    squat 295x5,5,6
+    row 135 2x10
+    """
+  printed = """
+    Converted 23 sets in 5 sessions, with weights in kg.
+
+    Templates
+      1. squat 5/5/9, row 2x10 (2 sessions, 2019-03-04 to 2019-03-11)
+      2. Fives (2 sessions, 2019-03-06 to 2019-03-13)
+      3. squat 3x5 (once, on 2019-03-08)
+
+    Exercises
+      row: 8 sets
+      squat: 15 sets
+
+    """
+  expect_conversion(notebook, printed, [
+    "squat: 275x5 record, 275x5, 275x9 record",
+    "row: 135x10 record, 135x10",
+    "squat: 280x5 record, 280x5, 280x8 record",
+    "row: 135x10, 135x10",
+    "squat: 285x5 record, 285x5, 285x5",
+    "squat: 290x5 record, 290x5, 290x9 record",
+    "row: 135x10, 135x10",
+    "squat: 295x5 record, 295x5, 295x6 record",
+    "row: 135x10, 135x10",
+  ])
 }

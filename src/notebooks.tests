@@ -34,12 +34,6 @@ test "a line of bare words is refused, since it may be about the sets above" {
   expect problems_in("3/4/19\nsq 405x1\n{words}\n315x5").map(found => found.0) == [3]
 }
 
-test "a role in a heading marks the first group below it, as it would on one line" {
-  text = "3/4/19\nbench warmup:{each(" ", "\n", "\nup to:\n")}300 2x1\n315x1"
-  sets = read_notebook(text, Dialect {}).sessions[0].entries[0].sets
-  expect sets.map(set => set.written_role) == [:warmup, :warmup, none]
-}
-
 test "a damaged notebook is read or refused" (position: u16, inserted: Text, is_cut: Bool) {
   text =
     "alias z = missed\nMon 3/4/19 a\nsq bar x5, 315 3x5 w/ 2 chains, last z\nMar 6th\ndips:\n3x8"

@@ -1,4 +1,6 @@
-// Which sets a word for a warmup marks, and what the report says if it marks none.
+// Which sets a word for a warmup gives their role, and what the report says if it's only an aside.
+import server/scenarios
+import ./commands { expect_conversion }
 import ./dialect { Dialect }
 import ./helpers { days_of }
 import ./notebooks { Topic, read_notebook }
@@ -73,7 +75,7 @@ test "the 'no' of a warmup before 'then' never goes to the help or gear after it
   }
 }
 
-test "any other word for a warmup marks its sets, and isn't reported" {
+test "any other word for a warmup gives its sets their role, and isn't reported" {
   (lines, roles) = each(
     ("125x1 W, then 135x5", "w."),
     ("125x1, W then 135x5", "w."),
@@ -93,4 +95,82 @@ test "any other word for a warmup marks its sets, and isn't reported" {
     expect sets.map(set => if set.role is :warmup { "w" } else { "." }).join("") == roles
     expect read_notebook("3/4/19\n{said}", Dialect {}).findings.is_empty()
   }
+}
+
+test "a role in a heading goes to the first group below it, as it would on one line" {
+  text = "3/4/19\nbench warmup:{each(" ", "\n", "\nup to:\n")}300 2x1\n315x1"
+  sets = read_notebook(text, Dialect {}).sessions[0].entries[0].sets
+  expect sets.map(set => set.written_role) == [:warmup, :warmup, none]
+}
+
+test "saying that he warmed up leaves his work as work" with scenarios {
+  notebook = """
+    3/4/19
+    squat warmups, then 315 3x5
+    bench 225 3x5 + warmups
+    dl 405x5, no warmup
+    press 95x5, 125x1 warmup, then 135 3x5
+    """
+  printed = """
+    Converted 12 sets in 1 session, with weights in kg.
+
+    Templates
+      1. squat 3x5, bench press 3x5, deadlift 1x5, overhead press 3x5 (once, on 2019-03-04)
+
+    Exercises
+      bench press: 3 sets
+      deadlift: 1 set
+      overhead press: 5 sets
+      squat: 3 sets
+
+    Not recorded: Comments
+      line 2 (2019-03-04): squat warmups, then 315 3x5
+      line 3 (2019-03-04): bench 225 3x5 + warmups
+      line 4 (2019-03-04): dl 405x5, no warmup
+
+    """
+  expect_conversion(notebook, printed, [
+    "squat: 315x5 record, 315x5, 315x5",
+    "bench press: 225x5 record, 225x5, 225x5",
+    "deadlift: 405x5 record",
+    "overhead press: 95x5 warmup, 125x1 warmup, 135x5 record, 135x5, 135x5",
+  ])
+}
+
+test "a heading's warmup goes to its first group, unless 'then' comes first" with scenarios {
+  notebook = """
+    3/4/19
+    bench warmup:
+    215x1, 225x5
+    squat warmup:
+    then 315 3x5
+    dl 365x3, top set (belt) 405x1 - new PR
+    """
+  printed = """
+    Converted 7 sets in 1 session, with weights in kg.
+
+    Templates
+      1. bench press 1x5, squat 3x5, deadlift 3/1 (once, on 2019-03-04)
+
+    Exercises
+      bench press: 2 sets
+      deadlift: 2 sets
+      squat: 3 sets
+
+    Records marked PR
+      line 6 (2019-03-04): dl 365x3, top set (belt) 405x1 - new PR
+
+    Not recorded: Belts, wraps, sleeves and straps
+      line 6 (2019-03-04): dl 365x3, top set (belt) 405x1 - new PR
+
+    Not recorded: Comments
+      line 5 (2019-03-04): then 315 3x5
+      line 6 (2019-03-04): dl 365x3, top set (belt) 405x1 - new PR
+
+    """
+  expect_conversion(notebook, printed, [
+    "bench press: 215x1 warmup, 225x5 record",
+    "squat: 315x5 record, 315x5, 315x5",
+    "deadlift: 365x3 record, 405x1 record",
+  ])
 }

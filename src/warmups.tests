@@ -1,3 +1,5 @@
+import server/scenarios
+import ./commands { expect_conversion }
 import ./helpers { read_line }
 
 // Shows a dot for a warmup and a W for a working set.
@@ -41,4 +43,23 @@ test "a slingshot, reverse bands or an assisted single doesn't set the top weigh
 test "any other set that he got a rep of does" {
   last = each("405x5, last rep helped", "405x2 assisted", "405x1 chains", "405x3 got 1")
   expect roles("135x5, 315x1, {last}") == "..W"
+}
+
+test "a slingshot single leaves the best raw one a record" with scenarios {
+  printed = """
+    Converted 4 sets in 1 session, with weights in kg.
+
+    Templates
+      1. bench press 2x1 (once, on 2019-03-04)
+
+    Exercises
+      bench press: 4 sets
+
+    Not recorded: Slingshot (these sets don't count for records)
+      line 2 (2019-03-04): bench 135x5, 275x3, 315x1, 405x1 slingshot
+
+    """
+  expect_conversion("3/4/19\nbench 135x5, 275x3, 315x1, 405x1 slingshot\n", printed, [
+    "bench press: 135x5 warmup, 275x3 warmup, 315x1 record, 405x1 assisted",
+  ])
 }
