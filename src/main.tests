@@ -27,6 +27,32 @@ test "each option reaches the file" with scenarios {
   })
 }
 
+test "the options for 'last one' and for triples reach the report" with scenarios {
+  notebook = """
+    3/4/19
+    squat 315x3x5, last one missed
+    bench 225x2x8
+    """
+  printed = """
+    Converted 5 sets in 1 session, with weights in kg.
+
+    Templates
+      1. squat 3x5, bench press 2x8 (once, on 2019-03-04)
+
+    Exercises
+      bench press: 2 sets
+      squat: 3 sets
+
+    Assumed: no rep of a missed set was completed
+      line 2 (2019-03-04): squat 315x3x5, last one missed
+
+    """
+  with_notebook(notebook, () => {
+    expect run_command("log --out app.json --last-one set --triple sets-reps")
+      == CommandResult { exit_code: 0, stdout: printed }
+  })
+}
+
 test "the command says what was done, whatever its options" (
   days: List<Day>,
   dialect: Dialect,
@@ -56,6 +82,23 @@ test "an unreadable line is shown, and nothing is written" with scenarios {
   })
 }
 
+test "each unreadable line is shown with its advice, and no file is made" with scenarios {
+  complaints = """
+    line 2: squat 315
+      expected an exercise and its sets, as in 'squat 315x5', or a line that begins with 'note'
+    line 3: 2/30/19
+      expected a real date, such as 2019-03-04, 3/4/19 or March 4, 2019
+    line 4: bench 225x5, next week 230x5
+      was this lifted that day? Write 'squat 500x1 missed', or begin the line with 'note'
+    liftlog: nothing was written. Mend the lines above, and run it again
+
+    """
+  with_notebook("3/4/19\nsquat 315\n2/30/19\nbench 225x5, next week 230x5\n", () => {
+    expect run_command("log --out new.json") == CommandResult { exit_code: 1, stderr: complaints }
+    expect read_file("new.json") is none
+  })
+}
+
 test "files that can't be used" with scenarios {
   with_notebook(example, () => {
     expect run_command("log -o ./log")
@@ -64,6 +107,15 @@ test "files that can't be used" with scenarios {
     expect run_command("x -o app.json")
       == CommandResult { exit_code: 2, stderr: "liftlog: \"x\": no such file or folder\n" }
     expect run_command("log -o nowhere/app.json").exit_code == 3
+  })
+}
+
+test "the notebook is left as it was if it's named as the output" with scenarios {
+  notebook = "3/4/19\nsquat 315 3x5\n"
+  with_notebook(notebook, () => {
+    expect run_command("log --out log")
+      == CommandResult { exit_code: 2, stderr: "liftlog: --out is the notebook itself\n" }
+    expect read_file("log") == notebook
   })
 }
 
@@ -165,32 +217,6 @@ test "a week with dates in three forms, a title and notes" with scenarios {
   ])
 }
 
-test "the options for 'last one' and for triples reach the report" with scenarios {
-  notebook = """
-    3/4/19
-    squat 315x3x5, last one missed
-    bench 225x2x8
-    """
-  printed = """
-    Converted 5 sets in 1 session, with weights in kg.
-
-    Templates
-      1. squat 3x5, bench press 2x8 (once, on 2019-03-04)
-
-    Exercises
-      bench press: 2 sets
-      squat: 3 sets
-
-    Assumed: no rep of a missed set was completed
-      line 2 (2019-03-04): squat 315x3x5, last one missed
-
-    """
-  with_notebook(notebook, () => {
-    expect run_command("log --out app.json --last-one set --triple sets-reps")
-      == CommandResult { exit_code: 0, stdout: printed }
-  })
-}
-
 test "an alias, a change of unit and bodyweight lifts aren't reported" with scenarios {
   notebook = """
     alias ng = missed
@@ -218,30 +244,4 @@ test "an alias, a change of unit and bodyweight lifts aren't reported" with scen
     "pull up: 0x8 record, 0x8, 0x8",
     "dip: 22.05x5 record",
   ])
-}
-
-test "the notebook is left as it was if it's named as the output" with scenarios {
-  notebook = "3/4/19\nsquat 315 3x5\n"
-  with_notebook(notebook, () => {
-    expect run_command("log --out log")
-      == CommandResult { exit_code: 2, stderr: "liftlog: --out is the notebook itself\n" }
-    expect read_file("log") == notebook
-  })
-}
-
-test "each unreadable line is shown with its advice, and no file is made" with scenarios {
-  complaints = """
-    line 2: squat 315
-      expected an exercise and its sets, as in 'squat 315x5', or a line that begins with 'note'
-    line 3: 2/30/19
-      expected a real date, such as 2019-03-04, 3/4/19 or March 4, 2019
-    line 4: bench 225x5, next week 230x5
-      was this lifted that day? Write 'squat 500x1 missed', or begin the line with 'note'
-    liftlog: nothing was written. Mend the lines above, and run it again
-
-    """
-  with_notebook("3/4/19\nsquat 315\n2/30/19\nbench 225x5, next week 230x5\n", () => {
-    expect run_command("log --out new.json") == CommandResult { exit_code: 1, stderr: complaints }
-    expect read_file("new.json") is none
-  })
 }
