@@ -40,3 +40,8 @@ test "no set counts for records if a miss or help is said to be on all of them" 
     }
   }
 }
+
+test "a warmup that's over doesn't say what a 'both' in front of one set is about" {
+  expect shown("warmups, then with both 340x5", read_line("dl:").subject) fails :words_between_sets
+  expect shown("dl 340x5, both + warmups") == "deadlift: 340x5 comment"
+}

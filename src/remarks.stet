@@ -19,7 +19,7 @@ pub data Remark {
   outcome_words: List<Text> = [],
   is_about_whole_line: Bool = false,
   has_label: Bool = false,
-  has_warmup_aside: Bool = false,
+  has_warmup_aside: Bool = false,  // This is only for a head. After a group, an aside is a detail.
   has_pr_mark: Bool = false,
 }
 
@@ -71,7 +71,6 @@ pub fn Remark.says_only_all(self) -> Bool {
     and @outcome_words.is_empty()
     and @details.is_empty()
     and @role is none
-    and not @has_warmup_aside
     and not @has_pr_mark
 }
 
@@ -119,7 +118,7 @@ pub fn read_remark(words: [Text], place: Place) -> Remark {
     } else if gear_amount_size(rest, before: words[..words.size - rest.size]) is some(size) {
       used = size
     } else if warmup_aside_size(rest, place) is some(size) {
-      remark.has_warmup_aside = true
+      remark.details.push_unique(:comment)
       used = size
     } else if role_named(word) is some(role) {
       remark.role = role
